@@ -1,0 +1,85 @@
+// Reads what follows the first word of a line in a plan, such as "Hut, 2.4 km, up 120 m".
+import unicode
+import ./clock { ClockTime, Minutes, minutes_in_day }
+
+pub data Mistake { message: Text }
+
+// A number, with the words around it. The ranges are far wider than any hike needs. They keep the
+// simulation's floats finite, and catch a number in the wrong unit.
+pub table Measure | label: Str | unit: Str | low: F32 | high: F32 | example: Str {
+  distance        | ""         | "km"      | 0.0      | 200.0     | "2.4 km"
+  ascent          | "up"       | "m"       | 0.0      | 9000.0    | "up 120 m"
+  descent         | "down"     | "m"       | 0.0      | 9000.0    | "down 80 m"
+  pace            | ""         | "km/h"    | 0.1      | 30.0      | "4.2 km/h"
+  ascent_rate     | "up"       | "m/h"     | 1.0      | 5000.0    | "up 300 m/h"
+  descent_rate    | "down"     | "m/h"     | 1.0      | 5000.0    | "down 500 m/h"
+  tiring          | "tires"    | "%"       | 0.0      | 500.0     | "tires 20%"
+}
+
+fn Measure.number_in(self, field: Str) -> F32? {
+  after_label = try field.strip_prefix(@label)
+  (try after_label.strip_suffix(@unit)).trim().to_f32()
+}
+
+// A name, and then fields in any order. Reading a field removes it, so what's left is a mistake.
+pub type Fields { pub readonly name: Text, unread: List<Text> }
+
+pub fn Fields.new(text: Str) -> Fields {
+  // "Hut 2,4 km" would otherwise be 4 km to a place called "Hut 2".
+  for at in 1..text.size - 1 {
+    if text[at] == ',' and text[at - 1].is_digit() and text[at + 1].is_digit() {
+      fail Mistake { message: "write numbers without commas, as in 2.4 or 1200" }
+    }
+  }
+
+  var unread: List<Text> = text.split(',').map(field => copy unicode.trim(field))
+  name = unread.remove(0)
+  if name.is_empty() { fail Mistake { message: "the name is missing" } }
+  Fields { name, unread }
+}
+
+pub fn Fields.optional(edit self, measure: Measure) -> F32? {
+  at = try @unread.find_where(field => measure.number_in(field) is not none)
+  field = @unread.remove(at)
+  if measure.number_in(field) is some(number) and measure.low <= number <= measure.high {
+    return number
+  }
+
+  fail Mistake {
+    message: "\"{field}\" must be from {measure.low} to {measure.high} {measure.unit}",
+  }
+}
+
+pub fn Fields.required(edit self, measure: Measure) -> F32 {
+  @optional(measure) else fail Mistake {
+    message: "expected a name, a comma and a {measure.name} such as {measure.example}",
+  }
+}
+
+pub fn Fields.time(edit self) -> ClockTime {
+  if @unread.is_empty() {
+    fail Mistake { message: "expected a name, a comma and a time such as 08:30" }
+  }
+
+  read_time(@unread.remove(0))
+}
+
+pub fn Fields.refuse_unread(self) {
+  if @unread.first() is some(field) {
+    fail Mistake { message: "\"{field}\" doesn't belong on this line, or is given twice" }
+  }
+}
+
+pub fn read_time(text: Str) -> ClockTime {
+  clock.parse(text) else fail Mistake { message: "expected a time such as 16:45, not \"{text}\"" }
+}
+
+pub fn read_minutes(text: Str) -> Minutes {
+  if text.strip_suffix("min") is some(digits)
+      and digits.trim().parse_digits(10) is some(minutes)
+      and minutes < minutes_in_day {
+    return Minutes(minutes)
+  }
+
+  fail Mistake { message: "expected whole minutes under a day, such as 15 min, not \"{text}\"" }
+}

@@ -1,0 +1,139 @@
+// Reads the leader's plan. README.md describes the format.
+import unicode
+import ./clock { ClockTime, Minutes }
+import ./deadline { Deadline }
+import ./fields { Fields, Mistake, read_minutes, read_time }
+import ./hike { Hike, Junction, Terrain, Walker }
+
+// Alpine signposts assume 4 km/h on the flat, 300 m/h up and 500 m/h down. A walker who gives only
+// a pace gets rates in the same proportion.
+const meters_up_per_km: F32 = 75.0
+const meters_down_per_km: F32 = 125.0
+const usual_tiring: F32 = 20.0
+
+pub data Plan { title: Text?, start: ClockTime, deadline: Deadline, hike: Hike }
+  where start < deadline.time
+
+type Keyword = title | dark | bus | spare | walker | start | section | rest
+
+// What the lines so far have said.
+type Draft {
+  title: Text? = none,
+  start: ClockTime? = none,
+  dark: ClockTime? = none,
+  last_bus: ClockTime? = none,
+  spare: Minutes? = none,
+  walkers: List<Walker> = [],
+  junctions: List<Junction> = [],
+  sections: List<Terrain> = [],
+}
+
+pub fn parse(text: Str) -> Plan {
+  var draft = Draft {}
+  for index, line in text.trim_prefix("\u{feff}").lines() {
+    draft.add_line(unicode.trim(line)) catch mistake { fail on_line(index + 1, mistake.message) }
+  }
+
+  draft.finish()
+}
+
+fn on_line(line_number: Int, message: Str) -> Mistake {
+  Mistake { message: "line {line_number}: {message}" }
+}
+
+fn Draft.add_line(edit self, line: Str) {
+  if line.is_empty() or line.starts_with("#") { return }
+  (word, after_word) = unicode.split_prefix_where(line, c => not c.is_space())
+  text = unicode.trim(after_word)
+  keyword = Keyword.from_name(word.lower_ascii()) else {
+    keywords = Keyword.all.map(known => known.name).join(", ")
+    fail Mistake { message: "\"{word}\" isn't one of: {keywords}" }
+  }
+
+  match keyword {
+    :title => set_once(edit @title, copy text, keyword)
+    :dark => set_once(edit @dark, read_time(text), keyword)
+    :bus => set_once(edit @last_bus, read_time(text), keyword)
+    :spare => set_once(edit @spare, read_minutes(text), keyword)
+    :walker => @walkers.push(read_walker(Fields(text)))
+    :start => @add_start(Fields(text))
+    :section => @add_section(Fields(text))
+    :rest => @add_rest(read_minutes(text))
+  }
+}
+
+fn set_once<T>(edit setting: T?, take value: T, keyword: Keyword) {
+  if setting is not none {
+    fail Mistake { message: "there's already a {keyword.name} line" }
+  }
+
+  setting = value
+}
+
+fn read_walker(take line: Fields) -> Walker {
+  km_per_hour = line.required(:pace)
+  walker = Walker {
+    km_per_hour,
+    meters_up_per_hour: line.optional(:ascent_rate) else (km_per_hour * meters_up_per_km),
+    meters_down_per_hour: line.optional(:descent_rate) else (km_per_hour * meters_down_per_km),
+    tiring: line.optional(:tiring) else usual_tiring,
+  }
+
+  line.refuse_unread()
+  walker
+}
+
+fn read_terrain(edit line: Fields) -> Terrain {
+  Terrain {
+    km: line.required(:distance),
+    meters_up: line.optional(:ascent) else 0.0,
+    meters_down: line.optional(:descent) else 0.0,
+  }
+}
+
+// The junction that the route has reached so far.
+fn Draft.current_junction(self) -> Size {
+  Size.of(@junctions.size - 1) else fail Mistake { message: "the start line has to come first" }
+}
+
+fn Draft.add_start(edit self, take line: Fields) {
+  set_once(edit @start, line.time(), :start)
+  line.refuse_unread()
+  @junctions.push(Junction { name: line.name })
+}
+
+fn Draft.add_section(edit self, take line: Fields) {
+  _ = @current_junction()
+  @sections.push(read_terrain(edit line))
+  line.refuse_unread()
+  @junctions.push(Junction { name: line.name })
+}
+
+fn Draft.add_rest(edit self, minutes: Minutes) {
+  at = @current_junction()
+  edit junction = @junctions[at]
+  if junction.rest > 0 {
+    fail Mistake { message: "there's already a rest at {junction.name}" }
+  }
+
+  junction.rest = minutes
+}
+
+fn Draft.finish(self) -> Plan {
+  start = @start else fail missing("start")
+  if @sections.is_empty() { fail missing("section") }
+  if @walkers.is_empty() { fail missing("walker") }
+  if @dark is none and @last_bus is none { fail missing("dark or a bus") }
+  if @junctions[@sections.size].rest > 0 {
+    fail Mistake { message: "the route ends with a rest. For time at the finish, use a spare line" }
+  }
+
+  if Deadline.from(@dark, @last_bus, @spare else 0) is some(due) and start < due.time {
+    route = Hike { walkers: @walkers, junctions: @junctions, sections: @sections }
+    return Plan { title: @title, start, deadline: due, hike: route }
+  }
+
+  fail Mistake { message: "the deadline isn't after the start. Times are on the 24-hour clock" }
+}
+
+fn missing(keyword: Str) -> Mistake { Mistake { message: "the plan needs a {keyword} line" } }

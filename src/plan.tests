@@ -1,0 +1,99 @@
+const short_plan = "bus 16:00\nwalker Ann, 4 km/h\nstart Inn, 9:00\nsection Hut, 2 km\n"
+
+fn mistake_in(text: Str) -> Text {
+  _ = parse(text) catch mistake { return mistake.message }
+  "no mistake"
+}
+
+test "reads every kind of line" {
+  plan = parse("""
+    # A comment
+    title Walk #3, in May
+    dark 17:10
+    Bus 16:45
+    spare 10 min
+
+    walker Ann, 4 km/h
+    walker Bo, tires 35%, down 400m/h, 3.5 km/h, up 250 m/h
+    start Inn, 8:30
+    section Höhe 2, 2.5 km, up 300 m, down 20 m
+      rest 15 min
+    section Inn, 3km
+    """)
+
+  expect plan.title == "Walk #3, in May"
+  expect (plan.start, plan.deadline.time) == (8 * 60 + 30, 16 * 60 + 35)
+  expect plan.hike.walkers == [
+    Walker {
+      km_per_hour: 4.0,
+      meters_up_per_hour: 300.0,
+      meters_down_per_hour: 500.0,
+      tiring: 20.0,
+    },
+    Walker {
+      km_per_hour: 3.5,
+      meters_up_per_hour: 250.0,
+      meters_down_per_hour: 400.0,
+      tiring: 35.0,
+    },
+  ]
+  expect plan.hike.junctions
+    == [Junction { name: "Inn" }, Junction { name: "Höhe 2", rest: 15 }, Junction { name: "Inn" }]
+  expect plan.hike.sections
+    == [Terrain { km: 2.5, meters_up: 300.0, meters_down: 20.0 }, Terrain { km: 3.0 }]
+}
+
+test "reads a file that was saved on Windows" {
+  expect parse("\u{feff}" + short_plan.replace("\n", "\r\n")) == parse(short_plan)
+}
+
+test "a mistake names its line" {
+  (line, message) = each(
+    ("bus 17:00", "there's already a bus line"),
+    ("start Hut, 10:00", "there's already a start line"),
+    ("start 10:00", "expected a name, a comma and a time such as 08:30"),
+    ("dark 5pm", `expected a time such as 16:45, not "5pm"`),
+    ("rest 1 h", `expected whole minutes under a day, such as 15 min, not "1 h"`),
+    ("spare 1440 min", `expected whole minutes under a day, such as 15 min, not "1440 min"`),
+    ("walker", "the name is missing"),
+    ("walker 4 km/h", "expected a name, a comma and a pace such as 4.2 km/h"),
+    ("walker Bo, 0 km/h", `"0 km/h" must be from 0.1 to 30 km/h`),
+    ("section Top, up 100 m", "expected a name, a comma and a distance such as 2.4 km"),
+    ("section Top, 2400 km", `"2400 km" must be from 0 to 200 km`),
+    ("section Top, 1 km, up -5 m", `"up -5 m" must be from 0 to 9000 m`),
+    ("section Top 2,4 km", "write numbers without commas, as in 2.4 or 1200"),
+    ("section Top, 1 km, up 1 km", `"up 1 km" doesn't belong on this line, or is given twice`),
+    ("section Top, 1 km, 2 km", `"2 km" doesn't belong on this line, or is given twice`),
+  )
+
+  expect mistake_in(short_plan + line) == "line 5: {message}"
+}
+
+expect mistake_in("lunch 5 min").starts_with(`line 1: "lunch" isn't one of: title, dark, `)
+
+test "a number has to be finite" {
+  expect parse("{short_plan}section Top, {each("nan", "NaN", "inf", "1e99")} km") fails Mistake {
+    ..,
+  }
+}
+
+test "the route begins at its start" {
+  expect mistake_in(each("section Hut, 2 km", "rest 5 min"))
+    == "line 1: the start line has to come first"
+}
+
+test "a plan has to be whole" {
+  expect mistake_in("") == "the plan needs a start line"
+  expect mistake_in(short_plan.replace("section", "#")) == "the plan needs a section line"
+  expect mistake_in(short_plan.replace("walker", "#")) == "the plan needs a walker line"
+  expect mistake_in(short_plan.replace("bus", "#")) == "the plan needs a dark or a bus line"
+  expect mistake_in(short_plan + each("dark 5:10", "dark 9:00", "spare 1000 min"))
+    == "the deadline isn't after the start. Times are on the 24-hour clock"
+}
+
+test "no rest is silently dropped" {
+  expect mistake_in(short_plan + "rest 5 min\nrest 9 min")
+    == "line 6: there's already a rest at Hut"
+  expect mistake_in(short_plan + "rest 5 min")
+    == "the route ends with a rest. For time at the finish, use a spare line"
+}
