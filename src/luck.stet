@@ -1,0 +1,54 @@
+// What differs from one outing to the next. Each draw is a hash of the outing and of what it's
+// for, with no generator's state. So an outing is the same in any lane, on any core, and alone.
+
+// The most by which each of these stretches or shrinks a walking time.
+const conditions_spread: F32 = 0.15
+const form_spread: F32 = 0.15
+const leg_spread: F32 = 0.10
+
+// A walker is held up, as by a blister, once in 20 hours on average, for up to 15 minutes.
+const seconds_between_holdups: F32 = 20.0 * 3600.0
+const longest_holdup: F32 = 15.0 * 60.0
+
+// MurmurHash3's finalizer, which needs only 32-bit vector instructions.
+inline fn mix(value: u32) -> u32 {
+  once = (value ^ (value >> 16)) *% 0x85eb_ca6b
+  twice = (once ^ (once >> 13)) *% 0xc2b2_ae35
+  twice ^ (twice >> 16)
+}
+
+// No two trials of a seed have the same key.
+pub inline fn outing_key(seed: u32, trial: u32) -> u32 { mix(mix(trial) +% mix(~seed)) }
+
+// `stage` and `walker` are the same in every lane, so a lane pays for just the outer `mix`.
+inline fn draw(outing: u32, stage: Int, walker: Size) -> u32 {
+  mix(outing ^ mix(mix(u32.wrap(stage)) +% u32.wrap(walker)))
+}
+
+// Adds the two low bytes like a pair of dice, so that factors near 1 are the likeliest.
+inline fn factor(bits: u32, spread: F32) -> F32 {
+  roll = i32(bits & 0xff) + i32((bits >> 8) & 0xff) - 255
+  1.0 + F32(roll) * (spread / 255.0)
+}
+
+// The day's weather and ground, which the whole group shares.
+pub inline fn conditions(outing: u32) -> F32 { factor(draw(outing, -2, 0), conditions_spread) }
+
+// How one walker feels all day.
+pub inline fn form(outing: u32, walker: Size) -> F32 {
+  factor(draw(outing, -1, walker), form_spread)
+}
+
+// How one leg goes for one walker.
+pub inline fn on_leg(outing: u32, leg: Size, walker: Size) -> F32 {
+  factor(draw(outing, leg, walker), leg_spread)
+}
+
+// The seconds that a walker loses on a leg, which is usually none. It uses the half of the draw
+// that `on_leg` leaves. A roll under `chance` is a holdup, and the further under, the longer.
+pub inline fn holdup(outing: u32, leg: Size, walker: Size, usual_seconds: F32) -> F32 {
+  chance = usual_seconds / seconds_between_holdups
+  roll = F32(i32(draw(outing, leg, walker) >> 16)) / 65_536.0
+  seconds = (chance - roll) * (longest_holdup / chance)
+  if roll < chance { seconds } else { 0.0 }
+}

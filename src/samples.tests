@@ -1,0 +1,39 @@
+// Generates hikes for tests. Most are ordinary, and some have the extremes that a plan allows.
+import sim
+import ./hike { Hike, Junction, Terrain, Walker }
+
+fn usually(usual: Int, extremes: [F32]) -> F32 {
+  if Sim.below(40) == 39 { sim.one_of(extremes) } else { F32(usual) }
+}
+
+fn any_walker() -> Walker {
+  Walker {
+    km_per_hour: usually(3 + Sim.below(3), [0.1, 30.0]),
+    meters_up_per_hour: usually(200 + Sim.below(300), [1.0, 5000.0]),
+    meters_down_per_hour: usually(300 + Sim.below(400), [1.0, 5000.0]),
+    tiring: usually(Sim.below(60), [0.0, 500.0]),
+  }
+}
+
+fn any_terrain() -> Terrain {
+  Terrain {
+    km: usually(Sim.below(30), [0.0, 2000.0]) / 10.0,
+    meters_up: usually(Sim.below(4) * 110, [9000.0]),
+    meters_down: usually(Sim.below(3) * 90, [9000.0]),
+  }
+}
+
+// `size` is a test's generated parameter, without which the test would run only once.
+pub fn any_hike(size: u8) -> Hike {
+  section_count = 1 + Int(size) % 6
+  Hike {
+    walkers: List.filled_by(1 + Sim.below(4), _ => any_walker()),
+    junctions: List.filled_by(section_count + 1, at => {
+      Junction {
+        name: "J{at}",
+        rest: if at < section_count { sim.one_of([0, 0, 5, 40]) } else { 0 },
+      }
+    }),
+    sections: List.filled_by(section_count, _ => any_terrain()),
+  }
+}
