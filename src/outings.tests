@@ -1,6 +1,6 @@
 import ./hike { Terrain }
 import ./plain
-import ./samples { any_hike }
+import ./samples { any_hike, steady }
 
 test "every lane matches a plain run, and leaves nobody behind" (
   size: u8,
@@ -24,13 +24,6 @@ test "every lane matches a plain run, and leaves nobody behind" (
       }
     }
   }
-}
-
-const steady = Walker {
-  km_per_hour: 4.0,
-  meters_up_per_hour: 300.0,
-  meters_down_per_hour: 500.0,
-  tiring: 20.0,
 }
 
 // The first walker's average minutes for a level 4 km, after a climb and a rest. The luck is the

@@ -2,6 +2,13 @@
 import sim
 import ./hike { Hike, Junction, Terrain, Walker }
 
+pub const steady = Walker {
+  km_per_hour: 4.0,
+  meters_up_per_hour: 300.0,
+  meters_down_per_hour: 500.0,
+  tiring: 20.0,
+}
+
 fn usually(usual: Int, extremes: [F32]) -> F32 {
   if Sim.below(40) == 39 { sim.one_of(extremes) } else { F32(usual) }
 }

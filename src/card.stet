@@ -1,0 +1,78 @@
+// Lays out the pocket card.
+import printf
+import unicode
+import unicode/wrapping
+import ./clock { ClockTime }
+import ./deadline { Deadline }
+import ./forecast { Forecast }
+import ./plan { Plan }
+import ./tally { Percent, Tally }
+import ./trials { Trials }
+
+// In columns. This fits across an A6 card in 9-point type.
+const width = 50
+
+type Card { outing: Plan, sample: Trials, outlook: Forecast }
+
+pub fn make(outing: Plan, sample: Trials) -> Text {
+  card = Card { outing, sample, outlook: Forecast(outing.hike, sample) }
+  [card.heading(), card.timetable(), card.small_print()].join("-".repeat(width) + "\n")
+}
+
+fn Card.heading(self) -> Text {
+  var text = ""
+  if @outing.title is some(title) { text += wrap(title) }
+  due = @outing.deadline
+  text += wrap("Start {clock.format(@outing.start)}. Be down by {clock.format(due.time)}.")
+  text += wrap("({reasons(due).join(", ")})")
+
+  finish = @outlook.arrivals[@outlook.arrivals.size - 1]
+  percent_on_time = finish.trials_within(due.time - @outing.start) * 100 / finish.trials()
+  text + wrap("The whole route is on time in {percent_on_time}% of trials.")
+}
+
+fn reasons(due: Deadline) -> List<Text> {
+  var parts = List<Text>()
+  if due.last_bus is some(time) { parts.push("last bus {clock.format(time)}") }
+  if due.dark is some(time) { parts.push("dark {clock.format(time)}") }
+  if due.spare > 0 { parts.push("{due.spare} min spare") }
+  parts
+}
+
+fn Card.timetable(self) -> Text {
+  var rows: List<List<Text>> = [["Junction", "Arrive", "Range", "Rest"]]
+  for at, junction in @outing.hike.junctions {
+    rows.push([
+      junction.name,
+      @arrival(at, 50),
+      if at == 0 { "" } else { "{@arrival(at, 10)}-{@arrival(at, 90)}" },
+      if junction.rest == 0 { "" } else { "{junction.rest}" },
+    ])
+  }
+
+  unicode.format_table(rows, [:left, :right, :left, :right])
+}
+
+// The time by which this share of the trials had reached a junction.
+fn Card.arrival(self, junction: Size, share: Percent) -> Text {
+  minutes = if junction == 0 { 0 } else { @outlook.arrivals[junction - 1].percentile(share) }
+  time = ClockTime.of(@outing.start + minutes) else return "next day"
+  clock.format(time)
+}
+
+fn Card.small_print(self) -> Text {
+  walkers = @outing.hike.walkers.size.with_noun("walker", "walkers")
+  wrap("Arrive: when the last walker is likely to be in.")
+    + wrap("Range: covers 8 in 10 trials.")
+    + wrap("{walkers}, {@sample.count.with_noun("trial", "trials")}, seed {@sample.seed}.")
+}
+
+fn wrap(text: Str, indent: Size = 0) -> Text {
+  lines = wrapping.at_spaces(
+    printf.replace_control_chars(text),
+    F64(width - indent),
+    part => F64(unicode.display_width(part)),
+  )
+
+  lines.map(line => "{" ".repeat(indent)}{line}\n").join("")
+}

@@ -1,0 +1,40 @@
+// These tests run the real main on a simulated machine.
+import server/scenarios { CommandResult, run_command }
+
+const grey_crag: [u8] = embed "../plans/grey-crag.txt"
+
+fn with_tool(scene: fn()) {
+  scenarios.run(main, autostart: false, files: [("plan.txt", grey_crag)], scene)
+}
+
+test "prints the card for a file, or for standard input" with scenarios {
+  expected = card.make(plan.parse(grey_crag.utf8_lossy()), Trials { count: 40, seed: 7 })
+  with_tool(() => {
+    options = "--trials 40 --seed 7"
+    expect run_command("plan.txt {options}") == CommandResult { stdout: expected }
+    expect run_command("- {options}", input: grey_crag) == CommandResult { stdout: expected }
+  })
+}
+
+fn refusal(exit_code: Int, message: Str) -> CommandResult {
+  CommandResult { exit_code, stderr: "turnaround: {message}\n" }
+}
+
+test "a plan that can't be used prints no card" with scenarios {
+  with_tool(() => {
+    expect run_command("-", input: "\nbus soon")
+      == refusal(1, `line 2: expected a time such as 16:45, not "soon"`)
+    expect run_command("-", input: [0xff])
+      == refusal(1, "the plan has to be saved as plain UTF-8 text")
+    expect run_command("lost.txt") == refusal(2, `"lost.txt": no such file or folder`)
+  })
+}
+
+test "a wrong command line prints no card" with scenarios {
+  with_tool(() => {
+    for arguments in ["", "plan.txt --trials 0", "plan.txt --seed -1"] {
+      outcome = run_command(arguments)
+      expect (outcome.exit_code, outcome.stdout.size) == (2, 0)
+    }
+  })
+}

@@ -1,0 +1,61 @@
+// Plays many outings along one way, on all cores, and tallies their times.
+import parallel
+import ./clock { whole_minutes }
+import ./hike { Leg, Walker }
+import ./outings { Outings, lane_count }
+import ./tally { Tally }
+
+// Each share of the work has its own tallies, so a small run isn't worth splitting.
+const max_parts = 32
+const batches_per_part = 256
+
+// A trial's number is a u32.
+pub type TrialCount = Int where 1 <= it <= 0xffff_ffff
+
+pub data Trials { count: TrialCount, seed: u32 }
+
+pub data LegTimes {
+  arrival: Tally,    // From the start until the last member ends this leg.
+  to_finish: Tally,  // From setting out on this leg until the last member is down.
+}
+
+// Returns the times for each of the legs.
+pub fn Trials.play(self, walkers: [Walker], legs: [Leg]) -> List<LegTimes> {
+  batches = @count.ceil_div(lane_count)
+  parallel.fold(
+    batches,
+    min(batches.ceil_div(batches_per_part), max_parts),
+    List.filled(legs.size, LegTimes { arrival: Tally(), to_finish: Tally() }),
+    (edit times, batch) => @play_batch(walkers, legs, u32(batch * lane_count), edit times),
+    (edit times, take part) => {
+      for at, edit leg in times {
+        leg.arrival.add_all(part[at].arrival)
+        leg.to_finish.add_all(part[at].to_finish)
+      }
+    },
+  )
+}
+
+fn Trials.play_batch(
+  self,
+  walkers: [Walker],
+  legs: [Leg],
+  first_trial: u32,
+  edit times: [LegTimes],
+) {
+  lanes_used = min(@count - first_trial, lane_count)
+  var group = Outings(walkers, @seed, first_trial)
+  var departures = List<[Int; lane_count]>()
+  departures.reserve(legs.size)
+  for at, leg in legs {
+    group.advance(leg)
+    departures.push(group.left)
+    for k in 0..lanes_used { times[at].arrival.add(whole_minutes(group.arrived(k))) }
+  }
+
+  for at, left in departures {
+    for k in 0..lanes_used {
+      times[at].to_finish.add(whole_minutes(group.arrived(k) - left[k]))
+    }
+  }
+}
