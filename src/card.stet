@@ -2,7 +2,7 @@
 import printf
 import unicode
 import unicode/wrapping
-import ./clock { ClockTime }
+import ./clock { ClockTime, Minutes }
 import ./deadline { Deadline }
 import ./forecast { Forecast }
 import ./plan { Plan }
@@ -12,10 +12,10 @@ import ./trials { Trials }
 // In columns. This fits across an A6 card in 9-point type.
 const width = 50
 
-type Card { outing: Plan, sample: Trials, outlook: Forecast }
+type Card { outing: Plan, sample: Trials, on_time: Percent, outlook: Forecast }
 
-pub fn make(outing: Plan, sample: Trials) -> Text {
-  card = Card { outing, sample, outlook: Forecast(outing.hike, sample) }
+pub fn make(outing: Plan, sample: Trials, on_time: Percent) -> Text {
+  card = Card { outing, sample, on_time, outlook: Forecast(outing.hike, sample, on_time) }
   [card.heading(), card.timetable(), card.small_print()].join("-".repeat(width) + "\n")
 }
 
@@ -40,17 +40,18 @@ fn reasons(due: Deadline) -> List<Text> {
 }
 
 fn Card.timetable(self) -> Text {
-  var rows: List<List<Text>> = [["Junction", "Arrive", "Range", "Rest"]]
+  var rows: List<List<Text>> = [["Junction", "Arrive", "Range", "Rest", "Leave by"]]
   for at, junction in @outing.hike.junctions {
     rows.push([
       junction.name,
       @arrival(at, 50),
       if at == 0 { "" } else { "{@arrival(at, 10)}-{@arrival(at, 90)}" },
       if junction.rest == 0 { "" } else { "{junction.rest}" },
+      if @outlook.whole_route.get(at) is some(minutes) { @leave_by(minutes) } else { "" },
     ])
   }
 
-  unicode.format_table(rows, [:left, :right, :left, :right])
+  unicode.format_table(rows, [:left, :right, :left, :right, :right])
 }
 
 // The time by which this share of the trials had reached a junction.
@@ -60,10 +61,17 @@ fn Card.arrival(self, junction: Size, share: Percent) -> Text {
   clock.format(time)
 }
 
+fn Card.leave_by(self, walk: Minutes) -> Text {
+  time = @outing.deadline.leave_by(walk) else return "too far"
+  clock.format(time)
+}
+
 fn Card.small_print(self) -> Text {
   walkers = @outing.hike.walkers.size.with_noun("walker", "walkers")
   wrap("Arrive: when the last walker is likely to be in.")
     + wrap("Range: covers 8 in 10 trials.")
+    + wrap("Leave by: the latest time for the whole route.")
+    + wrap("Each time to leave is on time in {@on_time}% of trials.")
     + wrap("{walkers}, {@sample.count.with_noun("trial", "trials")}, seed {@sample.seed}.")
 }
 

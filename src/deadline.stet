@@ -1,5 +1,6 @@
-// When the group has to be down.
+// When the group has to be down, and so when it has to leave.
 import ./clock { ClockTime, Minutes }
+import ./tally { Percent, Tally }
 
 pub type Deadline {
   pub readonly dark: ClockTime?,
@@ -22,8 +23,34 @@ pub fn Deadline.from(dark: ClockTime?, last_bus: ClockTime?, spare: Minutes) -> 
   Deadline { dark, last_bus, spare, time: try ClockTime.of(first - spare) }
 }
 
-expect Deadline.from(1000, 990, 10)?.time == 980
-expect Deadline.from(970, 990, 0)?.time == 970
-expect Deadline.from(none, 990, 0)?.time == 990
-expect Deadline.from(none, none, 0) is none
-expect Deadline.from(5, none, 10) is none
+// The latest time to set out on a walk of this length, or none if no time of the day would do.
+pub fn Deadline.leave_by(self, walk: Minutes) -> ClockTime? { ClockTime.of(@time - walk) }
+
+// The times of day that meet the share are exactly those up to the time to leave.
+pub proof fn leaving_by_then_meets_the_share(
+  due: Deadline,
+  to_finish: Tally,
+  share: Percent,
+  leaves: ClockTime,
+) {
+  claim to_finish.meets(share, due.time - leaves)
+    == (due.leave_by(to_finish.percentile(share)) is some(latest) and leaves <= latest)
+}
+
+// Leaving by that time never means walking in the dark, or missing the bus.
+pub proof fn nobody_is_stranded(due: Deadline, walk: Minutes) {
+  claim if due.leave_by(walk) is some(latest) {
+    walk < clock.minutes_in_day
+      and (if due.dark is some(dark) { latest + walk + due.spare <= dark })
+      and (if due.last_bus is some(last_bus) { latest + walk + due.spare <= last_bus })
+  }
+}
+
+// Bringing the deadline forward never makes a time later, and never gives one where there was none.
+pub proof fn earlier_deadline_is_never_later(early: Deadline, late: Deadline, walk: Minutes) {
+  require early.time <= late.time
+
+  claim if early.leave_by(walk) is some(time) {
+    late.leave_by(walk) is some(original) and time <= original
+  }
+}

@@ -3,11 +3,13 @@ import io
 import system
 import ./card
 import ./plan
+import ./tally { Percent }
 import ./trials { TrialCount, Trials }
 
 // Simulates a group's hike, and prints a pocket card of arrival and turnaround times.
 data Options {
   file: cli.FileOrDash,          // the hike's plan, or - for standard input
+  on_time: Percent = 95,         // the percentage of trials that have to be down in time
   trials: TrialCount = 100_000,  // how many outings to play
   seed: u32 = 1,                 // another seed plays other outings
 }
@@ -24,7 +26,8 @@ fn main() -> u8 {
   text = bytes.utf8() else return report(1, "the plan has to be saved as plain UTF-8 text")
   outing = plan.parse(text) catch mistake { return report(1, mistake.message) }
 
-  pocket_card = card.make(outing, Trials { count: options.trials, seed: options.seed })
+  sample = Trials { count: options.trials, seed: options.seed }
+  pocket_card = card.make(outing, sample, options.on_time)
   io.write_stdout(pocket_card) catch e { return report(3, "the card is incomplete: {e}") }
   0
 }

@@ -8,9 +8,9 @@ fn with_tool(scene: fn()) {
 }
 
 test "prints the card for a file, or for standard input" with scenarios {
-  expected = card.make(plan.parse(grey_crag.utf8_lossy()), Trials { count: 40, seed: 7 })
+  expected = card.make(plan.parse(grey_crag.utf8_lossy()), Trials { count: 40, seed: 7 }, 80)
   with_tool(() => {
-    options = "--trials 40 --seed 7"
+    options = "--trials 40 --seed 7 --on-time 80"
     expect run_command("plan.txt {options}") == CommandResult { stdout: expected }
     expect run_command("- {options}", input: grey_crag) == CommandResult { stdout: expected }
   })
@@ -32,7 +32,7 @@ test "a plan that can't be used prints no card" with scenarios {
 
 test "a wrong command line prints no card" with scenarios {
   with_tool(() => {
-    for arguments in ["", "plan.txt --trials 0", "plan.txt --seed -1"] {
+    for arguments in ["", "plan.txt --trials 0", "plan.txt --seed -1", "plan.txt --on-time 101"] {
       outcome = run_command(arguments)
       expect (outcome.exit_code, outcome.stdout.size) == (2, 0)
     }
