@@ -64,6 +64,15 @@ pub fn Fields.time(edit self) -> ClockTime {
   read_time(@unread.remove(0))
 }
 
+pub fn Fields.destination(edit self) -> Text {
+  at = @unread.find_where(field => field.starts_with("to ")) else fail Mistake {
+    message: "expected a name, a comma and a destination such as \"to Bus stop\"",
+  }
+
+  field = @unread.remove(at)
+  unicode.trim(field.trim_prefix("to "))
+}
+
 pub fn Fields.refuse_unread(self) {
   if @unread.first() is some(field) {
     fail Mistake { message: "\"{field}\" doesn't belong on this line, or is given twice" }

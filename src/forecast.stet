@@ -12,7 +12,7 @@ pub data Forecast {
 }
 
 pub fn Forecast.new(route: Hike, sample: Trials, share: Percent) -> Forecast {
-  times = sample.play(route.walkers, route.legs())
+  times = sample.play(route.walkers, route.legs([]))
   Forecast {
     arrivals: times.map(leg => leg.arrival),
     whole_route: times.map(leg => leg.to_finish.percentile(share)),

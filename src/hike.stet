@@ -13,9 +13,42 @@ pub data Walker {
 
 pub data Junction { name: Text, rest: Minutes = 0 }
 
+// Leaves the planned route at one junction, and joins it again at a later one.
+pub data Shortcut { name: Text, from: Size, to: Size, terrain: Terrain } where from < to
+
 // The planned route runs through every junction, and section `i` leaves junction `i`.
-pub data Hike { walkers: List<Walker>, junctions: List<Junction>, sections: List<Terrain> }
-  where walkers.size > 0, sections.size > 0, junctions.size == sections.size + 1
+pub data Hike {
+  walkers: List<Walker>,
+  junctions: List<Junction>,
+  sections: List<Terrain>,
+  shortcuts: List<Shortcut>,
+}
+  where walkers.size > 0,
+    sections.size > 0,
+    junctions.size == sections.size + 1,
+    every shortcut in shortcuts { shortcut.to < junctions.size },
+    every i in 1..shortcuts.size { shortcuts[i - 1].from <= shortcuts[i].from }
+
+// A way to the finish takes these shortcuts, by index and in order, and otherwise keeps to the
+// planned route.
+pub type Way = List<Size>
+
+// Each shortcut that can be combined with the others doubles the ways. A real hike has a few dozen
+// at most, but a short plan could have more than fit in memory.
+pub const max_ways = 10_000
+pub data TooManyWays {}
+
+// Lists every way from the start, beginning with the planned route.
+pub fn Hike.ways(self) -> List<Way> {
+  var ways: List<Way> = [[]]
+  for index, shortcut in @shortcuts {
+    passing = ways.filter(way => way.all(taken => @shortcuts[taken].to <= shortcut.from))
+    for way in passing { ways.push(way + [index]) }
+    if ways.size > max_ways { fail TooManyWays {} }
+  }
+
+  ways
+}
 
 // A stretch that's walked without regrouping, and the rest that comes before it.
 pub data Leg {
@@ -25,10 +58,20 @@ pub data Leg {
   terrain: Terrain,
 }
 
-pub fn Hike.legs(self) -> List<Leg> {
-  List.filled_by(@sections.size, from => {
-    Leg { id: from, from, rest: @junctions[from].rest, terrain: @sections[from] }
-  })
+pub fn Hike.legs(self, way: Way) -> List<Leg> {
+  var legs = List<Leg>(), from: Size = 0
+  while from < @sections.size {
+    rest = @junctions[from].rest
+    if way.first_where(taken => @shortcuts[taken].from == from) is some(index) {
+      legs.push(Leg { id: @sections.size + index, from, rest, terrain: @shortcuts[index].terrain })
+      from = @shortcuts[index].to
+    } else {
+      legs.push(Leg { id: from, from, rest, terrain: @sections[from] })
+      from += 1
+    }
+  }
+
+  legs
 }
 
 // How long a rested walker usually takes. This is the rule for alpine signposts, DIN 33466: the

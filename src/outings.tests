@@ -1,3 +1,4 @@
+import sim
 import ./hike { Terrain }
 import ./plain
 import ./samples { any_hike, steady }
@@ -8,7 +9,7 @@ test "every lane matches a plain run, and leaves nobody behind" (
   first_trial: u32,
 ) {
   route = any_hike(size)
-  legs = route.legs()
+  legs = route.legs(sim.one_of(route.ways()))
   runs =
     List.filled_by(lane_count, k => plain.play(route.walkers, legs, seed, first_trial +% u32(k)))
 

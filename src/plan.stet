@@ -3,7 +3,7 @@ import unicode
 import ./clock { ClockTime, Minutes }
 import ./deadline { Deadline }
 import ./fields { Fields, Mistake, read_minutes, read_time }
-import ./hike { Hike, Junction, Terrain, Walker }
+import ./hike { Hike, Junction, Shortcut, Terrain, Walker }
 
 // Alpine signposts assume 4 km/h on the flat, 300 m/h up and 500 m/h down. A walker who gives only
 // a pace gets rates in the same proportion.
@@ -14,7 +14,10 @@ const usual_tiring: F32 = 20.0
 pub data Plan { title: Text?, start: ClockTime, deadline: Deadline, hike: Hike }
   where start < deadline.time
 
-type Keyword = title | dark | bus | spare | walker | start | section | rest
+type Keyword = title | dark | bus | spare | walker | start | section | rest | shortcut
+
+// A shortcut names a junction that hasn't been read yet.
+type ShortcutLine { line_number: Int, name: Text, from: Size, destination: Text, terrain: Terrain }
 
 // What the lines so far have said.
 type Draft {
@@ -26,12 +29,16 @@ type Draft {
   walkers: List<Walker> = [],
   junctions: List<Junction> = [],
   sections: List<Terrain> = [],
+  shortcuts: List<ShortcutLine> = [],
 }
 
 pub fn parse(text: Str) -> Plan {
   var draft = Draft {}
   for index, line in text.trim_prefix("\u{feff}").lines() {
-    draft.add_line(unicode.trim(line)) catch mistake { fail on_line(index + 1, mistake.message) }
+    line_number = index + 1
+    draft.add_line(unicode.trim(line), line_number) catch mistake {
+      fail on_line(line_number, mistake.message)
+    }
   }
 
   draft.finish()
@@ -41,7 +48,7 @@ fn on_line(line_number: Int, message: Str) -> Mistake {
   Mistake { message: "line {line_number}: {message}" }
 }
 
-fn Draft.add_line(edit self, line: Str) {
+fn Draft.add_line(edit self, line: Str, line_number: Int) {
   if line.is_empty() or line.starts_with("#") { return }
   (word, after_word) = unicode.split_prefix_where(line, c => not c.is_space())
   text = unicode.trim(after_word)
@@ -59,6 +66,7 @@ fn Draft.add_line(edit self, line: Str) {
     :start => @add_start(Fields(text))
     :section => @add_section(Fields(text))
     :rest => @add_rest(read_minutes(text))
+    :shortcut => @add_shortcut(Fields(text), line_number)
   }
 }
 
@@ -119,6 +127,27 @@ fn Draft.add_rest(edit self, minutes: Minutes) {
   junction.rest = minutes
 }
 
+fn Draft.add_shortcut(edit self, take line: Fields, line_number: Int) {
+  from = @current_junction()
+  destination = line.destination()
+  terrain = read_terrain(edit line)
+  line.refuse_unread()
+  @shortcuts.push(ShortcutLine { line_number, name: line.name, from, destination, terrain })
+}
+
+// A route may pass a place twice, so a shortcut leads to the next junction with that name.
+fn Draft.connect(self, line: ShortcutLine) -> Shortcut {
+  wanted = unicode.name_key(line.destination)
+  for to in line.from + 1..@junctions.size {
+    if unicode.name_key(@junctions[to].name) == wanted {
+      return Shortcut { name: line.name, from: line.from, to, terrain: line.terrain }
+    }
+  }
+
+  here = @junctions[line.from].name
+  fail on_line(line.line_number, "no section after {here} ends at \"{line.destination}\"")
+}
+
 fn Draft.finish(self) -> Plan {
   start = @start else fail missing("start")
   if @sections.is_empty() { fail missing("section") }
@@ -129,7 +158,13 @@ fn Draft.finish(self) -> Plan {
   }
 
   if Deadline.from(@dark, @last_bus, @spare else 0) is some(due) and start < due.time {
-    route = Hike { walkers: @walkers, junctions: @junctions, sections: @sections }
+    route = Hike {
+      walkers: @walkers,
+      junctions: @junctions,
+      sections: @sections,
+      shortcuts: @shortcuts.map(line => @connect(line)),
+    }
+
     return Plan { title: @title, start, deadline: due, hike: route }
   }
 

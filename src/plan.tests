@@ -18,6 +18,7 @@ test "reads every kind of line" {
     start Inn, 8:30
     section Höhe 2, 2.5 km, up 300 m, down 20 m
       rest 15 min
+      shortcut Steps, 1 km, to inn, down 280 m
     section Inn, 3km
     """)
 
@@ -41,6 +42,23 @@ test "reads every kind of line" {
     == [Junction { name: "Inn" }, Junction { name: "Höhe 2", rest: 15 }, Junction { name: "Inn" }]
   expect plan.hike.sections
     == [Terrain { km: 2.5, meters_up: 300.0, meters_down: 20.0 }, Terrain { km: 3.0 }]
+  expect plan.hike.shortcuts == [
+    Shortcut { name: "Steps", from: 1, to: 2, terrain: Terrain { km: 1.0, meters_down: 280.0 } },
+  ]
+}
+
+test "on a route that goes there and back, a shortcut leads to the next visit" {
+  plan = parse(
+    short_plan + """
+        shortcut Turn back, to Hut, 0 km
+      section Top, 1 km
+      section Hut, 1 km
+      section Lake, 1 km
+      section Hut, 1 km
+      """
+  )
+
+  expect plan.hike.shortcuts.map(shortcut => (shortcut.from, shortcut.to)) == [(1, 3)]
 }
 
 test "reads a file that was saved on Windows" {
@@ -55,6 +73,9 @@ test "a mistake names its line" {
     ("dark 5pm", `expected a time such as 16:45, not "5pm"`),
     ("rest 1 h", `expected whole minutes under a day, such as 15 min, not "1 h"`),
     ("spare 1440 min", `expected whole minutes under a day, such as 15 min, not "1440 min"`),
+    ("shortcut Lane, 1 km", `expected a name, a comma and a destination such as "to Bus stop"`),
+    ("shortcut Lane, to Inn, 1 km", `no section after Hut ends at "Inn"`),
+    ("shortcut Lane, to Hut, 1 km", `no section after Hut ends at "Hut"`),
     ("walker", "the name is missing"),
     ("walker 4 km/h", "expected a name, a comma and a pace such as 4.2 km/h"),
     ("walker Bo, 0 km/h", `"0 km/h" must be from 0.1 to 30 km/h`),
@@ -78,7 +99,7 @@ test "a number has to be finite" {
 }
 
 test "the route begins at its start" {
-  expect mistake_in(each("section Hut, 2 km", "rest 5 min"))
+  expect mistake_in(each("section Hut, 2 km", "rest 5 min", "shortcut Lane, to Hut, 1 km"))
     == "line 1: the start line has to come first"
 }
 

@@ -1,6 +1,6 @@
 // Generates hikes for tests. Most are ordinary, and some have the extremes that a plan allows.
 import sim
-import ./hike { Hike, Junction, Terrain, Walker }
+import ./hike { Hike, Junction, Shortcut, Terrain, Walker }
 
 pub const steady = Walker {
   km_per_hour: 4.0,
@@ -30,6 +30,12 @@ fn any_terrain() -> Terrain {
   }
 }
 
+fn any_shortcut(section_count: Int) -> Shortcut {
+  from = Sim.below(section_count)
+  to = from + 1 + Sim.below(section_count - from)
+  Shortcut { name: "Lane", from, to, terrain: any_terrain() }
+}
+
 // `size` is a test's generated parameter, without which the test would run only once.
 pub fn any_hike(size: u8) -> Hike {
   section_count = 1 + Int(size) % 6
@@ -42,5 +48,8 @@ pub fn any_hike(size: u8) -> Hike {
       }
     }),
     sections: List.filled_by(section_count, _ => any_terrain()),
+    shortcuts: List
+      .filled_by(Sim.below(5), _ => any_shortcut(section_count))
+      .sorted_by(shortcut => shortcut.from),
   }
 }

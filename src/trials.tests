@@ -19,8 +19,8 @@ fn plain_times(trials: Trials, walkers: [Walker], legs: [Leg]) -> List<LegTimes>
 test "the minutes match a plain run's" (size: u8, count: u8, seed: u32) {
   route = any_hike(size)
   trials = Trials { count: 1 + Int(count) % 70, seed }
-  expect trials.play(route.walkers, route.legs())
-    == plain_times(trials, route.walkers, route.legs())
+  expect trials.play(route.walkers, route.legs([]))
+    == plain_times(trials, route.walkers, route.legs([]))
 }
 
 test "a run that's split among cores counts each trial once" {
