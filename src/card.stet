@@ -47,7 +47,7 @@ fn Card.timetable(self) -> Text {
       @arrival(at, 50),
       if at == 0 { "" } else { "{@arrival(at, 10)}-{@arrival(at, 90)}" },
       if junction.rest == 0 { "" } else { "{junction.rest}" },
-      if @outlook.whole_route.get(at) is some(minutes) { @leave_by(minutes) } else { "" },
+      if at < @outing.hike.sections.size { @leave_by(@outlook.whole_route(at)) } else { "" },
     ])
   }
 

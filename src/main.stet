@@ -2,6 +2,7 @@ import cli
 import io
 import system
 import ./card
+import ./hike
 import ./plan
 import ./tally { Percent }
 import ./trials { TrialCount, Trials }
@@ -27,7 +28,13 @@ fn main() -> u8 {
   outing = plan.parse(text) catch mistake { return report(1, mistake.message) }
 
   sample = Trials { count: options.trials, seed: options.seed }
-  pocket_card = card.make(outing, sample, options.on_time)
+  pocket_card = card.make(outing, sample, options.on_time) catch hike.TooManyWays {} {
+    return report(
+      1,
+      "the shortcuts combine into over {hike.max_ways.with_commas()} ways. Leave some out",
+    )
+  }
+
   io.write_stdout(pocket_card) catch e { return report(3, "the card is incomplete: {e}") }
   0
 }

@@ -26,6 +26,9 @@ test "a plan that can't be used prints no card" with scenarios {
       == refusal(1, `line 2: expected a time such as 16:45, not "soon"`)
     expect run_command("-", input: [0xff])
       == refusal(1, "the plan has to be saved as plain UTF-8 text")
+    maze = "shortcut Lane, to Gate, 1 km\nsection Gate, 2 km\n".repeat(40)
+    expect run_command("-", input: concat([grey_crag, maze]))
+      == refusal(1, "the shortcuts combine into over 10,000 ways. Leave some out")
     expect run_command("lost.txt") == refusal(2, `"lost.txt": no such file or folder`)
   })
 }

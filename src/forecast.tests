@@ -1,0 +1,111 @@
+import ./plain
+import ./plan
+import ./samples { any_hike }
+
+// In plain runs, does a group that has `minutes` left as it leaves the junction get down in time
+// often enough, however it came there?
+fn meets_share(
+  route: Hike,
+  sample: Trials,
+  share: Percent,
+  junction: Size,
+  ahead: Way,
+  minutes: Int,
+) -> Bool {
+  approaches = route.ways().filter(way => way.all(taken => route.shortcuts[taken].to <= junction))
+  for approach in approaches {
+    legs = route.legs(approach + ahead)
+    at = legs.find_where(leg => leg.from == junction) else panic("the way passes the junction")
+    var on_time = 0
+    for trial in 0..sample.count {
+      run = plain.play(route.walkers, legs, sample.seed, u32(trial))
+      on_time += Int(run[run.size - 1].last_arrival() <= run[at].left + minutes * 60)
+    }
+
+    if on_time * 100 < share * sample.count { return false }
+  }
+
+  true
+}
+
+test "each time meets the share in plain runs, and a minute later doesn't" (
+  size: u8,
+  share: Percent,
+  seed: u32,
+) {
+  route = any_hike(size)
+  sample = Trials { count: 9, seed }
+  outlook = Forecast(route, sample, share)
+
+  var advice = List<(Size, Onward)>()
+  for junction in 0..route.sections.size {
+    advice.push((junction, Onward { way: [], minutes: outlook.whole_route(junction) }))
+  }
+
+  for index, shortcut in route.shortcuts {
+    turn = outlook.turnaround(index)
+    expect turn.taking.way.first() == index and not turn.otherwise.way.has(index)
+    advice.push((shortcut.from, turn.taking))
+    advice.push((shortcut.from, turn.otherwise))
+  }
+
+  for (junction, Onward { way, minutes }) in advice {
+    expect not meets_share(route, sample, share, junction, way, minutes - 1)
+
+    // For a day or more, the card gives no time.
+    expect minutes == 1440 or meets_share(route, sample, share, junction, way, minutes)
+  }
+}
+
+fn forecast_for(route: Str) -> Forecast {
+  outing = plan.parse("bus 20:00\nwalker Ann, 4 km/h, tires 50%\nstart Inn, 8:00\n{route}")
+  Forecast(outing.hike, Trials { count: 64, seed: 1 }, 90)
+}
+
+test "the group may pass a shortcut while a later one would do" {
+  outlook = forecast_for("""
+    section Hut, 4 km
+      shortcut Lane, to Bus, 1 km
+    section Col, 4 km
+      shortcut Steps, to Bus, 2 km
+    section Bus, 12 km
+    """)
+
+  expect outlook.turnaround(0).otherwise.way == [1]
+  expect outlook.turnaround(1).otherwise.way == []
+  expect outlook.quickest(0).way == [0]
+}
+
+test "of a junction's shortcuts, the longest that saves time is due first" {
+  outlook = forecast_for("""
+      shortcut Short, to Bus, 2 km
+      shortcut Middling, to Bus, 6 km
+      shortcut Detour, to Bus, 20 km
+    section Bus, 12 km
+    """)
+
+  expect outlook.turnaround(1).otherwise == Onward { way: [], minutes: outlook.whole_route(0) }
+  expect outlook.turnaround(0).otherwise == outlook.turnaround(1).taking
+  expect outlook.turnaround(0).saves_time() and outlook.turnaround(1).saves_time()
+  expect not outlook.turnaround(2).saves_time()
+}
+
+test "one shortcut can lead to another" {
+  outlook = forecast_for("""
+      shortcut Lane, to Hut, 1 km
+    section Hut, 4 km
+      shortcut Steps, to Bus, 1 km
+    section Bus, 4 km
+    """)
+
+  expect outlook.turnaround(0).taking.way == [0, 1]
+}
+
+test "a junction's time allows for a group that came by a steep shortcut" {
+  level = "section Hut, 4 km\nsection Bus, 4 km"
+  fresh = forecast_for(level)
+  tired = forecast_for("shortcut Ridge, to Hut, 1 km, up 500 m, down 500 m\n{level}")
+  expect tired.whole_route(1) > fresh.whole_route(1) + 10
+  expect tired.whole_route(0) == fresh.whole_route(0)
+  expect tired.arrivals == fresh.arrivals
+}
