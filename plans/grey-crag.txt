@@ -13,10 +13,13 @@ start   Bus stop,   08:30
 section Footbridge, 2.4 km, up 90 m
 section Larch hut,  2.1 km, up 280 m
   rest 15 min
+  shortcut Forest road, to Bus stop, 3.6 km, down 370 m
 section Windy col,  1.6 km, up 240 m
   rest 10 min
+  shortcut Miners' path, to Tarn, 1.2 km, down 180 m
 section Grey Crag,  0.9 km, up 150 m
   rest 30 min
 section Tarn,       1.8 km, down 330 m
   rest 10 min
+  shortcut Steps, to Bus stop, 2.2 km, down 430 m
 section Bus stop,   4.6 km, down 430 m

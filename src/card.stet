@@ -5,6 +5,7 @@ import unicode/wrapping
 import ./clock { ClockTime, Minutes }
 import ./deadline { Deadline }
 import ./forecast { Forecast }
+import ./hike { Way }
 import ./plan { Plan }
 import ./tally { Percent, Tally }
 import ./trials { Trials }
@@ -16,7 +17,8 @@ type Card { outing: Plan, sample: Trials, on_time: Percent, outlook: Forecast }
 
 pub fn make(outing: Plan, sample: Trials, on_time: Percent) -> Text {
   card = Card { outing, sample, on_time, outlook: Forecast(outing.hike, sample, on_time) }
-  [card.heading(), card.timetable(), card.small_print()].join("-".repeat(width) + "\n")
+  panels = [card.heading(), card.timetable(), card.turnarounds(), card.small_print()]
+  panels.filter(panel => not panel.is_empty()).join("-".repeat(width) + "\n")
 }
 
 fn Card.heading(self) -> Text {
@@ -28,7 +30,20 @@ fn Card.heading(self) -> Text {
 
   finish = @outlook.arrivals[@outlook.arrivals.size - 1]
   percent_on_time = finish.trials_within(due.time - @outing.start) * 100 / finish.trials()
-  text + wrap("The whole route is on time in {percent_on_time}% of trials.")
+  text += wrap("The whole route is on time in {percent_on_time}% of trials.")
+  if percent_on_time < @on_time { text += wrap(@warning()) }
+  text
+}
+
+// Says what to do about a planned route that misses the share.
+fn Card.warning(self) -> Text {
+  sets_out = @outing.start + @outing.hike.junctions[0].rest
+  if @outing.deadline.leave_by(@outlook.quickest(0).minutes) is some(latest)
+      and sets_out <= latest {
+    "That's under {@on_time}%: be ready to take a shortcut."
+  } else {
+    "WARNING: no way down reaches {@on_time}%. Start earlier, or plan a shorter walk."
+  }
 }
 
 fn reasons(due: Deadline) -> List<Text> {
@@ -64,6 +79,51 @@ fn Card.arrival(self, junction: Size, share: Percent) -> Text {
 fn Card.leave_by(self, walk: Minutes) -> Text {
   time = @outing.deadline.leave_by(walk) else return "too far"
   clock.format(time)
+}
+
+fn Card.turnarounds(self) -> Text {
+  List.filled_by(@outing.hike.shortcuts.size, index => @turnaround(index)).join("")
+}
+
+fn Card.turnaround(self, index: Size) -> Text {
+  shortcut = @outing.hike.shortcuts[index]
+  here = @outing.hike.junctions[shortcut.from].name
+  turn = @outlook.turnaround(index)
+  last_chance = @outing.deadline.leave_by(turn.taking.minutes)
+    else return wrap("{here}: {shortcut.name} is too far to be down in time.")
+
+  var text = ""
+  if not turn.saves_time() {
+    rival = if turn.otherwise.way.is_empty() {
+      "the whole route"
+    } else {
+      @names(turn.otherwise.way)
+    }
+
+    text = wrap("{here}: {shortcut.name} is no quicker than {rival}.")
+  } else if @outing.deadline.leave_by(turn.otherwise.minutes) is some(time) {
+    text = wrap("{here}: after {clock.format(time)} take {shortcut.name}.")
+    if not turn.otherwise.way.is_empty() {
+      text += wrap("Until then, {@names(turn.otherwise.way)} will do.", indent: 2)
+    }
+  } else {
+    text = wrap("{here}: always take {shortcut.name}.")
+  }
+
+  onward = turn.taking.way[1..]
+  and_then = if onward.is_empty() { "" } else { ", then take {@names(onward)}" }
+  destination = @outing.hike.junctions[shortcut.to].name
+  text + wrap("Last chance {clock.format(last_chance)}, to {destination}{and_then}.", indent: 2)
+}
+
+fn Card.names(self, way: Way) -> Text {
+  route = @outing.hike
+  names = way.map(index => {
+    shortcut = route.shortcuts[index]
+    "{shortcut.name} at {route.junctions[shortcut.from].name}"
+  })
+
+  names.join(" and ")
 }
 
 fn Card.small_print(self) -> Text {
