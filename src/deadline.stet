@@ -14,6 +14,10 @@ pub type Deadline {
 
 // Returns none if neither time is given, or if the spare minutes reach back into the day before.
 pub fn Deadline.from(dark: ClockTime?, last_bus: ClockTime?, spare: Minutes) -> Deadline? {
+  claim if result is some(due) {
+    due.dark == dark and due.last_bus == last_bus and due.spare == spare
+  }
+
   first = match (dark, last_bus) {
     (some(one), some(other)) => min(one, other)
     (some(only), none) | (none, some(only)) => only

@@ -30,9 +30,14 @@ pub type Outings {
   // When the group set out on the latest leg, in seconds since the start.
   pub readonly left: [Int; lane_count] = [0; lane_count],
 }
+  claim every member in @members {
+    every k in 0..lane_count { member.seconds[k] <= @slowest[k] }
+  }
 
 // Gathers the group at the start. Lane `k` plays trial `first_trial + k`.
 pub simd fn Outings.new(walkers: [Walker], seed: u32, first_trial: u32) -> Outings {
+  claim result.members.size == walkers.size
+
   var keys = [u32(0); lane_count]
   for k in 0..lane_count { keys[k] = luck.outing_key(seed, first_trial +% u32(k)) }
 
@@ -55,6 +60,15 @@ pub inline fn Outings.arrived(self, lane: Size) -> Int { @left[lane] + @slowest[
 
 // Takes the planned rest, walks the leg, and waits for the slowest.
 pub simd fn Outings.advance(edit self, leg: Leg) {
+  // The group doesn't leave until every member has arrived, and has had the whole rest.
+  claim every member in old @members {
+    every k in 0..lane_count {
+      @left[k] >= (old @left)[k] + member.seconds[k] + leg.rest * 60
+    }
+  }
+
+  claim @members.size == (old @members).size
+
   rest = i32(leg.rest * 60)
   for k in 0..lane_count { @left[k] += @slowest[k] + rest }
 
