@@ -38,8 +38,7 @@ fn Card.heading(self) -> Text {
 // Says what to do about a planned route that misses the share.
 fn Card.warning(self) -> Text {
   sets_out = @outing.start + @outing.hike.junctions[0].rest
-  if @outing.deadline.leave_by(@outlook.quickest(0).minutes) is some(latest)
-      and sets_out <= latest {
+  if @outing.deadline.leave_by(@outlook.quickest.minutes) is some(latest) and sets_out <= latest {
     "That's under {@on_time}%: be ready to take a shortcut."
   } else {
     "WARNING: no way down reaches {@on_time}%. Start earlier, or plan a shorter walk."
@@ -62,7 +61,7 @@ fn Card.timetable(self) -> Text {
       @arrival(at, 50),
       if at == 0 { "" } else { "{@arrival(at, 10)}-{@arrival(at, 90)}" },
       if junction.rest == 0 { "" } else { "{junction.rest}" },
-      if at < @outing.hike.sections.size { @leave_by(@outlook.whole_route(at)) } else { "" },
+      if at < @outing.hike.sections.size { @leave_by(@outlook.whole_route[at]) } else { "" },
     ])
   }
 
@@ -88,7 +87,7 @@ fn Card.turnarounds(self) -> Text {
 fn Card.turnaround(self, index: Size) -> Text {
   shortcut = @outing.hike.shortcuts[index]
   here = @outing.hike.junctions[shortcut.from].name
-  turn = @outlook.turnaround(index)
+  turn = @outlook.turnarounds[index]
   last_chance = @outing.deadline.leave_by(turn.taking.minutes)
     else return wrap("{here}: {shortcut.name} is too far to be down in time.")
 

@@ -1,6 +1,6 @@
 // What the trials say about a hike, in lengths of time. The card turns them into clock times.
 import ./clock { Minutes }
-import ./hike { Hike, Way }
+import ./hike { Hike, Shortcut, Way }
 import ./tally { Percent, Tally }
 import ./trials { Trials }
 
@@ -17,17 +17,23 @@ pub data Turnaround {
 
 pub fn Turnaround.saves_time(self) -> Bool { @taking.minutes < @otherwise.minutes }
 
-pub type Forecast {
-  route: Hike,
+// How long to allow for each way on from one junction.
+type Allowances = Map<Way, Minutes>
+
+pub data Forecast {
   // From the start to the end of each section, on the planned route.
-  pub readonly arrivals: List<Tally>,
-  // For each junction but the last, how long to allow for each way on from it.
-  allowances: List<Map<Way, Minutes>>,
+  arrivals: List<Tally>,
+  // For each junction but the last, how long to allow if the group takes no more shortcuts.
+  whole_route: List<Minutes>,
+  // The quickest way from the start.
+  quickest: Onward,
+  // One for each shortcut.
+  turnarounds: List<Turnaround>,
 }
 
 pub fn Forecast.new(route: Hike, sample: Trials, share: Percent) -> Forecast {
   var arrivals = List<Tally>()
-  var allowances = List.filled(route.sections.size, Map<Way, Minutes>())
+  var allowances: List<Allowances> = List.filled(route.sections.size, Map<Way, Minutes>())
   for way in route.ways() {
     legs = route.legs(way)
     times = sample.play(route.walkers, legs)
@@ -41,39 +47,40 @@ pub fn Forecast.new(route: Hike, sample: Trials, share: Percent) -> Forecast {
     }
   }
 
-  Forecast { route, arrivals, allowances }
+  Forecast {
+    arrivals,
+    whole_route: allowances.map(here => quickest_where(here, way => way.is_empty()).minutes),
+    quickest: quickest_where(allowances[0], _ => true),
+    turnarounds: find_turnarounds(route.shortcuts, allowances),
+  }
 }
 
-// How long to allow from a junction if the group takes no more shortcuts.
-pub fn Forecast.whole_route(self, junction: Size) -> Minutes {
-  @quickest_where(junction, way => way.is_empty()).minutes
-}
+fn find_turnarounds(shortcuts: [Shortcut], allowances: [Allowances]) -> List<Turnaround> {
+  by_shortcut = List.filled_by(shortcuts.size, index => {
+    quickest_where(allowances[shortcuts[index].from], way => way.first() == index)
+  })
 
-pub fn Forecast.quickest(self, junction: Size) -> Onward { @quickest_where(junction, _ => true) }
+  var turnarounds = List<Turnaround>()
+  for index, taking in by_shortcut {
+    here = shortcuts[index].from
+    var otherwise =
+      quickest_where(allowances[here], way => way.all(later => shortcuts[later].from > here))
+    for other, onward in by_shortcut {
+      if shortcuts[other].from == here and taking.minutes < onward.minutes < otherwise.minutes {
+        otherwise = onward
+      }
+    }
 
-pub fn Forecast.turnaround(self, shortcut: Size) -> Turnaround {
-  junction = @route.shortcuts[shortcut].from
-  taking = @quickest_by(shortcut)
-  var otherwise =
-    @quickest_where(junction, way => way.all(later => @route.shortcuts[later].from > junction))
-  for index, other in @route.shortcuts {
-    if other.from != junction { continue }
-    onward = @quickest_by(index)
-    if taking.minutes < onward.minutes < otherwise.minutes { otherwise = onward }
+    turnarounds.push(Turnaround { taking, otherwise })
   }
 
-  Turnaround { taking, otherwise }
-}
-
-fn Forecast.quickest_by(self, shortcut: Size) -> Onward {
-  @quickest_where(@route.shortcuts[shortcut].from, way => way.first() == shortcut)
+  turnarounds
 }
 
 // A tie goes to the way with fewer shortcuts.
-fn Forecast.quickest_where(self, junction: Size, is_wanted: fn(Way) -> Bool) -> Onward {
-  wanted = @allowances[junction]
-    .map((way, minutes) => Onward { way, minutes })
-    .filter(onward => is_wanted(onward.way))
+fn quickest_where(here: Allowances, is_wanted: fn(Way) -> Bool) -> Onward {
+  wanted =
+    here.filter_map((way, minutes) => if is_wanted(way) { Onward { way, minutes } } else { none })
   wanted.min_by(onward => (onward.minutes, onward.way.size))
     else panic("every trail from a junction is on some way")
 }

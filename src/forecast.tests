@@ -39,11 +39,11 @@ test "each time meets the share in plain runs, and a minute later doesn't" (
 
   var advice = List<(Size, Onward)>()
   for junction in 0..route.sections.size {
-    advice.push((junction, Onward { way: [], minutes: outlook.whole_route(junction) }))
+    advice.push((junction, Onward { way: [], minutes: outlook.whole_route[junction] }))
   }
 
   for index, shortcut in route.shortcuts {
-    turn = outlook.turnaround(index)
+    turn = outlook.turnarounds[index]
     expect turn.taking.way.first() == index and not turn.otherwise.way.has(index)
     advice.push((shortcut.from, turn.taking))
     advice.push((shortcut.from, turn.otherwise))
@@ -71,9 +71,9 @@ test "the group may pass a shortcut while a later one would do" {
     section Bus, 12 km
     """)
 
-  expect outlook.turnaround(0).otherwise.way == [1]
-  expect outlook.turnaround(1).otherwise.way == []
-  expect outlook.quickest(0).way == [0]
+  expect outlook.turnarounds[0].otherwise.way == [1]
+  expect outlook.turnarounds[1].otherwise.way == []
+  expect outlook.quickest.way == [0]
 }
 
 test "of a junction's shortcuts, the longest that saves time is due first" {
@@ -84,10 +84,10 @@ test "of a junction's shortcuts, the longest that saves time is due first" {
     section Bus, 12 km
     """)
 
-  expect outlook.turnaround(1).otherwise == Onward { way: [], minutes: outlook.whole_route(0) }
-  expect outlook.turnaround(0).otherwise == outlook.turnaround(1).taking
-  expect outlook.turnaround(0).saves_time() and outlook.turnaround(1).saves_time()
-  expect not outlook.turnaround(2).saves_time()
+  expect outlook.turnarounds[1].otherwise == Onward { way: [], minutes: outlook.whole_route[0] }
+  expect outlook.turnarounds[0].otherwise == outlook.turnarounds[1].taking
+  expect outlook.turnarounds[0].saves_time() and outlook.turnarounds[1].saves_time()
+  expect not outlook.turnarounds[2].saves_time()
 }
 
 test "one shortcut can lead to another" {
@@ -98,14 +98,14 @@ test "one shortcut can lead to another" {
     section Bus, 4 km
     """)
 
-  expect outlook.turnaround(0).taking.way == [0, 1]
+  expect outlook.turnarounds[0].taking.way == [0, 1]
 }
 
 test "a junction's time allows for a group that came by a steep shortcut" {
   level = "section Hut, 4 km\nsection Bus, 4 km"
   fresh = forecast_for(level)
   tired = forecast_for("shortcut Ridge, to Hut, 1 km, up 500 m, down 500 m\n{level}")
-  expect tired.whole_route(1) > fresh.whole_route(1) + 10
-  expect tired.whole_route(0) == fresh.whole_route(0)
+  expect tired.whole_route[1] > fresh.whole_route[1] + 10
+  expect tired.whole_route[0] == fresh.whole_route[0]
   expect tired.arrivals == fresh.arrivals
 }
