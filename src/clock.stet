@@ -26,5 +26,6 @@ pub fn whole_minutes(seconds: Int) -> Minutes {
   claim result == minutes_in_day or seconds <= result * 60
   claim seconds > (result - 1) * 60
 
-  (min(seconds, minutes_in_day * 60) + 59) / 60
+  // Vectors divide 32-bit numbers much faster than Ints.
+  Int(u32(min(seconds, minutes_in_day * 60) + 59) / 60)
 }

@@ -1,6 +1,6 @@
 // Plays many outings along one way, on all cores, and tallies their times.
 import parallel
-import ./clock { whole_minutes }
+import ./clock { Minutes, whole_minutes }
 import ./hike { Leg, Walker }
 import ./outings { Outings, lane_count }
 import ./tally { Tally }
@@ -36,7 +36,7 @@ pub fn Trials.play(self, walkers: [Walker], legs: [Leg]) -> List<LegTimes> {
   )
 }
 
-fn Trials.play_batch(
+simd fn Trials.play_batch(
   self,
   walkers: [Walker],
   legs: [Leg],
@@ -50,12 +50,16 @@ fn Trials.play_batch(
   for at, leg in legs {
     group.advance(leg)
     departures.push(group.left)
-    for k in 0..lanes_used { times[at].arrival.add(whole_minutes(group.arrived(k))) }
+    add_times(edit times[at].arrival, [0; lane_count], group, lanes_used)
   }
 
-  for at, left in departures {
-    for k in 0..lanes_used {
-      times[at].to_finish.add(whole_minutes(group.arrived(k) - left[k]))
-    }
-  }
+  for at, left in departures { add_times(edit times[at].to_finish, left, group, lanes_used) }
+}
+
+// Tallies the minutes from `since` until the group's arrival. Rounding them has a loop of its own
+// so that it's vectorized, which the counting can't be.
+inline fn add_times(edit times: Tally, since: [Int; lane_count], group: Outings, lanes_used: Int) {
+  var minutes: [Minutes; lane_count] = [0; lane_count]
+  for k in 0..lane_count { minutes[k] = whole_minutes(group.arrived(k) - since[k]) }
+  for time in minutes[..lanes_used] { times.add(time) }
 }
