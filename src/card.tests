@@ -34,6 +34,14 @@ test "the group moves at its slowest member's pace" {
     """
 }
 
+const grey_crag: [u8] = embed "../plans/grey-crag.txt"
+const grey_crag_card: [u8] = embed "../test/grey-crag.card"
+
+test "the example's card is the one that test/built.sh gets from real vectors" {
+  outing = plan.parse(grey_crag.utf8_lossy())
+  expect make(outing, Trials { count: 333, seed: 1 }, 95) == grey_crag_card.utf8_lossy()
+}
+
 test "a time on another day isn't shown as a time of this one" {
   card = card_for(level_walk.replace("Station, 3 km", each("Station, 60 km", "Station, 200 km")))
   expect card.contains("Station   next day  next day-next day")

@@ -158,6 +158,7 @@ fn Draft.finish(self) -> Plan {
   }
 
   if Deadline.from(@dark, @last_bus, @spare else 0) is some(due) and start < due.time {
+    // allow(slow-guard): a hike is built once.
     route = Hike {
       walkers: @walkers,
       junctions: @junctions,

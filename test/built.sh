@@ -1,0 +1,32 @@
+#!/bin/sh
+# Runs the built program, which unlike the tests uses real vector instructions.
+set -e
+here=$(dirname "$0")
+
+# src/card.tests gets this same card a lane at a time.
+"$PROGRAM" "$here/../plans/grey-crag.txt" --trials 333 > card
+diff "$here/grey-crag.card" card
+
+# Prints a plan with this many walkers and sections, where the first few sections have shortcuts.
+plan() {
+  echo "bus 20:00"
+  for i in $(seq "$1"); do echo "walker W$i, 4 km/h"; done
+  echo "start J0, 6:00"
+  for i in $(seq "$2"); do
+    if [ "$i" -le "$3" ]; then echo "shortcut Lane $i, to J$i, 0.1 km"; fi
+    echo "section J$i, 0.5 km, up 20 m"
+  done
+}
+
+# A coachload, in a million trials of each way.
+plan 50 30 3 > club.txt
+"$PROGRAM" club.txt --trials 1000000 > card
+grep -q "^The whole route is on time in 100% of trials.$" card
+grep -q "^50 walkers, 1,000,000 trials, seed 1.$" card
+"$PROGRAM" - --trials 1000000 < club.txt > again
+cmp card again
+
+# 13 shortcuts in a row make 8,192 ways, and one more would pass the limit.
+plan 10 13 13 > maze.txt
+"$PROGRAM" maze.txt --trials 500 > card
+test "$(grep -c ': after ..:.. take Lane' card)" -eq 13
