@@ -12,6 +12,7 @@ import ./trials { Trials }
 
 // In columns. This fits across an A6 card in 9-point type.
 const width = 50
+const indent = "  "
 
 type Card { outing: Plan, sample: Trials, on_time: Percent, outlook: Forecast }
 
@@ -103,7 +104,7 @@ fn Card.turnaround(self, index: Size) -> Text {
   } else if @outing.deadline.leave_by(turn.otherwise.minutes) is some(time) {
     text = wrap("{here}: after {clock.format(time)} take {shortcut.name}.")
     if not turn.otherwise.way.is_empty() {
-      text += wrap("Until then, {@names(turn.otherwise.way)} will do.", indent: 2)
+      text += indent + wrap("Until then, {@names(turn.otherwise.way)} will do.")
     }
   } else {
     text = wrap("{here}: always take {shortcut.name}.")
@@ -112,7 +113,7 @@ fn Card.turnaround(self, index: Size) -> Text {
   onward = turn.taking.way[1..]
   and_then = if onward.is_empty() { "" } else { ", then take {@names(onward)}" }
   destination = @outing.hike.junctions[shortcut.to].name
-  text + wrap("Last chance {clock.format(last_chance)}, to {destination}{and_then}.", indent: 2)
+  text + indent + wrap("Last chance {clock.format(last_chance)}, to {destination}{and_then}.")
 }
 
 fn Card.names(self, way: Way) -> Text {
@@ -134,12 +135,13 @@ fn Card.small_print(self) -> Text {
     + wrap("{walkers}, {@sample.count.with_noun("trial", "trials")}, seed {@sample.seed}.")
 }
 
-fn wrap(text: Str, indent: Size = 0) -> Text {
+// A line that runs on is indented, or a junction's name there would look like a new entry.
+fn wrap(text: Str) -> Text {
   lines = wrapping.at_spaces(
     printf.replace_control_chars(text),
-    F64(width - indent),
+    F64(width - indent.size),
     part => F64(unicode.display_width(part)),
   )
 
-  lines.map(line => "{" ".repeat(indent)}{line}\n").join("")
+  lines.join("\n{indent}") + "\n"
 }

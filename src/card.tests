@@ -76,6 +76,13 @@ test "a time names the later shortcuts that it counts on" {
   )
 }
 
+test "a line that runs on doesn't look like another junction's entry" {
+  card = card_with(
+    "shortcut The old lane, to Station, 3 km\nsection Gate, 1 km\nshortcut Steps, to Station, 0 km"
+  )
+  expect card.contains("Mühle: The old lane is no quicker than Steps at\n  Gate.\n")
+}
+
 test "a route that misses the share is warned of" {
   card = card_with("shortcut Lane, to Station, 1 km\nsection Far, 90 km")
   expect card.contains("That's under 95%: be ready to take a shortcut.")
