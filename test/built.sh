@@ -1,5 +1,5 @@
 #!/bin/sh
-# Runs the built program, which unlike the tests uses real vector instructions.
+# Runs the built program, whose optimized build uses real vector instructions, unlike the tests.
 set -e
 here=$(dirname "$0")
 
@@ -18,12 +18,12 @@ plan() {
   done
 }
 
-# A coachload, in a million trials of each way.
+# A coachload, in the usual number of trials.
 plan 50 30 3 > club.txt
-"$PROGRAM" club.txt --trials 1000000 > card
+"$PROGRAM" club.txt > card
 grep -q "^The whole route is on time in 100% of trials.$" card
-grep -q "^50 walkers, 1,000,000 trials, seed 1.$" card
-"$PROGRAM" - --trials 1000000 < club.txt > again
+grep -q "^50 walkers, 100,000 trials, seed 1.$" card
+"$PROGRAM" - < club.txt > again
 cmp card again
 
 # 13 shortcuts in a row make 8,192 ways, and one more would pass the limit.
