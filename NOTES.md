@@ -18,3 +18,21 @@
 4. Nobody is hurried for nothing: a minute later would miss that share.
 5. Bringing the deadline forward never makes a time on the card later.
 6. "In time" means both before dark and in time for the last bus.
+
+## Other rules
+- Arriving exactly at the deadline is on time. The card's percentage of trials on time rounds down.
+- The start and the deadline are on one day, and the clocks don't change. An arrival after midnight
+  is shown as "next day", and a time to leave on the day before as "too far". One that's just before
+  the start is shown, since it says how much earlier to set out.
+- Arrivals are for the planned route: the median, and the range from 10% to 90% of the trials.
+- A late group still takes its later rests in full. A shortcut skips the rests of the junctions that
+  it passes by, has none of its own, and keeps the one where it rejoins. A rest at the finish is
+  refused.
+- Every way ends at the same finish, so there's one bus.
+- Of several shortcuts at a junction, the slowest that saves time is due first, and each quicker one
+  once the last chance for the one before has passed. One that saves no time gets no turnaround time.
+- A hike that can't meet the share still gets its card, with a warning, and exit code 0.
+- A shortcut's destination matches a junction's name whatever its case.
+- A plan is refused if its shortcuts combine into more than 10,000 ways, or if a number is outside
+  these ranges: up to 200 km and 9,000 m for a section or a shortcut, 0.1 to 30 km/h, 1 to 5,000 m/h,
+  and tiring of up to 500%. A comma between digits is refused, since it also separates fields.
