@@ -1,4 +1,5 @@
 import ./plain
+import ./plain_forecast
 import ./plan
 import ./samples { any_hike }
 
@@ -55,6 +56,12 @@ test "each time meets the share in plain runs, and a minute later doesn't" (
     // For a day or more, the card gives no time.
     expect minutes == 1440 or meets_share(route, sample, share, junction, way, minutes)
   }
+}
+
+test "the forecast is the plain one" (size: u8, count: u8, share: Percent, seed: u32) {
+  route = any_hike(size)
+  sample = Trials { count: 1 + Int(count) % 70, seed }
+  expect Forecast(route, sample, share) == plain_forecast.make(route, sample, share)
 }
 
 fn forecast_for(route: Str) -> Forecast {

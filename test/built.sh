@@ -7,6 +7,10 @@ here=$(dirname "$0")
 "$PROGRAM" "$here/../plans/grey-crag.txt" --trials 333 > card
 diff "$here/grey-crag.card" card
 
+# This card came from playing every trial in full along each of the 364 ways.
+"$PROGRAM" "$here/../plans/big-club.txt" > card
+diff "$here/big-club.card" card
+
 # Prints a plan with this many walkers and sections, where the first few sections have shortcuts.
 plan() {
   echo "bus 20:00"

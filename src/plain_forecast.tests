@@ -1,0 +1,68 @@
+// The plain forecast, which plays every trial along every way, one outing at a time.
+import ./clock { Minutes }
+import ./forecast { Forecast, Onward, Turnaround }
+import ./hike { Hike, Shortcut, Way }
+import ./plain
+import ./tally { Percent, Tally }
+import ./trials { Trials }
+
+// How long to allow for each way on from one junction.
+type Allowances = Map<Way, Minutes>
+
+fn minutes_in(seconds: Int) -> Minutes { Minutes(min(seconds.ceil_div(60), 1440)) }
+
+pub fn make(route: Hike, sample: Trials, share: Percent) -> Forecast {
+  var arrivals = route.sections.map(_ => Tally())
+  var allowances: List<Allowances> = List.filled(route.sections.size, Map<Way, Minutes>())
+  for way in route.ways() {
+    legs = route.legs(way)
+    runs = List.filled_by(sample.count, n => plain.play(route.walkers, legs, sample.seed, u32(n)))
+    for at, leg in legs {
+      if way.is_empty() {
+        for run in runs { arrivals[at].add(minutes_in(run[at].last_arrival())) }
+      }
+
+      times = runs.map(run => minutes_in(run[legs.size - 1].last_arrival() - run[at].left)).sorted()
+      ahead = way.filter(shortcut => route.shortcuts[shortcut].from >= leg.from)
+      edit allowance = allowances[leg.from].get_or_insert(ahead, 0)
+      allowance = max(allowance, times[(sample.count * share).ceil_div(100) - 1])
+    }
+  }
+
+  Forecast {
+    arrivals,
+    whole_route: allowances.map(here => quickest_where(here, way => way.is_empty()).minutes),
+    quickest: quickest_where(allowances[0], _ => true),
+    turnarounds: find_turnarounds(route.shortcuts, allowances),
+  }
+}
+
+fn find_turnarounds(shortcuts: [Shortcut], allowances: [Allowances]) -> List<Turnaround> {
+  by_shortcut = List.filled_by(shortcuts.size, index => {
+    quickest_where(allowances[shortcuts[index].from], way => way.first() == index)
+  })
+
+  var turnarounds = List<Turnaround>()
+  for index, taking in by_shortcut {
+    here = shortcuts[index].from
+    var otherwise =
+      quickest_where(allowances[here], way => way.all(later => shortcuts[later].from > here))
+    for other, onward in by_shortcut {
+      if shortcuts[other].from == here and taking.minutes < onward.minutes < otherwise.minutes {
+        otherwise = onward
+      }
+    }
+
+    turnarounds.push(Turnaround { taking, otherwise })
+  }
+
+  turnarounds
+}
+
+// A tie goes to the way with fewer shortcuts.
+fn quickest_where(here: Allowances, is_wanted: fn(Way) -> Bool) -> Onward {
+  wanted =
+    here.filter_map((way, minutes) => if is_wanted(way) { Onward { way, minutes } } else { none })
+  wanted.min_by(onward => (onward.minutes, onward.way.size))
+    else panic("every trail from a junction is on some way")
+}
