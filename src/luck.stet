@@ -11,19 +11,22 @@ const seconds_between_holdups: F32 = 20.0 * 3600.0
 const longest_holdup: F32 = 15.0 * 60.0
 
 // MurmurHash3's finalizer, which needs only 32-bit vector instructions.
-inline fn mix(value: u32) -> u32 {
-  once = (value ^ (value >> 16)) *% 0x85eb_ca6b
-  twice = (once ^ (once >> 13)) *% 0xc2b2_ae35
-  twice ^ (twice >> 16)
+inline fn mix(value: u32) -> u32 { fold(scramble(fold(value))) }
+
+// `fold(a ^ b)` is `fold(a) ^ fold(b)`, so each side can be folded ahead of time.
+pub inline fn fold(value: u32) -> u32 { value ^ (value >> 16) }
+
+inline fn scramble(value: u32) -> u32 {
+  once = value *% 0x85eb_ca6b
+  (once ^ (once >> 13)) *% 0xc2b2_ae35
 }
 
 // No two trials of a seed have the same key.
 pub inline fn outing_key(seed: u32, trial: u32) -> u32 { mix(mix(trial) +% mix(~seed)) }
 
-// `stage` and `walker` are the same in every lane, so a lane pays for just the outer `mix`.
-inline fn draw(outing: u32, stage: Int, walker: Size) -> u32 {
-  mix(outing ^ mix(mix(u32.wrap(stage)) +% u32.wrap(walker)))
-}
+inline fn salt(stage: Int, walker: Size) -> u32 { mix(mix(u32.wrap(stage)) +% u32.wrap(walker)) }
+
+inline fn draw(outing: u32, stage: Int, walker: Size) -> u32 { mix(outing ^ salt(stage, walker)) }
 
 // Adds the two low bytes like a pair of dice, so that factors near 1 are the likeliest.
 inline fn factor(bits: u32, spread: F32) -> F32 {
@@ -51,4 +54,37 @@ pub inline fn holdup(outing: u32, leg: Size, walker: Size, usual_seconds: F32) -
   roll = F32(i32(draw(outing, leg, walker) >> 16)) / 65_536.0
   seconds = (chance - roll) * (longest_holdup / chance)
   if roll < chance { seconds } else { 0.0 }
+}
+
+// The part of `on_leg` and `holdup` that's the same in every outing. Those two are the definitions,
+// and the lanes use this to get the same numbers in fewer steps.
+pub data Odds { folded_salt: u32, chance: F32, seconds_per_chance: F32 }
+
+pub fn Odds.new(leg: Size, walker: Size, usual_seconds: F32) -> Odds {
+  chance = usual_seconds / seconds_between_holdups
+  folded_salt = fold(salt(leg, walker))
+  seconds_per_chance = longest_holdup / chance
+  if chance == 0.0 or seconds_per_chance.is_finite() {
+    return Odds { folded_salt, chance, seconds_per_chance }
+  }
+
+  // The leg is so short that `holdup` overflows on a roll of 0. Years count the same as forever,
+  // and can be subtracted from each other.
+  Odds { folded_salt, chance: 1.0 / 65_536.0, seconds_per_chance: 1e13 }
+}
+
+pub data Luck { factor: F32, holdup: F32 }
+
+pub inline fn Odds.draw(self, folded_outing: u32) -> Luck {
+  bits = scramble(folded_outing ^ @folded_salt)
+
+  // Setting the high bits subtracts 256, so this is one less than `factor`'s roll. Each mul_add
+  // rounds once, just where the definition does.
+  dice = fold(bits)
+  roll = F32(i32(dice & 0xff) + (i32(dice >> 8) | -256))
+  seconds = F32(i32(bits >> 16)).mul_add(-1.0 / 65_536.0, @chance) * @seconds_per_chance
+  Luck {
+    factor: 1.0 + roll.mul_add(leg_spread / 255.0, leg_spread / 255.0),
+    holdup: if seconds > 0.0 { seconds } else { 0.0 },
+  }
 }

@@ -48,3 +48,31 @@ test "one draw says nothing about another" {
     expect (agreement - 0.5).abs() < 0.015
   }
 }
+
+test "odds that were worked out ahead give the same luck" (
+  outing: u32,
+  leg: u8,
+  walker: u8,
+  whole_seconds: u16,
+) {
+  usual = each(F32(whole_seconds), F32(whole_seconds) * 1000.0, 0.0)
+  expect Odds(leg, walker, usual).draw(fold(outing))
+    == Luck { factor: on_leg(outing, leg, walker), holdup: holdup(outing, leg, walker, usual) }
+}
+
+test "odds give the same luck for every roll of the dice" {
+  odds = Odds(3, 4, 7200.0)
+  for outing in 0..20_000 {
+    expect odds.draw(fold(u32(outing))).factor == on_leg(u32(outing), 3, 4)
+  }
+}
+
+test "on a leg that's too short for a float, a holdup still lasts over a day" {
+  odds = Odds(0, 0, 1e-35)
+  unlucky = salt(0, 0)
+  expect holdup(unlucky, 0, 0, 1e-35) > 86_400.0 and odds.draw(fold(unlucky)).holdup > 86_400.0
+  for outing in 0..1000 {
+    expect min(odds.draw(fold(u32(outing))).holdup, 86_400.0)
+      == min(holdup(u32(outing), 0, 0, 1e-35), 86_400.0)
+  }
+}

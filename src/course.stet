@@ -1,0 +1,117 @@
+// A hike as the lanes need it. All that's the same in every outing is worked out once, here.
+import ./clock { minutes_in_day }
+import ./hike { Hike, Terrain }
+import ./luck { Luck, Odds }
+
+pub const lane_count = 32
+pub type Row = [F32; lane_count]
+
+// Whole seconds that are added up over a route, which may be too many for an F32.
+pub type WideRow = [F64; lane_count]
+
+// A stop of this many seconds takes away half of a walker's tiredness.
+pub const half_recovery: F32 = 20.0 * 60.0
+
+// As with Minutes, the largest stands for "a day or more".
+pub const longest_leg = F32(minutes_in_day * 60)
+
+// One walker's luck on one trail, in every lane.
+pub data LuckRow { factor: Row = [0.0; lane_count], holdup: Row = [0.0; lane_count] }
+
+pub inline fn LuckRow.lane(self, k: Size) -> Luck {
+  Luck { factor: @factor[k], holdup: @holdup[k] }
+}
+
+pub inline fn LuckRow.set(edit self, k: Size, drawn: Luck) {
+  @factor[k] = drawn.factor
+  @holdup[k] = drawn.holdup
+}
+
+// One walker on one trail.
+pub data Pace {
+  usual_seconds: F32,
+  odds: Odds,
+  // The share by which each meter of tiredness slows them.
+  slowing: F32,
+  // Apart from luck and rounding, they take `fresh_seconds + seconds_per_meter * tiredness`.
+  fresh_seconds: F32,
+  seconds_per_meter: F32,
+}
+
+// A section or a shortcut.
+pub data Trail {
+  from: Size,
+  to: Size,
+  climb: F32,
+  // The planned rests at either end, in seconds.
+  rest_before: F32,
+  rest_after: F32,
+  paces: List<Pace>,
+}
+
+pub data Course { walker_count: Size, sections: List<Trail>, shortcuts: List<Trail> }
+
+pub fn Course.new(route: Hike) -> Course {
+  section_count = route.sections.size
+  Course {
+    walker_count: route.walkers.size,
+    sections: List.filled_by(section_count, at => Trail(route, at, at, at + 1, route.sections[at])),
+    shortcuts: List.filled_by(route.shortcuts.size, index => {
+      shortcut = route.shortcuts[index]
+      Trail(route, section_count + index, shortcut.from, shortcut.to, shortcut.terrain)
+    }),
+  }
+}
+
+// `id` tells this trail's luck from that of the hike's other trails.
+fn Trail.new(route: Hike, id: Size, from: Size, to: Size, terrain: Terrain) -> Trail {
+  Trail {
+    from,
+    to,
+    climb: terrain.meters_up,
+    rest_before: F32(route.junctions[from].rest * 60),
+    rest_after: F32(route.junctions[to].rest * 60),
+    paces: List.filled_by(route.walkers.size, who => {
+      usual_seconds = route.walkers[who].usual_seconds(terrain)
+      slowing = route.walkers[who].tiring / (100.0 * 1000.0)
+      Pace {
+        usual_seconds,
+        odds: Odds(id, who, usual_seconds),
+        slowing,
+        fresh_seconds: usual_seconds * (1.0 + slowing * terrain.meters_up / 2.0),
+        seconds_per_meter: usual_seconds * slowing,
+      }
+    }),
+  }
+}
+
+// Tiredness is the meters of climbing that a walker hasn't recovered from. Those who come in early
+// recover while they wait, as well as during the rest. `ready` is `ready_after` for their last leg.
+pub inline fn recovered(tiredness: F32, seconds: F32, ready: F32) -> F32 {
+  tiredness * (half_recovery / (ready - seconds))
+}
+
+// The part of a recovery that the whole group shares. These are whole numbers, so they add exactly.
+pub inline fn ready_after(slowest: F32, rest: F32) -> F32 { slowest + (rest + half_recovery) }
+
+// One walker's whole seconds for a leg. Tiredness grows evenly along it, so its average is what it
+// is halfway.
+pub inline fn leg_seconds(
+  usual_seconds: F32,
+  slowing: F32,
+  tiredness_halfway: F32,
+  day_factor: F32,
+  drawn: Luck,
+) -> F32 {
+  walking = usual_seconds * (1.0 + slowing * tiredness_halfway) * day_factor * drawn.factor
+  smaller((walking + drawn.holdup).ceil(), longest_leg)
+}
+
+// Each of these is one instruction, whereas `min` and `max` take more to deal with NaN and -0.
+pub inline fn smaller(one: F32, other: F32) -> F32 {
+  if one < other { one } else { other }
+}
+
+pub inline fn larger(one: F32, other: F32) -> F32 {
+  if one > other { one } else { other }
+}

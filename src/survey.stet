@@ -1,0 +1,380 @@
+// Goes over each trail once, for a batch of outings, one in each SIMD lane. That plays the planned
+// route exactly, and bounds the time of every other way.
+//
+// A trail's luck is the same on every way, so ways differ only in how tired each walker is. The
+// survey keeps the least and the most that they could be, whichever way the group came.
+import ./course {
+  Course, LuckRow, Pace, Row, Trail, WideRow, half_recovery, lane_count, larger, leg_seconds,
+  longest_leg, ready_after, recovered, smaller,
+}
+import ./hike { Way }
+import ./luck
+
+// The bounds take fewer steps than the exact times do, and so round differently. Each is widened by
+// this share, which is 64 roundings where there are about 16.
+const slack: F32 = 1.0 / 262_144.0
+
+// The bounds aren't rounded up to whole seconds, which can change a wait by nearly a second.
+const slack_seconds: F32 = 1.25
+
+data Span { least: Row = [0.0; lane_count], most: Row = [0.0; lane_count] }
+data WideSpan { least: WideRow = [0.0; lane_count], most: WideRow = [0.0; lane_count] }
+
+const no_span = Span { least: [F32.infinity(); lane_count] }
+
+// One walker, in every lane. The tiredness is from when they set out on the latest section, and the
+// seconds are those that they took for it.
+type Member {
+  day_factor: Row = [0.0; lane_count],
+  tiredness: Row = [0.0; lane_count],
+  seconds: Row = [0.0; lane_count],
+  any_tiredness: Span = Span {},
+  any_seconds: Span = Span {},
+  needed_until: [u32; lane_count] = [0; lane_count],
+}
+
+// Bounds on the seconds from leaving each junction until the last member is down.
+pub type Bounds {
+  whole_route: List<WideSpan>,
+  // What taking each shortcut adds to that.
+  changes: List<WideSpan>,
+}
+
+pub inline fn Bounds.least(self, from: Size, way: Way) -> Row {
+  var sum = @whole_route[from].least
+  for taken in way {
+    for k in 0..lane_count { sum[k] += @changes[taken].least[k] }
+  }
+
+  narrow(sum)
+}
+
+pub inline fn Bounds.most(self, from: Size, way: Way) -> Row {
+  var sum = @whole_route[from].most
+  for taken in way {
+    for k in 0..lane_count { sum[k] += @changes[taken].most[k] }
+  }
+
+  narrow(sum)
+}
+
+// This is exact for any time under 194 days, and only the first day counts.
+inline fn narrow(wide: WideRow) -> Row {
+  var row = [F32(0); lane_count]
+  for k in 0..lane_count { row[k] = F32(wide[k]) }
+  row
+}
+
+// Can be played again and again, without allocating.
+pub type Survey {
+  pub readonly keys: [u32; lane_count] = [0; lane_count],
+  // On the planned route, the seconds from the start until the last member ends each section.
+  pub readonly arrivals: List<Row>,
+  pub readonly bounds: Bounds,
+  members: List<Member>,
+  // Each walker's seconds for the latest shortcut.
+  aside: List<Span>,
+  // For each junction that shortcuts rejoin at, how tired they leave each walker after its rest.
+  rejoining: List<List<Span>>,
+}
+
+pub fn Survey.new(trails: Course) -> Survey {
+  var rejoining = List.filled(trails.sections.size, List<Span>())
+  for shortcut in trails.shortcuts {
+    if shortcut.to < rejoining.size {
+      rejoining[shortcut.to] = List.filled(trails.walker_count, no_span)
+    }
+  }
+
+  Survey {
+    arrivals: List.filled(trails.sections.size, [F32(0); lane_count]),
+    bounds: Bounds {
+      whole_route: List.filled(trails.sections.size + 1, WideSpan {}),
+      changes: List.filled(trails.shortcuts.size, WideSpan {}),
+    },
+    members: List.filled(trails.walker_count, Member {}),
+    aside: List.filled(trails.walker_count, Span {}),
+    rejoining,
+  }
+}
+
+// From this junction on, the walker is never the one whom the group waits for, on any way.
+pub inline fn Survey.needed_until(self, who: Size, lane: Size) -> u32 {
+  @members[who].needed_until[lane]
+}
+
+// The group as a whole, after a section.
+type Progress { slowest: Row = [0.0; lane_count], any_slowest: Span = Span {}, climb: F32 = 0.0 }
+
+// Lane `k` plays trial `first_trial + k`.
+pub simd fn Survey.play(edit self, trails: Course, seed: u32, first_trial: u32) {
+  // If no shortcut rejoins, there's only one way to each junction, and nothing to bound.
+  has_one_approach = @rejoining.all(joining => joining.is_empty())
+  finish = u32(trails.sections.size)
+  @gather(seed, first_trial)
+
+  var folded = [u32(0); lane_count], elapsed = [F32(0); lane_count]
+  for k in 0..lane_count { folded[k] = luck.fold(@keys[k]) }
+
+  var group = Progress {}, next: Size = 0
+  for at, section in trails.sections {
+    group = if has_one_approach {
+      @walk_only_way(section, group, folded)
+    } else {
+      @walk_section(section, group, folded)
+    }
+
+    for k in 0..lane_count { elapsed[k] += section.rest_before + group.slowest[k] }
+    @arrivals[at] = elapsed
+    @bounds.whole_route[at] = whole_seconds(group.any_slowest, section.rest_after)
+
+    while next < trails.shortcuts.size and trails.shortcuts[next].from == at {
+      shortcut = trails.shortcuts[next]
+      @bounds.changes[next] = whole_seconds(@walk_shortcut(shortcut, folded), shortcut.rest_after)
+      next += 1
+    }
+  }
+
+  stop = Stop(group.any_slowest, 0.0)
+  for edit member in @members {
+    stop.note_need(member.any_seconds, finish, edit member.needed_until)
+    if has_one_approach { member.needed_until = [finish; lane_count] }
+  }
+
+  @bounds.add_up(trails)
+}
+
+inline fn Survey.gather(edit self, seed: u32, first_trial: u32) {
+  var keys = [u32(0); lane_count], conditions = [F32(0); lane_count]
+  for k in 0..lane_count {
+    keys[k] = luck.outing_key(seed, first_trial +% u32(k))
+    conditions[k] = luck.conditions(keys[k])
+  }
+
+  @keys = keys
+  for who, edit member in @members {
+    member = Member {}
+    for k in 0..lane_count {
+      member.day_factor[k] = conditions[k] * luck.form(keys[k], who)
+    }
+  }
+}
+
+// Takes the rest, walks the section and waits for the slowest, both on the planned route and after
+// any other approach.
+inline fn Survey.walk_section(
+  edit self,
+  section: Trail,
+  before: Progress,
+  folded: [u32; lane_count],
+) -> Progress {
+  ready = before.ready(section)
+  stop = Stop(before.any_slowest, section.rest_before)
+  junction = u32(section.from)
+  edit joining = @rejoining[section.from]
+  paces = section.paces[..@members.size]
+  var slowest = [F32(0); lane_count], any_slowest = Span {}
+  for who, edit member in @members {
+    stop.note_need(member.any_seconds, junction, edit member.needed_until)
+    var tiredness = stop.recover(member.any_tiredness, before.climb, member.any_seconds)
+    if not joining.is_empty() {
+      tiredness.widen(joining[who])
+      joining[who] = no_span
+    }
+
+    drawn = draw(paces[who], folded)
+    seconds = bound(paces[who], tiredness, member.day_factor, drawn)
+    member.any_tiredness = tiredness
+    member.any_seconds = seconds
+    any_slowest.wait_for(seconds)
+    member.walk(paces[who], drawn, ready, before.climb, section.climb, edit slowest)
+  }
+
+  Progress { slowest, any_slowest: any_slowest.with_slack(), climb: section.climb }
+}
+
+// The same, in half the steps, where the planned route is the only approach.
+inline fn Survey.walk_only_way(
+  edit self,
+  section: Trail,
+  before: Progress,
+  folded: [u32; lane_count],
+) -> Progress {
+  ready = before.ready(section)
+  paces = section.paces[..@members.size]
+  var slowest = [F32(0); lane_count]
+  for who, edit member in @members {
+    drawn = draw(paces[who], folded)
+    member.walk(paces[who], drawn, ready, before.climb, section.climb, edit slowest)
+    member.any_tiredness = Span { least: member.tiredness, most: member.tiredness }
+  }
+
+  Progress { slowest, any_slowest: Span { least: slowest, most: slowest }, climb: section.climb }
+}
+
+// Bounds the slowest's seconds for a shortcut from the start of the latest section.
+inline fn Survey.walk_shortcut(edit self, shortcut: Trail, folded: [u32; lane_count]) -> Span {
+  paces = shortcut.paces[..@members.size]
+  edit aside = @aside[..@members.size]
+  var slowest = Span {}
+  for who, member in @members {
+    seconds = bound(paces[who], member.any_tiredness, member.day_factor, draw(paces[who], folded))
+    aside[who] = seconds
+    slowest.wait_for(seconds)
+  }
+
+  slowest = slowest.with_slack()
+  stop = Stop(slowest, shortcut.rest_after)
+  after = u32(shortcut.from + 1)
+  for who, edit member in @members {
+    stop.note_need(aside[who], after, edit member.needed_until)
+    if shortcut.to < @rejoining.size {
+      @rejoining[shortcut.to][who].widen(
+        stop.recover(member.any_tiredness, shortcut.climb, aside[who])
+      )
+    }
+  }
+
+  slowest
+}
+
+inline fn Progress.ready(self, next: Trail) -> Row {
+  var ready = [F32(0); lane_count]
+  for k in 0..lane_count { ready[k] = ready_after(@slowest[k], next.rest_before) }
+  ready
+}
+
+// Recovers from the last section of the planned route, and walks the next.
+inline fn Member.walk(
+  edit self,
+  pace: Pace,
+  drawn: LuckRow,
+  ready: Row,
+  last_climb: F32,
+  climb: F32,
+  edit slowest: Row,
+) {
+  var tiredness = [F32(0); lane_count], seconds = [F32(0); lane_count]
+  for k in 0..lane_count {
+    tiredness[k] = recovered(@tiredness[k] + last_climb, @seconds[k], ready[k])
+    halfway = tiredness[k] + climb / 2.0
+    seconds[k] =
+      leg_seconds(pace.usual_seconds, pace.slowing, halfway, @day_factor[k], drawn.lane(k))
+    slowest[k] = larger(slowest[k], seconds[k])
+  }
+
+  @tiredness = tiredness
+  @seconds = seconds
+}
+
+inline fn draw(pace: Pace, folded: [u32; lane_count]) -> LuckRow {
+  var drawn = LuckRow {}
+  for k in 0..lane_count { drawn.set(k, pace.odds.draw(folded[k])) }
+  drawn
+}
+
+// The seconds for a trail at the least and at the most tiredness.
+inline fn bound(pace: Pace, tiredness: Span, day_factor: Row, drawn: LuckRow) -> Span {
+  var seconds = Span {}
+  for k in 0..lane_count {
+    factor = day_factor[k] * drawn.factor[k]
+    fresh = factor.mul_add(pace.fresh_seconds, drawn.holdup[k])
+    per_meter = factor * pace.seconds_per_meter
+    seconds.least[k] = per_meter.mul_add(tiredness.least[k], fresh)
+    seconds.most[k] = per_meter.mul_add(tiredness.most[k], fresh)
+  }
+
+  seconds
+}
+
+inline fn Span.wait_for(edit self, seconds: Span) {
+  for k in 0..lane_count {
+    @least[k] = larger(@least[k], seconds.least[k])
+    @most[k] = larger(@most[k], seconds.most[k])
+  }
+}
+
+inline fn Span.widen(edit self, other: Span) {
+  for k in 0..lane_count {
+    @least[k] = smaller(@least[k], other.least[k])
+    @most[k] = larger(@most[k], other.most[k])
+  }
+}
+
+// Only the least is cut off at a day. Cutting off both ends of a wait could only shorten it.
+inline fn Span.with_slack(self) -> Span {
+  var wider = Span {}
+  for k in 0..lane_count {
+    wider.least[k] = smaller(@least[k] * (1.0 - slack) - F32.epsilon(), longest_leg)
+    wider.most[k] = @most[k] * (1.0 + slack) + F32.epsilon()
+  }
+
+  wider
+}
+
+// A regrouping, with bounds on `ready_after`, and its value for someone who doesn't wait at all.
+type Stop { ready: Span, unwaited: F32 }
+
+inline fn Stop.new(slowest: Span, rest: F32) -> Stop {
+  var ready = Span {}
+  for k in 0..lane_count {
+    ready.least[k] = ready_after(slowest.least[k], rest - slack_seconds)
+    ready.most[k] = ready_after(slowest.most[k], rest + slack_seconds)
+  }
+
+  Stop { ready, unwaited: ready_after(0.0, rest) }
+}
+
+// A walker who needn't have waited may have been the slowest.
+inline fn Stop.note_need(self, seconds: Span, junction: u32, edit needed_until: [u32; lane_count]) {
+  for k in 0..lane_count {
+    has_waited = @ready.least[k] - seconds.most[k] > @unwaited
+    needed_until[k] = if has_waited { needed_until[k] } else { junction }
+  }
+}
+
+// The least tired walker is also the earliest in, and so the one who recovers most.
+inline fn Stop.recover(self, tiredness: Span, climb: F32, seconds: Span) -> Span {
+  (low, high) = (half_recovery * (1.0 - slack), half_recovery * (1.0 + slack))
+  var after = Span {}
+  for k in 0..lane_count {
+    after.least[k] =
+      tiredness.least[k].mul_add(low, climb * low) / (@ready.most[k] - seconds.least[k])
+    after.most[k] = tiredness.most[k].mul_add(high, climb * high)
+      / larger(@ready.least[k] - seconds.most[k], @unwaited)
+  }
+
+  after
+}
+
+// The time for a trail, and for the rest that follows it.
+inline fn whole_seconds(slowest: Span, rest: F32) -> WideSpan {
+  var whole = WideSpan {}
+  for k in 0..lane_count {
+    whole.least[k] = F64(slowest.least[k].ceil() + rest)
+    whole.most[k] = F64(smaller(slowest.most[k].ceil(), longest_leg) + rest)
+  }
+
+  whole
+}
+
+// Until now, each item has had just its own trail's time.
+inline fn Bounds.add_up(edit self, trails: Course) {
+  var sum = WideSpan {}
+  for edit section in reverse @whole_route {
+    for k in 0..lane_count {
+      sum.least[k] += section.least[k]
+      sum.most[k] += section.most[k]
+    }
+
+    section = sum
+  }
+
+  for index, edit change in @changes {
+    from = @whole_route[trails.shortcuts[index].from]
+    to = @whole_route[trails.shortcuts[index].to]
+    for k in 0..lane_count { sum.least[k] = change.least[k] + to.least[k] - from.least[k] }
+    for k in 0..lane_count { sum.most[k] = change.most[k] + to.most[k] - from.most[k] }
+    change = sum
+  }
+}
