@@ -38,14 +38,17 @@ pub data Pace {
   seconds_per_meter: F32,
 }
 
+pub type RestSeconds = F32 where 0.0 <= it <= longest_leg
+
 // A section or a shortcut.
 pub data Trail {
+  id: Size,  // Tells this trail's luck from that of the hike's other trails.
   from: Size,
   to: Size,
   climb: F32,
   // The planned rests at either end, in seconds.
-  rest_before: F32,
-  rest_after: F32,
+  rest_before: RestSeconds,
+  rest_after: RestSeconds,
   paces: List<Pace>,
 }
 
@@ -63,14 +66,14 @@ pub fn Course.new(route: Hike) -> Course {
   }
 }
 
-// `id` tells this trail's luck from that of the hike's other trails.
 fn Trail.new(route: Hike, id: Size, from: Size, to: Size, terrain: Terrain) -> Trail {
   Trail {
+    id,
     from,
     to,
     climb: terrain.meters_up,
-    rest_before: F32(route.junctions[from].rest * 60),
-    rest_after: F32(route.junctions[to].rest * 60),
+    rest_before: RestSeconds(route.junctions[from].rest * 60),
+    rest_after: RestSeconds(route.junctions[to].rest * 60),
     paces: List.filled_by(route.walkers.size, who => {
       usual_seconds = route.walkers[who].usual_seconds(terrain)
       slowing = route.walkers[who].tiring / (100.0 * 1000.0)

@@ -1,11 +1,9 @@
 // What the trials say about a hike, in lengths of time. The card turns them into clock times.
 import ./clock { Minutes }
 import ./hike { Hike, Shortcut, Way }
+import ./quickest { Choice, Onward }
 import ./tally { Percent, Tally }
 import ./trials { Trials }
-
-// A way on from a junction, and how long to allow for it to meet the share.
-pub data Onward { way: Way, minutes: Minutes }
 
 pub data Turnaround {
   // The quickest way down that begins with the shortcut.
@@ -16,9 +14,6 @@ pub data Turnaround {
 }
 
 pub fn Turnaround.saves_time(self) -> Bool { @taking.minutes < @otherwise.minutes }
-
-// How long to allow for each way on from one junction.
-type Allowances = Map<Way, Minutes>
 
 pub data Forecast {
   // From the start to the end of each section, on the planned route.
@@ -31,40 +26,69 @@ pub data Forecast {
   turnarounds: List<Turnaround>,
 }
 
-pub fn Forecast.new(route: Hike, sample: Trials, share: Percent) -> Forecast {
-  var arrivals = List<Tally>()
-  var allowances: List<Allowances> = List.filled(route.sections.size, Map<Way, Minutes>())
-  for way in route.ways() {
-    legs = route.legs(way)
-    times = sample.play(route.walkers, legs)
-    if way.is_empty() { arrivals = times.map(leg => leg.arrival) }
+// Why the quickest of some ways is wanted. Each holds a junction, but `taking` holds a shortcut.
+type Purpose = from_start | whole_route(Size) | staying(Size) | taking(Size)
 
-    // How tired the group is depends on how it got here, so allow for the worst approach.
-    for at, leg in legs {
-      ahead = way.filter(shortcut => route.shortcuts[shortcut].from >= leg.from)
-      edit allowance = allowances[leg.from].get_or_insert(ahead, 0)
-      allowance = max(allowance, times[at].to_finish.percentile(share))
-    }
-  }
+type Answers = Map<Purpose, Onward>
+
+pub fn Forecast.new(route: Hike, sample: Trials, share: Percent) -> Forecast {
+  ways = route.ways()
+  choices = list_choices(route, ways)
+  found = quickest.find(route, ways, choices.values(), sample, share)
+  var answers = Map<Purpose, Onward>()
+  for at, purpose in choices.keys() { answers[purpose] = found.quickest[at] }
 
   Forecast {
-    arrivals,
-    whole_route: allowances.map(here => quickest_where(here, way => way.is_empty()).minutes),
-    quickest: quickest_where(allowances[0], _ => true),
-    turnarounds: find_turnarounds(route.shortcuts, allowances),
+    whole_route: List.filled_by(
+      route.sections.size,
+      at => answer(answers, :whole_route(at)).minutes,
+    ),
+    quickest: answer(answers, :from_start),
+    turnarounds: find_turnarounds(route.shortcuts, answers),
+    arrivals: found.arrivals,
   }
 }
 
-fn find_turnarounds(shortcuts: [Shortcut], allowances: [Allowances]) -> List<Turnaround> {
-  by_shortcut = List.filled_by(shortcuts.size, index => {
-    quickest_where(allowances[shortcuts[index].from], way => way.first() == index)
-  })
+// Lists them in the order of their junctions.
+fn list_choices(route: Hike, ways: [Way]) -> Map<Purpose, Choice> {
+  var choices = Map<Purpose, Choice>(), next: Size = 0
+  choices[:from_start] = choice_where(0, ways, _ => true)
+  for here in 0..route.sections.size {
+    choices[:whole_route(here)] = Choice { from: here, ways: [0] }
+    first = next
+    while next < route.shortcuts.size and route.shortcuts[next].from == here {
+      choices[:taking(next)] = choice_where(here, ways, way => way.first() == next)
+      next += 1
+    }
+
+    if next > first {
+      choices[:staying(here)] = choice_where(here, ways, way => way.is_empty() or way[0] >= next)
+    }
+  }
+
+  choices
+}
+
+fn choice_where(from: Size, ways: [Way], is_wanted: fn(Way) -> Bool) -> Choice {
+  var wanted = List<Size>()
+  for at, way in ways {
+    if is_wanted(way) { wanted.push(at) }
+  }
+
+  Choice { from, ways: wanted }
+}
+
+fn answer(answers: Answers, purpose: Purpose) -> Onward {
+  answers.get(purpose) else panic("every purpose has a choice")
+}
+
+fn find_turnarounds(shortcuts: [Shortcut], answers: Answers) -> List<Turnaround> {
+  by_shortcut = List.filled_by(shortcuts.size, index => answer(answers, :taking(index)))
 
   var turnarounds = List<Turnaround>()
   for index, taking in by_shortcut {
     here = shortcuts[index].from
-    var otherwise =
-      quickest_where(allowances[here], way => way.all(later => shortcuts[later].from > here))
+    var otherwise = answer(answers, :staying(here))
     for other, onward in by_shortcut {
       if shortcuts[other].from == here and taking.minutes < onward.minutes < otherwise.minutes {
         otherwise = onward
@@ -75,12 +99,4 @@ fn find_turnarounds(shortcuts: [Shortcut], allowances: [Allowances]) -> List<Tur
   }
 
   turnarounds
-}
-
-// A tie goes to the way with fewer shortcuts.
-fn quickest_where(here: Allowances, is_wanted: fn(Way) -> Bool) -> Onward {
-  wanted =
-    here.filter_map((way, minutes) => if is_wanted(way) { Onward { way, minutes } } else { none })
-  wanted.min_by(onward => (onward.minutes, onward.way.size))
-    else panic("every trail from a junction is on some way")
 }

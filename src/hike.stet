@@ -50,6 +50,11 @@ pub fn Hike.ways(self) -> List<Way> {
   ways
 }
 
+// The junction from which a way keeps to the planned route.
+pub fn Hike.rejoins_at(self, way: Way) -> Size {
+  if way.last() is some(taken) { @shortcuts[taken].to } else { 0 }
+}
+
 // A stretch that's walked without regrouping, and the rest that comes before it.
 pub data Leg {
   id: Size,  // Tells this leg's luck from that of the hike's other legs.

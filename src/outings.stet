@@ -1,105 +1,101 @@
 // Plays a batch of outings side by side, one in each SIMD lane. plain.tests plays one at a time.
-import ./clock { minutes_in_day }
-import ./hike { Leg, Walker }
-import ./luck
-
-pub const lane_count = 32
-
-// A stop of this many seconds takes away half of a walker's tiredness.
-const half_recovery: F32 = 20.0 * 60.0
-
-// As with Minutes, the largest stands for "a day or more".
-const longest_leg = minutes_in_day * 60
-type LegSeconds = i32 where 0 <= it <= longest_leg
+import ./cast { Cast, Seat, Stride }
+import ./course { Row, Trail, WideRow, lane_count, larger, leg_seconds, ready_after, recovered }
 
 // One walker, in every lane.
 type Member {
-  walker: Walker,
-  day_factor: [F32; lane_count],
-  // The meters of climbing that they haven't recovered from.
-  tiredness: [F32; lane_count] = [0.0; lane_count],
-  // How long they took for the latest leg.
-  seconds: [LegSeconds; lane_count] = [0; lane_count],
+  // The meters of climbing that they hadn't recovered from as they set out on the latest leg.
+  tiredness: Row = [0.0; lane_count],
+  // How long they took for it.
+  seconds: Row = [0.0; lane_count],
 }
 
 // The group at a junction, in every lane.
 pub type Outings {
-  keys: [u32; lane_count],
-  members: List<Member>,
-  slowest: [LegSeconds; lane_count] = [0; lane_count],
+  members: List<Member> = [],
+  slowest: Row = [0.0; lane_count],
+  climb: F32 = 0.0,
   // When the group set out on the latest leg, in seconds since the start.
-  pub readonly left: [Int; lane_count] = [0; lane_count],
+  pub readonly left: WideRow = [0.0; lane_count],
 }
+  claim every k in 0..lane_count { @left[k] >= 0.0 and @slowest[k] >= 0.0 }
   claim every member in @members {
     every k in 0..lane_count { member.seconds[k] <= @slowest[k] }
   }
 
-// Gathers the group at the start. Lane `k` plays trial `first_trial + k`.
-pub simd fn Outings.new(walkers: [Walker], seed: u32, first_trial: u32) -> Outings {
-  claim result.members.size == walkers.size
+pub fn Outings.new() -> Outings { Outings {} }
 
-  var keys = [u32(0); lane_count]
-  for k in 0..lane_count { keys[k] = luck.outing_key(seed, first_trial +% u32(k)) }
-
-  var members = List<Member>()
-  members.reserve(walkers.size)
-  for index, walker in walkers {
-    var day_factor = [F32(0); lane_count]
-    for k in 0..lane_count {
-      day_factor[k] = luck.conditions(keys[k]) * luck.form(keys[k], index)
-    }
-
-    members.push(Member { walker, day_factor })
-  }
-
-  Outings { keys, members }
+// Gathers the group at the start.
+pub fn Outings.start(edit self, walkers: Cast) {
+  @members.clear()
+  @members.grow_to(walkers.seats.size, Member {})
+  @slowest = [0.0; lane_count]
+  @climb = 0.0
+  @left = [0.0; lane_count]
 }
 
 // When the last member reached this junction, in seconds since the start.
-pub inline fn Outings.arrived(self, lane: Size) -> Int { @left[lane] + @slowest[lane] }
+pub inline fn Outings.arrived(self, lane: Size) -> F64 { @left[lane] + F64(@slowest[lane]) }
 
-// Takes the planned rest, walks the leg, and waits for the slowest.
-pub simd fn Outings.advance(edit self, leg: Leg) {
+// Takes the planned rest, walks the section, and waits for the slowest.
+pub simd fn Outings.advance(edit self, walkers: Cast, section: Trail) {
   // The group doesn't leave until every member has arrived, and has had the whole rest.
-  claim every member in old @members {
+  tested claim every member in old @members {
     every k in 0..lane_count {
-      @left[k] >= (old @left)[k] + member.seconds[k] + leg.rest * 60
+      @left[k] >= (old @left)[k] + F64(larger(member.seconds[k], 0.0) + section.rest_before)
     }
   }
 
-  claim @members.size == (old @members).size
+  var ready = [F32(0); lane_count], slowest = [F32(0); lane_count]
+  for k in 0..lane_count {
+    ready[k] = ready_after(@slowest[k], section.rest_before)
+    @left[k] += F64(@slowest[k] + section.rest_before)
+  }
 
-  rest = i32(leg.rest * 60)
-  for k in 0..lane_count { @left[k] += @slowest[k] + rest }
-
-  var slowest: [LegSeconds; lane_count] = [0; lane_count]
-  for index, edit member in @members {
-    member.recover(@slowest, rest)
-    member.walk(leg, @keys, index)
-    for k in 0..lane_count { slowest[k] = max(slowest[k], member.seconds[k]) }
+  strides = walkers.strides[section.id][..]
+  seats = walkers.seats[..strides.size]
+  last_climb = @climb
+  @members.truncate(strides.size)
+  for at, edit member in @members {
+    for k in 0..lane_count {
+      member.tiredness[k] = recovered(member.tiredness[k] + last_climb, member.seconds[k], ready[k])
+      member.seconds[k] = walk(seats[at], strides[at], k, member.tiredness[k], section.climb)
+      slowest[k] = larger(slowest[k], member.seconds[k])
+    }
   }
 
   @slowest = slowest
+  @climb = section.climb
 }
 
-// Those who came in early have recovered while they waited, as well as during the rest.
-inline fn Member.recover(edit self, slowest: [LegSeconds; lane_count], rest: LegSeconds) {
-  for k in 0..lane_count {
-    stopped = F32(slowest[k] - @seconds[k] + rest)
-    @tiredness[k] *= half_recovery / (half_recovery + stopped)
+// Becomes what `others` would be, had they taken this shortcut in place of their latest section.
+pub simd fn Outings.turn_off(edit self, others: Outings, walkers: Cast, shortcut: Trail) {
+  strides = walkers.strides[shortcut.id][..]
+  seats = walkers.seats[..strides.size]
+  rested = others.members[..strides.size]
+  @members.truncate(strides.size)
+  @members.grow_to(strides.size, Member {})
+  var slowest = [F32(0); lane_count]
+  for at, edit member in @members {
+    for k in 0..lane_count {
+      member.tiredness[k] = rested[at].tiredness[k]
+      member.seconds[k] = walk(seats[at], strides[at], k, member.tiredness[k], shortcut.climb)
+      slowest[k] = larger(slowest[k], member.seconds[k])
+    }
   }
+
+  @slowest = slowest
+  @climb = shortcut.climb
+  @left = others.left
 }
 
-inline fn Member.walk(edit self, leg: Leg, keys: [u32; lane_count], index: Size) {
-  usual = @walker.usual_seconds(leg.terrain)
-  climb = leg.terrain.meters_up
-  slowing_per_meter = @walker.tiring / (100.0 * 1000.0)
-  for k in 0..lane_count {
-    // Tiredness grows evenly along the leg, so its average is what it is halfway.
-    slowing = 1.0 + slowing_per_meter * (@tiredness[k] + climb / 2.0)
-    walking = usual * slowing * @day_factor[k] * luck.on_leg(keys[k], leg.id, index)
-    seconds = walking + luck.holdup(keys[k], leg.id, index, usual)
-    @seconds[k] = i32(seconds.ceil().to_int_clamped(0, longest_leg))
-    @tiredness[k] += climb
-  }
+inline fn walk(seat: Seat, stride: Stride, k: Size, tiredness: F32, climb: F32) -> F32 {
+  halfway = tiredness + climb / 2.0
+  leg_seconds(
+    stride.usual_seconds[k],
+    seat.slowing[k],
+    halfway,
+    seat.day_factor[k],
+    stride.drawn.lane(k),
+  )
 }

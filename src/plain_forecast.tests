@@ -1,8 +1,9 @@
 // The plain forecast, which plays every trial along every way, one outing at a time.
 import ./clock { Minutes }
-import ./forecast { Forecast, Onward, Turnaround }
+import ./forecast { Forecast, Turnaround }
 import ./hike { Hike, Shortcut, Way }
 import ./plain
+import ./quickest { Onward }
 import ./tally { Percent, Tally }
 import ./trials { Trials }
 

@@ -1,65 +1,104 @@
-// Plays many outings along one way, on all cores, and tallies their times.
+// Goes through the trials on all cores, and counts them against some gauges.
+import masks
 import parallel
-import ./clock { Minutes, whole_minutes }
-import ./hike { Leg, Walker }
-import ./outings { Outings, lane_count }
+import ./clock { Minutes }
+import ./course { Course, Row, lane_count }
+import ./gauge { Gauge, Lanes, Marks, first_lanes, minutes_of }
+import ./hike { Way }
+import ./replay { Branch, Reading, Replay }
+import ./survey { Survey }
 import ./tally { Tally }
 
-// Each share of the work has its own tallies, so a small run isn't worth splitting.
-const max_parts = 32
-const batches_per_part = 256
+// Each share of the work has its own counts, so a small run isn't worth splitting.
+const max_parts = 16
+const batches_per_part = 16
+
+// How many doubtful trials are kept before they're replayed.
+const replay_size = 1024
 
 // A trial's number is a u32.
 pub type TrialCount = Int where 1 <= it <= 0xffff_ffff
 
 pub data Trials { count: TrialCount, seed: u32 }
 
-pub data LegTimes {
-  arrival: Tally,    // From the start until the last member ends this leg.
-  to_finish: Tally,  // From setting out on this leg until the last member is down.
+// A way down from a junction, the ways to that junction, and the minutes to count its trials
+// against.
+pub data Question { from: Size, way: Way, approaches: [Way], marks: Marks }
+
+pub data Counts {
+  // From the start to the end of each section, on the planned route.
+  arrivals: List<Tally>,
+  // One for each question.
+  gauges: List<Gauge>,
 }
 
-// Returns the times for each of the legs.
-pub fn Trials.play(self, walkers: [Walker], legs: [Leg]) -> List<LegTimes> {
+// This is quickest if the questions are in the order of their junctions.
+pub fn Trials.sweep(self, trails: Course, questions: [Question]) -> Counts {
+  var tree = Branch()
+  for index, question in questions {
+    for approach, before in question.approaches {
+      tree.add(before + copy question.way, Reading { gauge: index, approach, from: question.from })
+    }
+  }
+
   batches = @count.ceil_div(lane_count)
+  parts = min(batches.ceil_div(batches_per_part), max_parts)
   parallel.fold(
-    batches,
-    min(batches.ceil_div(batches_per_part), max_parts),
-    List.filled(legs.size, LegTimes { arrival: Tally(), to_finish: Tally() }),
-    (edit times, batch) => @play_batch(walkers, legs, u32(batch * lane_count), edit times),
-    (edit times, take part) => {
-      for at, edit leg in times {
-        leg.arrival.add_all(part[at].arrival)
-        leg.to_finish.add_all(part[at].to_finish)
+    parts,
+    parts,
+    Counts {
+      arrivals: trails.sections.map(_ => Tally()),
+      gauges: questions.map(question => Gauge(question.marks, question.approaches.size)),
+    },
+    (edit counts, part) => {
+      var surveyed = Survey(trails), doubts = Replay(trails)
+      for batch in batches * part / parts..batches * (part + 1) / parts {
+        first_trial = batch * lane_count
+        surveyed.play(trails, @seed, u32(first_trial))
+        lanes_used = min(@count - first_trial, lane_count)
+        counts.add_arrivals(surveyed, lanes_used)
+        counts.add_bounded(trails, questions, surveyed, first_lanes(lanes_used), edit doubts)
+        if doubts.waiting() >= replay_size { doubts.play(trails, tree, edit counts.gauges) }
       }
+
+      doubts.play(trails, tree, edit counts.gauges)
+    },
+    (edit counts, take part) => {
+      for at, edit arrival in counts.arrivals { arrival.add_all(part.arrivals[at]) }
+      for at, edit measure in counts.gauges { measure.add_all(part.gauges[at]) }
     },
   )
 }
 
-simd fn Trials.play_batch(
-  self,
-  walkers: [Walker],
-  legs: [Leg],
-  first_trial: u32,
-  edit times: [LegTimes],
-) {
-  lanes_used = min(@count - first_trial, lane_count)
-  var group = Outings(walkers, @seed, first_trial)
-  var departures = List<[Int; lane_count]>()
-  departures.reserve(legs.size)
-  for at, leg in legs {
-    group.advance(leg)
-    departures.push(group.left)
-    add_times(edit times[at].arrival, [0; lane_count], group, lanes_used)
+// Rounding the minutes has a loop of its own so that it's vectorized, which the counting can't be.
+simd fn Counts.add_arrivals(edit self, surveyed: Survey, lanes_used: Int) {
+  for at, edit arrival in @arrivals {
+    seconds = surveyed.arrivals[at]
+    var minutes: [Minutes; lane_count] = [0; lane_count]
+    for k in 0..lane_count { minutes[k] = minutes_of(seconds[k]) }
+    for time in minutes[..lanes_used] { arrival.add(time) }
   }
-
-  for at, left in departures { add_times(edit times[at].to_finish, left, group, lanes_used) }
 }
 
-// Tallies the minutes from `since` until the group's arrival. Rounding them has a loop of its own
-// so that it's vectorized, which the counting can't be.
-inline fn add_times(edit times: Tally, since: [Int; lane_count], group: Outings, lanes_used: Int) {
-  var minutes: [Minutes; lane_count] = [0; lane_count]
-  for k in 0..lane_count { minutes[k] = whole_minutes(group.arrived(k) - since[k]) }
-  for time in minutes[..lanes_used] { times.add(time) }
+// Once a gauge can't count a trial by its bounds, the replay counts it for that gauge and all
+// before.
+simd fn Counts.add_bounded(
+  edit self,
+  trails: Course,
+  questions: [Question],
+  surveyed: Survey,
+  lanes: Lanes,
+  edit doubts: Replay,
+) {
+  var left = lanes
+  for at, question in reverse questions {
+    least = surveyed.bounds.least(question.from, question.way)
+    most = surveyed.bounds.most(question.from, question.way)
+    var unsure = u64(@gauges[at].add_bounded(least, most, left))
+    left &= ~u32(unsure)
+    while unsure != 0 {
+      doubts.keep(trails, surveyed, masks.first_set_bit(unsure), at + 1)
+      unsure = masks.clear_first_set_bit(unsure)
+    }
+  }
 }

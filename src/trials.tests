@@ -1,30 +1,57 @@
-import ./hike { Terrain }
+import sim
+import ./hike { Hike, Junction, Terrain }
 import ./plain
 import ./samples { any_hike, steady }
 
-fn plain_times(trials: Trials, walkers: [Walker], legs: [Leg]) -> List<LegTimes> {
-  var times = legs.map(_ => LegTimes { arrival: Tally(), to_finish: Tally() })
-  for trial in 0..trials.count {
-    run = plain.play(walkers, legs, trials.seed, u32(trial))
+// Sweeps one way, with a question for each of its legs, and checks every count against plain runs.
+fn check_way(sample: Trials, route: Hike, way: Way) {
+  legs = route.legs(way)
+  var arrivals = legs.map(_ => Tally()), to_finish = legs.map(_ => List<Int>())
+  for trial in 0..sample.count {
+    run = plain.play(route.walkers, legs, sample.seed, u32(trial))
     down = run[run.size - 1].last_arrival()
     for at, passage in run {
-      times[at].arrival.add(min(passage.last_arrival().ceil_div(60), 1440))
-      times[at].to_finish.add(min((down - passage.left).ceil_div(60), 1440))
+      arrivals[at].add(min(passage.last_arrival().ceil_div(60), 1440))
+      to_finish[at].push(min((down - passage.left).ceil_div(60), 1440))
     }
   }
 
-  times
+  before = legs.map(leg => [way.filter(taken => route.shortcuts[taken].from < leg.from)])
+  var questions = List<Question>()
+  for at, leg in legs {
+    questions.push(Question {
+      from: leg.from,
+      way: way.filter(taken => route.shortcuts[taken].from >= leg.from),
+      approaches: before[at][..],
+      marks: Marks { first: 0, last: 1439 },
+    })
+  }
+
+  counts = sample.sweep(Course(route), questions)
+  if way.is_empty() { expect counts.arrivals == arrivals }
+  for at, times in to_finish {
+    for rank, minutes in times.sorted() {
+      expect (counts.gauges[at].mark_reaching(rank + 1) else 1440) == minutes
+    }
+
+    expect counts.gauges[at].mark_reaching(sample.count + 1) is none
+  }
 }
 
 test "the minutes match a plain run's" (size: u8, count: u8, seed: u32) {
   route = any_hike(size)
-  trials = Trials { count: 1 + Int(count) % 70, seed }
-  expect trials.play(route.walkers, route.legs([]))
-    == plain_times(trials, route.walkers, route.legs([]))
+  sample = Trials { count: 1 + Int(count) % 70, seed }
+  check_way(sample, route, [])
+  check_way(sample, route, sim.one_of(route.ways()))
 }
 
 test "a run that's split among cores counts each trial once" {
-  legs = [Leg { id: 0, from: 0, rest: 5, terrain: Terrain { km: 9.0 } }]
-  trials = Trials { count: 2 * batches_per_part * lane_count + 7, seed: 3 }
-  expect trials.play([steady], legs) == plain_times(trials, [steady], legs)
+  route = Hike {
+    walkers: [steady],
+    junctions: [Junction { name: "Inn", rest: 5 }, Junction { name: "Bus" }],
+    sections: [Terrain { km: 9.0 }],
+    shortcuts: [],
+  }
+
+  check_way(Trials { count: 2 * batches_per_part * lane_count + 7, seed: 3 }, route, [])
 }

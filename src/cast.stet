@@ -1,0 +1,90 @@
+// Who walks in each lane, and with what luck. A walker who's never last changes nothing for the
+// others, so a lane only needs the few who might be, and they differ from lane to lane.
+import cpu/simd
+import ./course { Course, LuckRow, Row, Trail, lane_count }
+import ./luck
+
+// A walker who might be last on a trail that leaves before the junction `until`.
+pub data Role { who: u32, until: u32 }
+
+// One walker in each lane. A lane with no more roles has the first walker, who does no harm.
+pub data Seat {
+  who: [u32; lane_count] = [0; lane_count],
+  until: u32 = 0,
+  slowing: Row = [0.0; lane_count],
+  day_factor: Row = [0.0; lane_count],
+}
+
+// One seat on one trail.
+pub data Stride { usual_seconds: Row, drawn: LuckRow }
+
+// Can be filled again and again, without allocating.
+pub type Cast {
+  keys: [u32; lane_count] = [0; lane_count],
+  // Those who are needed longest come first.
+  pub readonly seats: List<Seat> = [],
+  // For each trail that has been drawn, the seats that are still needed there.
+  pub readonly strides: List<List<Stride>>,
+}
+
+pub fn Cast.new(trails: Course) -> Cast {
+  Cast { strides: List.filled(trails.sections.size + trails.shortcuts.size, List<Stride>()) }
+}
+
+pub fn Cast.clear(edit self) {
+  @seats.clear()
+  for edit trail in @strides { trail.clear() }
+}
+
+// Those who are needed longest have to come first.
+pub inline fn Cast.assign(edit self, lane: Size, key: u32, roles: [Role]) {
+  @keys[lane] = key
+  @seats.grow_to(roles.size, Seat {})
+  for at, role in roles {
+    @seats[at].who[lane] = role.who
+    @seats[at].until = max(@seats[at].until, role.until)
+  }
+}
+
+// Call this once the lanes have been assigned.
+pub simd fn Cast.draw_day(edit self, trails: Course) {
+  simd.enable_gathers()
+  paces = trails.sections[0].paces
+  var conditions = [F32(0); lane_count]
+  for k in 0..lane_count { conditions[k] = luck.conditions(@keys[k]) }
+  for edit seat in @seats {
+    var slowing = [F32(0); lane_count], day_factor = [F32(0); lane_count]
+    for k in 0..lane_count { slowing[k] = paces[seat.who[k]].slowing }
+    for k in 0..lane_count {
+      day_factor[k] = conditions[k] * luck.form(@keys[k], seat.who[k])
+    }
+
+    seat.slowing = slowing
+    seat.day_factor = day_factor
+  }
+}
+
+// Every way that takes the trail shares its luck, so only the first call does anything.
+pub inline fn Cast.draw(edit self, trail: Trail) {
+  if @strides[trail.id].is_empty() { draw_strides(@seats, @keys, trail, edit @strides[trail.id]) }
+}
+
+simd fn draw_strides(
+  seats: [Seat],
+  keys: [u32; lane_count],
+  trail: Trail,
+  edit strides: List<Stride>,
+) {
+  simd.enable_gathers()
+  paces = trail.paces[..]
+  strides.grow_to(seats.count(seat => seat.until > trail.from), no_stride)
+  for at, edit stride in strides {
+    who = seats[at].who
+    for k in 0..lane_count {
+      stride.usual_seconds[k] = paces[who[k]].usual_seconds
+      stride.drawn.set(k, paces[who[k]].odds.draw(luck.fold(keys[k])))
+    }
+  }
+}
+
+const no_stride = Stride { usual_seconds: [0.0; lane_count], drawn: LuckRow {} }

@@ -1,0 +1,113 @@
+// Measures a percentile by counting trials against a few whole minutes near it, and not all of
+// them.
+import masks
+import ./clock { Minutes, minutes_in_day, whole_minutes }
+import ./course { Row, lane_count, longest_leg, smaller }
+
+// Bit `k` stands for lane `k`.
+pub type Lanes = u32
+
+pub inline fn first_lanes(count: Int) -> Lanes {
+  if count >= lane_count { Lanes.max_value() } else { (u32(1) << count) - 1 }
+}
+
+pub inline fn lanes_within(seconds: Row, mark: Int) -> Lanes {
+  limit = F32(mark * 60)
+  masks.bitmask_x32(k => seconds[k] <= limit)
+}
+
+pub inline fn minutes_of(seconds: F32) -> Minutes {
+  whole_minutes(smaller(seconds, longest_leg).to_int_clamped(0, minutes_in_day * 60))
+}
+
+// A day or more is never marked, since every trial is within it.
+pub data Marks { first: Minutes, last: Minutes } where first <= last < minutes_in_day
+
+pub inline fn Marks.size(self) -> Size { @last - @first + 1 }
+
+// With up to this many marks, testing all lanes against each beats taking the lanes one by one.
+const few_marks = 8
+
+// Counts the trials on one way down from a junction, separately for each approach to that junction.
+pub type Gauge {
+  pub readonly marks: Marks,
+  approaches: Size,
+  // A row for each approach, and then one for the trials that are the same on all of them. A row
+  // counts a trial at the first mark that it's within, if there is one.
+  counts: List<u32>,
+}
+
+pub fn Gauge.new(marks: Marks, approaches: Size) -> Gauge {
+  Gauge { marks, approaches, counts: List.filled((approaches + 1) * marks.size(), u32(0)) }
+}
+
+// Counts trials that were played exactly, after one approach.
+pub inline fn Gauge.add(edit self, approach: Size, seconds: Row, lanes: Lanes) {
+  size = @marks.size()
+  edit row = @counts[approach * size..(approach + 1) * size]
+  if size <= few_marks {
+    var counted = 0
+    for at, edit count in row {
+      within = (lanes_within(seconds, @marks.first + at) & lanes).count_ones()
+      count += u32(within - counted)
+      counted = within
+    }
+
+    return
+  }
+
+  early = lanes_within(seconds, @marks.first) & lanes
+  row[0] += u32(early.count_ones())
+  var near = u64(lanes_within(seconds, @marks.last) & lanes & ~early)
+  while near != 0 {
+    row[minutes_of(seconds[masks.first_set_bit(near)]) - @marks.first] += 1
+    near = masks.clear_first_set_bit(near)
+  }
+}
+
+// Counts for all approaches the trials that have no mark between their bounds, and returns the
+// rest.
+pub inline fn Gauge.add_bounded(edit self, least: Row, most: Row, lanes: Lanes) -> Lanes {
+  edit row = @counts[@approaches * @marks.size()..]
+  early = lanes_within(most, @marks.first) & lanes
+  row[0] += u32(early.count_ones())
+  var near = u64(lanes_within(least, @marks.last) & lanes & ~early), unsure: Lanes = 0
+  while near != 0 {
+    k = masks.first_set_bit(near)
+    minutes = minutes_of(least[k])
+    if most[k] <= F32(minutes * 60) {
+      row[minutes - @marks.first] += 1
+    } else {
+      unsure |= u32(1) << k
+    }
+
+    near = masks.clear_first_set_bit(near)
+  }
+
+  unsure
+}
+
+pub fn Gauge.add_all(edit self, other: Gauge) {
+  require other.marks == @marks, other.approaches == @approaches
+
+  for at, count in other.counts { @counts[at] += count }
+}
+
+// Returns the first mark that this many trials are within, whatever the approach.
+pub fn Gauge.mark_reaching(self, trials: Int) -> Minutes? {
+  size = @marks.size()
+  common = @counts[@approaches * size..]
+  var worst = 0
+  for approach in 0..@approaches {
+    var at = 0, within = Int(common[0]) + @counts[approach * size]
+    while within < trials {
+      at += 1
+      if at == size { return none }
+      within += Int(common[at]) + @counts[approach * size + at]
+    }
+
+    worst = max(worst, at)
+  }
+
+  Minutes(@marks.first + worst)
+}

@@ -1,0 +1,142 @@
+// Finds the quickest of several ways down, and how long to allow for it. How tired the group is
+// depends on how it reached the junction, so a way's allowance is that of its worst approach.
+import ./clock { Minutes, minutes_in_day }
+import ./course { Course }
+import ./gauge { Gauge, Marks }
+import ./hike { Hike, Way }
+import ./tally { Percent, Tally }
+import ./trials { Question, Trials }
+
+// The most counters for one sweep. A hike that needs more takes several.
+const max_counters = 1 << 20
+
+// Some ways down from one junction, by their positions in the hike's ways, and in that order.
+pub data Choice { from: Size, ways: List<Size> }
+
+// A way on from a junction, and how long to allow for it to meet the share.
+pub data Onward { way: Way, minutes: Minutes }
+
+pub data Findings {
+  // From the start to the end of each section, on the planned route.
+  arrivals: List<Tally>,
+  // One for each choice.
+  quickest: List<Onward>,
+}
+
+// One way of a choice, and what's certain about its allowance.
+type Contender { way: Size, at_least: Minutes = 0, at_most: Minutes = minutes_in_day }
+
+// Marks to count one contender's trials against.
+type Probe { choice: Size, contender: Size, marks: Marks }
+
+type Search {
+  trails: Course,
+  ways: [Way],
+  // The same ways, in the order that they're back on the planned route.
+  approaches: List<Way>,
+  // How many of those lead to each junction.
+  approach_counts: List<Size>,
+  choices: [Choice],
+  sample: Trials,
+  // How many trials have to be on time.
+  needed: Int,
+}
+
+// What the sweeps so far have shown.
+type Knowledge { arrivals: List<Tally> = [], contenders: List<List<Contender>> }
+
+// `ways` are the hike's, and the choices should be in the order of their junctions.
+pub fn find(
+  route: Hike,
+  ways: [Way],
+  choices: [Choice],
+  sample: Trials,
+  share: Percent,
+) -> Findings {
+  approaches = ways.sorted_by(way => route.rejoins_at(way))
+  search = Search {
+    trails: Course(route),
+    ways,
+    approach_counts: List.filled_by(route.sections.size, at => {
+      Size(approaches.partition_point(way => route.rejoins_at(way) <= at))
+    }),
+    approaches,
+    choices,
+    sample,
+    needed: (sample.count * share).ceil_div(100),
+  }
+
+  var known = Knowledge {
+    contenders: choices.map(choice => choice.ways.map(way => Contender { way })),
+  }
+
+  search.measure(known.open_questions(), edit known)
+  Findings {
+    quickest: known.contenders.map(rivals => search.winner(rivals)),
+    arrivals: known.arrivals,
+  }
+}
+
+// Marks every minute that could still matter, so that nothing is open after these are measured.
+fn Knowledge.open_questions(self) -> List<Probe> {
+  var probes = List<Probe>()
+  for choice, rivals in @contenders {
+    best = rivals.map(rival => rival.at_most).min() else panic("a choice has a way")
+    for contender, rival in rivals {
+      last = min(rival.at_most - 1, best)
+      if rival.at_least <= last {
+        probes.push(Probe { choice, contender, marks: Marks { first: rival.at_least, last } })
+      }
+    }
+  }
+
+  probes
+}
+
+fn Search.measure(self, probes: [Probe], edit known: Knowledge) {
+  var next = 0
+  while next < probes.size {
+    first = next
+    var questions = List<Question>(), counters = 0
+    while next < probes.size and counters < max_counters {
+      question = @question(probes[next])
+      counters += (question.approaches.size + 1) * question.marks.size()
+      questions.push(question)
+      next += 1
+    }
+
+    counts = @sample.sweep(@trails, questions)
+    for at, probe in probes[first..next] {
+      known.contenders[probe.choice][probe.contender].learn(counts.gauges[at], @needed)
+    }
+
+    known.arrivals = counts.arrivals
+  }
+}
+
+fn Search.question(self, probe: Probe) -> Question {
+  choice = @choices[probe.choice]
+  Question {
+    from: choice.from,
+    way: @ways[choice.ways[probe.contender]],
+    approaches: @approaches[..@approach_counts[choice.from]],
+    marks: probe.marks,
+  }
+}
+
+fn Contender.learn(edit self, measure: Gauge, needed: Int) {
+  if measure.mark_reaching(needed) is some(mark) {
+    @at_most = min(@at_most, mark)
+    if mark > measure.marks.first { @at_least = mark }
+  } else {
+    @at_least = max(@at_least, measure.marks.last + 1)
+  }
+}
+
+// A tie goes to the way with fewer shortcuts, and then to the first.
+fn Search.winner(self, rivals: [Contender]) -> Onward {
+  best =
+    rivals.min_by(rival => (rival.at_least, @ways[rival.way].size)) else panic("a choice has a way")
+  if best.at_least != best.at_most { panic("the quickest way has been measured") }
+  Onward { way: @ways[best.way], minutes: best.at_least }
+}
