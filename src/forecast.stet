@@ -1,5 +1,6 @@
 // What the trials say about a hike, in lengths of time. The card turns them into clock times.
 import ./clock { Minutes }
+import ./guess { Guessing }
 import ./hike { Hike, Shortcut, Way }
 import ./quickest { Choice, Onward }
 import ./tally { Percent, Tally }
@@ -31,10 +32,15 @@ type Purpose = from_start | whole_route(Size) | staying(Size) | taking(Size)
 
 type Answers = Map<Purpose, Onward>
 
-pub fn Forecast.new(route: Hike, sample: Trials, share: Percent) -> Forecast {
+pub fn Forecast.new(
+  route: Hike,
+  sample: Trials,
+  share: Percent,
+  guessing: Guessing = Guessing {},
+) -> Forecast {
   ways = route.ways()
   choices = list_choices(route, ways)
-  found = quickest.find(route, ways, choices.values(), sample, share)
+  found = quickest.find(route, ways, choices.values(), sample, share, guessing)
   var answers = Map<Purpose, Onward>()
   for at, purpose in choices.keys() { answers[purpose] = found.quickest[at] }
 

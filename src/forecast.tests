@@ -1,3 +1,4 @@
+import sim
 import ./plain
 import ./plain_forecast
 import ./plan
@@ -61,7 +62,12 @@ test "each time meets the share in plain runs, and a minute later doesn't" (
 test "the forecast is the plain one" (size: u8, count: u8, share: Percent, seed: u32) {
   route = any_hike(size)
   sample = Trials { count: 1 + Int(count) % 70, seed }
-  expect Forecast(route, sample, share) == plain_forecast.make(route, sample, share)
+  expected = plain_forecast.make(route, sample, share)
+  expect Forecast(route, sample, share) == expected
+
+  // Guesses from a few trials, with no margin, are mostly wrong.
+  rash = Guessing { pilot_trials: 1 + Sim.below(20), margin: 0.0 }
+  expect Forecast(route, sample, share, rash) == expected
 }
 
 fn forecast_for(route: Str) -> Forecast {

@@ -1,11 +1,16 @@
 // Finds the quickest of several ways down, and how long to allow for it. How tired the group is
 // depends on how it reached the junction, so a way's allowance is that of its worst approach.
+//
+// The first few trials give a guess at each allowance, and all the trials are counted against that.
+// A guess only saves time. Whatever those counts leave open is measured again, in full.
+import parallel
 import ./clock { Minutes, minutes_in_day }
 import ./course { Course }
 import ./gauge { Gauge, Marks }
+import ./guess { Goal, Guessing, Pilot }
 import ./hike { Hike, Way }
 import ./tally { Percent, Tally }
-import ./trials { Question, Trials }
+import ./trials { Outsider, Question, Trials }
 
 // The most counters for one sweep. A hike that needs more takes several.
 const max_counters = 1 << 20
@@ -38,8 +43,7 @@ type Search {
   approach_counts: List<Size>,
   choices: [Choice],
   sample: Trials,
-  // How many trials have to be on time.
-  needed: Int,
+  goal: Goal,
 }
 
 // What the sweeps so far have shown.
@@ -52,6 +56,7 @@ pub fn find(
   choices: [Choice],
   sample: Trials,
   share: Percent,
+  guessing: Guessing,
 ) -> Findings {
   approaches = ways.sorted_by(way => route.rejoins_at(way))
   search = Search {
@@ -63,18 +68,40 @@ pub fn find(
     approaches,
     choices,
     sample,
-    needed: (sample.count * share).ceil_div(100),
+    goal: Goal(sample.count, share, guessing),
   }
 
   var known = Knowledge {
     contenders: choices.map(choice => choice.ways.map(way => Contender { way })),
   }
 
-  search.measure(known.open_questions(), edit known)
+  (probes, long_shots) = search.guess()
+  search.measure(probes, long_shots, edit known)
+  search.measure(known.open_questions(), [], edit known)
   Findings {
     quickest: known.contenders.map(rivals => search.winner(rivals)),
     arrivals: known.arrivals,
   }
+}
+
+// Returns the contenders that may be quickest, and those that probably need more than their one
+// mark.
+fn Search.guess(self) -> (List<Probe>, List<Probe>) {
+  pilot = Pilot(@trails, @sample.seed, @goal)
+  guesses = parallel.map(@choices, choice => pilot.guess(choice.from, choice.ways, @ways))
+  var probes = List<Probe>(), long_shots = List<Probe>()
+  for choice, guessed in guesses {
+    for contender, low in guessed.lows {
+      last = Minutes(min(guessed.best, minutes_in_day - 1))
+      if low > guessed.best {
+        long_shots.push(Probe { choice, contender, marks: Marks { first: last, last } })
+      } else {
+        probes.push(Probe { choice, contender, marks: Marks { first: max(low - 1, 0), last } })
+      }
+    }
+  }
+
+  (probes, long_shots)
 }
 
 // Marks every minute that could still matter, so that nothing is open after these are measured.
@@ -93,7 +120,7 @@ fn Knowledge.open_questions(self) -> List<Probe> {
   probes
 }
 
-fn Search.measure(self, probes: [Probe], edit known: Knowledge) {
+fn Search.measure(self, probes: [Probe], long_shots: [Probe], edit known: Knowledge) {
   var next = 0
   while next < probes.size {
     first = next
@@ -105,9 +132,17 @@ fn Search.measure(self, probes: [Probe], edit known: Knowledge) {
       next += 1
     }
 
-    counts = @sample.sweep(@trails, questions)
+    outsiders = if first == 0 { long_shots.map(probe => @outsider(probe)) } else { [] }
+    counts = @sample.sweep(@trails, questions, outsiders)
+    for at, late in counts.late {
+      probe = long_shots[at]
+      if @goal.is_missed(late) {
+        known.contenders[probe.choice][probe.contender].at_least = probe.marks.last + 1
+      }
+    }
+
     for at, probe in probes[first..next] {
-      known.contenders[probe.choice][probe.contender].learn(counts.gauges[at], @needed)
+      known.contenders[probe.choice][probe.contender].learn(counts.gauges[at], @goal.needed)
     }
 
     known.arrivals = counts.arrivals
@@ -122,6 +157,11 @@ fn Search.question(self, probe: Probe) -> Question {
     approaches: @approaches[..@approach_counts[choice.from]],
     marks: probe.marks,
   }
+}
+
+fn Search.outsider(self, probe: Probe) -> Outsider {
+  choice = @choices[probe.choice]
+  Outsider { from: choice.from, way: @ways[choice.ways[probe.contender]], mark: probe.marks.last }
 }
 
 fn Contender.learn(edit self, measure: Gauge, needed: Int) {

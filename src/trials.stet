@@ -3,10 +3,10 @@ import masks
 import parallel
 import ./clock { Minutes }
 import ./course { Course, Row, lane_count }
-import ./gauge { Gauge, Lanes, Marks, first_lanes, minutes_of }
+import ./gauge { Gauge, Lanes, Marks, first_lanes, lanes_within, minutes_of }
 import ./hike { Way }
 import ./replay { Branch, Reading, Replay }
-import ./survey { Survey }
+import ./survey { Bounds, Survey }
 import ./tally { Tally }
 
 // Each share of the work has its own counts, so a small run isn't worth splitting.
@@ -25,15 +25,20 @@ pub data Trials { count: TrialCount, seed: u32 }
 // against.
 pub data Question { from: Size, way: Way, approaches: [Way], marks: Marks }
 
+// A way that's thought to need more than `mark` minutes. Its bounds alone should show that.
+pub data Outsider { from: Size, way: Way, mark: Minutes }
+
 pub data Counts {
   // From the start to the end of each section, on the planned route.
   arrivals: List<Tally>,
   // One for each question.
   gauges: List<Gauge>,
+  // For each outsider, the trials that are over its mark on every approach.
+  late: List<u32>,
 }
 
 // This is quickest if the questions are in the order of their junctions.
-pub fn Trials.sweep(self, trails: Course, questions: [Question]) -> Counts {
+pub fn Trials.sweep(self, trails: Course, questions: [Question], outsiders: [Outsider]) -> Counts {
   var tree = Branch()
   for index, question in questions {
     for approach, before in question.approaches {
@@ -49,6 +54,7 @@ pub fn Trials.sweep(self, trails: Course, questions: [Question]) -> Counts {
     Counts {
       arrivals: trails.sections.map(_ => Tally()),
       gauges: questions.map(question => Gauge(question.marks, question.approaches.size)),
+      late: outsiders.map(_ => u32(0)),
     },
     (edit counts, part) => {
       var surveyed = Survey(trails), doubts = Replay(trails)
@@ -58,6 +64,7 @@ pub fn Trials.sweep(self, trails: Course, questions: [Question]) -> Counts {
         lanes_used = min(@count - first_trial, lane_count)
         counts.add_arrivals(surveyed, lanes_used)
         counts.add_bounded(trails, questions, surveyed, first_lanes(lanes_used), edit doubts)
+        counts.add_late(outsiders, surveyed.bounds, first_lanes(lanes_used))
         if doubts.waiting() >= replay_size { doubts.play(trails, tree, edit counts.gauges) }
       }
 
@@ -66,6 +73,7 @@ pub fn Trials.sweep(self, trails: Course, questions: [Question]) -> Counts {
     (edit counts, take part) => {
       for at, edit arrival in counts.arrivals { arrival.add_all(part.arrivals[at]) }
       for at, edit measure in counts.gauges { measure.add_all(part.gauges[at]) }
+      for at, edit count in counts.late { count += part.late[at] }
     },
   )
 }
@@ -77,6 +85,13 @@ simd fn Counts.add_arrivals(edit self, surveyed: Survey, lanes_used: Int) {
     var minutes: [Minutes; lane_count] = [0; lane_count]
     for k in 0..lane_count { minutes[k] = minutes_of(seconds[k]) }
     for time in minutes[..lanes_used] { arrival.add(time) }
+  }
+}
+
+simd fn Counts.add_late(edit self, outsiders: [Outsider], bounds: Bounds, lanes: Lanes) {
+  for at, outsider in outsiders {
+    within = lanes_within(bounds.least(outsider.from, outsider.way), outsider.mark)
+    @late[at] += u32((lanes & ~within).count_ones())
   }
 }
 
