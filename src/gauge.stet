@@ -111,3 +111,26 @@ pub fn Gauge.mark_reaching(self, trials: Int) -> Minutes? {
 
   Minutes(@marks.first + worst)
 }
+
+pub fn Gauge.blank(self) -> Gauge { Gauge(@marks, @approaches) }
+
+// Keeps just the marks that it takes to tell apart the times of the trials with these ranks.
+pub fn Gauge.narrow(edit self, low_rank: Int, high_rank: Int) {
+  first = if @mark_reaching(low_rank) is some(mark) {
+    max(mark - 1, @marks.first)
+  } else {
+    @marks.last
+  }
+
+  var narrower =
+    Gauge(Marks { first, last: @mark_reaching(high_rank) else @marks.last }, @approaches)
+  size = narrower.marks.size()
+  dropped = first - @marks.first
+  for row in 0..=@approaches {
+    for at, count in @counts[row * @marks.size()..][..dropped + size] {
+      narrower.counts[row * size + max(at - dropped, 0)] += count
+    }
+  }
+
+  self = narrower
+}

@@ -48,6 +48,15 @@ test "bounds count the trials that they can, and exact times the rest" (lanes: L
 
   wanted = Int(trials) % 24
   expect gauge.mark_reaching(wanted) == plain_mark(marks, approaches, lanes, wanted)
+
+  // Narrowing keeps what's known about the ranks that it's given, and about any other it's honest.
+  mark = gauge.mark_reaching(wanted)
+  gauge.narrow(wanted - Sim.below(3), wanted + Sim.below(3))
+  expect gauge.mark_reaching(wanted) == mark
+  expect gauge.marks.first == marks.first or mark != gauge.marks.first
+  for other in 0..=lane_count {
+    expect gauge.mark_reaching(other) == plain_mark(gauge.marks, approaches, lanes, other)
+  }
 }
 
 test "only a mark between the bounds leaves a trial unsure" {

@@ -76,8 +76,8 @@ pub fn find(
   }
 
   (probes, long_shots) = search.guess()
-  search.measure(probes, long_shots, edit known)
-  search.measure(known.open_questions(), [], edit known)
+  search.measure(probes, long_shots, search.goal, edit known)
+  search.measure(known.open_questions(), [], none, edit known)
   Findings {
     quickest: known.contenders.map(rivals => search.winner(rivals)),
     arrivals: known.arrivals,
@@ -120,7 +120,13 @@ fn Knowledge.open_questions(self) -> List<Probe> {
   probes
 }
 
-fn Search.measure(self, probes: [Probe], long_shots: [Probe], edit known: Knowledge) {
+fn Search.measure(
+  self,
+  probes: [Probe],
+  long_shots: [Probe],
+  narrowing: Goal?,
+  edit known: Knowledge,
+) {
   var next = 0
   while next < probes.size {
     first = next
@@ -133,7 +139,7 @@ fn Search.measure(self, probes: [Probe], long_shots: [Probe], edit known: Knowle
     }
 
     outsiders = if first == 0 { long_shots.map(probe => @outsider(probe)) } else { [] }
-    counts = @sample.sweep(@trails, questions, outsiders)
+    counts = @sample.sweep(@trails, questions, outsiders, narrowing)
     for at, late in counts.late {
       probe = long_shots[at]
       if @goal.is_missed(late) {

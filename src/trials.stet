@@ -4,6 +4,7 @@ import parallel
 import ./clock { Minutes }
 import ./course { Course, Row, lane_count }
 import ./gauge { Gauge, Lanes, Marks, first_lanes, lanes_within, minutes_of }
+import ./guess { Goal }
 import ./hike { Way }
 import ./replay { Branch, Reading, Replay }
 import ./survey { Bounds, Survey }
@@ -12,6 +13,9 @@ import ./tally { Tally }
 // Each share of the work has its own counts, so a small run isn't worth splitting.
 const max_parts = 16
 const batches_per_part = 16
+
+// Gauges are narrowed each time that the trials so far have grown by this factor.
+const stage_growth = 4
 
 // How many doubtful trials are kept before they're replayed.
 const replay_size = 1024
@@ -33,12 +37,31 @@ pub data Counts {
   arrivals: List<Tally>,
   // One for each question.
   gauges: List<Gauge>,
-  // For each outsider, the trials that are over its mark on every approach.
+  // For each outsider, trials that are over its mark on every approach. Counting may stop once
+  // there are too many for the goal.
   late: List<u32>,
 }
 
-// This is quickest if the questions are in the order of their junctions.
-pub fn Trials.sweep(self, trails: Course, questions: [Question], outsiders: [Outsider]) -> Counts {
+// What every part of the work reads.
+type Sweep {
+  sample: Trials,
+  trails: read Course,
+  questions: [Question],
+  tree: Branch,
+  outsiders: [Outsider],
+  // The outsiders that haven't missed the goal yet.
+  running: List<Size>,
+}
+
+// This is quickest if the questions are in the order of their junctions. With a goal, the gauges
+// drop the marks that its percentile probably isn't at, as the trials come in.
+pub fn Trials.sweep(
+  self,
+  trails: Course,
+  questions: [Question],
+  outsiders: [Outsider],
+  goal: Goal?,
+) -> Counts {
   var tree = Branch()
   for index, question in questions {
     for approach, before in question.approaches {
@@ -46,36 +69,68 @@ pub fn Trials.sweep(self, trails: Course, questions: [Question], outsiders: [Out
     }
   }
 
+  running = List.filled_by(outsiders.size, at => Size(at))
+  var sweep = Sweep { sample: self, trails, questions, tree, outsiders, running }
+  var counts = Counts {
+    arrivals: trails.sections.map(_ => Tally()),
+    gauges: questions.map(question => Gauge(question.marks, question.approaches.size)),
+    late: outsiders.map(_ => u32(0)),
+  }
+
   batches = @count.ceil_div(lane_count)
+  var done = 0
+  if goal is some(aim) {
+    var end = (aim.guessing.pilot_trials * stage_growth).ceil_div(lane_count)
+    while end * 2 <= batches {
+      counts.add_all(sweep.play(done, end, counts.blank()))
+      (low_rank, high_rank) = aim.likely_ranks(end * lane_count)
+      for edit measure in counts.gauges { measure.narrow(low_rank, high_rank) }
+      sweep.running.retain(at => not aim.is_missed(counts.late[at]))
+      (done, end) = (end, end * stage_growth)
+    }
+  }
+
+  counts.add_all(sweep.play(done, batches, counts.blank()))
+  counts
+}
+
+fn Sweep.play(self, first_batch: Int, end_batch: Int, blank: Counts) -> Counts {
+  batches = end_batch - first_batch
   parts = min(batches.ceil_div(batches_per_part), max_parts)
   parallel.fold(
     parts,
     parts,
-    Counts {
-      arrivals: trails.sections.map(_ => Tally()),
-      gauges: questions.map(question => Gauge(question.marks, question.approaches.size)),
-      late: outsiders.map(_ => u32(0)),
-    },
+    blank,
     (edit counts, part) => {
-      var surveyed = Survey(trails), doubts = Replay(trails)
+      var surveyed = Survey(@trails), doubts = Replay(@trails)
       for batch in batches * part / parts..batches * (part + 1) / parts {
-        first_trial = batch * lane_count
-        surveyed.play(trails, @seed, u32(first_trial))
-        lanes_used = min(@count - first_trial, lane_count)
+        first_trial = (first_batch + batch) * lane_count
+        surveyed.play(@trails, @sample.seed, u32(first_trial))
+        lanes_used = min(@sample.count - first_trial, lane_count)
         counts.add_arrivals(surveyed, lanes_used)
-        counts.add_bounded(trails, questions, surveyed, first_lanes(lanes_used), edit doubts)
-        counts.add_late(outsiders, surveyed.bounds, first_lanes(lanes_used))
-        if doubts.waiting() >= replay_size { doubts.play(trails, tree, edit counts.gauges) }
+        counts.add_bounded(@trails, @questions, surveyed, first_lanes(lanes_used), edit doubts)
+        counts.add_late(@outsiders, @running, surveyed.bounds, first_lanes(lanes_used))
+        if doubts.waiting() >= replay_size { doubts.play(@trails, @tree, edit counts.gauges) }
       }
 
-      doubts.play(trails, tree, edit counts.gauges)
+      doubts.play(@trails, @tree, edit counts.gauges)
     },
-    (edit counts, take part) => {
-      for at, edit arrival in counts.arrivals { arrival.add_all(part.arrivals[at]) }
-      for at, edit measure in counts.gauges { measure.add_all(part.gauges[at]) }
-      for at, edit count in counts.late { count += part.late[at] }
-    },
+    (edit counts, take part) => counts.add_all(part),
   )
+}
+
+fn Counts.blank(self) -> Counts {
+  Counts {
+    arrivals: @arrivals.map(_ => Tally()),
+    gauges: @gauges.map(measure => measure.blank()),
+    late: @late.map(_ => u32(0)),
+  }
+}
+
+fn Counts.add_all(edit self, other: Counts) {
+  for at, edit arrival in @arrivals { arrival.add_all(other.arrivals[at]) }
+  for at, edit measure in @gauges { measure.add_all(other.gauges[at]) }
+  for at, edit count in @late { count += other.late[at] }
 }
 
 // Rounding the minutes has a loop of its own so that it's vectorized, which the counting can't be.
@@ -88,8 +143,15 @@ simd fn Counts.add_arrivals(edit self, surveyed: Survey, lanes_used: Int) {
   }
 }
 
-simd fn Counts.add_late(edit self, outsiders: [Outsider], bounds: Bounds, lanes: Lanes) {
-  for at, outsider in outsiders {
+simd fn Counts.add_late(
+  edit self,
+  outsiders: [Outsider],
+  running: [Size],
+  bounds: Bounds,
+  lanes: Lanes,
+) {
+  for at in running {
+    outsider = outsiders[at]
     within = lanes_within(bounds.least(outsider.from, outsider.way), outsider.mark)
     @late[at] += u32((lanes & ~within).count_ones())
   }

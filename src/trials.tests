@@ -27,7 +27,7 @@ fn check_way(sample: Trials, route: Hike, way: Way) {
     })
   }
 
-  counts = sample.sweep(Course(route), questions, [])
+  counts = sample.sweep(Course(route), questions, [], none)
   if way.is_empty() { expect counts.arrivals == arrivals }
   for at, times in to_finish {
     for rank, minutes in times.sorted() {
