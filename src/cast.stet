@@ -1,8 +1,8 @@
 // Who walks in each lane, and with what luck. A walker who's never last changes nothing for the
 // others, so a lane only needs the few who might be, and they differ from lane to lane.
-import cpu/simd
-import ./course { Course, LuckRow, Row, Trail, lane_count }
-import ./luck
+import hint
+import ./course { Course, LuckRow, Row, Trail, lane_count, store, table_size }
+import ./luck { Odds }
 
 // A walker who might be last on a trail that leaves before the junction `until`.
 pub data Role { who: u32, until: u32 }
@@ -48,7 +48,6 @@ pub inline fn Cast.assign(edit self, lane: Size, key: u32, roles: [Role]) {
 
 // Call this once the lanes have been assigned.
 pub simd fn Cast.draw_day(edit self, trails: Course) {
-  simd.enable_gathers()
   paces = trails.sections[0].paces
   var conditions = [F32(0); lane_count]
   for k in 0..lane_count { conditions[k] = luck.conditions(@keys[k]) }
@@ -75,15 +74,34 @@ simd fn draw_strides(
   trail: Trail,
   edit strides: List<Stride>,
 ) {
-  simd.enable_gathers()
-  paces = trail.paces[..]
-  strides.grow_to(seats.count(seat => seat.until > trail.from), no_stride)
+  hint.no_inline()
+  var needed = 0
+  while needed < seats.size and seats[needed].until > trail.from { needed += 1 }
+  strides.grow_to(needed, no_stride)
   for at, edit stride in strides {
     who = seats[at].who
-    for k in 0..lane_count {
-      stride.usual_seconds[k] = paces[who[k]].usual_seconds
-      stride.drawn.set(k, paces[who[k]].odds.draw(luck.fold(keys[k])))
+    var usual = [F32(0); lane_count], salt = [u32(0); lane_count]
+    var chance = [F32(0); lane_count], scale = [F32(0); lane_count]
+    for number, columns in trail.tables {
+      wanted = u32(number)
+      for k in 0..lane_count {
+        (is_here, row) = (who[k] / table_size == wanted, who[k] % table_size)
+        usual[k] = if is_here { columns.usual_seconds[row] } else { usual[k] }
+        salt[k] = if is_here { columns.folded_salt[row] } else { salt[k] }
+        chance[k] = if is_here { columns.chance[row] } else { chance[k] }
+        scale[k] = if is_here { columns.seconds_per_chance[row] } else { scale[k] }
+      }
     }
+
+    var drawn = LuckRow {}
+    for k in 0..lane_count {
+      odds = Odds { folded_salt: salt[k], chance: chance[k], seconds_per_chance: scale[k] }
+      drawn.set(k, odds.draw(luck.fold(keys[k])))
+    }
+
+    store(edit stride.usual_seconds, usual)
+    store(edit stride.drawn.factor, drawn.factor)
+    store(edit stride.drawn.holdup, drawn.holdup)
   }
 }
 

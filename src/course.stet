@@ -38,6 +38,29 @@ pub data Pace {
   seconds_per_meter: F32,
 }
 
+// The paces of 32 walkers, in a form that each lane can pick its own from by a shuffle. That's
+// several times as fast as a gather.
+pub const table_size = 32
+
+pub data PaceTable {
+  usual_seconds: [F32; table_size] = [0.0; table_size],
+  folded_salt: [u32; table_size] = [0; table_size],
+  chance: [F32; table_size] = [0.0; table_size],
+  seconds_per_chance: [F32; table_size] = [0.0; table_size],
+}
+
+fn PaceTable.new(paces: [Pace]) -> PaceTable {
+  var columns = PaceTable {}
+  for at, pace in paces {
+    columns.usual_seconds[at] = pace.usual_seconds
+    columns.folded_salt[at] = pace.odds.folded_salt
+    columns.chance[at] = pace.odds.chance
+    columns.seconds_per_chance[at] = pace.odds.seconds_per_chance
+  }
+
+  columns
+}
+
 pub type RestSeconds = F32 where 0.0 <= it <= longest_leg
 
 // A section or a shortcut.
@@ -50,6 +73,7 @@ pub data Trail {
   rest_before: RestSeconds,
   rest_after: RestSeconds,
   paces: List<Pace>,
+  tables: List<PaceTable>,
 }
 
 pub data Course { walker_count: Size, sections: List<Trail>, shortcuts: List<Trail> }
@@ -67,24 +91,27 @@ pub fn Course.new(route: Hike) -> Course {
 }
 
 fn Trail.new(route: Hike, id: Size, from: Size, to: Size, terrain: Terrain) -> Trail {
+  paces = List.filled_by(route.walkers.size, who => {
+    usual_seconds = route.walkers[who].usual_seconds(terrain)
+    slowing = route.walkers[who].tiring / (100.0 * 1000.0)
+    Pace {
+      usual_seconds,
+      odds: Odds(id, who, usual_seconds),
+      slowing,
+      fresh_seconds: usual_seconds * (1.0 + slowing * terrain.meters_up / 2.0),
+      seconds_per_meter: usual_seconds * slowing,
+    }
+  })
+
   Trail {
     id,
     from,
     to,
     climb: terrain.meters_up,
-    rest_before: RestSeconds(route.junctions[from].rest * 60),
-    rest_after: RestSeconds(route.junctions[to].rest * 60),
-    paces: List.filled_by(route.walkers.size, who => {
-      usual_seconds = route.walkers[who].usual_seconds(terrain)
-      slowing = route.walkers[who].tiring / (100.0 * 1000.0)
-      Pace {
-        usual_seconds,
-        odds: Odds(id, who, usual_seconds),
-        slowing,
-        fresh_seconds: usual_seconds * (1.0 + slowing * terrain.meters_up / 2.0),
-        seconds_per_meter: usual_seconds * slowing,
-      }
-    }),
+    rest_before: F32(route.junctions[from].rest * 60),
+    rest_after: F32(route.junctions[to].rest * 60),
+    tables: paces.chunks(table_size).map(part => PaceTable(part)),
+    paces,
   }
 }
 
@@ -117,4 +144,9 @@ pub inline fn smaller(one: F32, other: F32) -> F32 {
 
 pub inline fn larger(one: F32, other: F32) -> F32 {
   if one > other { one } else { other }
+}
+
+// Assigning a whole row would copy it by way of the stack.
+pub inline fn store<T: Plain>(edit to: [T; lane_count], from: [T; lane_count]) {
+  for k in 0..lane_count { to[k] = from[k] }
 }

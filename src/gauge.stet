@@ -2,7 +2,7 @@
 // them.
 import masks
 import ./clock { Minutes, minutes_in_day, whole_minutes }
-import ./course { Row, lane_count, longest_leg, smaller }
+import ./course { Row, lane_count, larger, longest_leg, smaller }
 
 // Bit `k` stands for lane `k`.
 pub type Lanes = u32
@@ -43,14 +43,17 @@ pub fn Gauge.new(marks: Marks, approaches: Size) -> Gauge {
 
 // Counts trials that were played exactly, after one approach.
 pub inline fn Gauge.add(edit self, approach: Size, seconds: Row, lanes: Lanes) {
-  size = @marks.size()
-  edit row = @counts[approach * size..(approach + 1) * size]
+  (first, size) = (@marks.first, @marks.size())
+  edit row = @counts[approach * size..][..size]
   if size <= few_marks {
-    var counted = 0
-    for at, edit count in row {
-      within = (lanes_within(seconds, @marks.first + at) & lanes).count_ones()
-      count += u32(within - counted)
+    // The times move and not the mark, or the compiler would take the row apart before the loop.
+    var over = [F32(0); lane_count], counted: Lanes = 0
+    for k in 0..lane_count { over[k] = seconds[k] - F32(first * 60) }
+    for edit count in row {
+      within = lanes_within(over, 0) & lanes
+      count += u32((within & ~counted).count_ones())
       counted = within
+      for k in 0..lane_count { over[k] -= 60.0 }
     }
 
     return
@@ -68,22 +71,15 @@ pub inline fn Gauge.add(edit self, approach: Size, seconds: Row, lanes: Lanes) {
 // Counts for all approaches the trials that have no mark between their bounds, and returns the
 // rest.
 pub inline fn Gauge.add_bounded(edit self, least: Row, most: Row, lanes: Lanes) -> Lanes {
-  edit row = @counts[@approaches * @marks.size()..]
-  early = lanes_within(most, @marks.first) & lanes
-  row[0] += u32(early.count_ones())
-  var near = u64(lanes_within(least, @marks.last) & lanes & ~early), unsure: Lanes = 0
-  while near != 0 {
-    k = masks.first_set_bit(near)
-    minutes = minutes_of(least[k])
-    if most[k] <= F32(minutes * 60) {
-      row[minutes - @marks.first] += 1
-    } else {
-      unsure |= u32(1) << k
-    }
-
-    near = masks.clear_first_set_bit(near)
+  // Times are whole seconds, so aiming half a second short keeps the quotient from rounding up.
+  (first, last) = (F32(@marks.first), F32(@marks.last))
+  var next_mark = [F32(0); lane_count]
+  for k in 0..lane_count {
+    next_mark[k] = larger(((least[k] - 0.5) * (1.0 / 60.0)).ceil(), first)
   }
 
+  unsure = masks.bitmask_x32(k => (next_mark[k] <= last) & (most[k] > next_mark[k] * 60.0)) & lanes
+  @add(@approaches, least, lanes & ~unsure)
   unsure
 }
 

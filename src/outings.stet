@@ -1,6 +1,8 @@
 // Plays a batch of outings side by side, one in each SIMD lane. plain.tests plays one at a time.
 import ./cast { Cast, Seat, Stride }
-import ./course { Row, Trail, WideRow, lane_count, larger, leg_seconds, ready_after, recovered }
+import ./course {
+  Row, Trail, WideRow, lane_count, larger, leg_seconds, ready_after, recovered, store,
+}
 
 // One walker, in every lane.
 type Member {
@@ -54,17 +56,18 @@ pub simd fn Outings.advance(edit self, walkers: Cast, section: Trail) {
 
   strides = walkers.strides[section.id][..]
   seats = walkers.seats[..strides.size]
-  last_climb = @climb
+  (last_climb, climb) = (@climb, section.climb)
   @members.truncate(strides.size)
   for at, edit member in @members {
+    var tiredness = [F32(0); lane_count]
     for k in 0..lane_count {
-      member.tiredness[k] = recovered(member.tiredness[k] + last_climb, member.seconds[k], ready[k])
-      member.seconds[k] = walk(seats[at], strides[at], k, member.tiredness[k], section.climb)
-      slowest[k] = larger(slowest[k], member.seconds[k])
+      tiredness[k] = recovered(member.tiredness[k] + last_climb, member.seconds[k], ready[k])
     }
+
+    member.walk(seats[at], strides[at], tiredness, climb, edit slowest)
   }
 
-  @slowest = slowest
+  store(edit @slowest, slowest)
   @climb = section.climb
 }
 
@@ -75,27 +78,40 @@ pub simd fn Outings.turn_off(edit self, others: Outings, walkers: Cast, shortcut
   rested = others.members[..strides.size]
   @members.truncate(strides.size)
   @members.grow_to(strides.size, Member {})
+  climb = shortcut.climb
   var slowest = [F32(0); lane_count]
   for at, edit member in @members {
-    for k in 0..lane_count {
-      member.tiredness[k] = rested[at].tiredness[k]
-      member.seconds[k] = walk(seats[at], strides[at], k, member.tiredness[k], shortcut.climb)
-      slowest[k] = larger(slowest[k], member.seconds[k])
-    }
+    member.walk(seats[at], strides[at], rested[at].tiredness, climb, edit slowest)
   }
 
-  @slowest = slowest
+  store(edit @slowest, slowest)
   @climb = shortcut.climb
   @left = others.left
 }
 
-inline fn walk(seat: Seat, stride: Stride, k: Size, tiredness: F32, climb: F32) -> F32 {
-  halfway = tiredness + climb / 2.0
-  leg_seconds(
-    stride.usual_seconds[k],
-    seat.slowing[k],
-    halfway,
-    seat.day_factor[k],
-    stride.drawn.lane(k),
-  )
+// All loads come before the stores, or the compiler would test whether they overlap.
+inline fn Member.walk(
+  edit self,
+  seat: Seat,
+  stride: Stride,
+  tiredness: Row,
+  climb: F32,
+  edit slowest: Row,
+) {
+  var rested = [F32(0); lane_count], seconds = [F32(0); lane_count]
+  for k in 0..lane_count {
+    rested[k] = tiredness[k]
+    seconds[k] = leg_seconds(
+      stride.usual_seconds[k],
+      seat.slowing[k],
+      rested[k] + climb / 2.0,
+      seat.day_factor[k],
+      stride.drawn.lane(k),
+    )
+
+    slowest[k] = larger(slowest[k], seconds[k])
+  }
+
+  store(edit @tiredness, rested)
+  store(edit @seconds, seconds)
 }

@@ -1,8 +1,10 @@
 // Plays exactly the trials that the survey's bounds leave in doubt. The ways form a tree, so those
 // that begin alike are played together until they part.
+import hint
 import masks
+import cpu/simd512
 import ./cast { Cast, Role }
-import ./course { Course, Trail, WideRow, lane_count }
+import ./course { Course, Row, Trail, WideRow, lane_count, store }
 import ./gauge { Gauge }
 import ./outings { Outings }
 import ./survey { Survey }
@@ -133,16 +135,32 @@ simd fn Branch.play(
 
   if @readings.is_empty() or @readings[0].gauge >= depth { return }
   follow(trails.sections[next..], edit walkers, edit groups[0], edit departures)
+  count(@readings, groups[0], departures, depths, edit gauges)
+}
+
+simd fn count(
+  readings: [Reading],
+  group: Outings,
+  departures: [WideRow],
+  depths: [u32; lane_count],
+  edit gauges: [Gauge],
+) {
+  hint.no_inline()
+  simd512.enable()
   var down = [0.0; lane_count]
-  for k in 0..lane_count { down[k] = groups[0].arrived(k) }
-  for reading in @readings {
-    if reading.gauge >= depth { break }
-    var seconds = [F32(0); lane_count]
-    left = departures[reading.from]
-    for k in 0..lane_count { seconds[k] = F32(down[k] - left[k]) }
+  for k in 0..lane_count { down[k] = group.arrived(k) }
+  for reading in readings {
     index = u32(reading.gauge)
-    gauges[reading.gauge].add(reading.approach, seconds, masks.bitmask_x32(k => index < depths[k]))
+    lanes = masks.bitmask_x32(k => index < depths[k])
+    if lanes == 0 { break }
+    gauges[index].add(reading.approach, seconds_between(departures[reading.from], down), lanes)
   }
+}
+
+inline fn seconds_between(start: WideRow, end: WideRow) -> Row {
+  var seconds = [F32(0); lane_count]
+  for k in 0..lane_count { seconds[k] = F32(end[k] - start[k]) }
+  seconds
 }
 
 inline fn follow(
@@ -154,6 +172,6 @@ inline fn follow(
   for section in sections {
     walkers.draw(section)
     group.advance(walkers, section)
-    departures[section.from] = group.left
+    store(edit departures[section.from], group.left)
   }
 }

@@ -5,7 +5,7 @@
 // survey keeps the least and the most that they could be, whichever way the group came.
 import ./course {
   Course, LuckRow, Pace, Row, Trail, WideRow, half_recovery, lane_count, larger, leg_seconds,
-  longest_leg, ready_after, recovered, smaller,
+  longest_leg, ready_after, recovered, smaller, store,
 }
 import ./hike { Way }
 import ./luck
@@ -179,13 +179,13 @@ inline fn Survey.walk_section(
     var tiredness = stop.recover(member.any_tiredness, before.climb, member.any_seconds)
     if not joining.is_empty() {
       tiredness.widen(joining[who])
-      joining[who] = no_span
+      joining[who].set(no_span)
     }
 
     drawn = draw(paces[who], folded)
     seconds = bound(paces[who], tiredness, member.day_factor, drawn)
-    member.any_tiredness = tiredness
-    member.any_seconds = seconds
+    member.any_tiredness.set(tiredness)
+    member.any_seconds.set(seconds)
     any_slowest.wait_for(seconds)
     member.walk(paces[who], drawn, ready, before.climb, section.climb, edit slowest)
   }
@@ -206,7 +206,8 @@ inline fn Survey.walk_only_way(
   for who, edit member in @members {
     drawn = draw(paces[who], folded)
     member.walk(paces[who], drawn, ready, before.climb, section.climb, edit slowest)
-    member.any_tiredness = Span { least: member.tiredness, most: member.tiredness }
+    store(edit member.any_tiredness.least, member.tiredness)
+    store(edit member.any_tiredness.most, member.tiredness)
   }
 
   Progress { slowest, any_slowest: Span { least: slowest, most: slowest }, climb: section.climb }
@@ -219,7 +220,7 @@ inline fn Survey.walk_shortcut(edit self, shortcut: Trail, folded: [u32; lane_co
   var slowest = Span {}
   for who, member in @members {
     seconds = bound(paces[who], member.any_tiredness, member.day_factor, draw(paces[who], folded))
-    aside[who] = seconds
+    aside[who].set(seconds)
     slowest.wait_for(seconds)
   }
 
@@ -263,8 +264,8 @@ inline fn Member.walk(
     slowest[k] = larger(slowest[k], seconds[k])
   }
 
-  @tiredness = tiredness
-  @seconds = seconds
+  store(edit @tiredness, tiredness)
+  store(edit @seconds, seconds)
 }
 
 inline fn draw(pace: Pace, folded: [u32; lane_count]) -> LuckRow {
@@ -292,6 +293,11 @@ inline fn Span.wait_for(edit self, seconds: Span) {
     @least[k] = larger(@least[k], seconds.least[k])
     @most[k] = larger(@most[k], seconds.most[k])
   }
+}
+
+inline fn Span.set(edit self, other: Span) {
+  store(edit @least, other.least)
+  store(edit @most, other.most)
 }
 
 inline fn Span.widen(edit self, other: Span) {
