@@ -83,10 +83,17 @@ pub inline fn Gauge.add_bounded(edit self, least: Row, most: Row, lanes: Lanes) 
   unsure
 }
 
+// The other gauge may have more marks, on either side.
 pub fn Gauge.add_all(edit self, other: Gauge) {
-  require other.marks == @marks, other.approaches == @approaches
+  require other.marks.first <= @marks.first, @marks.last <= other.marks.last
+  require other.approaches == @approaches
 
-  for at, count in other.counts { @counts[at] += count }
+  (size, dropped) = (@marks.size(), @marks.first - other.marks.first)
+  for row in 0..=@approaches {
+    for at, count in other.counts[row * other.marks.size()..][..dropped + size] {
+      @counts[row * size + max(at - dropped, 0)] += count
+    }
+  }
 }
 
 // Returns the first mark that this many trials are within, whatever the approach.
@@ -120,13 +127,6 @@ pub fn Gauge.narrow(edit self, low_rank: Int, high_rank: Int) {
 
   var narrower =
     Gauge(Marks { first, last: @mark_reaching(high_rank) else @marks.last }, @approaches)
-  size = narrower.marks.size()
-  dropped = first - @marks.first
-  for row in 0..=@approaches {
-    for at, count in @counts[row * @marks.size()..][..dropped + size] {
-      narrower.counts[row * size + max(at - dropped, 0)] += count
-    }
-  }
-
+  narrower.add_all(self)
   self = narrower
 }

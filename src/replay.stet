@@ -58,8 +58,6 @@ pub fn Replay.new(trails: Course) -> Replay {
   }
 }
 
-pub fn Replay.waiting(self) -> Size { @doubts.size }
-
 // Keeps one lane's trial, to be counted by the gauges before `depth`.
 pub fn Replay.keep(edit self, trails: Course, surveyed: Survey, lane: Size, depth: Size) {
   first_role = @roles.size

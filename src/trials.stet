@@ -1,4 +1,5 @@
 // Goes through the trials on all cores, and counts them against some gauges.
+import cores
 import masks
 import parallel
 import ./clock { Minutes }
@@ -10,15 +11,10 @@ import ./replay { Branch, Reading, Replay }
 import ./survey { Bounds, Survey }
 import ./tally { Tally }
 
-// Each share of the work has its own counts, so a small run isn't worth splitting.
-const max_parts = 16
-const batches_per_part = 16
-
-// Gauges are narrowed each time that the trials so far have grown by this factor.
-const stage_growth = 4
-
-// How many doubtful trials are kept before they're replayed.
-const replay_size = 1024
+// The batches in a job. A long one has more doubtful trials to batch by their likeness, but is
+// slower to hear that the gauges have narrowed, and may leave the other cores idle at the end.
+const shortest_job = 16
+const longest_job = 128
 
 // A trial's number is a u32.
 pub type TrialCount = Int where 1 <= it <= 0xffff_ffff
@@ -42,19 +38,34 @@ pub data Counts {
   late: List<u32>,
 }
 
-// What every part of the work reads.
-type Sweep {
-  sample: Trials,
-  trails: read Course,
-  questions: [Question],
-  tree: Branch,
-  outsiders: [Outsider],
-  // The outsiders that haven't missed the goal yet.
+// What one core reuses from job to job.
+type Worker { surveyed: Survey, doubts: Replay, arrivals: List<Tally> }
+
+// Some batches of trials, and the counts of just those.
+type Job {
+  first_batch: Int,
+  end_batch: Int,
+  gauges: List<Gauge>,
+  // The outsiders that are still in the running, each with its late trials.
+  late: List<(Size, u32)>,
+  worker: Worker?,
+}
+
+type Agenda {
+  gauges: List<Gauge>,
+  late: List<u32>,
+  batches: Int,
+  batches_issued: Int = 0,
+  batches_counted: Int = 0,
+  // The gauges are narrowed once this many are counted.
+  next_look: Int = 0,
   running: List<Size>,
+  idle: List<Worker> = [],
 }
 
 // This is quickest if the questions are in the order of their junctions. With a goal, the gauges
-// drop the marks that its percentile probably isn't at, as the trials come in.
+// drop the marks that its percentile probably isn't at, as the trials come in. Which marks are left
+// depends on how the cores keep pace, but the counts at those marks don't.
 pub fn Trials.sweep(
   self,
   trails: Course,
@@ -69,113 +80,133 @@ pub fn Trials.sweep(
     }
   }
 
-  running = List.filled_by(outsiders.size, at => Size(at))
-  var sweep = Sweep { sample: self, trails, questions, tree, outsiders, running }
-  var counts = Counts {
-    arrivals: trails.sections.map(_ => Tally()),
+  core_count = cores.count()
+  var finished = parallel.work_through(
+    Agenda(@count, questions, outsiders),
+    at_once: core_count,
+    next: (edit agenda) => agenda.next_job(core_count),
+    run: (take job) => @run(trails, questions, outsiders, tree, job),
+    finish: (edit agenda, take job) => {
+      agenda.count(job)
+      if goal is some(aim) { agenda.narrow(aim) }
+    },
+  )
+
+  last = finished.idle.pop() else panic("there's at least one trial")
+  var arrivals = take last.arrivals
+  for worker in finished.idle {
+    for at, edit arrival in arrivals { arrival.add_all(worker.arrivals[at]) }
+  }
+
+  Counts { arrivals, gauges: take finished.gauges, late: take finished.late }
+}
+
+fn Agenda.new(trial_count: TrialCount, questions: [Question], outsiders: [Outsider]) -> Agenda {
+  Agenda {
     gauges: questions.map(question => Gauge(question.marks, question.approaches.size)),
     late: outsiders.map(_ => u32(0)),
+    batches: trial_count.ceil_div(lane_count),
+    running: List.filled_by(outsiders.size, at => Size(at)),
   }
-
-  batches = @count.ceil_div(lane_count)
-  var done = 0
-  if goal is some(aim) {
-    var end = (aim.guessing.pilot_trials * stage_growth).ceil_div(lane_count)
-    while end * 2 <= batches {
-      counts.add_all(sweep.play(done, end, counts.blank()))
-      (low_rank, high_rank) = aim.likely_ranks(end * lane_count)
-      for edit measure in counts.gauges { measure.narrow(low_rank, high_rank) }
-      sweep.running.retain(at => not aim.is_missed(counts.late[at]))
-      (done, end) = (end, end * stage_growth)
-    }
-  }
-
-  counts.add_all(sweep.play(done, batches, counts.blank()))
-  counts
 }
 
-fn Sweep.play(self, first_batch: Int, end_batch: Int, blank: Counts) -> Counts {
-  batches = end_batch - first_batch
-  parts = min(batches.ceil_div(batches_per_part), max_parts)
-  parallel.fold(
-    parts,
-    parts,
-    blank,
-    (edit counts, part) => {
-      var surveyed = Survey(@trails), doubts = Replay(@trails)
-      for batch in batches * part / parts..batches * (part + 1) / parts {
-        first_trial = (first_batch + batch) * lane_count
-        surveyed.play(@trails, @sample.seed, u32(first_trial))
-        lanes_used = min(@sample.count - first_trial, lane_count)
-        counts.add_arrivals(surveyed, lanes_used)
-        counts.add_bounded(@trails, @questions, surveyed, first_lanes(lanes_used), edit doubts)
-        counts.add_late(@outsiders, @running, surveyed.bounds, first_lanes(lanes_used))
-        if doubts.waiting() >= replay_size { doubts.play(@trails, @tree, edit counts.gauges) }
-      }
-
-      doubts.play(@trails, @tree, edit counts.gauges)
-    },
-    (edit counts, take part) => counts.add_all(part),
-  )
-}
-
-fn Counts.blank(self) -> Counts {
-  Counts {
-    arrivals: @arrivals.map(_ => Tally()),
+fn Agenda.next_job(edit self, core_count: Int) -> Job? {
+  left = @batches - @batches_issued
+  if left == 0 { return none }
+  size = (min(@batches_issued, left) / (2 * core_count)).clamp(shortest_job, longest_job)
+  first_batch = @batches_issued
+  @batches_issued += min(size, left)
+  Job {
+    first_batch,
+    end_batch: @batches_issued,
     gauges: @gauges.map(measure => measure.blank()),
-    late: @late.map(_ => u32(0)),
+    late: @running.map(at => (at, u32(0))),
+    worker: @idle.pop(),
   }
 }
 
-fn Counts.add_all(edit self, other: Counts) {
-  for at, edit arrival in @arrivals { arrival.add_all(other.arrivals[at]) }
-  for at, edit measure in @gauges { measure.add_all(other.gauges[at]) }
-  for at, edit count in @late { count += other.late[at] }
+fn Agenda.count(edit self, take job: Job) {
+  for at, edit measure in @gauges { measure.add_all(job.gauges[at]) }
+  for (at, late) in job.late { @late[at] += late }
+  @batches_counted += job.end_batch - job.first_batch
+  if take job.worker is some(worker) { @idle.push(worker) }
+}
+
+fn Agenda.narrow(edit self, goal: Goal) {
+  @running.retain(at => not goal.is_missed(@late[at]))
+
+  // Each look is another chance to guess wrong, so they're spaced out. Once the last job has been
+  // issued there's no gain, and the last batch may be short.
+  if @batches_counted < @next_look or @batches_issued == @batches { return }
+  @next_look = @batches_counted * 3 / 2
+  (low_rank, high_rank) = goal.likely_ranks(@batches_counted * lane_count)
+  for edit measure in @gauges { measure.narrow(low_rank, high_rank) }
+}
+
+fn Trials.run(
+  self,
+  trails: Course,
+  questions: [Question],
+  outsiders: [Outsider],
+  tree: Branch,
+  take job: Job,
+) -> Job {
+  var worker = job.worker.take() else Worker {
+    surveyed: Survey(trails),
+    doubts: Replay(trails),
+    arrivals: trails.sections.map(_ => Tally()),
+  }
+
+  for batch in job.first_batch..job.end_batch {
+    first_trial = batch * lane_count
+    lanes_used = min(@count - first_trial, lane_count)
+    worker.surveyed.play(trails, @seed, u32(first_trial))
+    worker.add_arrivals(lanes_used)
+    worker.add_bounded(trails, questions, first_lanes(lanes_used), edit job.gauges)
+    add_late(worker.surveyed.bounds, outsiders, first_lanes(lanes_used), edit job.late)
+  }
+
+  worker.doubts.play(trails, tree, edit job.gauges)
+  job.worker = worker
+  job
 }
 
 // Rounding the minutes has a loop of its own so that it's vectorized, which the counting can't be.
-simd fn Counts.add_arrivals(edit self, surveyed: Survey, lanes_used: Int) {
+simd fn Worker.add_arrivals(edit self, lanes_used: Int) {
   for at, edit arrival in @arrivals {
-    seconds = surveyed.arrivals[at]
+    seconds = @surveyed.arrivals[at]
     var minutes: [Minutes; lane_count] = [0; lane_count]
     for k in 0..lane_count { minutes[k] = minutes_of(seconds[k]) }
     for time in minutes[..lanes_used] { arrival.add(time) }
   }
 }
 
-simd fn Counts.add_late(
-  edit self,
-  outsiders: [Outsider],
-  running: [Size],
-  bounds: Bounds,
-  lanes: Lanes,
-) {
-  for at in running {
-    outsider = outsiders[at]
-    within = lanes_within(bounds.least(outsider.from, outsider.way), outsider.mark)
-    @late[at] += u32((lanes & ~within).count_ones())
-  }
-}
-
 // Once a gauge can't count a trial by its bounds, the replay counts it for that gauge and all
 // before.
-simd fn Counts.add_bounded(
+simd fn Worker.add_bounded(
   edit self,
   trails: Course,
   questions: [Question],
-  surveyed: Survey,
   lanes: Lanes,
-  edit doubts: Replay,
+  edit gauges: [Gauge],
 ) {
   var left = lanes
   for at, question in reverse questions {
-    least = surveyed.bounds.least(question.from, question.way)
-    most = surveyed.bounds.most(question.from, question.way)
-    var unsure = u64(@gauges[at].add_bounded(least, most, left))
+    least = @surveyed.bounds.least(question.from, question.way)
+    most = @surveyed.bounds.most(question.from, question.way)
+    var unsure = u64(gauges[at].add_bounded(least, most, left))
     left &= ~u32(unsure)
     while unsure != 0 {
-      doubts.keep(trails, surveyed, masks.first_set_bit(unsure), at + 1)
+      @doubts.keep(trails, @surveyed, masks.first_set_bit(unsure), at + 1)
       unsure = masks.clear_first_set_bit(unsure)
     }
+  }
+}
+
+simd fn add_late(bounds: Bounds, outsiders: [Outsider], lanes: Lanes, edit late: [(Size, u32)]) {
+  for edit entry in late {
+    outsider = outsiders[entry.0]
+    within = lanes_within(bounds.least(outsider.from, outsider.way), outsider.mark)
+    entry.1 += u32((lanes & ~within).count_ones())
   }
 }

@@ -53,5 +53,5 @@ test "a run that's split among cores counts each trial once" {
     shortcuts: [],
   }
 
-  check_way(Trials { count: 2 * batches_per_part * lane_count + 7, seed: 3 }, route, [])
+  check_way(Trials { count: 2 * longest_job * lane_count + 7, seed: 3 }, route, [])
 }
