@@ -43,6 +43,8 @@ type Doubt { key: u32, depth: u32, first_role: Size, end_role: Size }
 pub type Replay {
   doubts: List<Doubt> = [],
   roles: List<Role> = [],
+  // For sorting roles, where the next one that's needed until each junction goes.
+  places: List<u32>,
   walkers: Cast,
   // The group on the planned route, then on the way that has turned off from that, and so on.
   groups: List<Outings>,
@@ -52,6 +54,7 @@ pub type Replay {
 
 pub fn Replay.new(trails: Course) -> Replay {
   Replay {
+    places: List.filled(trails.sections.size + 1, u32(0)),
     walkers: Cast(trails),
     groups: [],
     departures: List.filled(trails.sections.size, [0.0; lane_count]),
@@ -60,19 +63,25 @@ pub fn Replay.new(trails: Course) -> Replay {
 
 // Keeps one lane's trial, to be counted by the gauges before `depth`.
 pub fn Replay.keep(edit self, trails: Course, surveyed: Survey, lane: Size, depth: Size) {
+  // This is a counting sort, since a sort that compares mispredicts a branch for most walkers.
+  edit places = @places[..]
+  places.fill(0)
+  for who in 0..trails.walker_count { places[surveyed.needed_until(who, lane)] += 1 }
+  var role_count: u32 = 0
+  for edit place in reverse places { (place, role_count) = (role_count, role_count + place) }
+
   first_role = @roles.size
+  end_role = first_role + places[0]
+  @roles.grow_by(trails.walker_count, Role { who: 0, until: 0 })
+  edit roles = @roles[first_role..]
   for who in 0..trails.walker_count {
     until = surveyed.needed_until(who, lane)
-    if until > 0 { @roles.push(Role { who: u32(who), until }) }
+    roles[places[until]] = Role { who: u32(who), until }
+    places[until] += 1
   }
 
-  @roles[first_role..].sort_by(role => -Int(role.until))
-  @doubts.push(Doubt {
-    key: surveyed.keys[lane],
-    depth: u32(depth),
-    first_role,
-    end_role: @roles.size,
-  })
+  @roles.truncate(end_role)
+  @doubts.push(Doubt { key: surveyed.keys[lane], depth: u32(depth), first_role, end_role })
 }
 
 // Plays and counts the trials that are waiting.

@@ -24,7 +24,7 @@ fn any_walker() -> Walker {
 
 fn any_terrain() -> Terrain {
   Terrain {
-    km: usually(Sim.below(30), [0.0, 2000.0]) / 10.0,
+    km: usually(Sim.below(30), [0.0, 1e-43, 1e-36, 2000.0]) / 10.0,
     meters_up: usually(Sim.below(4) * 110, [9000.0]),
     meters_down: usually(Sim.below(3) * 90, [9000.0]),
   }

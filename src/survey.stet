@@ -311,8 +311,8 @@ inline fn Span.widen(edit self, other: Span) {
 inline fn Span.with_slack(self) -> Span {
   var wider = Span {}
   for k in 0..lane_count {
-    wider.least[k] = smaller(@least[k] * (1.0 - slack) - F32.epsilon(), longest_leg)
-    wider.most[k] = @most[k] * (1.0 + slack) + F32.epsilon()
+    wider.least[k] = smaller(@least[k] * (1.0 - slack), longest_leg)
+    wider.most[k] = @most[k] * (1.0 + slack)
   }
 
   wider
