@@ -23,17 +23,26 @@ pub type Cast {
   keys: [u32; lane_count] = [0; lane_count],
   // Those who are needed longest come first.
   pub readonly seats: List<Seat> = [],
-  // For each trail that has been drawn, the seats that are still needed there.
-  pub readonly strides: List<List<Stride>>,
+  // The trails that have been drawn, one after another. Each has the seats that are needed there.
+  drawn: List<Stride> = [],
+  // Where each trail's are.
+  places: List<Place>,
 }
 
+type Place { start: Size = 0, end: Size = 0 }
+
 pub fn Cast.new(trails: Course) -> Cast {
-  Cast { strides: List.filled(trails.sections.size + trails.shortcuts.size, List<Stride>()) }
+  Cast { places: List.filled(trails.sections.size + trails.shortcuts.size, Place {}) }
 }
 
 pub fn Cast.clear(edit self) {
   @seats.clear()
-  for edit trail in @strides { trail.clear() }
+  @drawn.clear()
+  @places.fill(Place {})
+}
+
+pub inline fn Cast.strides(self, trail: Trail) -> [Stride] {
+  @drawn[@places[trail.id].start..@places[trail.id].end]
 }
 
 // Those who are needed longest have to come first.
@@ -65,19 +74,15 @@ pub simd fn Cast.draw_day(edit self, trails: Course) {
 
 // Every way that takes the trail shares its luck, so only the first call does anything.
 pub inline fn Cast.draw(edit self, trail: Trail) {
-  if @strides[trail.id].is_empty() { draw_strides(@seats, @keys, trail, edit @strides[trail.id]) }
+  if @places[trail.id].end > 0 { return }
+  start = @drawn.size
+  @drawn.grow_by(@seats.partition_point(seat => seat.until > trail.from), no_stride)
+  @places[trail.id] = Place { start, end: @drawn.size }
+  draw_strides(@seats, @keys, trail, edit @drawn[start..])
 }
 
-simd fn draw_strides(
-  seats: [Seat],
-  keys: [u32; lane_count],
-  trail: Trail,
-  edit strides: List<Stride>,
-) {
+simd fn draw_strides(seats: [Seat], keys: [u32; lane_count], trail: Trail, edit strides: [Stride]) {
   hint.no_inline()
-  var needed = 0
-  while needed < seats.size and seats[needed].until > trail.from { needed += 1 }
-  strides.grow_to(needed, no_stride)
   for at, edit stride in strides {
     who = seats[at].who
     var usual = [F32(0); lane_count], salt = [u32(0); lane_count]

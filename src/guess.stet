@@ -38,7 +38,13 @@ pub fn Goal.likely_ranks(self, seen: Int) -> (Int, Int) {
 }
 
 // The bounds of the first few trials.
-pub type Pilot { trials: Int, batches: List<Bounds>, low_rank: Int, high_rank: Int }
+pub type Pilot {
+  trials: Int,
+  batches: List<Bounds>,
+  low_rank: Int,
+  high_rank: Int,
+  wants_slowest: Bool,
+}
 
 pub fn Pilot.new(trails: Course, seed: u32, goal: Goal) -> Pilot {
   trials = min(goal.count, goal.guessing.pilot_trials)
@@ -49,7 +55,7 @@ pub fn Pilot.new(trails: Course, seed: u32, goal: Goal) -> Pilot {
   })
 
   (low_rank, high_rank) = goal.likely_ranks(trials)
-  Pilot { trials, batches, low_rank, high_rank }
+  Pilot { trials, batches, low_rank, high_rank, wants_slowest: goal.needed == goal.count }
 }
 
 // Each way probably needs at least its `lows` minutes, and the quickest at most `best`.
@@ -72,12 +78,15 @@ pub simd fn Pilot.guess(self, from: Size, rivals: [Size], ways: [Way]) -> Guess 
   Guess { lows, best }
 }
 
-// A rank that's out of range is taken to be as far past the end as the end is from the median.
+// A rank that's out of range is taken to be past the end by a part of the end's distance from the
+// median. The slowest of all the trials may be far past it, and the 99th percentile only a little.
 inline fn Pilot.minutes_at(self, rows: [Row], rank: Int) -> Minutes {
   nearest = rank.clamp(1, @trials)
   minutes = @search(rows, nearest)
   if rank == nearest { return minutes }
-  Minutes((2 * minutes - @search(rows, @trials.ceil_div(2))).clamp(0, minutes_in_day))
+  distance = minutes - @search(rows, @trials.ceil_div(2))
+  beyond = if @wants_slowest { distance * 2 } else { distance / 4 }
+  Minutes((minutes + beyond).clamp(0, minutes_in_day))
 }
 
 // Returns the fewest minutes that `rank` trials are within.

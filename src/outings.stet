@@ -54,7 +54,7 @@ pub simd fn Outings.advance(edit self, walkers: Cast, section: Trail) {
     @left[k] += F64(@slowest[k] + section.rest_before)
   }
 
-  strides = walkers.strides[section.id][..]
+  strides = walkers.strides(section)
   seats = walkers.seats[..strides.size]
   (last_climb, climb) = (@climb, section.climb)
   @members.truncate(strides.size)
@@ -73,7 +73,7 @@ pub simd fn Outings.advance(edit self, walkers: Cast, section: Trail) {
 
 // Becomes what `others` would be, had they taken this shortcut in place of their latest section.
 pub simd fn Outings.turn_off(edit self, others: Outings, walkers: Cast, shortcut: Trail) {
-  strides = walkers.strides[shortcut.id][..]
+  strides = walkers.strides(shortcut)
   seats = walkers.seats[..strides.size]
   rested = others.members[..strides.size]
   @members.truncate(strides.size)

@@ -10,7 +10,7 @@ import ./outings { Outings }
 import ./survey { Survey }
 
 // Where a way's time goes: to a gauge's row, counting from when the group left a junction.
-pub data Reading { gauge: Size, approach: Size, from: Size }
+pub data Reading { gauge: u32, approach: u32, from: u32 }
 
 // One way, and all those that add later shortcuts to it.
 pub type Branch {
@@ -157,7 +157,7 @@ simd fn count(
   var down = [0.0; lane_count]
   for k in 0..lane_count { down[k] = group.arrived(k) }
   for reading in readings {
-    index = u32(reading.gauge)
+    index = reading.gauge
     lanes = masks.bitmask_x32(k => index < depths[k])
     if lanes == 0 { break }
     gauges[index].add(reading.approach, seconds_between(departures[reading.from], down), lanes)

@@ -14,7 +14,7 @@ import ./tally { Tally }
 // The batches in a job. A long one has more doubtful trials to batch by their likeness, but is
 // slower to hear that the gauges have narrowed, and may leave the other cores idle at the end.
 const shortest_job = 16
-const longest_job = 128
+const longest_job = 64
 
 // A trial's number is a u32.
 pub type TrialCount = Int where 1 <= it <= 0xffff_ffff
@@ -76,7 +76,11 @@ pub fn Trials.sweep(
   var tree = Branch()
   for index, question in questions {
     for approach, before in question.approaches {
-      tree.add(before + copy question.way, Reading { gauge: index, approach, from: question.from })
+      tree.add(before + copy question.way, Reading {
+        gauge: u32(index),
+        approach: u32(approach),
+        from: u32(question.from),
+      })
     }
   }
 
