@@ -109,7 +109,7 @@ fn Trail.new(route: Hike, id: Size, from: Size, to: Size, terrain: Terrain) -> T
     to,
     climb: terrain.meters_up,
     rest_before: F32(route.junctions[from].rest * 60),
-    rest_after: F32(route.junctions[to].rest * 60),
+    rest_after: if to < route.sections.size { F32(route.junctions[to].rest * 60) } else { 0.0 },
     tables: paces.chunks(table_size).map(part => PaceTable(part)),
     paces,
   }

@@ -1,6 +1,6 @@
 // What the trials say about a hike, in lengths of time. The card turns them into clock times.
 import ./clock { Minutes }
-import ./guess { Guessing }
+import ./guess { Tuning }
 import ./hike { Hike, Shortcut, Way }
 import ./quickest { Choice, Onward }
 import ./tally { Percent, Tally }
@@ -36,11 +36,11 @@ pub fn Forecast.new(
   route: Hike,
   sample: Trials,
   share: Percent,
-  guessing: Guessing = Guessing {},
+  tuning: Tuning = Tuning {},
 ) -> Forecast {
   ways = route.ways()
   choices = list_choices(route, ways)
-  found = quickest.find(route, ways, choices.values(), sample, share, guessing)
+  found = quickest.find(route, ways, choices.values(), sample, share, tuning)
   var answers = Map<Purpose, Onward>()
   for at, purpose in choices.keys() { answers[purpose] = found.quickest[at] }
 

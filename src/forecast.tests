@@ -59,15 +59,45 @@ test "each time meets the share in plain runs, and a minute later doesn't" (
   }
 }
 
+// Guesses from a few trials, with no margin, are mostly wrong.
+fn rash_tuning() -> Tuning {
+  Tuning {
+    pilot_trials: 1 + Sim.below(20),
+    margin: sim.one_of([0.0, 1.0]),
+    shortest_job: 1,
+    max_counters: sim.one_of([1 << 20, 2000]),
+  }
+}
+
 test "the forecast is the plain one" (size: u8, count: u8, share: Percent, seed: u32) {
   route = any_hike(size)
-  sample = Trials { count: 1 + Int(count) % 70, seed }
+  sample = Trials { count: 1 + Int(count) % 100, seed }
   expected = plain_forecast.make(route, sample, share)
   expect Forecast(route, sample, share) == expected
+  expect Forecast(route, sample, share, rash_tuning()) == expected
+}
 
-  // Guesses from a few trials, with no margin, are mostly wrong.
-  rash = Guessing { pilot_trials: 1 + Sim.below(20), margin: 0.0 }
-  expect Forecast(route, sample, share, rash) == expected
+test "so is that of a crowd, whose slowest member keeps changing" {
+  walkers = List.filled_by(70, who => "walker W{who}, 4.{who * 7 % 5} km/h, tires {who}%")
+  route = plan.parse("""
+    bus 20:00
+    {walkers.join("\n")}
+    start Inn, 8:00
+      shortcut Ridge, to Col, 3 km, up 600 m, down 150 m
+    section Hut, 2 km, up 200 m
+      rest 10 min
+    section Col, 2 km, up 250 m
+      shortcut Lane, to Gate, 1.9 km, down 200 m
+    section Gate, 2 km, down 200 m
+      shortcut Steps, to Bus, 1 km, down 250 m
+    section Bus, 3 km, down 250 m
+    """).hike
+
+  sample = Trials { count: 70, seed: 5 }
+  expected = plain_forecast.make(route, sample, 80)
+  expect Forecast(route, sample, 80) == expected
+  expect Forecast(route, sample, 80, Tuning { pilot_trials: 8, margin: 0.0, shortest_job: 1 })
+    == expected
 }
 
 fn forecast_for(route: Str) -> Forecast {

@@ -7,19 +7,26 @@ import ./hike { Way }
 import ./survey { Bounds, Survey }
 import ./tally { Percent }
 
-// Tests change these to make guesses go wrong.
-pub data Guessing {
+// These change only how long the work takes. Tests shrink them, to reach every path in a few
+// trials.
+pub data Tuning {
   pilot_trials: Int where it > 0 = 512,
   // In standard deviations. A wider one leaves more trials in doubt, and a narrower one more often
   // needs a second sweep.
   margin: F64 = 3.5,
+  // The batches in a job. A long one has more doubtful trials to batch by their likeness, but takes
+  // more memory, is slower to hear that the gauges have narrowed, and may leave other cores idle.
+  shortest_job: Int where it > 0 = 16,
+  longest_job: Int where it > 0 = 64,
+  // The most counters for one sweep. A hike that needs more takes several.
+  max_counters: Int where it > 0 = 1 << 20,
 }
 
 // Of `count` trials, `needed` have to be on time.
-pub data Goal { count: Int, needed: Int, guessing: Guessing }
+pub data Goal { count: Int, needed: Int, tuning: Tuning }
 
-pub fn Goal.new(count: Int, share: Percent, guessing: Guessing) -> Goal {
-  Goal { count, needed: (count * share).ceil_div(100), guessing }
+pub fn Goal.new(count: Int, share: Percent, tuning: Tuning) -> Goal {
+  Goal { count, needed: (count * share).ceil_div(100), tuning }
 }
 
 pub fn Goal.is_missed(self, late: Int) -> Bool { @count - late < @needed }
@@ -32,7 +39,7 @@ pub fn Goal.likely_ranks(self, seen: Int) -> (Int, Int) {
   variance = F64(seen) * share * (1.0 - share) * F64(@count - seen) / F64(@count)
 
   // The half makes up for the skew of a share near 0 or 1.
-  spread = @guessing.margin * (variance.sqrt() + 0.5)
+  spread = @tuning.margin * (variance.sqrt() + 0.5)
   middle = F64(seen) * share
   ((middle - spread).floor().to_int_clamped(), (middle + spread).ceil().to_int_clamped())
 }
@@ -47,7 +54,7 @@ pub type Pilot {
 }
 
 pub fn Pilot.new(trails: Course, seed: u32, goal: Goal) -> Pilot {
-  trials = min(goal.count, goal.guessing.pilot_trials)
+  trials = min(goal.count, goal.tuning.pilot_trials)
   batches = parallel.filled_by(trials.ceil_div(lane_count), batch => {
     var surveyed = Survey(trails)
     surveyed.play(trails, seed, u32(batch * lane_count))

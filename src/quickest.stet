@@ -7,13 +7,10 @@ import parallel
 import ./clock { Minutes, minutes_in_day }
 import ./course { Course }
 import ./gauge { Gauge, Marks }
-import ./guess { Goal, Guessing, Pilot }
+import ./guess { Goal, Tuning, Pilot }
 import ./hike { Hike, Way }
 import ./tally { Percent, Tally }
 import ./trials { Outsider, Question, Trials }
-
-// The most counters for one sweep. A hike that needs more takes several.
-const max_counters = 1 << 20
 
 // Some ways down from one junction, by their positions in the hike's ways, and in that order.
 pub data Choice { from: Size, ways: List<Size> }
@@ -56,7 +53,7 @@ pub fn find(
   choices: [Choice],
   sample: Trials,
   share: Percent,
-  guessing: Guessing,
+  tuning: Tuning,
 ) -> Findings {
   approaches = ways.sorted_by(way => route.rejoins_at(way))
   search = Search {
@@ -68,7 +65,7 @@ pub fn find(
     approaches,
     choices,
     sample,
-    goal: Goal(sample.count, share, guessing),
+    goal: Goal(sample.count, share, tuning),
   }
 
   var known = Knowledge {
@@ -76,8 +73,8 @@ pub fn find(
   }
 
   (probes, long_shots) = search.guess()
-  search.measure(probes, long_shots, search.goal, edit known)
-  search.measure(known.open_questions(), [], none, edit known)
+  search.measure(probes, long_shots, may_narrow: true, known: edit known)
+  search.measure(known.open_questions(), [], may_narrow: false, known: edit known)
   Findings {
     quickest: known.contenders.map(rivals => search.winner(rivals)),
     arrivals: known.arrivals,
@@ -124,14 +121,14 @@ fn Search.measure(
   self,
   probes: [Probe],
   long_shots: [Probe],
-  narrowing: Goal?,
+  may_narrow: Bool,
   edit known: Knowledge,
 ) {
   var next = 0
   while next < probes.size {
     first = next
     var questions = List<Question>(), counters = 0
-    while next < probes.size and counters < max_counters {
+    while next < probes.size and counters < @goal.tuning.max_counters {
       question = @question(probes[next])
       counters += (question.approaches.size + 1) * question.marks.size()
       questions.push(question)
@@ -139,7 +136,7 @@ fn Search.measure(
     }
 
     outsiders = if first == 0 { long_shots.map(probe => @outsider(probe)) } else { [] }
-    counts = @sample.sweep(@trails, questions, outsiders, narrowing)
+    counts = @sample.sweep(@trails, questions, outsiders, @goal, may_narrow)
     for at, late in counts.late {
       probe = long_shots[at]
       if @goal.is_missed(late) {

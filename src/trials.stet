@@ -5,16 +5,11 @@ import parallel
 import ./clock { Minutes }
 import ./course { Course, Row, lane_count }
 import ./gauge { Gauge, Lanes, Marks, first_lanes, lanes_within, minutes_of }
-import ./guess { Goal }
+import ./guess { Goal, Tuning }
 import ./hike { Way }
 import ./replay { Branch, Reading, Replay }
 import ./survey { Bounds, Survey }
 import ./tally { Tally }
-
-// The batches in a job. A long one has more doubtful trials to batch by their likeness, but is
-// slower to hear that the gauges have narrowed, and may leave the other cores idle at the end.
-const shortest_job = 16
-const longest_job = 64
 
 // A trial's number is a u32.
 pub type TrialCount = Int where 1 <= it <= 0xffff_ffff
@@ -63,15 +58,16 @@ type Agenda {
   idle: List<Worker> = [],
 }
 
-// This is quickest if the questions are in the order of their junctions. With a goal, the gauges
-// drop the marks that its percentile probably isn't at, as the trials come in. Which marks are left
-// depends on how the cores keep pace, but the counts at those marks don't.
+// This is quickest if the questions are in the order of their junctions. If the gauges may narrow,
+// they drop the marks that the goal's percentile probably isn't at, as the trials come in. Which
+// marks are left depends on how the cores keep pace, but the counts at those marks don't.
 pub fn Trials.sweep(
   self,
   trails: Course,
   questions: [Question],
   outsiders: [Outsider],
-  goal: Goal?,
+  goal: Goal,
+  may_narrow: Bool,
 ) -> Counts {
   var tree = Branch()
   for index, question in questions {
@@ -88,11 +84,11 @@ pub fn Trials.sweep(
   var finished = parallel.work_through(
     Agenda(@count, questions, outsiders),
     at_once: core_count,
-    next: (edit agenda) => agenda.next_job(core_count),
+    next: (edit agenda) => agenda.next_job(core_count, goal.tuning),
     run: (take job) => @run(trails, questions, outsiders, tree, job),
     finish: (edit agenda, take job) => {
       agenda.count(job)
-      if goal is some(aim) { agenda.narrow(aim) }
+      if may_narrow { agenda.narrow(goal) }
     },
   )
 
@@ -114,10 +110,11 @@ fn Agenda.new(trial_count: TrialCount, questions: [Question], outsiders: [Outsid
   }
 }
 
-fn Agenda.next_job(edit self, core_count: Int) -> Job? {
+fn Agenda.next_job(edit self, core_count: Int, tuning: Tuning) -> Job? {
   left = @batches - @batches_issued
   if left == 0 { return none }
-  size = (min(@batches_issued, left) / (2 * core_count)).clamp(shortest_job, longest_job)
+  size =
+    (min(@batches_issued, left) / (2 * core_count)).clamp(tuning.shortest_job, tuning.longest_job)
   first_batch = @batches_issued
   @batches_issued += min(size, left)
   Job {

@@ -27,7 +27,7 @@ fn check_way(sample: Trials, route: Hike, way: Way) {
     })
   }
 
-  counts = sample.sweep(Course(route), questions, [], none)
+  counts = sample.sweep(Course(route), questions, [], Goal(sample.count, 95, Tuning {}), false)
   if way.is_empty() { expect counts.arrivals == arrivals }
   for at, times in to_finish {
     for rank, minutes in times.sorted() {
@@ -53,5 +53,5 @@ test "a run that's split among cores counts each trial once" {
     shortcuts: [],
   }
 
-  check_way(Trials { count: 2 * longest_job * lane_count + 7, seed: 3 }, route, [])
+  check_way(Trials { count: 16_391, seed: 3 }, route, [])
 }

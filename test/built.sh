@@ -11,6 +11,11 @@ diff "$here/grey-crag.card" card
 "$PROGRAM" "$here/../plans/big-club.txt" > card
 diff "$here/big-club.card" card
 
+# Cores finish their jobs in any order, and the card mustn't show it.
+STET_CORES=1 "$PROGRAM" "$here/../plans/big-club.txt" --trials 20001 --on-time 50 > card
+STET_CORES=7 "$PROGRAM" "$here/../plans/big-club.txt" --trials 20001 --on-time 50 > again
+cmp card again
+
 # Prints a plan with this many walkers and sections, where the first few sections have shortcuts.
 plan() {
   echo "bus 20:00"
