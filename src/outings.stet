@@ -21,7 +21,7 @@ pub type Outings {
   pub readonly left: WideRow = [0.0; lane_count],
 }
   claim every k in 0..lane_count { @left[k] >= 0.0 and @slowest[k] >= 0.0 }
-  claim every member in @members {
+  tested claim every member in @members {
     every k in 0..lane_count { member.seconds[k] <= @slowest[k] }
   }
 
