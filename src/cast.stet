@@ -1,6 +1,5 @@
 // Who walks in each lane, and with what luck. A walker who's never last changes nothing for the
 // others, so a lane only needs the few who might be, and they differ from lane to lane.
-import hint
 import ./course { Course, LuckRow, Row, Trail, lane_count, store, table_size }
 import ./luck { Odds }
 
@@ -82,7 +81,6 @@ pub inline fn Cast.draw(edit self, trail: Trail) {
 }
 
 simd fn draw_strides(seats: [Seat], keys: [u32; lane_count], trail: Trail, edit strides: [Stride]) {
-  hint.no_inline()
   for at, edit stride in strides {
     who = seats[at].who
     var usual = [F32(0); lane_count], salt = [u32(0); lane_count]

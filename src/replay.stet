@@ -1,6 +1,5 @@
 // Plays exactly the trials that the survey's bounds leave in doubt. The ways form a tree, so those
 // that begin alike are played together until they part.
-import hint
 import masks
 import cpu/simd512
 import ./cast { Cast, Role }
@@ -152,7 +151,6 @@ simd fn count(
   depths: [u32; lane_count],
   edit gauges: [Gauge],
 ) {
-  hint.no_inline()
   simd512.enable()
   var down = [0.0; lane_count]
   for k in 0..lane_count { down[k] = group.arrived(k) }
