@@ -48,7 +48,7 @@ take Miners' path. After 14:13, even that path and the Steps are too often late.
 | Option | Default | |
 |-|-|-|
 | `--on-time N` | 95 | The percentage of trials that have to be down in time |
-| `--trials N` | 100000 | How many outings to play along each way |
+| `--trials N` | 100000 | How many outings to try, each along every way |
 | `--seed N` | 1 | Another seed plays other outings |
 
 `-` in place of the file reads standard input. The exit code is 1 for a mistake in the plan, 2 for
@@ -81,23 +81,39 @@ route in the order that you'll walk it. A rest or a shortcut belongs to the junc
 These are estimates, and leave out injuries, storms and getting lost. The card can help a leader's
 judgment, but can't replace it.
 
-Each SIMD lane plays one outing, 32 at a time on each core. On four cores the example takes about
-10 ms, and 40 walkers on 30 sections with 8 shortcuts to the finish take about 0.15 s.
+## How it's made fast
+The card is the one that you'd get by playing every trial along every way, but most of that is
+skipped. Each SIMD lane holds one trial, 32 at a time on each core.
+
+1. A survey goes over each trail once. It plays the planned route, and bounds the time of every
+   other way, since ways that share a trail differ there only in how tired each walker is.
+2. The first 512 trials give a guess at each time on the card. The rest only have to be counted
+   against a few minutes near it, and the bounds are often enough for that.
+3. The other trials are replayed exactly, with just the walkers who might be last.
+
+A wrong guess costs a second pass, and doesn't change the card. Nor does the number of cores.
+
+On four cores with AVX-512, the example takes about 5 ms. [plans/big-club.txt](plans/big-club.txt),
+with 30 walkers, 24 sections and 364 ways, takes under 0.1 s and about 7 MB. Thousands of ways can
+take 50 MB.
 
 ## What's proved, and what's tested
 Proved:
-- In no lane does the group leave a junction until every member has arrived and had the whole rest.
-- Given a tally of trials, the time to leave that's worked out from it meets the chosen share, and
-  no later minute does. Seconds are rounded up to minutes, for any time under a day.
 - A walk that starts at its time to leave, and takes no longer than was allowed, ends by dark and by
-  the last bus, with the spare minutes in hand.
+  the last bus, with the spare minutes in hand. How long to allow is only tested.
 - For a walk of a given length, an earlier deadline never gives a later time to leave.
+- Given a tally of trials, the minute that's read from it for a share of them is the first that
+  meets that share. The card's arrivals and ranges are read that way. Filling the tallies is only
+  tested.
 
 Only tested:
-- Every lane's arrivals match a plain run's to the second, and the tallies match its minutes. The
-  two share their luck and their signpost times, which have tests of their own.
+- The group doesn't leave a junction until every member has arrived and had the whole rest.
 - Each junction's and each shortcut's time meets the share in plain runs, whichever way the group
-  came, and a minute later doesn't.
+  came, and a minute later doesn't. A plain run plays one outing at a time, with every walker.
+- The survey's planned route and the replayed lanes match a plain run to the second, and the tallies
+  match its minutes. They share their luck and their signpost times, which have tests of their own.
+- A plain run along any way is within the survey's bounds, and whoever is last in it is replayed.
+- The whole forecast equals one made from plain runs, even when the guesses are made to go wrong.
 - On the printed card, an earlier bus never makes a turnaround time later.
 - Reading plans, listing and choosing ways, tiring and recovering, and the card's layout.
 

@@ -30,7 +30,8 @@ pub fn Deadline.from(dark: ClockTime?, last_bus: ClockTime?, spare: Minutes) -> 
 // The latest time to set out on a walk of this length, or none if no time of the day would do.
 pub fn Deadline.leave_by(self, walk: Minutes) -> ClockTime? { ClockTime.of(@time - walk) }
 
-// The times of day that meet the share are exactly those up to the time to leave.
+// The times of day that meet the share are exactly those up to the time to leave. The card's walks
+// come from gauges, which are only tested to give the percentile that a tally would.
 pub proof fn leaving_by_then_meets_the_share(
   due: Deadline,
   to_finish: Tally,

@@ -1,5 +1,4 @@
-// Measures a percentile by counting trials against a few whole minutes near it, and not all of
-// them.
+// Measures a percentile by counting trials against just a few whole minutes near it.
 import masks
 import ./clock { Minutes, minutes_in_day, whole_minutes }
 import ./course { Row, lane_count, larger, longest_leg, smaller }
@@ -68,8 +67,7 @@ pub inline fn Gauge.add(edit self, approach: Size, seconds: Row, lanes: Lanes) {
   }
 }
 
-// Counts for all approaches the trials that have no mark between their bounds, and returns the
-// rest.
+// Counts for all approaches the trials with no mark between their bounds, and returns the rest.
 pub inline fn Gauge.add_bounded(edit self, least: Row, most: Row, lanes: Lanes) -> Lanes {
   // Times are whole seconds, so aiming half a second short keeps the quotient from rounding up.
   (first, last) = (F32(@marks.first), F32(@marks.last))

@@ -7,8 +7,7 @@ import ./hike { Way }
 import ./survey { Bounds, Survey }
 import ./tally { Percent }
 
-// These change only how long the work takes. Tests shrink them, to reach every path in a few
-// trials.
+// These change only how long the work takes. Tests shrink them, to reach every path quickly.
 pub data Tuning {
   pilot_trials: Int where it > 0 = 512,
   // In standard deviations. A wider one leaves more trials in doubt, and a narrower one more often

@@ -81,8 +81,7 @@ pub fn find(
   }
 }
 
-// Returns the contenders that may be quickest, and those that probably need more than their one
-// mark.
+// Returns the contenders that may be quickest, and those that probably miss their one mark.
 fn Search.guess(self) -> (List<Probe>, List<Probe>) {
   pilot = Pilot(@trails, @sample.seed, @goal)
   guesses = parallel.map(@choices, choice => pilot.guess(choice.from, choice.ways, @ways))

@@ -16,8 +16,7 @@ pub type TrialCount = Int where 1 <= it <= 0xffff_ffff
 
 pub data Trials { count: TrialCount, seed: u32 }
 
-// A way down from a junction, the ways to that junction, and the minutes to count its trials
-// against.
+// A way down from a junction, the ways to that junction, and the marks for its gauge.
 pub data Question { from: Size, way: Way, approaches: [Way], marks: Marks }
 
 // A way that's thought to need more than `mark` minutes. Its bounds alone should show that.
@@ -182,8 +181,7 @@ simd fn Worker.add_arrivals(edit self, lanes_used: Int) {
   }
 }
 
-// Once a gauge can't count a trial by its bounds, the replay counts it for that gauge and all
-// before.
+// If a gauge can't count a trial by its bounds, the replay counts it there and in earlier gauges.
 simd fn Worker.add_bounded(
   edit self,
   trails: Course,
