@@ -100,6 +100,21 @@ test "so is that of a crowd, whose slowest member keeps changing" {
     == expected
 }
 
+// The first trial of this seed has the worst luck that there is on the first leg.
+test "a holdup on a section of almost no length doesn't take all day" {
+  route = plan.parse("""
+    bus 20:00
+    walker Ann, 4 km/h
+    start Inn, 8:00
+    section Door, 0.{"0".repeat(36)}1 km
+    """).hike
+
+  sample = Trials { count: 5, seed: 4_294_967_295 }
+  outlook = Forecast(route, sample, 100)
+  expect outlook.whole_route == [15]
+  expect outlook == plain_forecast.make(route, sample, 100)
+}
+
 fn forecast_for(route: Str) -> Forecast {
   outing = plan.parse("bus 20:00\nwalker Ann, 4 km/h, tires 50%\nstart Inn, 8:00\n{route}")
   Forecast(outing.hike, Trials { count: 64, seed: 1 }, 90)

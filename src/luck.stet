@@ -52,8 +52,11 @@ pub inline fn on_leg(outing: u32, leg: Size, walker: Size) -> F32 {
 pub inline fn holdup(outing: u32, leg: Size, walker: Size, usual_seconds: F32) -> F32 {
   chance = usual_seconds / seconds_between_holdups
   roll = F32(i32(draw(outing, leg, walker) >> 16)) / 65_536.0
-  seconds = (chance - roll) * (longest_holdup / chance)
-  if roll < chance { seconds } else { 0.0 }
+  if roll >= chance { return 0.0 }
+
+  // This overflows only on a leg so short that the roll has to be 0.
+  seconds_per_chance = longest_holdup / chance
+  if seconds_per_chance.is_finite() { (chance - roll) * seconds_per_chance } else { longest_holdup }
 }
 
 // The part of `on_leg` and `holdup` that's the same in every outing. Those two are the definitions,
@@ -68,9 +71,8 @@ pub fn Odds.new(leg: Size, walker: Size, usual_seconds: F32) -> Odds {
     return Odds { folded_salt, chance, seconds_per_chance }
   }
 
-  // The leg is so short that `holdup` overflows on a roll of 0. Years count the same as forever,
-  // and can be subtracted from each other.
-  Odds { folded_salt, chance: 1.0 / 65_536.0, seconds_per_chance: 1e13 }
+  // These give the longest holdup on a roll of 0, and none on any other.
+  Odds { folded_salt, chance: 1.0 / 65_536.0, seconds_per_chance: longest_holdup * 65_536.0 }
 }
 
 pub data Luck { factor: F32, holdup: F32 }

@@ -67,12 +67,13 @@ test "odds give the same luck for every roll of the dice" {
   }
 }
 
-test "on a leg that's too short for a float, a holdup still lasts over a day" {
+test "on a leg that's too short for a float, a holdup still lasts no more than 15 minutes" {
   odds = Odds(0, 0, 1e-35)
   unlucky = salt(0, 0)
-  expect holdup(unlucky, 0, 0, 1e-35) > 86_400.0 and odds.draw(fold(unlucky)).holdup > 86_400.0
+  expect holdup(unlucky, 0, 0, 1e-35) == 900.0
   for outing in 0..1000 {
-    expect min(odds.draw(fold(u32(outing))).holdup, 86_400.0)
-      == min(holdup(u32(outing), 0, 0, 1e-35), 86_400.0)
+    expect odds.draw(fold(u32(outing))).holdup == holdup(u32(outing), 0, 0, 1e-35)
   }
+
+  expect odds.draw(fold(unlucky)).holdup == 900.0
 }
