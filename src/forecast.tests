@@ -14,9 +14,13 @@ fn meets_share(
   ahead: Way,
   minutes: Int,
 ) -> Bool {
-  approaches = route.ways().filter(way => way.all(taken => route.shortcuts[taken].to <= junction))
-  for approach in approaches {
-    legs = route.legs(approach + ahead)
+  walks = plain.walks(route).filter(walk => {
+    walk.legs.any(leg => leg.from == junction) and walk.ahead(route, junction) == ahead
+  })
+
+  expect not walks.is_empty()
+  for walk in walks {
+    legs = walk.legs
     at = legs.find_where(leg => leg.from == junction) else panic("the way passes the junction")
     var on_time = 0
     for trial in 0..sample.count {

@@ -55,30 +55,6 @@ pub fn Hike.rejoins_at(self, way: Way) -> Size {
   if way.last() is some(taken) { @shortcuts[taken].to } else { 0 }
 }
 
-// A stretch that's walked without regrouping, and the rest that comes before it.
-pub data Leg {
-  id: Size,  // Tells this leg's luck from that of the hike's other legs.
-  from: Size,
-  rest: Minutes,
-  terrain: Terrain,
-}
-
-pub fn Hike.legs(self, way: Way) -> List<Leg> {
-  var legs = List<Leg>(), from: Size = 0
-  while from < @sections.size {
-    rest = @junctions[from].rest
-    if way.first_where(taken => @shortcuts[taken].from == from) is some(index) {
-      legs.push(Leg { id: @sections.size + index, from, rest, terrain: @shortcuts[index].terrain })
-      from = @shortcuts[index].to
-    } else {
-      legs.push(Leg { id: from, from, rest, terrain: @sections[from] })
-      from += 1
-    }
-  }
-
-  legs
-}
-
 // How long a rested walker usually takes. This is the rule for alpine signposts, DIN 33466: the
 // longer of the times for the distance and for the height, plus half of the shorter.
 pub fn Walker.usual_seconds(self, terrain: Terrain) -> F32 {

@@ -1,4 +1,5 @@
-import ./samples { steady }
+import ./plain
+import ./samples { any_hike, steady }
 
 test "a rested walker keeps to the signposts" {
   expect steady.usual_seconds(Terrain { km: 8.0 }) == 2.0 * 3600.0
@@ -26,8 +27,16 @@ test "shortcuts combine unless one skips the other's junction" {
     == [[], [0], [1], [2], [0, 2], [3], [0, 3]]
 }
 
+test "the ways are those found by trying every trail at every junction" (size: u8) {
+  route = any_hike(size)
+  expect route.ways().sorted() == plain.walks(route).map(walk => walk.way).sorted()
+}
+
 test "a way skips the junctions and rests that its shortcuts pass by" {
-  legs = hike_with(5, [(1, 3), (1, 5), (4, 5)]).legs([0, 2])
+  walks = plain.walks(hike_with(5, [(1, 3), (1, 5), (4, 5)]))
+  expect walks.map(walk => walk.way) == [[], [2], [0], [0, 2], [1]]
+
+  legs = walks[3].legs
   expect legs.map(leg => leg.from) == [0, 1, 3, 4]
   expect legs.map(leg => leg.rest) == [0, 1, 3, 4]
   expect legs.map(leg => leg.terrain.km) == [2.0, 1.0, 2.0, 1.0]

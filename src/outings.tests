@@ -1,9 +1,9 @@
 import sim
 import ./cast { Role }
 import ./course { Course }
-import ./hike { Hike, Junction, Leg, Terrain, Walker }
+import ./hike { Hike, Junction, Terrain, Walker }
 import ./luck
-import ./plain
+import ./plain { Leg }
 import ./samples { any_hike, steady }
 import ./clock
 
@@ -34,7 +34,7 @@ test "every lane matches a plain run, and leaves nobody behind" (
   first_trial: u32,
 ) {
   route = any_hike(size)
-  legs = route.legs(sim.one_of(route.ways()))
+  legs = sim.one_of(plain.walks(route)).legs
   runs =
     List.filled_by(lane_count, k => plain.play(route.walkers, legs, seed, first_trial +% u32(k)))
 

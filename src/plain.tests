@@ -1,7 +1,40 @@
 // The plain run, which plays one outing with a watch for each walker. It shares only the luck and
-// the signpost times with the code that it checks.
-import ./hike { Leg, Walker }
+// the signpost times with the code that it checks, and finds its own ways.
+import ./hike { Hike, Terrain, Walker, Way }
 import ./luck
+
+// A stretch that's walked without regrouping, and the minutes of rest that come before it.
+pub data Leg {
+  id: Size,  // Tells this leg's luck from that of the hike's other legs.
+  from: Size,
+  rest: Int,
+  terrain: Terrain,
+}
+
+// The legs from a junction to the finish, and which shortcuts are among them.
+pub data Walk { way: Way, legs: List<Leg> }
+
+// Tries every trail at every junction. The planned route comes first.
+pub fn walks(route: Hike, from: Size = 0) -> List<Walk> {
+  if from == route.sections.size { return [Walk { way: [], legs: [] }] }
+
+  section = Leg { id: from, from, rest: route.junctions[from].rest, terrain: route.sections[from] }
+  var found = walks(route, from + 1).map(on => Walk { way: on.way, legs: [section] + on.legs })
+  for index, shortcut in route.shortcuts {
+    if shortcut.from != from { continue }
+    leg = Leg { ..section, id: route.sections.size + index, terrain: shortcut.terrain }
+    for on in walks(route, shortcut.to) {
+      found.push(Walk { way: [index] + on.way, legs: [leg] + on.legs })
+    }
+  }
+
+  found
+}
+
+// The shortcuts that are still to come as the group leaves a junction.
+pub fn Walk.ahead(self, route: Hike, junction: Size) -> Way {
+  @way.filter(taken => route.shortcuts[taken].from >= junction)
+}
 
 // When the group set out on a leg, and when each walker finished it, in seconds since the start.
 pub data Passage { left: Int, arrivals: List<Int> }

@@ -15,17 +15,16 @@ fn minutes_in(seconds: Int) -> Minutes { Minutes(min(seconds.ceil_div(60), 1440)
 pub fn make(route: Hike, sample: Trials, share: Percent) -> Forecast {
   var arrivals = route.sections.map(_ => Tally())
   var allowances: List<Allowances> = List.filled(route.sections.size, Map<Way, Minutes>())
-  for way in route.ways() {
-    legs = route.legs(way)
+  for walk in plain.walks(route) {
+    legs = walk.legs
     runs = List.filled_by(sample.count, n => plain.play(route.walkers, legs, sample.seed, u32(n)))
     for at, leg in legs {
-      if way.is_empty() {
+      if walk.way.is_empty() {
         for run in runs { arrivals[at].add(minutes_in(run[at].last_arrival())) }
       }
 
       times = runs.map(run => minutes_in(run[legs.size - 1].last_arrival() - run[at].left)).sorted()
-      ahead = way.filter(shortcut => route.shortcuts[shortcut].from >= leg.from)
-      edit allowance = allowances[leg.from].get_or_insert(ahead, 0)
+      edit allowance = allowances[leg.from].get_or_insert(walk.ahead(route, leg.from), 0)
       allowance = max(allowance, times[(sample.count * share).ceil_div(100) - 1])
     }
   }
@@ -60,10 +59,10 @@ fn find_turnarounds(shortcuts: [Shortcut], allowances: [Allowances]) -> List<Tur
   turnarounds
 }
 
-// A tie goes to the way with fewer shortcuts.
+// A tie goes to the way with fewer shortcuts, and then to the one whose last comes earlier.
 fn quickest_where(here: Allowances, is_wanted: fn(Way) -> Bool) -> Onward {
   wanted =
     here.filter_map((way, minutes) => if is_wanted(way) { Onward { way, minutes } } else { none })
-  wanted.min_by(onward => (onward.minutes, onward.way.size))
+  wanted.min_by(onward => (onward.minutes, onward.way.size, onward.way.reversed()))
     else panic("every trail from a junction is on some way")
 }

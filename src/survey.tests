@@ -1,18 +1,18 @@
 import ./hike { Hike }
-import ./plain
+import ./plain { Walk }
 import ./plan
 import ./samples { any_hike }
 
 // Checks one lane against a plain run along one way.
-fn check_lane(route: Hike, survey: Survey, way: Way, seed: u32, first_trial: u32, k: Size) {
-  legs = route.legs(way)
+fn check_lane(route: Hike, survey: Survey, walk: Walk, seed: u32, first_trial: u32, k: Size) {
+  legs = walk.legs
   run = plain.play(route.walkers, legs, seed, first_trial +% u32(k))
   down = run[run.size - 1].last_arrival()
   for at, leg in legs {
     last_arrival = run[at].last_arrival()
-    if way.is_empty() { expect survey.arrivals[at][k] == F32(last_arrival) }
+    if walk.way.is_empty() { expect survey.arrivals[at][k] == F32(last_arrival) }
 
-    ahead = way.filter(taken => route.shortcuts[taken].from >= leg.from)
+    ahead = walk.ahead(route, leg.from)
     expect survey.bounds.least(leg.from, ahead)[k] <= F32(down - run[at].left)
     expect survey.bounds.most(leg.from, ahead)[k] >= F32(down - run[at].left)
 
@@ -37,8 +37,8 @@ test "the planned route matches a plain run, and every way is within its bounds"
 ) {
   route = any_hike(size)
   survey = surveyed(route, seed, first_trial)
-  for way in route.ways() {
-    for k in 0..lane_count { check_lane(route, survey, way, seed, first_trial, k) }
+  for walk in plain.walks(route) {
+    for k in 0..lane_count { check_lane(route, survey, walk, seed, first_trial, k) }
   }
 }
 
@@ -47,9 +47,9 @@ const big_club: [u8] = embed "../plans/big-club.txt"
 test "on a real hike the bounds are close, and few walkers matter at the end" {
   route = plan.parse(big_club.utf8_lossy()).hike
   survey = surveyed(route, 1, 0)
-  ways = route.ways()
+  walks = plain.walks(route)
   for k in 0..lane_count {
-    check_lane(route, survey, ways[k * 11], 1, 0, k)
+    check_lane(route, survey, walks[k * 11], 1, 0, k)
     expect survey.bounds.most(0, [])[k] < survey.bounds.least(0, [])[k] * 1.05
     expect List.filled_by(30, who => survey.needed_until(who, k)).count(until => until > 20) < 15
   }

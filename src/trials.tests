@@ -1,11 +1,11 @@
 import sim
 import ./hike { Hike, Junction, Terrain }
-import ./plain
+import ./plain { Walk }
 import ./samples { any_hike, steady }
 
 // Sweeps one way, with a question for each of its legs, and checks every count against plain runs.
-fn check_way(sample: Trials, route: Hike, way: Way) {
-  legs = route.legs(way)
+fn check_way(sample: Trials, route: Hike, walk: Walk) {
+  Walk { way, legs } = walk
   var arrivals = legs.map(_ => Tally()), to_finish = legs.map(_ => List<Int>())
   for trial in 0..sample.count {
     run = plain.play(route.walkers, legs, sample.seed, u32(trial))
@@ -21,7 +21,7 @@ fn check_way(sample: Trials, route: Hike, way: Way) {
   for at, leg in legs {
     questions.push(Question {
       from: leg.from,
-      way: way.filter(taken => route.shortcuts[taken].from >= leg.from),
+      way: walk.ahead(route, leg.from),
       approaches: before[at][..],
       marks: Marks { first: 0, last: 1439 },
     })
@@ -41,8 +41,9 @@ fn check_way(sample: Trials, route: Hike, way: Way) {
 test "the minutes match a plain run's" (size: u8, count: u8, seed: u32) {
   route = any_hike(size)
   sample = Trials { count: 1 + Int(count) % 70, seed }
-  check_way(sample, route, [])
-  check_way(sample, route, sim.one_of(route.ways()))
+  walks = plain.walks(route)
+  check_way(sample, route, walks[0])
+  check_way(sample, route, sim.one_of(walks))
 }
 
 test "a run that's split among cores counts each trial once" {
@@ -53,5 +54,5 @@ test "a run that's split among cores counts each trial once" {
     shortcuts: [],
   }
 
-  check_way(Trials { count: 16_391, seed: 3 }, route, [])
+  check_way(Trials { count: 16_391, seed: 3 }, route, plain.walks(route)[0])
 }
