@@ -1,4 +1,7 @@
+import sim
 import ./hike { Hike }
+import ./plain { Passage, Walk }
+import ./printed { Entry, Printed }
 import ./samples { any_hike }
 
 // Each section usually takes Bo an hour, and Ann half of that.
@@ -91,36 +94,167 @@ test "a route that misses the share is warned of" {
   expect card_for(level_walk.replace("9:00", "9:00\nrest 30 min")).contains("WARNING")
 }
 
-// Reads the printed time for each junction and each shortcut, with -1 where the card has none.
-fn times_to_leave(route: Hike, last_bus: ClockTime) -> List<Int> {
-  due = Deadline.from(none, last_bus, 0) else panic("that's a deadline")
-  card = make(
-    Plan { title: none, start: 0, deadline: due, hike: route },
-    Trials { count: 5, seed: 1 },
-    80,
-  )
+// A deadline as the leader writes it.
+data Limits { dark: ClockTime?, last_bus: ClockTime?, spare: Minutes }
 
-  var times = List<Int>()
-  for line in card.lines() {
-    words = line.words().list()
-    if not line.starts_with("J") or line.starts_with("Junction") { continue }
-    time = if words[0].ends_with(":") { words[2] } else { words[words.size - 1] }
-    times.push(clock.parse(time) else -1)
-  }
-
-  times
+fn Limits.allow(self, seconds_since_midnight: Int) -> Bool {
+  [@dark, @last_bus].all(limit => {
+    if limit is some(time) { seconds_since_midnight + @spare * 60 <= time * 60 } else { true }
+  })
 }
 
-test "an earlier bus never makes a printed time later" (
-  size: u8,
-  one: ClockTime,
-  other: ClockTime,
-) {
-  route = any_hike(size)
+// These always leave a minute or more after the start.
+fn any_limits(start: ClockTime) -> Limits {
+  spare = sim.one_of([0, Sim.below(90)])
+  soonest = start + spare + 1
+  room = min(sim.one_of([200, 600, 1440]), 1440 - soonest)
+  (dark, last_bus) = (ClockTime(soonest + Sim.below(room)), ClockTime(soonest + Sim.below(room)))
+  sim.one_of([
+    Limits { dark, last_bus, spare },
+    Limits { dark, last_bus: none, spare },
+    Limits { dark: none, last_bus, spare },
+  ])
+}
 
-  // The deadline has to be after the start, which is at midnight.
-  early = times_to_leave(route, max(min(one, other), 1))
-  late = times_to_leave(route, max(max(one, other), 1))
-  expect early.size == route.junctions.size + route.shortcuts.size and late.size == early.size
-  for at, time in early { expect time <= late[at] }
+// All that a card depends on.
+data Day { route: Hike, start: ClockTime, limits: Limits, sample: Trials, share: Percent }
+
+fn any_day(size: u8, share: Percent, seed: u32) -> Day {
+  start = sim.one_of([0, 510, Sim.below(1300)])
+  sample = Trials { count: 1 + Sim.below(40), seed }
+  Day { route: any_hike(size), start, limits: any_limits(start), sample, share }
+}
+
+fn Day.print(self) -> Printed {
+  due = Deadline.from(@limits.dark, @limits.last_bus, @limits.spare) else panic("that's a deadline")
+  outing = Plan { title: none, start: @start, deadline: due, hike: @route }
+  Printed(make(outing, @sample, @share), @route)
+}
+
+// A day's plain runs: every trial, along every way.
+type Played { day: Day, walks: List<(Walk, List<List<Passage>>)> }
+
+fn Played.new(day: Day) -> Played {
+  walks = plain.walks(day.route).map(walk => {
+    runs = List.filled_by(day.sample.count, trial => {
+      plain.play(day.route.walkers, walk.legs, day.sample.seed, u32(trial))
+    })
+
+    (walk, runs)
+  })
+
+  Played { day, walks }
+}
+
+// The ways on that are down in time often enough, for a group that leaves the junction at this
+// minute of the day, however it came there.
+fn Played.safe_ways(self, junction: Size, leaves: Int) -> List<Way> {
+  var is_safe = Map<Way, Bool>()
+  for (walk, runs) in @walks {
+    at = walk.legs.find_where(leg => leg.from == junction) else continue
+    on_time = runs.count(run => {
+      @day.limits.allow(leaves * 60 + run[run.size - 1].last_arrival() - run[at].left)
+    })
+
+    edit verdict = is_safe.get_or_insert(walk.ahead(@day.route, junction), true)
+    verdict = verdict and on_time * 100 >= @day.share * runs.size
+  }
+
+  is_safe.keys().filter(way => is_safe.get(way) == true)
+}
+
+fn Played.check_entry(self, index: Size, entry: Entry) {
+  shortcuts = @day.route.shortcuts
+  here = shortcuts[index].from
+  too_late = (entry.last_chance?.time else -1) + 1
+  expect not @safe_ways(here, too_late).any(way => way.first() == index)
+
+  last = entry.last_chance else return
+  expect @safe_ways(here, last.time).has(last.way)
+
+  var due = 0
+  match entry.advice {
+    :too_far | :always_take => {}
+    :no_quicker_than(rival) => {
+      expect rival.first() != index and @safe_ways(here, last.time).has(rival)
+      return
+    }
+    :take_after(time, until_then) => {
+      expect time < last.time and until_then.first() != index
+      expect @safe_ways(here, time).has(until_then)
+      expect not @safe_ways(here, time + 1).has(until_then)
+      due = time + 1
+    }
+  }
+
+  // Nobody is sent down while staying on the route would do.
+  expect @safe_ways(here, due).all(way => way.any(taken => shortcuts[taken].from == here))
+}
+
+test "each printed time and way meets the share in plain runs, and a minute later doesn't" (
+  size: u8,
+  share: Percent,
+  seed: u32,
+) {
+  day = any_day(size, share, seed)
+  (card, played) = (day.print(), Played(day))
+  for junction, row in card.rows[..day.route.sections.size] {
+    if row.leave_by is some(time) { expect played.safe_ways(junction, time).has([]) }
+    expect not played.safe_ways(junction, (row.leave_by else -1) + 1).has([])
+  }
+
+  for index, entry in card.entries { played.check_entry(index, entry) }
+}
+
+test "the printed arrivals, percentage and warning are those of plain runs" (
+  size: u8,
+  share: Percent,
+  seed: u32,
+) {
+  day = any_day(size, share, seed)
+  (card, played) = (day.print(), Played(day))
+  runs = played.walks[0].1
+  expect card.rows[0].arrivals == [day.start]
+  for at, row in card.rows[1..] {
+    times = runs.map(run => day.start + run[at].last_arrival().ceil_div(60)).sorted()
+    expect row.arrivals
+      == [10, 50, 90].map(percent => ClockTime.of(times[(runs.size * percent).ceil_div(100) - 1]))
+  }
+
+  on_time = runs.count(run => day.limits.allow(day.start * 60 + run[run.size - 1].last_arrival()))
+  expect card.percent_on_time == on_time * 100 / runs.size
+
+  safe = played.safe_ways(0, day.start + day.route.junctions[0].rest)
+  expect card.warns_of_no_way == safe.is_empty()
+  expect card.urges_shortcut == (not safe.is_empty() and not safe.has([]))
+}
+
+// Every time to leave, with -1 where the card has none.
+fn times_to_leave(card: Printed) -> List<Int> {
+  card.rows.map(row => row.leave_by else -1)
+    + card.entries.map(entry => if entry.advice is :take_after(time, _) { time } else { -1 })
+    + card.entries.map(entry => entry.last_chance?.time else -1)
+}
+
+type Change = earlier_dark | earlier_bus | more_spare
+
+test "an earlier bus, an earlier dark or more spare minutes never makes a printed time later" (
+  size: u8,
+  share: Percent,
+  seed: u32,
+  change: Change,
+) {
+  var day = any_day(size, share, seed)
+  before = times_to_leave(day.print())
+
+  (dark, last_bus) = (day.limits.dark else 1439, day.limits.last_bus else 1439)
+  soonest = day.start + day.limits.spare + 1
+  step = sim.one_of([1, Sim.below(60), Sim.below(1440)])
+  match change {
+    :earlier_dark => day.limits.dark = ClockTime(max(dark - step, soonest))
+    :earlier_bus => day.limits.last_bus = ClockTime(max(last_bus - step, soonest))
+    :more_spare => day.limits.spare += min(step, min(dark, last_bus) - soonest)
+  }
+
+  for at, time in times_to_leave(day.print()) { expect time <= before[at] }
 }

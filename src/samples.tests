@@ -33,12 +33,16 @@ fn any_terrain() -> Terrain {
 fn any_shortcut(section_count: Int) -> Shortcut {
   from = Sim.below(section_count)
   to = from + 1 + Sim.below(section_count - from)
-  Shortcut { name: "Lane", from, to, terrain: any_terrain() }
+  Shortcut { name: "", from, to, terrain: any_terrain() }
 }
 
 // `size` is a test's generated parameter, without which the test would run only once.
 pub fn any_hike(size: u8) -> Hike {
   section_count = 1 + Int(size) % 6
+  var shortcuts = List.filled_by(Sim.below(5), _ => any_shortcut(section_count))
+  shortcuts.sort_by(shortcut => shortcut.from)
+  for index, edit shortcut in shortcuts { shortcut.name = "S{index}" }
+
   Hike {
     walkers: List.filled_by(1 + Sim.below(4), _ => any_walker()),
     junctions: List.filled_by(section_count + 1, at => {
@@ -48,8 +52,6 @@ pub fn any_hike(size: u8) -> Hike {
       }
     }),
     sections: List.filled_by(section_count, _ => any_terrain()),
-    shortcuts: List
-      .filled_by(Sim.below(5), _ => any_shortcut(section_count))
-      .sorted_by(shortcut => shortcut.from),
+    shortcuts,
   }
 }
