@@ -17,7 +17,11 @@ const indent = "  "
 type Card { outing: Plan, sample: Trials, on_time: Percent, outlook: Forecast }
 
 pub fn make(outing: Plan, sample: Trials, on_time: Percent) -> Text {
-  card = Card { outing, sample, on_time, outlook: Forecast(outing.hike, sample, on_time) }
+  lay_out(outing, sample, on_time, Forecast(outing.hike, sample, on_time))
+}
+
+pub fn lay_out(outing: Plan, sample: Trials, on_time: Percent, take outlook: Forecast) -> Text {
+  card = Card { outing, sample, on_time, outlook }
   panels = [card.heading(), card.timetable(), card.turnarounds(), card.small_print()]
   panels.filter(panel => not panel.is_empty()).join("-".repeat(width) + "\n")
 }

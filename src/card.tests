@@ -1,6 +1,6 @@
 import sim
 import ./hike { Hike }
-import ./plain { Passage, Walk }
+import /test/models/plain { Passage, Walk }
 import ./printed { Entry, Printed }
 import ./samples { any_hike }
 

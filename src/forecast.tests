@@ -1,6 +1,6 @@
 import sim
-import ./plain
-import ./plain_forecast
+import /test/models/plain
+import /test/models/plain_forecast
 import ./plan
 import ./samples { any_hike }
 

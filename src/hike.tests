@@ -1,4 +1,4 @@
-import ./plain
+import /test/models/plain
 import ./samples { any_hike, steady }
 
 test "a rested walker keeps to the signposts" {

@@ -1,4 +1,4 @@
-// Plays a batch of outings side by side, one in each SIMD lane. plain.tests plays one at a time.
+// Plays a batch of outings side by side, one in each SIMD lane. The plain run plays one at a time.
 import ./cast { Cast, Seat, Stride }
 import ./course {
   Row, Trail, WideRow, lane_count, larger, leg_seconds, ready_after, recovered, store,

@@ -3,7 +3,7 @@ import ./cast { Role }
 import ./course { Course }
 import ./hike { Hike, Junction, Terrain, Walker }
 import ./luck
-import ./plain { Leg }
+import /test/models/plain { Leg }
 import ./samples { any_hike, steady }
 import ./clock
 

@@ -1,5 +1,5 @@
 import ./hike { Hike }
-import ./plain { Walk }
+import /test/models/plain { Walk }
 import ./plan
 import ./samples { any_hike }
 

@@ -1,6 +1,6 @@
 import sim
 import ./hike { Hike, Junction, Terrain }
-import ./plain { Walk }
+import /test/models/plain { Walk }
 import ./samples { any_hike, steady }
 
 // Sweeps one way, with a question for each of its legs, and checks every count against plain runs.

@@ -1,7 +1,7 @@
 // The plain run, which plays one outing with a watch for each walker. It shares only the luck and
 // the signpost times with the code that it checks, and finds its own ways.
-import ./hike { Hike, Terrain, Walker, Way }
-import ./luck
+import /src/hike { Hike, Terrain, Walker, Way }
+import /src/luck
 
 // A stretch that's walked without regrouping, and the minutes of rest that come before it.
 pub data Leg {

@@ -1,11 +1,11 @@
 // The plain forecast, which plays every trial along every way, one outing at a time.
-import ./clock { Minutes }
-import ./forecast { Forecast, Turnaround }
-import ./hike { Hike, Shortcut, Way }
+import /src/clock { Minutes }
+import /src/forecast { Forecast, Turnaround }
+import /src/hike { Hike, Shortcut, Way }
 import ./plain
-import ./quickest { Onward }
-import ./tally { Percent, Tally }
-import ./trials { Trials }
+import /src/quickest { Onward }
+import /src/tally { Percent, Tally }
+import /src/trials { Trials }
 
 // How long to allow for each way on from one junction.
 type Allowances = Map<Way, Minutes>
