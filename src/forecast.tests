@@ -2,7 +2,7 @@ import sim
 import /test/models/plain
 import /test/models/plain_forecast
 import ./plan
-import ./samples { any_hike }
+import ./samples { any_hike, any_large_hike }
 
 // In plain runs, does a group that has `minutes` left as it leaves the junction get down in time
 // often enough, however it came there?
@@ -73,12 +73,27 @@ fn rash_tuning() -> Tuning {
   }
 }
 
-test "the forecast is the plain one" (size: u8, count: u8, share: Percent, seed: u32) {
-  route = any_hike(size)
-  sample = Trials { count: 1 + Int(count) % 100, seed }
+fn check_forecast(route: Hike, sample: Trials, share: Percent) {
   expected = plain_forecast.make(route, sample, share)
   expect Forecast(route, sample, share) == expected
   expect Forecast(route, sample, share, rash_tuning()) == expected
+}
+
+test "the forecast is the plain one" (size: u8, count: u8, share: Percent, seed: u32) {
+  check_forecast(any_hike(size), Trials { count: 1 + Int(count) % 100, seed }, share)
+}
+
+test "so is that of a large hike" (share: Percent, seed: u32) {
+  route = any_large_hike(seed)
+  check_forecast(route, Trials { count: 1 + Sim.below(100), seed }, share)
+}
+
+test "so is one with more trials than the pilot and the first job" (
+  size: u8,
+  share: Percent,
+  seed: u32,
+) {
+  check_forecast(any_hike(size), Trials { count: 513 + Sim.below(2000), seed }, share)
 }
 
 test "so is that of a crowd, whose slowest member keeps changing" {

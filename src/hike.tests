@@ -1,5 +1,6 @@
+import sim
 import /test/models/plain
-import ./samples { any_hike, steady }
+import ./samples { any_hike, any_large_hike, steady }
 
 test "a rested walker keeps to the signposts" {
   expect steady.usual_seconds(Terrain { km: 8.0 }) == 2.0 * 3600.0
@@ -27,8 +28,8 @@ test "shortcuts combine unless one skips the other's junction" {
     == [[], [0], [1], [2], [0, 2], [3], [0, 3]]
 }
 
-test "the ways are those found by trying every trail at every junction" (size: u8) {
-  route = any_hike(size)
+test "the ways are those found by trying every trail at every junction" (size: u8, seed: u32) {
+  route = sim.one_of([any_hike(size), any_large_hike(seed)])
   expect route.ways().sorted() == plain.walks(route).map(walk => walk.way).sorted()
 }
 

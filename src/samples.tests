@@ -1,6 +1,8 @@
 // Generates hikes for tests. Most are ordinary, and some have the extremes that a plan allows.
 import sim
 import ./hike { Hike, Junction, Shortcut, Terrain, Walker }
+import ./plan
+import /test/models/plans { Shape }
 
 pub const steady = Walker {
   km_per_hour: 4.0,
@@ -54,4 +56,15 @@ pub fn any_hike(size: u8) -> Hike {
     sections: List.filled_by(section_count, _ => any_terrain()),
     shortcuts,
   }
+}
+
+// A crowd, a long route or a maze. One that was all three would be too slow to play plainly.
+pub fn any_large_hike(seed: u32) -> Hike {
+  shape = sim.one_of([
+    Shape { walkers: 5 + Sim.below(70), sections: 2 + Sim.below(4), shortcuts: 3 },
+    Shape { walkers: 6, sections: 7 + Sim.below(40), shortcuts: 2 },
+    Shape { walkers: 5, sections: 3 + Sim.below(5), shortcuts: 5 + Sim.below(5) },
+  ])
+
+  plan.parse(plans.write(shape, seed)).hike
 }

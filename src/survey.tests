@@ -1,7 +1,7 @@
 import ./hike { Hike }
 import /test/models/plain { Walk }
 import ./plan
-import ./samples { any_hike }
+import ./samples { any_hike, any_large_hike }
 
 // Checks one lane against a plain run along one way.
 fn check_lane(route: Hike, survey: Survey, walk: Walk, seed: u32, first_trial: u32, k: Size) {
@@ -36,6 +36,14 @@ test "the planned route matches a plain run, and every way is within its bounds"
   first_trial: u32,
 ) {
   route = any_hike(size)
+  survey = surveyed(route, seed, first_trial)
+  for walk in plain.walks(route) {
+    for k in 0..lane_count { check_lane(route, survey, walk, seed, first_trial, k) }
+  }
+}
+
+test "the same holds on a large hike" (seed: u32, first_trial: u32) {
+  route = any_large_hike(seed)
   survey = surveyed(route, seed, first_trial)
   for walk in plain.walks(route) {
     for k in 0..lane_count { check_lane(route, survey, walk, seed, first_trial, k) }
