@@ -6,6 +6,10 @@ import ./luck { Luck, Odds }
 pub const lane_count = 32
 pub type Row = [F32; lane_count]
 
+pub spec fn is_within(row: Row, limits: Row) -> Bool {
+  every k in 0..lane_count { row[k] <= limits[k] }
+}
+
 // Whole seconds that are added up over a route, which may be too many for an F32.
 pub type WideRow = [F64; lane_count]
 
@@ -14,6 +18,10 @@ pub const half_recovery: F32 = 20.0 * 60.0
 
 // As with Minutes, the largest stands for "a day or more".
 pub const longest_leg = F32(minutes_in_day * 60)
+
+pub spec fn are_leg_times(seconds: Row) -> Bool {
+  every k in 0..lane_count { 0.0 <= seconds[k] <= longest_leg }
+}
 
 // One walker's luck on one trail, in every lane.
 pub data LuckRow { factor: Row = [0.0; lane_count], holdup: Row = [0.0; lane_count] }
@@ -133,6 +141,8 @@ pub inline fn leg_seconds(
   day_factor: F32,
   drawn: Luck,
 ) -> F32 {
+  claim result <= longest_leg
+
   walking = usual_seconds * (1.0 + slowing * tiredness_halfway) * day_factor * drawn.factor
   smaller((walking + drawn.holdup).ceil(), longest_leg)
 }

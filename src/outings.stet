@@ -1,7 +1,8 @@
 // Plays a batch of outings side by side, one in each SIMD lane. The plain run plays one at a time.
 import ./cast { Cast, Seat, Stride }
 import ./course {
-  Row, Trail, WideRow, lane_count, larger, leg_seconds, ready_after, recovered, store,
+  Row, Trail, WideRow, are_leg_times, is_within, lane_count, larger, leg_seconds, ready_after,
+  recovered, store,
 }
 
 // One walker, in every lane.
@@ -20,10 +21,9 @@ pub type Outings {
   // When the group set out on the latest leg, in seconds since the start.
   pub readonly left: WideRow = [0.0; lane_count],
 }
-  claim every k in 0..lane_count { @left[k] >= 0.0 and @slowest[k] >= 0.0 }
-  tested claim every member in @members {
-    every k in 0..lane_count { member.seconds[k] <= @slowest[k] }
-  }
+  claim every k in 0..lane_count { @left[k] >= 0.0 }
+  claim are_leg_times(@slowest)
+  claim every member in @members { is_within(member.seconds, @slowest) }
 
 pub fn Outings.new() -> Outings { Outings {} }
 
@@ -42,7 +42,7 @@ pub inline fn Outings.arrived(self, lane: Size) -> F64 { @left[lane] + F64(@slow
 // Takes the planned rest, walks the section, and waits for the slowest.
 pub simd fn Outings.advance(edit self, walkers: Cast, section: Trail) {
   // The group doesn't leave until every member has arrived, and has had the whole rest.
-  tested claim every member in old @members {
+  claim every member in old @members {
     every k in 0..lane_count {
       @left[k] >= (old @left)[k] + F64(larger(member.seconds[k], 0.0) + section.rest_before)
     }
@@ -54,11 +54,27 @@ pub simd fn Outings.advance(edit self, walkers: Cast, section: Trail) {
     @left[k] += F64(@slowest[k] + section.rest_before)
   }
 
+  prove every member in @members {
+    every k in 0..lane_count {
+      @left[k] >= (old @left)[k] + F64(larger(member.seconds[k], 0.0) + section.rest_before)
+    }
+  } by {
+    rounding_keeps_order(
+      (old @left)[k],
+      larger(member.seconds[k], 0.0),
+      @slowest[k],
+      section.rest_before,
+    )
+  }
+
   strides = walkers.strides(section)
   seats = walkers.seats[..strides.size]
   (last_climb, climb) = (@climb, section.climb)
   @members.truncate(strides.size)
   for at, edit member in @members {
+    invariant are_leg_times(slowest)
+    invariant every earlier in 0..at { is_within(@members[earlier].seconds, slowest) }
+
     var tiredness = [F32(0); lane_count]
     for k in 0..lane_count {
       tiredness[k] = recovered(member.tiredness[k] + last_climb, member.seconds[k], ready[k])
@@ -71,6 +87,11 @@ pub simd fn Outings.advance(edit self, walkers: Cast, section: Trail) {
   @climb = section.climb
 }
 
+proof fn rounding_keeps_order(left: F64, seconds: F32, slowest: F32, rest: course.RestSeconds) {
+  require left >= 0.0, 0.0 <= seconds <= slowest <= course.longest_leg
+  claim left + F64(slowest + rest) >= left + F64(seconds + rest)
+}
+
 // Becomes what `others` would be, had they taken this shortcut in place of their latest section.
 pub simd fn Outings.turn_off(edit self, others: Outings, walkers: Cast, shortcut: Trail) {
   strides = walkers.strides(shortcut)
@@ -81,6 +102,9 @@ pub simd fn Outings.turn_off(edit self, others: Outings, walkers: Cast, shortcut
   climb = shortcut.climb
   var slowest = [F32(0); lane_count]
   for at, edit member in @members {
+    invariant are_leg_times(slowest)
+    invariant every earlier in 0..at { is_within(@members[earlier].seconds, slowest) }
+
     member.walk(seats[at], strides[at], rested[at].tiredness, climb, edit slowest)
   }
 
@@ -98,6 +122,9 @@ inline fn Member.walk(
   climb: F32,
   edit slowest: Row,
 ) {
+  proved require are_leg_times(slowest)
+  claim is_within(@seconds, slowest) and is_within(old slowest, slowest) and are_leg_times(slowest)
+
   var rested = [F32(0); lane_count], seconds = [F32(0); lane_count]
   for k in 0..lane_count {
     rested[k] = tiredness[k]
