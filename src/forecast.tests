@@ -139,6 +139,10 @@ fn forecast_for(route: Str) -> Forecast {
   Forecast(outing.hike, Trials { count: 64, seed: 1 }, 90)
 }
 
+test "a section whose numbers are all -0 takes no time" {
+  expect forecast_for("section Door, -0 km, up -0 m, down -0 m").whole_route == [0]
+}
+
 test "the group may pass a shortcut while a later one would do" {
   outlook = forecast_for("""
     section Hut, 4 km

@@ -55,6 +55,9 @@ pub fn Hike.rejoins_at(self, way: Way) -> Size {
   if way.last() is some(taken) { @shortcuts[taken].to } else { 0 }
 }
 
+// This is more than the slowest walker that a plan allows takes for the hardest trail.
+pub const longest_usual_seconds: F32 = 1e8
+
 // How long a rested walker usually takes. This is the rule for alpine signposts, DIN 33466: the
 // longer of the times for the distance and for the height, plus half of the shorter.
 pub fn Walker.usual_seconds(self, terrain: Terrain) -> F32 {

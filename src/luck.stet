@@ -1,5 +1,6 @@
 // What differs from one outing to the next. Each draw is a hash of the outing and of what it's
 // for, with no generator's state. So an outing is the same in any lane, on any core, and alone.
+import ./hike { longest_usual_seconds }
 
 // The most by which each of these stretches or shrinks a walking time.
 const conditions_spread: F32 = 0.15
@@ -63,13 +64,24 @@ pub inline fn holdup(outing: u32, leg: Size, walker: Size, usual_seconds: F32) -
 // and the lanes use this to get the same numbers in fewer steps.
 pub data Odds { folded_salt: u32, chance: F32, seconds_per_chance: F32 }
 
+// The second is for rounding.
+pub fn Odds.keeps_holdups_short(self) -> Bool {
+  0.0 <= @chance <= 10_000.0
+    and 0.0 <= @seconds_per_chance <= F32.max_value()
+    and @chance * @seconds_per_chance <= longest_holdup + 1.0
+}
+
 pub fn Odds.new(leg: Size, walker: Size, usual_seconds: F32) -> Odds {
+  claim if 0.0 <= usual_seconds <= longest_usual_seconds { result.keeps_holdups_short() }
+
   chance = usual_seconds / seconds_between_holdups
   folded_salt = fold(salt(leg, walker))
-  seconds_per_chance = longest_holdup / chance
-  if chance == 0.0 or seconds_per_chance.is_finite() {
-    return Odds { folded_salt, chance, seconds_per_chance }
+  if chance == 0.0 {
+    return Odds { folded_salt, chance: 0.0, seconds_per_chance: 0.0 }
   }
+
+  seconds_per_chance = longest_holdup / chance
+  if seconds_per_chance.is_finite() { return Odds { folded_salt, chance, seconds_per_chance } }
 
   // These give the longest holdup on a roll of 0, and none on any other.
   Odds { folded_salt, chance: 1.0 / 65_536.0, seconds_per_chance: longest_holdup * 65_536.0 }
@@ -78,11 +90,15 @@ pub fn Odds.new(leg: Size, walker: Size, usual_seconds: F32) -> Odds {
 pub data Luck { factor: F32, holdup: F32 }
 
 pub inline fn Odds.draw(self, folded_outing: u32) -> Luck {
+  claim 0.89 <= result.factor <= 1.11
+  claim if @keeps_holdups_short() { 0.0 <= result.holdup <= longest_holdup + 2.0 }
+
   bits = scramble(folded_outing ^ @folded_salt)
 
   // Setting the high bits subtracts 256, so this is one less than `factor`'s roll. Each mul_add
   // rounds once, just where the definition does.
   dice = fold(bits)
+  prove -256 <= (i32(dice >> 8) | -256) <= -1 by bits
   roll = F32(i32(dice & 0xff) + (i32(dice >> 8) | -256))
   seconds = F32(i32(bits >> 16)).mul_add(-1.0 / 65_536.0, @chance) * @seconds_per_chance
   Luck {

@@ -55,7 +55,7 @@ test "odds that were worked out ahead give the same luck" (
   walker: u8,
   whole_seconds: u16,
 ) {
-  usual = each(F32(whole_seconds), F32(whole_seconds) * 1000.0, 0.0)
+  usual = each(F32(whole_seconds), F32(whole_seconds) * 1000.0, 0.0, -0.0)
   expect Odds(leg, walker, usual).draw(fold(outing))
     == Luck { factor: on_leg(outing, leg, walker), holdup: holdup(outing, leg, walker, usual) }
 }
