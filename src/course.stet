@@ -4,6 +4,7 @@ import ./hike { Hike, Terrain }
 import ./luck { Luck, Odds }
 
 pub const lane_count = 32
+pub type Lane = Int where 0 <= it < lane_count
 pub type Row = [F32; lane_count]
 
 pub spec fn is_within(row: Row, limits: Row) -> Bool {
@@ -85,6 +86,16 @@ pub data Trail {
 }
 
 pub data Course { walker_count: Size, sections: List<Trail>, shortcuts: List<Trail> }
+  where every at, section in sections {
+    section.from == at and section.to == at + 1 and section.paces.size == walker_count
+  },
+    every shortcut in shortcuts {
+      shortcut.from < shortcut.to <= sections.size and shortcut.paces.size == walker_count
+    }
+
+pub spec fn Course.rest_at(self, junction: Int) -> RestSeconds {
+  if 0 <= junction < @sections.size { @sections[junction].rest_before } else { 0.0 }
+}
 
 pub fn Course.new(route: Hike) -> Course {
   section_count = route.sections.size
@@ -145,6 +156,10 @@ pub inline fn leg_seconds(
 
   walking = usual_seconds * (1.0 + slowing * tiredness_halfway) * day_factor * drawn.factor
   smaller((walking + drawn.holdup).ceil(), longest_leg)
+}
+
+pub spec fn Pace.seconds(self, tiredness: F32, climb: F32, day_factor: F32, drawn: Luck) -> F32 {
+  leg_seconds(@usual_seconds, @slowing, tiredness + climb / 2.0, day_factor, drawn)
 }
 
 // Each of these is one instruction, whereas `min` and `max` take more to deal with NaN and -0.

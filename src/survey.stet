@@ -3,12 +3,15 @@
 //
 // A trail's luck is the same on every way, so ways differ only in how tired each walker is. The
 // survey keeps the least and the most that they could be, whichever way the group came.
+part proofs/planned_route
+
 import ./course {
-  Course, LuckRow, Pace, Row, Trail, WideRow, half_recovery, lane_count, larger, leg_seconds,
+  Course, Lane, LuckRow, Pace, Row, Trail, WideRow, half_recovery, lane_count, larger, leg_seconds,
   longest_leg, ready_after, recovered, smaller, store,
 }
 import ./hike { Way }
 import ./luck
+import ./model { Outing }
 
 // The bounds take fewer steps than the exact times do, and so round differently. Each is widened by
 // this share, which is 64 roundings where there are about 16.
@@ -106,8 +109,40 @@ pub inline fn Survey.needed_until(self, who: Size, lane: Size) -> u32 {
 // The group as a whole, after a section.
 type Progress { slowest: Row = [0.0; lane_count], any_slowest: Span = Span {}, climb: F32 = 0.0 }
 
+pub spec fn are_arrivals(
+  times: Row,
+  trails: Course,
+  keys: [u32; lane_count],
+  junction: Int,
+) -> Bool {
+  every k in 0..lane_count {
+    identical(times[k], model.planned(trails, keys[k]).arrival(junction))
+  }
+}
+
 // Lane `k` plays trial `first_trial + k`.
 pub simd fn Survey.play(edit self, trails: Course, seed: u32, first_trial: u32) {
+  require @members.size == trails.walker_count
+
+  claim @members.size == trails.walker_count
+  claim every k in 0..lane_count { @keys[k] == luck.outing_key(seed, first_trial +% u32(k)) }
+
+  // Each lane's arrivals are those of one outing with every walker, to the last bit.
+  claim every at in 0..trails.sections.size { are_arrivals(@arrivals[at], trails, @keys, at + 1) }
+
+  // The group sets out only after its rest, and isn't at the next junction until every walker is.
+  claim every at, section in trails.sections {
+    every who in 0..trails.walker_count {
+      every k in 0..lane_count {
+        together = if at == 0 { 0.0 } else { @arrivals[at - 1][k] }
+        seconds = model.planned(trails, @keys[k]).seconds(section, who)
+        @arrivals[at][k] >= together + (section.rest_before + larger(seconds, 0.0))
+      }
+    }
+  } by {
+    model.nobody_is_left_behind(model.planned(trails, @keys[k]), at + 1, who)
+  }
+
   // If no shortcut rejoins, there's only one way to each junction, and nothing to bound.
   has_one_approach = @rejoining.all(joining => joining.is_empty())
   finish = u32(trails.sections.size)
@@ -116,12 +151,16 @@ pub simd fn Survey.play(edit self, trails: Course, seed: u32, first_trial: u32) 
   var folded = [u32(0); lane_count], elapsed = [F32(0); lane_count]
   for k in 0..lane_count { folded[k] = luck.fold(@keys[k]) }
 
+  batch: ProofOnly<Batch> = proof_only(Batch { trails, keys: @keys })
   var group = Progress {}, next: Size = 0
   for at, section in trails.sections {
+    invariant batch.all_reached(@members, group, at) and are_arrivals(elapsed, trails, @keys, at)
+    invariant every done in 0..at { are_arrivals(@arrivals[done], trails, @keys, done + 1) }
+
     group = if has_one_approach {
-      @walk_only_way(section, group, folded)
+      @walk_only_way(section, group, folded, batch)
     } else {
-      @walk_section(section, group, folded)
+      @walk_section(section, group, folded, batch)
     }
 
     for k in 0..lane_count { elapsed[k] += section.rest_before + group.slowest[k] }
@@ -145,6 +184,9 @@ pub simd fn Survey.play(edit self, trails: Course, seed: u32, first_trial: u32) 
 }
 
 inline fn Survey.gather(edit self, seed: u32, first_trial: u32) {
+  claim every k in 0..lane_count { @keys[k] == luck.outing_key(seed, first_trial +% u32(k)) }
+  claim every who, member in @members { member.is_fresh(who, @keys) }
+
   var keys = [u32(0); lane_count], conditions = [F32(0); lane_count]
   for k in 0..lane_count {
     keys[k] = luck.outing_key(seed, first_trial +% u32(k))
@@ -153,10 +195,11 @@ inline fn Survey.gather(edit self, seed: u32, first_trial: u32) {
 
   @keys = keys
   for who, edit member in @members {
-    member = Member {}
-    for k in 0..lane_count {
-      member.day_factor[k] = conditions[k] * luck.form(keys[k], who)
-    }
+    invariant every done in 0..who { @members[done].is_fresh(done, keys) }
+
+    var day_factor = [F32(0); lane_count]
+    for k in 0..lane_count { day_factor[k] = conditions[k] * luck.form(keys[k], who) }
+    member = Member { day_factor }
   }
 }
 
@@ -167,7 +210,12 @@ inline fn Survey.walk_section(
   section: Trail,
   before: Progress,
   folded: [u32; lane_count],
+  batch: ProofOnly<Batch>,
 ) -> Progress {
+  proved require batch.has_section(section), batch.folds_to(folded)
+  proved require batch.all_reached(@members, before, section.from)
+  claim batch.all_reached(@members, result, section.to)
+
   ready = before.ready(section)
   stop = Stop(before.any_slowest, section.rest_before)
   junction = u32(section.from)
@@ -175,6 +223,8 @@ inline fn Survey.walk_section(
   paces = section.paces[..@members.size]
   var slowest = [F32(0); lane_count], any_slowest = Span {}
   for who, edit member in @members {
+    invariant batch.is_partway(@members, section, who, slowest)
+
     stop.note_need(member.any_seconds, junction, edit member.needed_until)
     var tiredness = stop.recover(member.any_tiredness, before.climb, member.any_seconds)
     if not joining.is_empty() {
@@ -187,6 +237,7 @@ inline fn Survey.walk_section(
     member.any_tiredness.set(tiredness)
     member.any_seconds.set(seconds)
     any_slowest.wait_for(seconds)
+    proof walks_as_modeled(batch, member, who, section, before, ready, drawn, slowest)
     member.walk(paces[who], drawn, ready, before.climb, section.climb, edit slowest)
   }
 
@@ -199,12 +250,20 @@ inline fn Survey.walk_only_way(
   section: Trail,
   before: Progress,
   folded: [u32; lane_count],
+  batch: ProofOnly<Batch>,
 ) -> Progress {
+  proved require batch.has_section(section), batch.folds_to(folded)
+  proved require batch.all_reached(@members, before, section.from)
+  claim batch.all_reached(@members, result, section.to)
+
   ready = before.ready(section)
   paces = section.paces[..@members.size]
   var slowest = [F32(0); lane_count]
   for who, edit member in @members {
+    invariant batch.is_partway(@members, section, who, slowest)
+
     drawn = draw(paces[who], folded)
+    proof walks_as_modeled(batch, member, who, section, before, ready, drawn, slowest)
     member.walk(paces[who], drawn, ready, before.climb, section.climb, edit slowest)
     store(edit member.any_tiredness.least, member.tiredness)
     store(edit member.any_tiredness.most, member.tiredness)
@@ -240,6 +299,10 @@ inline fn Survey.walk_shortcut(edit self, shortcut: Trail, folded: [u32; lane_co
 }
 
 inline fn Progress.ready(self, next: Trail) -> Row {
+  claim every k in 0..lane_count {
+    identical(result[k], ready_after(@slowest[k], next.rest_before))
+  }
+
   var ready = [F32(0); lane_count]
   for k in 0..lane_count { ready[k] = ready_after(@slowest[k], next.rest_before) }
   ready
@@ -255,6 +318,12 @@ inline fn Member.walk(
   climb: F32,
   edit slowest: Row,
 ) {
+  claim every k in 0..lane_count {
+    identical(@tiredness[k], (old self).rested(k, last_climb, ready))
+      and identical(@seconds[k], pace.seconds(@tiredness[k], climb, @day_factor[k], drawn.lane(k)))
+      and identical(slowest[k], larger((old slowest)[k], @seconds[k]))
+  }
+
   var tiredness = [F32(0); lane_count], seconds = [F32(0); lane_count]
   for k in 0..lane_count {
     tiredness[k] = recovered(@tiredness[k] + last_climb, @seconds[k], ready[k])
@@ -269,6 +338,8 @@ inline fn Member.walk(
 }
 
 inline fn draw(pace: Pace, folded: [u32; lane_count]) -> LuckRow {
+  claim every k in 0..lane_count { identical(result.lane(k), pace.odds.draw(folded[k])) }
+
   var drawn = LuckRow {}
   for k in 0..lane_count { drawn.set(k, pace.odds.draw(folded[k])) }
   drawn
