@@ -1,6 +1,6 @@
 // A hike as the lanes need it. All that's the same in every outing is worked out once, here.
 import ./clock { minutes_in_day }
-import ./hike { Hike, Terrain }
+import ./hike { Hike, Terrain, longest_usual_seconds }
 import ./luck { Luck, Odds }
 
 pub const lane_count = 32
@@ -47,6 +47,18 @@ pub data Pace {
   seconds_per_meter: F32,
 }
 
+pub const highest_climb: F32 = 9000.0
+
+// What the proof of the survey's bounds relies on. A plan's ranges keep well within it.
+pub fn Pace.suits(self, climb: F32) -> Bool {
+  0.0 <= climb <= highest_climb
+    and 0.0 <= @usual_seconds <= longest_usual_seconds
+    and 0.0 <= @slowing <= 0.01
+    and @odds.keeps_holdups_short()
+    and @fresh_seconds == @usual_seconds * (1.0 + @slowing * climb / 2.0)
+    and @seconds_per_meter == @usual_seconds * @slowing
+}
+
 // The paces of 32 walkers, in a form that each lane can pick its own from by a shuffle. That's
 // several times as fast as a gather.
 pub const table_size = 32
@@ -83,7 +95,7 @@ pub data Trail {
   rest_after: RestSeconds,
   paces: List<Pace>,
   tables: List<PaceTable>,
-}
+} where every pace in paces { pace.suits(climb) }
 
 pub data Course { walker_count: Size, sections: List<Trail>, shortcuts: List<Trail> }
   where every at, section in sections {

@@ -10,20 +10,21 @@ import ./course {
   longest_leg, ready_after, recovered, smaller, store,
 }
 import ./hike { Way }
+import ./interval { Interval, Regrouping }
 import ./luck
 import ./model { Outing }
-
-// The bounds take fewer steps than the exact times do, and so round differently. Each is widened by
-// this share, which is 64 roundings where there are about 16.
-const slack: F32 = 1.0 / 262_144.0
-
-// The bounds aren't rounded up to whole seconds, which can change a wait by nearly a second.
-const slack_seconds: F32 = 1.25
 
 data Span { least: Row = [0.0; lane_count], most: Row = [0.0; lane_count] }
 data WideSpan { least: WideRow = [0.0; lane_count], most: WideRow = [0.0; lane_count] }
 
 const no_span = Span { least: [F32.infinity(); lane_count] }
+
+inline fn Span.lane(self, k: Lane) -> Interval { Interval { least: @least[k], most: @most[k] } }
+
+inline fn Span.set_lane(edit self, k: Lane, bounds: Interval) {
+  @least[k] = bounds.least
+  @most[k] = bounds.most
+}
 
 // One walker, in every lane. The tiredness is from when they set out on the latest section, and the
 // seconds are those that they took for it.
@@ -228,7 +229,7 @@ inline fn Survey.walk_section(
     stop.note_need(member.any_seconds, junction, edit member.needed_until)
     var tiredness = stop.recover(member.any_tiredness, before.climb, member.any_seconds)
     if not joining.is_empty() {
-      tiredness.widen(joining[who])
+      tiredness.set(tiredness.widened(joining[who]))
       joining[who].set(no_span)
     }
 
@@ -236,7 +237,7 @@ inline fn Survey.walk_section(
     seconds = bound(paces[who], tiredness, member.day_factor, drawn)
     member.any_tiredness.set(tiredness)
     member.any_seconds.set(seconds)
-    any_slowest.wait_for(seconds)
+    any_slowest.set(any_slowest.later(seconds))
     proof walks_as_modeled(batch, member, who, section, before, ready, drawn, slowest)
     member.walk(paces[who], drawn, ready, before.climb, section.climb, edit slowest)
   }
@@ -280,7 +281,7 @@ inline fn Survey.walk_shortcut(edit self, shortcut: Trail, folded: [u32; lane_co
   for who, member in @members {
     seconds = bound(paces[who], member.any_tiredness, member.day_factor, draw(paces[who], folded))
     aside[who].set(seconds)
-    slowest.wait_for(seconds)
+    slowest.set(slowest.later(seconds))
   }
 
   slowest = slowest.with_slack()
@@ -289,9 +290,8 @@ inline fn Survey.walk_shortcut(edit self, shortcut: Trail, folded: [u32; lane_co
   for who, edit member in @members {
     stop.note_need(aside[who], after, edit member.needed_until)
     if shortcut.to < @rejoining.size {
-      @rejoining[shortcut.to][who].widen(
-        stop.recover(member.any_tiredness, shortcut.climb, aside[who])
-      )
+      edit joining = @rejoining[shortcut.to][who]
+      joining.set(joining.widened(stop.recover(member.any_tiredness, shortcut.climb, aside[who])))
     }
   }
 
@@ -345,83 +345,52 @@ inline fn draw(pace: Pace, folded: [u32; lane_count]) -> LuckRow {
   drawn
 }
 
-// The seconds for a trail at the least and at the most tiredness.
 inline fn bound(pace: Pace, tiredness: Span, day_factor: Row, drawn: LuckRow) -> Span {
-  var seconds = Span {}
-  for k in 0..lane_count {
-    factor = day_factor[k] * drawn.factor[k]
-    fresh = factor.mul_add(pace.fresh_seconds, drawn.holdup[k])
-    per_meter = factor * pace.seconds_per_meter
-    seconds.least[k] = per_meter.mul_add(tiredness.least[k], fresh)
-    seconds.most[k] = per_meter.mul_add(tiredness.most[k], fresh)
-  }
-
-  seconds
+  span_by(k => interval.seconds_for(pace, tiredness.lane(k), day_factor[k], drawn.lane(k)))
 }
 
-inline fn Span.wait_for(edit self, seconds: Span) {
-  for k in 0..lane_count {
-    @least[k] = larger(@least[k], seconds.least[k])
-    @most[k] = larger(@most[k], seconds.most[k])
-  }
+inline fn span_by(bounds: fn(Lane) -> Interval) -> Span {
+  claim every k in 0..lane_count { identical(result.lane(k), bounds(k)) }
+
+  var span = Span {}
+  for k in 0..lane_count { span.set_lane(k, bounds(k)) }
+  span
 }
+
+inline fn Span.later(self, other: Span) -> Span { span_by(k => @lane(k).later(other.lane(k))) }
+inline fn Span.widened(self, other: Span) -> Span { span_by(k => @lane(k).widened(other.lane(k))) }
+inline fn Span.with_slack(self) -> Span { span_by(k => @lane(k).with_slack()) }
 
 inline fn Span.set(edit self, other: Span) {
   store(edit @least, other.least)
   store(edit @most, other.most)
 }
 
-inline fn Span.widen(edit self, other: Span) {
-  for k in 0..lane_count {
-    @least[k] = smaller(@least[k], other.least[k])
-    @most[k] = larger(@most[k], other.most[k])
-  }
-}
-
-// Only the least is cut off at a day. Cutting off both ends of a wait could only shorten it.
-inline fn Span.with_slack(self) -> Span {
-  var wider = Span {}
-  for k in 0..lane_count {
-    wider.least[k] = smaller(@least[k] * (1.0 - slack), longest_leg)
-    wider.most[k] = @most[k] * (1.0 + slack)
-  }
-
-  wider
-}
-
-// A regrouping, with bounds on `ready_after`, and its value for someone who doesn't wait at all.
+// A regrouping, in every lane.
 type Stop { ready: Span, unwaited: F32 }
 
 inline fn Stop.new(slowest: Span, rest: F32) -> Stop {
-  var ready = Span {}
-  for k in 0..lane_count {
-    ready.least[k] = ready_after(slowest.least[k], rest - slack_seconds)
-    ready.most[k] = ready_after(slowest.most[k], rest + slack_seconds)
-  }
+  claim every k in 0..lane_count { identical(result.lane(k), Regrouping(slowest.lane(k), rest)) }
 
-  Stop { ready, unwaited: ready_after(0.0, rest) }
+  Stop {
+    ready: span_by(k => Regrouping(slowest.lane(k), rest).ready),
+    unwaited: ready_after(0.0, rest),
+  }
+}
+
+inline fn Stop.lane(self, k: Lane) -> Regrouping {
+  Regrouping { ready: @ready.lane(k), unwaited: @unwaited }
 }
 
 // A walker who needn't have waited may have been the slowest.
 inline fn Stop.note_need(self, seconds: Span, junction: u32, edit needed_until: [u32; lane_count]) {
   for k in 0..lane_count {
-    has_waited = @ready.least[k] - seconds.most[k] > @unwaited
-    needed_until[k] = if has_waited { needed_until[k] } else { junction }
+    needed_until[k] = if @lane(k).has_waited(seconds.lane(k)) { needed_until[k] } else { junction }
   }
 }
 
-// The least tired walker is also the earliest in, and so the one who recovers most.
 inline fn Stop.recover(self, tiredness: Span, climb: F32, seconds: Span) -> Span {
-  (low, high) = (half_recovery * (1.0 - slack), half_recovery * (1.0 + slack))
-  var after = Span {}
-  for k in 0..lane_count {
-    after.least[k] =
-      tiredness.least[k].mul_add(low, climb * low) / (@ready.most[k] - seconds.least[k])
-    after.most[k] = tiredness.most[k].mul_add(high, climb * high)
-      / larger(@ready.least[k] - seconds.most[k], @unwaited)
-  }
-
-  after
+  span_by(k => @lane(k).recover(tiredness.lane(k), climb, seconds.lane(k)))
 }
 
 // The time for a trail, and for the rest that follows it.
