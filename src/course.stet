@@ -102,8 +102,11 @@ pub data Course { walker_count: Size, sections: List<Trail>, shortcuts: List<Tra
     section.from == at and section.to == at + 1 and section.paces.size == walker_count
   },
     every shortcut in shortcuts {
-      shortcut.from < shortcut.to <= sections.size and shortcut.paces.size == walker_count
-    }
+      shortcut.from < shortcut.to <= sections.size
+        and shortcut.paces.size == walker_count
+        and shortcut.rest_after == (sections.get(shortcut.to)?.rest_before else 0.0)
+    },
+    every i in 1..shortcuts.size { shortcuts[i - 1].from <= shortcuts[i].from }
 
 pub spec fn Course.rest_at(self, junction: Int) -> RestSeconds {
   if 0 <= junction < @sections.size { @sections[junction].rest_before } else { 0.0 }

@@ -31,6 +31,8 @@ inline fn draw(outing: u32, stage: Int, walker: Size) -> u32 { mix(outing ^ salt
 
 // Adds the two low bytes like a pair of dice, so that factors near 1 are the likeliest.
 inline fn factor(bits: u32, spread: F32) -> F32 {
+  claim if 0.0 <= spread <= 0.2 { 0.79 <= result <= 1.21 }
+
   roll = i32(bits & 0xff) + i32((bits >> 8) & 0xff) - 255
   1.0 + F32(roll) * (spread / 255.0)
 }

@@ -1,6 +1,7 @@
 // One outing, with every walker and no lanes, for claims to speak of. None of this is compiled. It
 // shares its formulas with the code, and the tests check those against the plain run.
 import ./course { Course, Trail, larger, leg_seconds, longest_leg, ready_after, recovered }
+import ./hike { Way }
 import ./luck
 
 // The trial with this key, for a group that takes the shortcuts of `way`.
@@ -55,6 +56,20 @@ pub spec fn Outing.slowest_of(self, trail: Trail, walkers: Size) -> F32 {
 }
 
 pub spec fn Outing.slowest(self, trail: Trail) -> F32 { @slowest_of(trail, @trails.walker_count) }
+
+// Someone else takes longer for this trail, whichever way the group came to it.
+pub spec fn is_never_last(trails: Course, key: u32, who: Size, trail: Trail) -> Bool {
+  every way: Way {
+    outing = Outing { trails, key, way }
+    outing.seconds(trail, who) < outing.slowest(trail)
+  }
+}
+
+pub spec fn is_never_last_from(trails: Course, key: u32, who: Size, junction: Int) -> Bool {
+  every trail in trails.sections + trails.shortcuts {
+    trail.from < junction or is_never_last(trails, key, who, trail)
+  }
+}
 
 // The seconds from the start until the group is together at a junction.
 pub spec fn Outing.arrival(self, junction: Int) -> F32 {

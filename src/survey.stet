@@ -3,7 +3,7 @@
 //
 // A trail's luck is the same on every way, so ways differ only in how tired each walker is. The
 // survey keeps the least and the most that they could be, whichever way the group came.
-part proofs/planned_route
+part proofs/planned_route, proofs/other_ways
 
 import ./course {
   Course, Lane, LuckRow, Pace, Row, Trail, WideRow, half_recovery, lane_count, larger, leg_seconds,
@@ -81,6 +81,7 @@ pub type Survey {
   // For each junction that shortcuts rejoin at, how tired they leave each walker after its rest.
   rejoining: List<List<Span>>,
 }
+  claim are_possible(@rejoining)
 
 pub fn Survey.new(trails: Course) -> Survey {
   var rejoining = List.filled(trails.sections.size, List<Span>())
@@ -100,6 +101,12 @@ pub fn Survey.new(trails: Course) -> Survey {
     aside: List.filled(trails.walker_count, Span {}),
     rejoining,
   }
+}
+
+fn has_room(rejoining: [List<Span>], trails: Course) -> Bool {
+  rejoining.size == trails.sections.size and trails.shortcuts.all(shortcut => {
+    shortcut.to >= rejoining.size or rejoining[shortcut.to].size == trails.walker_count
+  })
 }
 
 // From this junction on, the walker is never the one whom the group waits for, on any way.
@@ -123,7 +130,7 @@ pub spec fn are_arrivals(
 
 // Lane `k` plays trial `first_trial + k`.
 pub simd fn Survey.play(edit self, trails: Course, seed: u32, first_trial: u32) {
-  require @members.size == trails.walker_count
+  require @members.size == trails.walker_count, has_room(@rejoining, trails)
 
   claim @members.size == trails.walker_count
   claim every k in 0..lane_count { @keys[k] == luck.outing_key(seed, first_trial +% u32(k)) }
@@ -144,6 +151,15 @@ pub simd fn Survey.play(edit self, trails: Course, seed: u32, first_trial: u32) 
     model.nobody_is_left_behind(model.planned(trails, @keys[k]), at + 1, who)
   }
 
+  // Once a walker is no longer needed, they're never last, on any trail of any way.
+  claim if trails.sections.size < interval.max_stops {
+    every who in 0..trails.walker_count {
+      every k in 0..lane_count {
+        model.is_never_last_from(trails, @keys[k], who, @needed_until(who, k))
+      }
+    }
+  }
+
   // If no shortcut rejoins, there's only one way to each junction, and nothing to bound.
   has_one_approach = @rejoining.all(joining => joining.is_empty())
   finish = u32(trails.sections.size)
@@ -152,11 +168,13 @@ pub simd fn Survey.play(edit self, trails: Course, seed: u32, first_trial: u32) 
   var folded = [u32(0); lane_count], elapsed = [F32(0); lane_count]
   for k in 0..lane_count { folded[k] = luck.fold(@keys[k]) }
 
-  batch: ProofOnly<Batch> = proof_only(Batch { trails, keys: @keys })
+  batch: ProofOnly<Batch> = proof_only(Batch { trails, keys: @keys, has_one_approach })
   var group = Progress {}, next: Size = 0
   for at, section in trails.sections {
     invariant batch.all_reached(@members, group, at) and are_arrivals(elapsed, trails, @keys, at)
     invariant every done in 0..at { are_arrivals(@arrivals[done], trails, @keys, done + 1) }
+    invariant batch.all_bounded(@members, group, at) and batch.have_joined(@rejoining, at, next)
+    invariant batch.have_noted(@members, at, next) and leave_before(trails.shortcuts, next, at)
 
     group = if has_one_approach {
       @walk_only_way(section, group, folded, batch)
@@ -169,14 +187,29 @@ pub simd fn Survey.play(edit self, trails: Course, seed: u32, first_trial: u32) 
     @bounds.whole_route[at] = whole_seconds(group.any_slowest, section.rest_after)
 
     while next < trails.shortcuts.size and trails.shortcuts[next].from == at {
+      invariant batch.all_reached(@members, group, at + 1)
+      invariant batch.all_bounded(@members, group, at + 1)
+      invariant batch.have_joined(@rejoining, at + 1, next)
+      invariant batch.have_noted(@members, at + 1, next)
+      invariant next <= trails.shortcuts.size
+        and every later in next..trails.shortcuts.size { trails.shortcuts[later].from >= at }
+
       shortcut = trails.shortcuts[next]
-      @bounds.changes[next] = whole_seconds(@walk_shortcut(shortcut, folded), shortcut.rest_after)
+      @bounds.changes[next] = whole_seconds(
+        @walk_shortcut(shortcut, folded, batch, proof_only(next)),
+        shortcut.rest_after,
+      )
       next += 1
     }
   }
 
   stop = Stop(group.any_slowest, 0.0)
-  for edit member in @members {
+  spec walked = @members
+  for who, edit member in @members {
+    invariant every later in who..walked.size { identical(@members[later], walked[later]) }
+    invariant every done in 0..who { batch.is_safe(@members[done].needed_until, done) }
+
+    proof waits_show_needs(batch, member, who, group, finish, 0.0)
     stop.note_need(member.any_seconds, finish, edit member.needed_until)
     if has_one_approach { member.needed_until = [finish; lane_count] }
   }
@@ -215,7 +248,14 @@ inline fn Survey.walk_section(
 ) -> Progress {
   proved require batch.has_section(section), batch.folds_to(folded)
   proved require batch.all_reached(@members, before, section.from)
+  proved require batch.all_bounded(@members, before, section.from)
+  proved require batch.all_joined_at(@rejoining, section.from)
   claim batch.all_reached(@members, result, section.to)
+  claim batch.all_bounded(@members, result, section.to)
+  claim differ_only_at(old @rejoining, @rejoining, section.from)
+  claim every who, member in @members {
+    batch.notes_section((old @members)[who], member, who, section.from)
+  }
 
   ready = before.ready(section)
   stop = Stop(before.any_slowest, section.rest_before)
@@ -225,7 +265,20 @@ inline fn Survey.walk_section(
   var slowest = [F32(0); lane_count], any_slowest = Span {}
   for who, edit member in @members {
     invariant batch.is_partway(@members, section, who, slowest)
+    invariant batch.holds_slowest(any_slowest, section, who)
+    invariant is_cleared_before(joining, (old @rejoining)[section.from], who)
+    invariant every later in who..@members.size {
+      identical(@members[later], (old @members)[later])
+    }
 
+    invariant every done in 0..who {
+      walked = @members[done]
+      batch.has_walked(section, done, walked.any_tiredness, walked.any_seconds, any_slowest)
+        and batch.notes_section((old @members)[done], walked, done, section.from)
+    }
+
+    proof waits_show_needs(batch, member, who, before, section.from, section.rest_before)
+    proof sets_out(batch, member, who, before, section, old @rejoining)
     stop.note_need(member.any_seconds, junction, edit member.needed_until)
     var tiredness = stop.recover(member.any_tiredness, before.climb, member.any_seconds)
     if not joining.is_empty() {
@@ -234,12 +287,25 @@ inline fn Survey.walk_section(
     }
 
     drawn = draw(paces[who], folded)
+    proof walks(batch, section, who, tiredness, member.day_factor, folded, any_slowest)
     seconds = bound(paces[who], tiredness, member.day_factor, drawn)
     member.any_tiredness.set(tiredness)
     member.any_seconds.set(seconds)
     any_slowest.set(any_slowest.later(seconds))
     proof walks_as_modeled(batch, member, who, section, before, ready, drawn, slowest)
     member.walk(paces[who], drawn, ready, before.climb, section.climb, edit slowest)
+  }
+
+  prove every who, member in @members {
+    batch.has_finished(
+      section,
+      who,
+      member.any_tiredness,
+      member.any_seconds,
+      any_slowest.with_slack(),
+    )
+  } by {
+    finishes(batch, section, who, member.any_tiredness, member.any_seconds, any_slowest)
   }
 
   Progress { slowest, any_slowest: any_slowest.with_slack(), climb: section.climb }
@@ -274,24 +340,72 @@ inline fn Survey.walk_only_way(
 }
 
 // Bounds the slowest's seconds for a shortcut from the start of the latest section.
-inline fn Survey.walk_shortcut(edit self, shortcut: Trail, folded: [u32; lane_count]) -> Span {
+inline fn Survey.walk_shortcut(
+  edit self,
+  shortcut: Trail,
+  folded: [u32; lane_count],
+  batch: ProofOnly<Batch>,
+  index: ProofOnly<Size>,
+) -> Span {
+  proved require batch.has_shortcut(shortcut, index), batch.folds_to(folded)
+  proved require batch.all_set_out(@members, shortcut.from)
+  proved require batch.have_joined(@rejoining, shortcut.from + 1, index)
+  claim batch.have_joined(@rejoining, shortcut.from + 1, index + 1)
+  claim every who, member in @members {
+    batch.notes_shortcut((old @members)[who], member, who, shortcut)
+  }
+
   paces = shortcut.paces[..@members.size]
   edit aside = @aside[..@members.size]
   var slowest = Span {}
   for who, member in @members {
+    invariant batch.holds_slowest(slowest, shortcut, who)
+    invariant every done in 0..who {
+      batch.has_walked(shortcut, done, @members[done].any_tiredness, aside[done], slowest)
+    }
+
+    proof walks(batch, shortcut, who, member.any_tiredness, member.day_factor, folded, slowest)
     seconds = bound(paces[who], member.any_tiredness, member.day_factor, draw(paces[who], folded))
     aside[who].set(seconds)
     slowest.set(slowest.later(seconds))
+  }
+
+  prove every who, member in @members {
+    batch.has_finished(shortcut, who, member.any_tiredness, aside[who], slowest.with_slack())
+  } by {
+    finishes(batch, shortcut, who, member.any_tiredness, aside[who], slowest)
   }
 
   slowest = slowest.with_slack()
   stop = Stop(slowest, shortcut.rest_after)
   after = u32(shortcut.from + 1)
   for who, edit member in @members {
+    invariant every later in who..@members.size {
+      identical(@members[later], (old @members)[later])
+    }
+
+    invariant every done in 0..who {
+      batch.notes_shortcut((old @members)[done], @members[done], done, shortcut)
+    }
+
+    invariant batch.are_joining(@rejoining, shortcut.from + 1, index, who)
+      and are_possible(@rejoining)
+
+    proof regroups(
+      batch,
+      shortcut,
+      who,
+      member.any_tiredness,
+      aside[who],
+      slowest,
+      shortcut.rest_after,
+    )
     stop.note_need(aside[who], after, edit member.needed_until)
     if shortcut.to < @rejoining.size {
       edit joining = @rejoining[shortcut.to][who]
-      joining.set(joining.widened(stop.recover(member.any_tiredness, shortcut.climb, aside[who])))
+      rested = stop.recover(member.any_tiredness, shortcut.climb, aside[who])
+      proof joins(batch, joining, rested, who, index)
+      joining.set(joining.widened(rested))
     }
   }
 
@@ -362,6 +476,8 @@ inline fn Span.widened(self, other: Span) -> Span { span_by(k => @lane(k).widene
 inline fn Span.with_slack(self) -> Span { span_by(k => @lane(k).with_slack()) }
 
 inline fn Span.set(edit self, other: Span) {
+  claim identical(self, other)
+
   store(edit @least, other.least)
   store(edit @most, other.most)
 }
@@ -384,6 +500,11 @@ inline fn Stop.lane(self, k: Lane) -> Regrouping {
 
 // A walker who needn't have waited may have been the slowest.
 inline fn Stop.note_need(self, seconds: Span, junction: u32, edit needed_until: [u32; lane_count]) {
+  claim every k in 0..lane_count {
+    needed_until[k]
+      == if @lane(k).has_waited(seconds.lane(k)) { (old needed_until)[k] } else { junction }
+  }
+
   for k in 0..lane_count {
     needed_until[k] = if @lane(k).has_waited(seconds.lane(k)) { needed_until[k] } else { junction }
   }

@@ -2,7 +2,7 @@
 part of survey
 
 // The outings that the lanes stand for.
-spec data Batch { trails: Course, keys: [u32; lane_count] }
+spec data Batch { trails: Course, keys: [u32; lane_count], has_one_approach: Bool }
 
 spec fn Batch.planned(self, k: Lane) -> Outing { model.planned(@trails, @keys[k]) }
 

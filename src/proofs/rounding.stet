@@ -6,12 +6,15 @@ pub const max_stops = 10_001
 pub type Stops = Int where 0 <= it <= max_stops
 
 // Nobody gets more tired than this in so many stops. An empty interval passes too.
-pub spec fn Interval.is_possible(self, stops: Stops) -> Bool {
-  0.0 <= @least and 0.0 <= @most <= 2e8 and F64(@most) <= F64(stops) * 10_000.0
+pub spec fn Interval.is_possible(self, stops: Int) -> Bool {
+  0 <= stops <= max_stops
+    and 0.0 <= @least
+    and 0.0 <= @most <= 2e8
+    and F64(@most) <= F64(stops) * 10_000.0
 }
 
 // A tiredness that's too small for a float may be off by a trace at each stop.
-pub spec fn Interval.holds_tiredness(self, exact: F32, stops: Stops) -> Bool {
+pub spec fn Interval.holds_tiredness(self, exact: F32, stops: Int) -> Bool {
   @is_possible(stops)
     and 0.0 <= exact <= 3e8
     and @least <= 4e8
@@ -135,9 +138,23 @@ pub proof fn whoever_waited_is_not_last(finish: Finish, rest: F32) {
   }
 }
 
+pub proof fn nobody_starts_tired(rest: F32) {
+  require 0.0 <= rest <= longest_leg
+
+  spec zero = Interval { least: 0.0, most: 0.0 }
+  claim Regrouping(zero, rest)
+    .recover(zero, 0.0, zero)
+    .holds_tiredness(course.recovered(0.0, 0.0, ready_after(0.0, rest)), 1)
+
+  spec start = Finish { seconds: 0.0, any_seconds: zero, slowest: 0.0, any_slowest: zero }
+  recovery_is_held(start, rest, rest, 0.0, 0.0, zero, 0, 1)
+}
+
+// The bounds and the exact value may read the same rest from different trails.
 pub proof fn recovery_is_held(
   finish: Finish,
   rest: F32,
+  same_rest: F32,
   climb: F32,
   tiredness: F32,
   any_tiredness: Interval,
@@ -145,10 +162,10 @@ pub proof fn recovery_is_held(
   more_stops: Stops,
 ) {
   require finish.is_held(), 0.0 <= rest <= longest_leg, 0.0 <= climb <= course.highest_climb
-  require any_tiredness.holds_tiredness(tiredness, stops), stops < more_stops
+  require any_tiredness.holds_tiredness(tiredness, stops), stops < more_stops, rest == same_rest
 
   spec stop = Regrouping(finish.any_slowest, rest)
-  spec ready = ready_after(finish.slowest, rest)
+  spec ready = ready_after(finish.slowest, same_rest)
   claim stop.recover(any_tiredness, climb, finish.any_seconds)
     .holds_tiredness(course.recovered(tiredness + climb, finish.seconds, ready), more_stops)
 
