@@ -2,6 +2,7 @@
 // shares its formulas with the code, and the tests check those against the plain run.
 import ./course { Course, Trail, larger, leg_seconds, longest_leg, ready_after, recovered }
 import ./hike { Way }
+import ./interval
 import ./luck
 
 // The trial with this key, for a group that takes the shortcuts of `way`.
@@ -65,8 +66,10 @@ pub spec fn is_never_last(trails: Course, key: u32, who: Size, trail: Trail) -> 
   }
 }
 
-pub spec fn is_never_last_from(trails: Course, key: u32, who: Size, junction: Int) -> Bool {
-  every trail in trails.sections + trails.shortcuts {
+// The walker is never last on a trail that leaves this junction or a later one. Nothing is said of
+// a route that's too long for the proof about rounding.
+pub spec fn can_drop(trails: Course, key: u32, who: Size, junction: Int) -> Bool {
+  trails.sections.size >= interval.max_stops or every trail in trails.sections + trails.shortcuts {
     trail.from < junction or is_never_last(trails, key, who, trail)
   }
 }

@@ -29,6 +29,8 @@ pub fn Outings.new() -> Outings { Outings {} }
 
 // Gathers the group at the start.
 pub fn Outings.start(edit self, walkers: Cast) {
+  claim @members.size == walkers.seats.size
+
   @members.clear()
   @members.grow_to(walkers.seats.size, Member {})
   @slowest = [0.0; lane_count]
@@ -39,8 +41,17 @@ pub fn Outings.start(edit self, walkers: Cast) {
 // When the last member reached this junction, in seconds since the start.
 pub inline fn Outings.arrived(self, lane: Size) -> F64 { @left[lane] + F64(@slowest[lane]) }
 
+// Each member stands for the seat at the same position.
+pub spec fn Outings.has_all_needed(self, walkers: Cast, trail: Trail) -> Bool {
+  every at, seat in walkers.seats { at < @members.size or seat.until <= trail.from }
+}
+
 // Takes the planned rest, walks the section, and waits for the slowest.
 pub simd fn Outings.advance(edit self, walkers: Cast, section: Trail) {
+  require walkers.strides(section).size <= @members.size
+
+  claim @has_all_needed(walkers, section)
+
   // The group doesn't leave until every member has arrived, and has had the whole rest.
   claim every member in old @members {
     every k in 0..lane_count {
@@ -94,6 +105,11 @@ proof fn rounding_keeps_order(left: F64, seconds: F32, slowest: F32, rest: cours
 
 // Becomes what `others` would be, had they taken this shortcut in place of their latest section.
 pub simd fn Outings.turn_off(edit self, others: Outings, walkers: Cast, shortcut: Trail) {
+  claim @has_all_needed(walkers, shortcut)
+
+  // They leave when `others` did, who had waited for everyone.
+  claim identical(@left, others.left)
+
   strides = walkers.strides(shortcut)
   seats = walkers.seats[..strides.size]
   rested = others.members[..strides.size]

@@ -1,9 +1,11 @@
 // Plays exactly the trials that the survey's bounds leave in doubt. The ways form a tree, so those
 // that begin alike are played together until they part.
+part proofs/counting_sort
+
 import masks
 import cpu/simd512
 import ./cast { Cast, Role }
-import ./course { Course, Row, Trail, WideRow, lane_count, store }
+import ./course { Course, Lane, Row, Trail, WideRow, lane_count, store }
 import ./gauge { Gauge }
 import ./outings { Outings }
 import ./survey { Survey }
@@ -51,6 +53,24 @@ pub type Replay {
   departures: List<WideRow>,
 }
 
+spec fn Doubt.misses_nobody(self, roles: [Role], trails: Course) -> Bool {
+  @first_role <= @end_role <= roles.size
+    and cast.are_in_order(roles[@first_role..@end_role])
+    and cast.miss_nobody(roles[@first_role..@end_role], trails, @key)
+}
+
+// Each trial that's waiting has a role for every walker who might be last in it.
+pub spec fn Replay.misses_nobody(self, trails: Course) -> Bool {
+  every doubt in @doubts { doubt.misses_nobody(@roles, trails) }
+}
+
+pub fn Replay.clear(edit self) {
+  claim every trails: Course { @misses_nobody(trails) }
+
+  @doubts.clear()
+  @roles.clear()
+}
+
 pub fn Replay.new(trails: Course) -> Replay {
   Replay {
     places: List.filled(trails.sections.size + 1, u32(0)),
@@ -61,37 +81,86 @@ pub fn Replay.new(trails: Course) -> Replay {
 }
 
 // Keeps one lane's trial, to be counted by the gauges before `depth`.
-pub fn Replay.keep(edit self, trails: Course, surveyed: Survey, lane: Size, depth: Size) {
-  // This is a counting sort, since a sort that compares mispredicts a branch for most walkers.
-  edit places = @places[..]
-  places.fill(0)
-  for who in 0..trails.walker_count { places[surveyed.needed_until(who, lane)] += 1 }
-  var role_count: u32 = 0
-  for edit place in reverse places { (place, role_count) = (role_count, role_count + place) }
+pub fn Replay.keep(edit self, trails: Course, surveyed: Survey, lane: Lane, depth: Size) {
+  proved require surveyed.knows_needs(trails), @misses_nobody(trails)
+  claim @misses_nobody(trails)
 
   first_role = @roles.size
-  end_role = first_role + places[0]
   @roles.grow_by(trails.walker_count, Role { who: 0, until: 0 })
-  edit roles = @roles[first_role..]
-  for who in 0..trails.walker_count {
-    until = surveyed.needed_until(who, lane)
-    roles[places[until]] = Role { who: u32(who), until }
-    places[until] += 1
+  end_role = first_role + sort_roles(surveyed, lane, edit @places, edit @roles[first_role..])
+  @roles.truncate(end_role)
+  prove every doubt in @doubts {
+    @roles[doubt.first_role..doubt.end_role] == (old @roles)[doubt.first_role..doubt.end_role]
   }
 
-  @roles.truncate(end_role)
+  prove cast.miss_nobody(@roles[first_role..end_role], trails, surveyed.keys[lane])
   @doubts.push(Doubt { key: surveyed.keys[lane], depth: u32(depth), first_role, end_role })
 }
 
-// Plays and counts the trials that are waiting.
+// Gives each walker a role, and returns how many of those are needed at all. This is a counting
+// sort, since a sort that compares mispredicts a branch for most walkers.
+inline fn sort_roles(surveyed: Survey, lane: Lane, edit places: [u32], edit roles: [Role]) -> Size {
+  spec needs = surveyed.needs(lane)
+  proved require roles.size == needs.size
+  claim result <= roles.size and cast.are_in_order(roles)
+  claim every who, until in needs {
+    until == 0 or any at in 0..result { roles[at].who == who and roles[at].until == until }
+  }
+
+  places.fill(0)
+  for who in 0..roles.size {
+    invariant every junction, count in places {
+      count == next_place(needs, junction, who) - block_start(needs, junction)
+    }
+
+    invariant every done in 0..who { needs[done] < places.size }
+
+    places[surveyed.needed_until(who, lane)] += 1
+  }
+
+  var role_count: u32 = 0
+  for junction, edit place in reverse places {
+    invariant role_count == block_start(needs, junction - 1)
+    invariant every other, count in places {
+      start = block_start(needs, other)
+      count == if other >= junction { start } else { next_place(needs, other, needs.size) - start }
+    }
+
+    proof blocks_adjoin(needs, junction)
+    (place, role_count) = (role_count, role_count + place)
+  }
+
+  needed = places[0]
+  for who in 0..roles.size {
+    invariant are_placed(needs, roles, places, who)
+
+    role = Role { who: u32(who), until: surveyed.needed_until(who, lane) }
+    proof placing_harms_no_other(needs, roles, places, role)
+    roles[places[role.until]] = role
+    places[role.until] += 1
+  }
+
+  proof all_placed_are_in_order(needs, roles, places)
+  prove every who, until in needs { until == 0 or next_place(needs, until, who) < needed } by {
+    blocks_are_apart(needs, until, 0, who + 1)
+  }
+
+  needed
+}
+
+// Plays and counts the trials that have been kept.
 pub fn Replay.play(edit self, trails: Course, tree: Branch, edit gauges: [Gauge]) {
+  proved require @misses_nobody(trails)
+
   // Gauges at later junctions have more approaches, so a batch's deepest trial sets its cost.
   @doubts.sort_by_int(doubt => -Int(doubt.depth))
   @groups.grow_to(tree.height(), Outings())
-  for batch in @doubts.chunks(lane_count) {
+  for first in 0..@doubts.size by lane_count {
     var depths = [u32(0); lane_count]
     @walkers.clear()
-    for lane, doubt in batch {
+    for lane, doubt in @doubts[first..].first_items(lane_count) {
+      invariant are_seated(@walkers, trails, depths)
+
       @walkers.assign(lane, doubt.key, @roles[doubt.first_role..doubt.end_role])
       depths[lane] = doubt.depth
     }
@@ -100,9 +169,11 @@ pub fn Replay.play(edit self, trails: Course, tree: Branch, edit gauges: [Gauge]
     @groups[0].start(@walkers)
     tree.play(trails, 0, depths, edit @walkers, edit @groups, edit @departures, edit gauges)
   }
+}
 
-  @doubts.clear()
-  @roles.clear()
+// A lane with no depth has no trial, and isn't counted.
+spec fn are_seated(walkers: Cast, trails: Course, depths: [u32; lane_count]) -> Bool {
+  every k in 0..lane_count { depths[k] == 0 or walkers.misses_nobody(trails, k) }
 }
 
 fn Branch.height(self) -> Size { 1 + (@forks.map(fork => fork.height()).max() else 0) }
@@ -118,9 +189,14 @@ simd fn Branch.play(
   edit departures: [WideRow],
   edit gauges: [Gauge],
 ) {
+  proved require are_seated(walkers, trails, depths)
+  claim are_seated(walkers, trails, depths)
+
   depth = depths[0]
   var next = junction
   for fork in @forks {
+    invariant are_seated(walkers, trails, depths)
+
     if fork.first_gauge >= depth { continue }
     shortcut = trails.shortcuts[fork.shortcut]
     follow(trails.sections[next..shortcut.from + 1], edit walkers, edit groups[0], edit departures)

@@ -114,6 +114,18 @@ pub inline fn Survey.needed_until(self, who: Size, lane: Size) -> u32 {
   @members[who].needed_until[lane]
 }
 
+pub spec fn Survey.needs(self, lane: Lane) -> [u32] {
+  @members.map(member => member.needed_until[lane])
+}
+
+pub spec fn Survey.knows_needs(self, trails: Course) -> Bool {
+  @members.size == trails.walker_count and every who, member in @members {
+    every k in 0..lane_count {
+      model.can_drop(trails, @keys[k], who, member.needed_until[k])
+    }
+  }
+}
+
 // The group as a whole, after a section.
 type Progress { slowest: Row = [0.0; lane_count], any_slowest: Span = Span {}, climb: F32 = 0.0 }
 
@@ -132,7 +144,6 @@ pub spec fn are_arrivals(
 pub simd fn Survey.play(edit self, trails: Course, seed: u32, first_trial: u32) {
   require @members.size == trails.walker_count, has_room(@rejoining, trails)
 
-  claim @members.size == trails.walker_count
   claim every k in 0..lane_count { @keys[k] == luck.outing_key(seed, first_trial +% u32(k)) }
 
   // Each lane's arrivals are those of one outing with every walker, to the last bit.
@@ -152,13 +163,7 @@ pub simd fn Survey.play(edit self, trails: Course, seed: u32, first_trial: u32) 
   }
 
   // Once a walker is no longer needed, they're never last, on any trail of any way.
-  claim if trails.sections.size < interval.max_stops {
-    every who in 0..trails.walker_count {
-      every k in 0..lane_count {
-        model.is_never_last_from(trails, @keys[k], who, @needed_until(who, k))
-      }
-    }
-  }
+  claim @knows_needs(trails)
 
   // If no shortcut rejoins, there's only one way to each junction, and nothing to bound.
   has_one_approach = @rejoining.all(joining => joining.is_empty())

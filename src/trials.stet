@@ -157,7 +157,10 @@ fn Trials.run(
     arrivals: trails.sections.map(_ => Tally()),
   }
 
+  worker.doubts.clear()
   for batch in job.first_batch..job.end_batch {
+    invariant worker.doubts.misses_nobody(trails)
+
     first_trial = batch * lane_count
     lanes_used = min(@count - first_trial, lane_count)
     worker.surveyed.play(trails, @seed, u32(first_trial))
@@ -189,13 +192,20 @@ simd fn Worker.add_bounded(
   lanes: Lanes,
   edit gauges: [Gauge],
 ) {
+  proved require @surveyed.knows_needs(trails), @doubts.misses_nobody(trails)
+  claim @doubts.misses_nobody(trails)
+
   var left = lanes
   for at, question in reverse questions {
+    invariant @doubts.misses_nobody(trails)
+
     least = @surveyed.bounds.least(question.from, question.way)
     most = @surveyed.bounds.most(question.from, question.way)
     var unsure = u64(gauges[at].add_bounded(least, most, left))
     left &= ~u32(unsure)
     while unsure != 0 {
+      invariant @doubts.misses_nobody(trails)
+
       @doubts.keep(trails, @surveyed, masks.first_set_bit(unsure), at + 1)
       unsure = masks.clear_first_set_bit(unsure)
     }

@@ -456,9 +456,7 @@ spec fn Batch.have_noted(self, members: [Member], junction: Int, count: Int) -> 
 }
 
 spec fn Batch.is_safe(self, needed_until: [u32; lane_count], who: Size) -> Bool {
-  @trails.sections.size >= interval.max_stops or every k in 0..lane_count {
-    model.is_never_last_from(@trails, @keys[k], who, needed_until[k])
-  }
+  every k in 0..lane_count { model.can_drop(@trails, @keys[k], who, needed_until[k]) }
 }
 
 proof fn waits_show_needs(
