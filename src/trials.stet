@@ -126,6 +126,8 @@ fn Agenda.next_job(edit self, core_count: Int, tuning: Tuning) -> Job? {
 }
 
 fn Agenda.count(edit self, take job: Job) {
+  claim every at, measure in @gauges { measure.is_sum_of((old @gauges)[at], (old job).gauges[at]) }
+
   for at, edit measure in @gauges { measure.add_all(job.gauges[at]) }
   for (at, late) in job.late { @late[at] += late }
   @batches_counted += job.end_batch - job.first_batch
@@ -133,6 +135,8 @@ fn Agenda.count(edit self, take job: Job) {
 }
 
 fn Agenda.narrow(edit self, goal: Goal) {
+  claim every at, measure in @gauges { measure.is_part_of((old @gauges)[at]) }
+
   @running.retain(at => not goal.is_missed(@late[at]))
 
   // Each look is another chance to guess wrong, so they're spaced out. Once the last job has been
