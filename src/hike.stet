@@ -38,16 +38,69 @@ pub type Way = List<Size>
 pub const max_ways = 10_000
 pub data TooManyWays {}
 
+// Each shortcut is back on the route by the time that the later ones leave it.
+pub spec fn Hike.is_way(self, way: [Size]) -> Bool {
+  (every taken in way { taken < @shortcuts.size }) and every later in 0..way.size {
+    every earlier in 0..later { @shortcuts[way[earlier]].to <= @shortcuts[way[later]].from }
+  }
+}
+
+// These are all the ways that use only the first `count` shortcuts, with the planned route first.
+pub spec fn Hike.are_ways(self, ways: [Way], count: Int) -> Bool {
+  ways.size > 0 and ways[0].is_empty() and (every way in ways { @is_way(way) }) and every way: Way {
+    if @is_way(way) and (every taken in way { taken < count }) { ways.has(way) }
+  }
+}
+
 // Lists every way from the start, beginning with the planned route.
 pub fn Hike.ways(self) -> List<Way> {
+  claim if succeeds { @are_ways(result, @shortcuts.size) }
+
   var ways: List<Way> = [[]]
   for index, shortcut in @shortcuts {
+    invariant @are_ways(ways, index)
+
+    spec before = ways
     passing = ways.filter(way => way.all(taken => @shortcuts[taken].to <= shortcut.from))
-    for way in passing { ways.push(way + [index]) }
+    for at, way in passing {
+      invariant ways.size == before.size + at and ways[..before.size] == before
+      invariant every done in 0..at { ways[before.size + done] == passing[done] + [index] }
+      invariant every listed in ways { @is_way(listed) }
+
+      ways.push(way + [index])
+    }
+
+    prove every way: Way {
+      if @is_way(way) and (every taken in way { taken <= index }) { ways.has(way) }
+    } by {
+      if way.has(index) {
+        shortcuts_are_taken_in_order(self, way)
+        spec start: Way = copy way[..way.size - 1]
+        prove way == start + [index] and @is_way(start) and before.has(start)
+        prove passing.has(start)
+      }
+    }
+
     if ways.size > max_ways { fail TooManyWays {} }
   }
 
   ways
+}
+
+pub proof fn shortcuts_are_in_order(route: Hike, earlier: Size, later: Size) {
+  decreases later
+  claim if earlier <= later < route.shortcuts.size {
+    route.shortcuts[earlier].from <= route.shortcuts[later].from
+  }
+
+  if earlier < later { shortcuts_are_in_order(route, earlier, later - 1) }
+}
+
+proof fn shortcuts_are_taken_in_order(route: Hike, way: Way) {
+  require route.is_way(way)
+  claim every at in 0..way.size - 1 { way[at] < way[way.size - 1] } by {
+    shortcuts_are_in_order(route, way[way.size - 1], way[at])
+  }
 }
 
 // The junction from which a way keeps to the planned route.
