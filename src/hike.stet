@@ -45,6 +45,10 @@ pub spec fn Hike.is_way(self, way: [Size]) -> Bool {
   }
 }
 
+pub spec fn Hike.leads_to(self, way: [Size], junction: Int) -> Bool {
+  @is_way(way) and every taken in way { @shortcuts[taken].to <= junction }
+}
+
 // These are all the ways that use only the first `count` shortcuts, with the planned route first.
 pub spec fn Hike.are_ways(self, ways: [Way], count: Int) -> Bool {
   ways.size > 0 and ways[0].is_empty() and (every way in ways { @is_way(way) }) and every way: Way {
@@ -105,6 +109,10 @@ proof fn shortcuts_are_taken_in_order(route: Hike, way: Way) {
 
 // The junction from which a way keeps to the planned route.
 pub fn Hike.rejoins_at(self, way: Way) -> Size {
+  claim if @is_way(way) {
+    every junction: Size { @leads_to(way, junction) == (result <= junction) }
+  }
+
   if way.last() is some(taken) { @shortcuts[taken].to } else { 0 }
 }
 

@@ -84,6 +84,16 @@ pub spec fn Outing.arrival(self, junction: Int) -> F32 {
   @arrival(trail.from) + (trail.rest_before + @slowest(trail))
 }
 
+// The seconds from leaving one junction on the way until the group is together at a later one.
+pub spec fn Outing.seconds_between(self, from: Size, to: Int) -> F32 {
+  decreases to
+
+  if to <= from or to > @trails.sections.size { return 0.0 }
+  trail = @trail_to(to)
+  if trail.from <= from { return @slowest(trail) }
+  @seconds_between(from, trail.from) + (trail.rest_before + @slowest(trail))
+}
+
 pub proof fn nobody_is_slower(outing: Outing, trail: Trail, walkers: Size, who: Size) {
   require who < walkers
   claim outing.seconds(trail, who) <= outing.slowest_of(trail, walkers)

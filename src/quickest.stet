@@ -3,20 +3,36 @@
 //
 // The first few trials give a guess at each allowance, and all the trials are counted against that.
 // A guess only saves time. Whatever those counts leave open is measured again, in full.
+part proofs/search
+
 import parallel
 import ./clock { Minutes, minutes_in_day }
 import ./course { Course }
 import ./gauge { Gauge, Marks }
 import ./guess { Goal, Tuning, Pilot }
 import ./hike { Hike, Way }
+import ./standard { Standard }
 import ./tally { Percent, Tally }
-import ./trials { Outsider, Question, Trials }
+import ./trials { Outsider, Question, Trials, sweeps_count_right }
 
 // Some ways down from one junction, by their positions in the hike's ways, and in that order.
 pub data Choice { from: Size, ways: List<Size> }
 
 // A way on from a junction, and how long to allow for it to meet the share.
 pub data Onward { way: Way, minutes: Minutes }
+
+// Its minutes meet the share, and fewer don't.
+pub spec fn Onward.is_exact(self, promise: Standard, from: Size) -> Bool {
+  promise.allows(from, @way, @minutes) and promise.needs(from, @way, @minutes)
+}
+
+pub spec fn Onward.is_quickest(self, promise: Standard, choice: Choice, ways: [Way]) -> Bool {
+  @is_exact(promise, choice.from)
+    and (any at in choice.ways { at < ways.size and ways[at] == @way })
+    and every at in choice.ways {
+      at >= ways.size or promise.needs(choice.from, ways[at], @minutes)
+    }
+}
 
 pub data Findings {
   // From the start to the end of each section, on the planned route.
@@ -41,6 +57,7 @@ type Search {
   choices: [Choice],
   sample: Trials,
   goal: Goal,
+  standard: ProofOnly<Standard>,
 }
 
 // What the sweeps so far have shown.
@@ -55,17 +72,24 @@ pub fn find(
   share: Percent,
   tuning: Tuning,
 ) -> Findings {
-  approaches = ways.sorted_by(way => route.rejoins_at(way))
+  proved require route.are_ways(ways, route.shortcuts.size)
+
+  spec promise = Standard { route, trails: Course(route), sample, share }
+  claim if sweeps_count_right() {
+    result.quickest.size == choices.size
+      and every at, choice in choices { result.quickest[at].is_quickest(promise, choice, ways) }
+  }
+
+  (approaches, approach_counts) = sort_approaches(route, ways)
   search = Search {
     trails: Course(route),
     ways,
-    approach_counts: List.filled_by(route.sections.size, at => {
-      Size(approaches.partition_point(way => route.rejoins_at(way) <= at))
-    }),
+    approach_counts,
     approaches,
     choices,
     sample,
     goal: Goal(sample.count, share, tuning),
+    standard: proof_only(promise),
   }
 
   var known = Knowledge {
@@ -79,6 +103,22 @@ pub fn find(
     quickest: known.contenders.map(rivals => search.winner(rivals)),
     arrivals: known.arrivals,
   }
+}
+
+fn sort_approaches(route: Hike, ways: [Way]) -> (List<Way>, List<Size>) {
+  proved require route.are_ways(ways, route.shortcuts.size)
+  claim every junction, count in result.1 { are_approaches(route, result.0, count, junction) }
+
+  approaches = ways.sorted_by(way => route.rejoins_at(way))
+  var counts = List<Size>()
+  for junction in 0..route.sections.size {
+    invariant counts.size == junction
+    invariant every done, count in counts { are_approaches(route, approaches, count, done) }
+
+    counts.push(approaches.partition_point(way => route.rejoins_at(way) <= junction))
+  }
+
+  (approaches, counts)
 }
 
 // Returns the contenders that may be quickest, and those that probably miss their one mark.
@@ -123,11 +163,21 @@ fn Search.measure(
   may_narrow: Bool,
   edit known: Knowledge,
 ) {
+  proved require @is_faithful()
+
+  spec was_sound = @is_sound(old known)
+  claim if was_sound and sweeps_count_right() { @is_sound(known) }
+
   var next = 0
   while next < probes.size {
+    invariant if was_sound and sweeps_count_right() { @is_sound(known) }
+
     first = next
     var questions = List<Question>(), counters = 0
     while next < probes.size and counters < @goal.tuning.max_counters {
+      invariant first <= next <= probes.size and questions.size == next - first
+      invariant every at, asked in questions { @asks(probes[first + at], asked) }
+
       question = @question(probes[next])
       counters += (question.approaches.size + 1) * question.marks.size()
       questions.push(question)
@@ -137,14 +187,21 @@ fn Search.measure(
     outsiders = if first == 0 { long_shots.map(probe => @outsider(probe)) } else { [] }
     counts = @sample.sweep(@trails, questions, outsiders, @goal, may_narrow)
     for at, late in counts.late {
+      invariant if was_sound and sweeps_count_right() { @is_sound(known) }
+
       probe = long_shots[at]
+      proof if at < outsiders.size { late_trials_rule_out(self, outsiders[at], late) }
       if @goal.is_missed(late) {
         known.contenders[probe.choice][probe.contender].at_least = probe.marks.last + 1
       }
     }
 
     for at, probe in probes[first..next] {
-      known.contenders[probe.choice][probe.contender].learn(counts.gauges[at], @goal.needed)
+      invariant if was_sound and sweeps_count_right() { @is_sound(known) }
+
+      measured = counts.gauges[at]
+      proof gauge_shows_standard(self, probe, questions[at], measured)
+      known.contenders[probe.choice][probe.contender].learn(measured, @goal.needed)
     }
 
     known.arrivals = counts.arrivals
@@ -152,6 +209,9 @@ fn Search.measure(
 }
 
 fn Search.question(self, probe: Probe) -> Question {
+  proved require @is_faithful()
+  claim @asks(probe, result)
+
   choice = @choices[probe.choice]
   Question {
     from: choice.from,
@@ -162,11 +222,19 @@ fn Search.question(self, probe: Probe) -> Question {
 }
 
 fn Search.outsider(self, probe: Probe) -> Outsider {
+  claim @is_about(probe, result.from, result.way)
+
   choice = @choices[probe.choice]
   Outsider { from: choice.from, way: @ways[choice.ways[probe.contender]], mark: probe.marks.last }
 }
 
 fn Contender.learn(edit self, measure: Gauge, needed: Int) {
+  spec first = measure.marks.first
+  spec last = measure.marks.last
+  claim @at_most == old @at_most or first <= @at_most <= last and measure.reaches(needed, @at_most)
+  claim @at_least == old @at_least
+    or first <= @at_least - 1 <= last and not measure.reaches(needed, @at_least - 1)
+
   if measure.mark_reaching(needed) is some(mark) {
     @at_most = min(@at_most, mark)
     if mark > measure.marks.first { @at_least = mark }
@@ -177,6 +245,10 @@ fn Contender.learn(edit self, measure: Gauge, needed: Int) {
 
 // A tie goes to the way with fewer shortcuts, and then to the first.
 fn Search.winner(self, rivals: [Contender]) -> Onward {
+  claim every choice in @choices {
+    if @is_right_about_all(rivals, choice) { result.is_quickest(@standard, choice, @ways) }
+  }
+
   best =
     rivals.min_by(rival => (rival.at_least, @ways[rival.way].size)) else panic("a choice has a way")
   if best.at_least != best.at_most { panic("the quickest way has been measured") }

@@ -2,11 +2,13 @@
 import cores
 import masks
 import parallel
-import ./clock { Minutes }
+import ./clock { Minutes, minutes_in_day }
 import ./course { Course, Row, lane_count }
 import ./gauge { Gauge, Lanes, Marks, first_lanes, lanes_within, minutes_of }
 import ./guess { Goal, Tuning }
 import ./hike { Way }
+import ./luck
+import ./model { Outing }
 import ./replay { Branch, Reading, Replay }
 import ./survey { Bounds, Survey }
 import ./tally { Tally }
@@ -30,6 +32,47 @@ pub data Counts {
   // For each outsider, trials that are over its mark on every approach. Counting may stop once
   // there are too many for the goal.
   late: List<u32>,
+}
+
+// How many of the model's outings along this way are down within `minutes` of leaving the junction.
+pub spec fn Trials.within(self, trails: Course, way: [Size], from: Size, minutes: Int) -> Int {
+  range_list(0, @count).count(trial => {
+    outing = Outing { trails, key: luck.outing_key(@seed, u32.wrap(trial)), way }
+    seconds = outing.seconds_between(from, trails.sections.size)
+    seconds.to_int_clamped(0, minutes_in_day * 60) <= minutes * 60
+  })
+}
+
+pub spec fn Trials.fills(self, trails: Course, question: Question, measure: Gauge) -> Bool {
+  measure.approaches == question.approaches.size and every at, approach in question.approaches {
+    every mark in measure.marks.first..=measure.marks.last {
+      measure.within(at, mark) == @within(trails, approach + question.way, question.from, mark)
+    }
+  }
+}
+
+pub spec fn Trials.has_late(self, trails: Course, outsider: Outsider, late: Int) -> Bool {
+  late <= @count - @within(trails, outsider.way, outsider.from, outsider.mark)
+}
+
+pub spec fn Trials.give(
+  self,
+  trails: Course,
+  questions: [Question],
+  outsiders: [Outsider],
+  counts: Counts,
+) -> Bool {
+  counts.gauges.size == questions.size
+    and counts.late.size == outsiders.size
+    and (every at, question in questions { @fills(trails, question, counts.gauges[at]) })
+    and every at, outsider in outsiders { @has_late(trails, outsider, counts.late[at]) }
+}
+
+// This is only tested. The claims about times to leave are proved on the condition that it's true.
+pub spec fn sweeps_count_right() -> Bool {
+  every Trials.sweep(sample, trails, questions, outsiders, _, _) returned counts {
+    sample.give(trails, questions, outsiders, counts)
+  }
 }
 
 // What one core reuses from job to job.

@@ -56,3 +56,37 @@ test "a run that's split among cores counts each trial once" {
 
   check_way(Trials { count: 16_391, seed: 3 }, route, plain.walks(route)[0])
 }
+
+// The proofs about times to leave take this claim as their condition. The model is far too slow to
+// try it on every sweep.
+fn checked_sweep(
+  sample: Trials,
+  trails: Course,
+  questions: [Question],
+  outsiders: [Outsider],
+) -> Counts {
+  tested claim sample.give(trails, questions, outsiders, result)
+
+  sample.sweep(trails, questions, outsiders, Goal(sample.count, 50, Tuning {}), true)
+}
+
+test "a sweep counts the model's outings" (size: u8, seed: u32) {
+  route = any_hike(size % 3)
+  walk = sim.one_of(plain.walks(route))
+  at = Sim.below(walk.legs.size)
+  run = plain.play(route.walkers, walk.legs, seed, 0)
+  minutes = (run[run.size - 1].last_arrival() - run[at].left).ceil_div(60)
+  marks = Marks { first: (minutes - 1).clamp(0, 1439), last: minutes.clamp(0, 1439) }
+
+  from = walk.legs[at].from
+  way = walk.ahead(route, from)
+  approaches = route.ways().filter(before => route.rejoins_at(before) <= from)
+  counts = checked_sweep(
+    Trials { count: 1 + Sim.below(3), seed },
+    Course(route),
+    [Question { from, way, approaches, marks }],
+    [Outsider { from, way, mark: marks.first }],
+  )
+
+  expect counts.gauges.map(measure => measure.marks) == [marks]
+}
