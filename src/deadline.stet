@@ -1,6 +1,7 @@
 // When the group has to be down, and so when it has to leave.
 import ./clock { ClockTime, Minutes }
-import ./tally { Percent, Tally }
+import ./quickest { Onward }
+import ./standard { Standard }
 
 pub type Deadline {
   pub readonly dark: ClockTime?,
@@ -18,6 +19,11 @@ pub fn Deadline.from(dark: ClockTime?, last_bus: ClockTime?, spare: Minutes) -> 
     due.dark == dark and due.last_bus == last_bus and due.spare == spare
   }
 
+  claim (result is not none)
+    == ((dark is not none or last_bus is not none)
+      and (dark else spare) >= spare
+      and (last_bus else spare) >= spare)
+
   first = match (dark, last_bus) {
     (some(one), some(other)) => min(one, other)
     (some(only), none) | (none, some(only)) => only
@@ -30,16 +36,21 @@ pub fn Deadline.from(dark: ClockTime?, last_bus: ClockTime?, spare: Minutes) -> 
 // The latest time to set out on a walk of this length, or none if no time of the day would do.
 pub fn Deadline.leave_by(self, walk: Minutes) -> ClockTime? { ClockTime.of(@time - walk) }
 
-// The times of day that meet the share are exactly those up to the time to leave. The card's walks
-// come from gauges, which are only tested to give the percentile that a tally would.
+// The times of day that meet the share are exactly those up to the time to leave. Forecast.new
+// claims `is_exact` of every walk on the card.
 pub proof fn leaving_by_then_meets_the_share(
   due: Deadline,
-  to_finish: Tally,
-  share: Percent,
+  promise: Standard,
+  junction: Size,
+  onward: Onward,
   leaves: ClockTime,
 ) {
-  claim to_finish.meets(share, due.time - leaves)
-    == (due.leave_by(to_finish.percentile(share)) is some(latest) and leaves <= latest)
+  require onward.is_exact(promise, junction)
+
+  claim promise.is_met(junction, onward.way, due.time - leaves)
+    == (due.leave_by(onward.minutes) is some(latest) and leaves <= latest)
+
+  prove promise.route.leads_to([], junction)
 }
 
 // Leaving by that time never means walking in the dark, or missing the bus.

@@ -1,10 +1,14 @@
 // What the trials say about a hike, in lengths of time. The card turns them into clock times.
+part proofs/purposes
+
 import ./clock { Minutes }
+import ./course { Course }
 import ./guess { Tuning }
 import ./hike { Hike, Shortcut, Way }
 import ./quickest { Choice, Onward }
+import ./standard { Standard }
 import ./tally { Percent, Tally }
-import ./trials { Trials }
+import ./trials { Trials, sweeps_count_right }
 
 pub data Turnaround {
   // The quickest way down that begins with the shortcut.
@@ -30,6 +34,47 @@ pub data Forecast {
 // Why the quickest of some ways is wanted. Each holds a junction, but `taking` holds a shortcut.
 type Purpose = from_start | whole_route(Size) | staying(Size) | taking(Size)
 
+spec fn Purpose.junction(self, route: Hike) -> Size {
+  match self {
+    :from_start => 0
+    :whole_route(here) | :staying(here) => here
+    :taking(index) => route.shortcuts.get(index)?.from else 0
+  }
+}
+
+spec fn Purpose.admits(self, route: Hike, way: Way) -> Bool {
+  route.is_way(way) and match self {
+    :from_start => true
+    :whole_route(_) => way.is_empty()
+    :staying(here) => way.is_empty() or route.shortcuts[way[0]].from > here
+    :taking(index) => way.first() == index
+  }
+}
+
+// The way's minutes meet the share, and no way that would serve the purpose meets it in fewer.
+spec fn Purpose.is_served_by(self, promise: Standard, onward: Onward) -> Bool {
+  from = @junction(promise.route)
+  @admits(promise.route, onward.way) and onward.is_exact(promise, from) and every way: Way {
+    if @admits(promise.route, way) { promise.needs(from, way, onward.minutes) }
+  }
+}
+
+// Both times are exact, and the shortcut isn't due while staying on the route would do.
+spec fn Turnaround.is_right(self, promise: Standard, index: Size) -> Bool {
+  (route, here) = (promise.route, Purpose.taking(index).junction(promise.route))
+  Purpose.taking(index).is_served_by(promise, @taking)
+    and @otherwise.is_exact(promise, here)
+    and is_alternative(route, @otherwise.way, here, index)
+    and every way: Way {
+      if Purpose.staying(here).admits(route, way) { promise.needs(here, way, @otherwise.minutes) }
+    }
+}
+
+// A way on from the junction that doesn't begin with this shortcut.
+spec fn is_alternative(route: Hike, way: Way, here: Size, index: Size) -> Bool {
+  route.is_way(way) and (way.is_empty() or way[0] != index and route.shortcuts[way[0]].from >= here)
+}
+
 type Answers = Map<Purpose, Onward>
 
 pub fn Forecast.new(
@@ -38,11 +83,33 @@ pub fn Forecast.new(
   share: Percent,
   tuning: Tuning = Tuning {},
 ) -> Forecast {
+  spec promise = Standard { route, trails: Course(route), sample, share }
+  claim if succeeds and sweeps_count_right() {
+    Purpose.from_start.is_served_by(promise, result.quickest)
+      and result.whole_route.size == route.sections.size
+      and result.turnarounds.size == route.shortcuts.size
+      and (every at, minutes in result.whole_route {
+        Onward { way: [], minutes }.is_exact(promise, at)
+      })
+      and every index, turn in result.turnarounds { turn.is_right(promise, index) }
+  }
+
   ways = route.ways()
   choices = list_choices(route, ways)
   found = quickest.find(route, ways, choices.values(), sample, share, tuning)
   var answers = Map<Purpose, Onward>()
-  for at, purpose in choices.keys() { answers[purpose] = found.quickest[at] }
+  for at, purpose in choices.keys() {
+    invariant if sweeps_count_right() { are_right(answers, promise) }
+
+    proof choice_serves_purpose(
+      promise,
+      ways,
+      purpose,
+      choices.values()[at],
+      found.quickest.get(at),
+    )
+    answers[purpose] = found.quickest[at]
+  }
 
   Forecast {
     whole_route: List.filled_by(
@@ -50,21 +117,38 @@ pub fn Forecast.new(
       at => answer(answers, :whole_route(at)).minutes,
     ),
     quickest: answer(answers, :from_start),
-    turnarounds: find_turnarounds(route.shortcuts, answers),
+    turnarounds: find_turnarounds(route.shortcuts, answers, proof_only(promise)),
     arrivals: found.arrivals,
   }
 }
 
 // Lists them in the order of their junctions.
 fn list_choices(route: Hike, ways: [Way]) -> Map<Purpose, Choice> {
+  proved require route.are_ways(ways, route.shortcuts.size)
+  claim are_well_put(result, route, ways)
+
   var choices = Map<Purpose, Choice>(), next: Size = 0
   choices[:from_start] = choice_where(0, ways, _ => true)
   for here in 0..route.sections.size {
+    invariant are_well_put(choices, route, ways) and next <= route.shortcuts.size
+    invariant every index, shortcut in route.shortcuts { (index < next) == (shortcut.from < here) }
+
     choices[:whole_route(here)] = Choice { from: here, ways: [0] }
     first = next
     while next < route.shortcuts.size and route.shortcuts[next].from == here {
+      invariant are_well_put(choices, route, ways) and next <= route.shortcuts.size
+      invariant every index, shortcut in route.shortcuts {
+        if index < next { shortcut.from <= here } else { shortcut.from >= here }
+      }
+
       choices[:taking(next)] = choice_where(here, ways, way => way.first() == next)
       next += 1
+    }
+
+    prove every index, shortcut in route.shortcuts {
+      (index < next) == (shortcut.from <= here)
+    } by {
+      hike.shortcuts_are_in_order(route, next, index)
     }
 
     if next > first {
@@ -76,8 +160,19 @@ fn list_choices(route: Hike, ways: [Way]) -> Map<Purpose, Choice> {
 }
 
 fn choice_where(from: Size, ways: [Way], is_wanted: fn(Way) -> Bool) -> Choice {
+  claim result.from == from
+  claim every at in result.ways { at < ways.size and is_wanted(ways[at]) }
+  claim every at, way in ways {
+    if is_wanted(way) { result.ways.has(at) }
+  }
+
   var wanted = List<Size>()
   for at, way in ways {
+    invariant every kept in wanted { kept < ways.size and is_wanted(ways[kept]) }
+    invariant every done in 0..at {
+      if is_wanted(ways[done]) { wanted.has(done) }
+    }
+
     if is_wanted(way) { wanted.push(at) }
   }
 
@@ -88,15 +183,44 @@ fn answer(answers: Answers, purpose: Purpose) -> Onward {
   answers.get(purpose) else panic("every purpose has a choice")
 }
 
-fn find_turnarounds(shortcuts: [Shortcut], answers: Answers) -> List<Turnaround> {
+fn find_turnarounds(
+  shortcuts: [Shortcut],
+  answers: Answers,
+  promise: ProofOnly<Standard>,
+) -> List<Turnaround> {
+  proved require identical(shortcuts, promise.route.shortcuts)
+  claim result.size == shortcuts.size
+  claim if are_right(answers, promise) {
+    every index, turn in result { turn.is_right(promise, index) }
+  }
+
   by_shortcut = List.filled_by(shortcuts.size, index => answer(answers, :taking(index)))
+  prove if are_right(answers, promise) {
+    every index, onward in by_shortcut { Purpose.taking(index).is_served_by(promise, onward) }
+  }
 
   var turnarounds = List<Turnaround>()
   for index, taking in by_shortcut {
+    invariant turnarounds.size == index
+    invariant if are_right(answers, promise) {
+      every done, turn in turnarounds { turn.is_right(promise, done) }
+    }
+
     here = shortcuts[index].from
     var otherwise = answer(answers, :staying(here))
     for other, onward in by_shortcut {
+      invariant if are_right(answers, promise) {
+        Turnaround { taking, otherwise }.is_right(promise, index)
+      }
+
       if shortcuts[other].from == here and taking.minutes < onward.minutes < otherwise.minutes {
+        proof slower_shortcut_is_right(
+          promise,
+          Turnaround { taking, otherwise },
+          index,
+          other,
+          onward,
+        )
         otherwise = onward
       }
     }

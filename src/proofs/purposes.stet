@@ -1,0 +1,51 @@
+// The search is asked about just the ways that would serve each purpose, so its answers serve them.
+part of forecast
+
+spec fn Purpose.is_put_by(self, route: Hike, ways: [Way], choice: Choice) -> Bool {
+  choice.from == @junction(route)
+    and (every at in choice.ways { at < ways.size and @admits(route, ways[at]) })
+    and every way in ways {
+      if @admits(route, way) {
+        any at in choice.ways { ways[at] == way }
+      }
+    }
+}
+
+spec fn are_well_put(choices: Map<Purpose, Choice>, route: Hike, ways: [Way]) -> Bool {
+  every purpose, choice in choices { purpose.is_put_by(route, ways, choice) }
+}
+
+spec fn are_right(answers: Answers, promise: Standard) -> Bool {
+  every purpose, onward in answers { purpose.is_served_by(promise, onward) }
+}
+
+proof fn choice_serves_purpose(
+  promise: Standard,
+  ways: [Way],
+  purpose: Purpose,
+  choice: Choice,
+  found: Onward?,
+) {
+  require promise.route.are_ways(ways, promise.route.shortcuts.size)
+  require purpose.is_put_by(promise.route, ways, choice)
+  claim if found is some(onward) and onward.is_quickest(promise, choice, ways) {
+    purpose.is_served_by(promise, onward)
+  }
+}
+
+proof fn slower_shortcut_is_right(
+  promise: Standard,
+  turn: Turnaround,
+  index: Size,
+  other: Size,
+  onward: Onward,
+) {
+  spec shortcuts = promise.route.shortcuts
+
+  require index < shortcuts.size, other < shortcuts.size, index != other
+  require shortcuts[index].from == shortcuts[other].from, onward.minutes < turn.otherwise.minutes
+
+  claim if turn.is_right(promise, index) and Purpose.taking(other).is_served_by(promise, onward) {
+    Turnaround { taking: turn.taking, otherwise: onward }.is_right(promise, index)
+  }
+}
