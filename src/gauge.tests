@@ -68,3 +68,19 @@ test "only a mark between the bounds leaves a trial unsure" {
 
   expect gauge.add_bounded(least, most, first_lanes(5)) == 0b01010
 }
+
+// The gauge finds a time's minute with floats, which the proofs don't cover.
+test "a second either side of each minute of the day is counted at the right mark" {
+  spread = each(0, 3, 20)
+  for minute in 1..minutes_in_day {
+    marks = Marks { first: max(minute - spread, 0), last: min(minute + spread, 1439) }
+    for seconds in minute * 60 - 1..=minute * 60 + 1 {
+      (row, later) = ([F32(seconds); lane_count], [F32(seconds + 1); lane_count])
+      var gauge = Gauge(marks, 1)
+      expect gauge.add_bounded(row, row, 1) == 0
+      expect (gauge.mark_reaching(1) else (marks.last + 1)) == seconds.ceil_div(60)
+      expect gauge.add_bounded(row, later, 1) == u32(seconds == minute * 60)
+      expect minutes_of(F32(seconds)) == seconds.ceil_div(60)
+    }
+  }
+}
