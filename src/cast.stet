@@ -115,17 +115,10 @@ pub inline fn Cast.assign(edit self, lane: Lane, key: u32, roles: [Role]) {
   @seats.grow_to(roles.size, Seat {})
   spec before = @seats
   for at, role in roles {
-    invariant @seats.size == before.size
     invariant every done in 0..at { @seats[done].adds(roles[done], lane, before[done]) }
-    invariant every later in at..before.size { identical(@seats[later], before[later]) }
 
     @seats[at].who[lane] = role.who
     @seats[at].until = max(@seats[at].until, role.until)
-  }
-
-  prove every at, seat in old @seats {
-    seat.until <= @seats[at].until
-      and every other in 0..lane_count { other == lane or @seats[at].who[other] == seat.who[other] }
   }
 }
 

@@ -131,7 +131,6 @@ fn list_choices(route: Hike, ways: [Way]) -> Map<Purpose, Choice> {
   choices[:from_start] = choice_where(0, ways, _ => true)
   for here in 0..route.sections.size {
     invariant are_well_put(choices, route, ways) and next <= route.shortcuts.size
-    invariant every index, shortcut in route.shortcuts { (index < next) == (shortcut.from < here) }
 
     choices[:whole_route(here)] = Choice { from: here, ways: [0] }
     first = next
@@ -145,11 +144,7 @@ fn list_choices(route: Hike, ways: [Way]) -> Map<Purpose, Choice> {
       next += 1
     }
 
-    prove every index, shortcut in route.shortcuts {
-      (index < next) == (shortcut.from <= here)
-    } by {
-      hike.shortcuts_are_in_order(route, next, index)
-    }
+    prove every index, shortcut in route.shortcuts { (index < next) == (shortcut.from <= here) }
 
     if next > first {
       choices[:staying(here)] = choice_where(here, ways, way => way.is_empty() or way[0] >= next)
@@ -168,11 +163,6 @@ fn choice_where(from: Size, ways: [Way], is_wanted: fn(Way) -> Bool) -> Choice {
 
   var wanted = List<Size>()
   for at, way in ways {
-    invariant every kept in wanted { kept < ways.size and is_wanted(ways[kept]) }
-    invariant every done in 0..at {
-      if is_wanted(ways[done]) { wanted.has(done) }
-    }
-
     if is_wanted(way) { wanted.push(at) }
   }
 

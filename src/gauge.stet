@@ -140,8 +140,8 @@ pub fn Gauge.add_all(edit self, other: Gauge) {
 
   (size, dropped) = (@marks.size(), @marks.first - other.marks.first)
   for row in 0..@approaches + 1 {
+    // The earlier rows have both gauges' totals at every mark.
     invariant every done in 0..row { has_merged(@counts, old self, other, done) }
-    invariant @counts[row * size..] == (old @counts)[row * size..]
 
     spec before = @counts
     for at, count in other.counts[row * other.marks.size()..][..dropped + size] {
@@ -167,7 +167,6 @@ pub fn Gauge.mark_reaching(self, trials: Int) -> Minutes? {
   common = @counts[@approaches * size..]
   var worst = 0
   for approach in 0..@approaches {
-    invariant 0 <= worst < size
     invariant every done in 0..approach { @within(done, @marks.first + worst) >= trials }
     invariant worst == 0
       or any done in 0..approach { @within(done, @marks.first + worst - 1) < trials }

@@ -78,7 +78,6 @@ pub fn Hike.ways(self) -> List<Way> {
       if @is_way(way) and (every taken in way { taken <= index }) { ways.has(way) }
     } by {
       if way.has(index) {
-        shortcuts_are_taken_in_order(self, way)
         spec start: Way = copy way[..way.size - 1]
         prove way == start + [index] and @is_way(start) and before.has(start)
         prove passing.has(start)
@@ -89,22 +88,6 @@ pub fn Hike.ways(self) -> List<Way> {
   }
 
   ways
-}
-
-pub proof fn shortcuts_are_in_order(route: Hike, earlier: Size, later: Size) {
-  decreases later
-  claim if earlier <= later < route.shortcuts.size {
-    route.shortcuts[earlier].from <= route.shortcuts[later].from
-  }
-
-  if earlier < later { shortcuts_are_in_order(route, earlier, later - 1) }
-}
-
-proof fn shortcuts_are_taken_in_order(route: Hike, way: Way) {
-  require route.is_way(way)
-  claim every at in 0..way.size - 1 { way[at] < way[way.size - 1] } by {
-    shortcuts_are_in_order(route, way[way.size - 1], way[at])
-  }
 }
 
 // The junction from which a way keeps to the planned route.

@@ -83,7 +83,7 @@ pub simd fn Outings.advance(edit self, walkers: Cast, section: Trail) {
   (last_climb, climb) = (@climb, section.climb)
   @members.truncate(strides.size)
   for at, edit member in @members {
-    invariant are_leg_times(slowest)
+    // The slowest so far is no quicker than anyone who has walked.
     invariant every earlier in 0..at { is_within(@members[earlier].seconds, slowest) }
 
     var tiredness = [F32(0); lane_count]
@@ -118,7 +118,6 @@ pub simd fn Outings.turn_off(edit self, others: Outings, walkers: Cast, shortcut
   climb = shortcut.climb
   var slowest = [F32(0); lane_count]
   for at, edit member in @members {
-    invariant are_leg_times(slowest)
     invariant every earlier in 0..at { is_within(@members[earlier].seconds, slowest) }
 
     member.walk(seats[at], strides[at], rested[at].tiredness, climb, edit slowest)

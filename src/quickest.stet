@@ -187,6 +187,7 @@ fn Search.measure(
     outsiders = if first == 0 { long_shots.map(probe => @outsider(probe)) } else { [] }
     counts = @sample.sweep(@trails, questions, outsiders, @goal, may_narrow)
     for at, late in counts.late {
+      // Too many late trials on one approach show that a way needs more than its mark.
       invariant if was_sound and sweeps_count_right() { @is_sound(known) }
 
       probe = long_shots[at]
@@ -197,6 +198,7 @@ fn Search.measure(
     }
 
     for at, probe in probes[first..next] {
+      // A gauge shows, for each of its marks, whether every approach meets the share.
       invariant if was_sound and sweeps_count_right() { @is_sound(known) }
 
       measured = counts.gauges[at]

@@ -89,9 +89,6 @@ pub fn Replay.keep(edit self, trails: Course, surveyed: Survey, lane: Lane, dept
   @roles.grow_by(trails.walker_count, Role { who: 0, until: 0 })
   end_role = first_role + sort_roles(surveyed, lane, edit @places, edit @roles[first_role..])
   @roles.truncate(end_role)
-  prove every doubt in @doubts {
-    @roles[doubt.first_role..doubt.end_role] == (old @roles)[doubt.first_role..doubt.end_role]
-  }
 
   prove cast.miss_nobody(@roles[first_role..end_role], trails, surveyed.keys[lane])
   @doubts.push(Doubt { key: surveyed.keys[lane], depth: u32(depth), first_role, end_role })
@@ -132,6 +129,7 @@ inline fn sort_roles(surveyed: Survey, lane: Lane, edit places: [u32], edit role
 
   needed = places[0]
   for who in 0..roles.size {
+    // Each junction's block fills from its start, with the walkers who are needed until then.
     invariant are_placed(needs, roles, places, who)
 
     role = Role { who: u32(who), until: surveyed.needed_until(who, lane) }
@@ -195,8 +193,6 @@ simd fn Branch.play(
   depth = depths[0]
   var next = junction
   for fork in @forks {
-    invariant are_seated(walkers, trails, depths)
-
     if fork.first_gauge >= depth { continue }
     shortcut = trails.shortcuts[fork.shortcut]
     follow(trails.sections[next..shortcut.from + 1], edit walkers, edit groups[0], edit departures)

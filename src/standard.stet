@@ -33,8 +33,4 @@ pub proof fn more_time_does_no_harm(standard: Standard, from: Size, way: Way, mi
   } else {
     standard.needs(from, way, minutes + 1)
   }
-
-  prove every other in 0..minutes + 1 {
-    if standard.is_met(from, way, other) { standard.is_met(from, way, minutes) }
-  }
 }

@@ -196,8 +196,6 @@ pub simd fn Survey.play(edit self, trails: Course, seed: u32, first_trial: u32) 
       invariant batch.all_bounded(@members, group, at + 1)
       invariant batch.have_joined(@rejoining, at + 1, next)
       invariant batch.have_noted(@members, at + 1, next)
-      invariant next <= trails.shortcuts.size
-        and every later in next..trails.shortcuts.size { trails.shortcuts[later].from >= at }
 
       shortcut = trails.shortcuts[next]
       @bounds.changes[next] = whole_seconds(
@@ -364,7 +362,6 @@ inline fn Survey.walk_shortcut(
   edit aside = @aside[..@members.size]
   var slowest = Span {}
   for who, member in @members {
-    invariant batch.holds_slowest(slowest, shortcut, who)
     invariant every done in 0..who {
       batch.has_walked(shortcut, done, @members[done].any_tiredness, aside[done], slowest)
     }

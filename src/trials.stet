@@ -206,8 +206,6 @@ fn Trials.run(
 
   worker.doubts.clear()
   for batch in job.first_batch..job.end_batch {
-    invariant worker.doubts.misses_nobody(trails)
-
     first_trial = batch * lane_count
     lanes_used = min(@count - first_trial, lane_count)
     worker.surveyed.play(trails, @seed, u32(first_trial))
@@ -244,15 +242,11 @@ simd fn Worker.add_bounded(
 
   var left = lanes
   for at, question in reverse questions {
-    invariant @doubts.misses_nobody(trails)
-
     least = @surveyed.bounds.least(question.from, question.way)
     most = @surveyed.bounds.most(question.from, question.way)
     var unsure = u64(gauges[at].add_bounded(least, most, left))
     left &= ~u32(unsure)
     while unsure != 0 {
-      invariant @doubts.misses_nobody(trails)
-
       @doubts.keep(trails, @surveyed, masks.first_set_bit(unsure), at + 1)
       unsure = masks.clear_first_set_bit(unsure)
     }

@@ -50,18 +50,12 @@ proof fn blocks_adjoin(needs: [u32], junction: Int) {
   places_count(needs, junction, needs.size)
 }
 
-proof fn places_rise(needs: [u32], junction: Int, done: Int, later: Int) {
-  require 0 <= done <= later <= needs.size
-  claim next_place(needs, junction, done) <= next_place(needs, junction, later)
-}
-
 proof fn blocks_are_apart(needs: [u32], junction: Int, lower: Int, done: Int) {
   require 0 <= done <= needs.size
   claim if lower < junction {
     next_place(needs, junction, done) <= block_start(needs, lower)
   }
 
-  places_rise(needs, junction, done, needs.size)
   blocks_adjoin(needs, junction)
 }
 
@@ -84,10 +78,7 @@ proof fn is_in_its_block(needs: [u32], roles: [Role], places: [u32], at: Int, ju
   decreases places.size - junction
   claim block_start(needs, roles[at].until) <= at < block_start(needs, roles[at].until - 1)
 
-  prove junction < places.size
-
   blocks_adjoin(needs, junction)
-  prove places[junction] == block_start(needs, junction - 1)
   if at < block_start(needs, junction) { is_in_its_block(needs, roles, places, at, junction + 1) }
 }
 

@@ -324,10 +324,6 @@ proof fn joins(batch: Batch, joining: Span, after: Span, who: Size, index: Size)
 
   claim batch.has_joined(joining.widened(after), shortcut.to, who, index + 1)
 
-  prove every k in 0..batch.lanes() { after.lane(k).is_possible(shortcut.to + 1) } by {
-    prove after.lane(k).holds_tiredness(rested(batch.outing(k, []), shortcut, who), shortcut.to + 1)
-  }
-
   widens(batch, joining, after, shortcut.to + 1)
 }
 

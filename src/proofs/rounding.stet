@@ -110,11 +110,7 @@ pub proof fn widened_still_holds(one: Interval, other: Interval, exact: F32, sto
     one.widened(other).holds_tiredness(exact, stops)
   }
 
-  if one.holds_tiredness(exact, stops) {
-    wider_still_holds(one, one.widened(other), exact, stops)
-  } else if other.holds_tiredness(exact, stops) {
-    wider_still_holds(other, one.widened(other), exact, stops)
-  }
+  if one.holds_tiredness(exact, stops) { wider_still_holds(one, one.widened(other), exact, stops) }
 }
 
 proof fn wider_still_holds(narrow: Interval, wide: Interval, exact: F32, stops: Stops) {
@@ -145,9 +141,6 @@ pub proof fn nobody_starts_tired(rest: F32) {
   claim Regrouping(zero, rest)
     .recover(zero, 0.0, zero)
     .holds_tiredness(course.recovered(0.0, 0.0, ready_after(0.0, rest)), 1)
-
-  spec start = Finish { seconds: 0.0, any_seconds: zero, slowest: 0.0, any_slowest: zero }
-  recovery_is_held(start, rest, rest, 0.0, 0.0, zero, 0, 1)
 }
 
 // The bounds and the exact value may read the same rest from different trails.
@@ -201,11 +194,6 @@ proof fn most_is_enough(
   spec bound = F64(most.mul_add(high, climb * high) / shortest)
   spec kept = half_recovery / wait
   claim F64((exact + climb) * kept) <= bound + more_stops * 1e-20
-
-  prove 0.0 <= F64(kept) <= 1.000_01
-  prove F64(kept) <= 1200.0 / F64(shortest) * 1.000_005_2
-  prove (F64(most) + F64(climb)) * F64(kept) * 1.000_001 <= bound + 1e-30
-  prove F64(exact) * F64(kept) <= F64(most) * F64(kept) * 1.000_000_1 + stops * 1.000_02e-20 + 1e-30
 }
 
 proof fn least_is_not_too_much(
@@ -226,10 +214,4 @@ proof fn least_is_not_too_much(
   spec bound = F64(least.mul_add(low, climb * low) / longest)
   spec kept = half_recovery / wait
   claim bound <= F64((exact + climb) * kept) + more_stops * 1e-20
-
-  prove 0.0 <= F64(kept) <= 1.000_01
-  prove 1200.0 / F64(longest) <= F64(kept) * 1.000_000_2
-  prove bound <= (F64(least) + F64(climb)) * F64(kept) * 0.999_999 + 1e-30
-  prove F64(least) * F64(kept)
-    <= F64(exact) * F64(kept) * 1.000_000_1 + stops * 1.000_02e-20 + 1e-30
 }

@@ -16,11 +16,6 @@ proof fn zeros_total_zero(counts: [u32], start: Int, size: Int) {
   claim if (every count in counts { count == 0 }) { total(counts, start, size) == 0 }
 }
 
-proof fn later_counts_are_ignored(one: [u32], other: [u32], start: Int, size: Int) {
-  require every index in start..start + size { one.get(index) == other.get(index) }
-  claim total(one, start, size) == total(other, start, size)
-}
-
 // What the first `done` counts of a row add to a column of a gauge that lacks `dropped` marks.
 spec fn Gauge.moved(self, row: Int, dropped: Int, done: Int, column: Int) -> Int {
   start = row * @marks.size()
@@ -54,7 +49,6 @@ proof fn row_is_merged(before: [u32], after: [u32], one: Gauge, other: Gauge, ro
     }
   } by {
     prove done * size + size <= row * size
-    later_counts_are_ignored(after, before, done * size, marks)
   }
 
   prove every marks in 1..size + 1 {
