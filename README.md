@@ -98,23 +98,49 @@ with 30 walkers, 24 sections and 364 ways, takes under 0.1 s and about 7 MB. Tho
 take 50 MB.
 
 ## What's proved, and what's tested
+The proofs speak of a *model* outing, with every walker and no lanes (src/model.stet). It shares its
+paces and its formulas for luck, tiring and recovering with the program, so those are only tested.
+The tests use a *plain run*, which plays one outing at a time, and has its own ways and formulas
+(test/models). It shares only the luck and the signpost times, which have tests of their own.
+
 Proved:
-- A walk that starts at its time to leave, and takes no longer than was allowed, ends by dark and by
-  the last bus, with the spare minutes in hand. How long to allow is only tested.
-- For a walk of a given length, an earlier deadline never gives a later time to leave.
-- Given a tally of trials, the minute that's read from it for a share of them is the first that
-  meets that share. The card's arrivals and ranges are read that way. Filling the tallies is only
-  tested.
+- **The group waits.** On the planned route, each lane's arrivals are exactly the model's. The group
+  isn't at a junction until every walker is, and then takes the whole rest. A replayed group doesn't
+  leave until each of its members has arrived and had the whole rest.
+- **Nobody who matters is left out.** The survey plays every walker. A replayed group goes without a
+  walker on a trail only if, in the model, someone else takes longer there, whichever way the group
+  came. This allows for rounding, on routes of up to 10,000 sections. That the replayed walkers get
+  their own paces and luck is only tested.
+- **No way is missed.** The list of ways has every combination of shortcuts that can be walked, and
+  no other.
+- **Counts are read rightly.** A gauge's minute for a number of trials is the first of its marks that
+  has that many on every approach. Merging gauges adds their counts at each mark, and narrowing one
+  keeps the counts at the marks that are left. A tally's minute, as for an arrival, is the first that
+  meets its share. Filling the gauges and the tallies is only tested.
+- **If the trials were counted rightly, each time to leave meets the share,** whichever way the group
+  came, and a minute later doesn't. A last chance is for the quickest way that begins with its
+  shortcut, and no shortcut is due while staying on the route would do. That holds however wrong the
+  guesses were. The counting is only tested, and so is putting these times in the card's text.
+- **The deadline.** A walk that starts at its time to leave, and takes no longer than was allowed,
+  ends by dark and by the last bus, with the spare minutes in hand. For a walk of a given length, an
+  earlier deadline never gives a later time to leave.
 
 Only tested:
-- The group doesn't leave a junction until every member has arrived and had the whole rest.
-- Each junction's and each shortcut's time meets the share in plain runs, whichever way the group
-  came, and a minute later doesn't. A plain run plays one outing at a time, with every walker.
-- The survey's planned route and the replayed lanes match a plain run to the second, and the tallies
-  match its minutes. They share their luck and their signpost times, which have tests of their own.
-- A plain run along any way is within the survey's bounds, and whoever is last in it is replayed.
+- The trials are counted rightly. A plain run along any way is within the survey's bounds, the lanes
+  match it to the second, and the gauges and tallies match its minutes. On hikes of up to three
+  sections, the counts are compared with the model's too.
 - The whole forecast equals one made from plain runs, even when the guesses are made to go wrong.
-- On the printed card, an earlier bus never makes a turnaround time later.
-- Reading plans, listing and choosing ways, tiring and recovering, and the card's layout.
+  The generated hikes include crowds, long routes, mazes and thousands of trials.
+- Read back from the printed card, each time and its named way meet the share in plain runs, and a
+  minute later doesn't. The arrivals, the percentage and the warning are those of plain runs.
+- An earlier bus, an earlier dark or more spare minutes never makes a printed time to leave later.
+- The built program prints the plain runs' card for 49 large plans, at shares from 1% to 100%.
+  `stet test --thorough --scripts` tries that with real cores and vectors, but only with the widest
+  vectors that the machine has.
+- Reading plans, the order of one junction's shortcuts, breaking ties, and the card's layout.
 
-Indexes and arithmetic that the compiler can't prove safe are checked at run time.
+Checked at run time, where a failure stops the program without a card:
+- The paces and climbs are in the ranges that the proof about rounding needs, and the trails join up.
+- On each replayed trail, the group still has every walker who's needed there.
+- The quickest way's time has been measured to the minute.
+- Indexes and arithmetic that the compiler can't prove safe.

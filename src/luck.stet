@@ -66,7 +66,7 @@ pub inline fn holdup(outing: u32, leg: Size, walker: Size, usual_seconds: F32) -
 // and the lanes use this to get the same numbers in fewer steps.
 pub data Odds { folded_salt: u32, chance: F32, seconds_per_chance: F32 }
 
-// The second is for rounding.
+// The longest holdup is `chance * seconds_per_chance`. This allows it a second for rounding.
 pub fn Odds.keeps_holdups_short(self) -> Bool {
   0.0 <= @chance <= 10_000.0
     and 0.0 <= @seconds_per_chance <= F32.max_value()

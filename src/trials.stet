@@ -208,6 +208,8 @@ fn Trials.run(
   for batch in job.first_batch..job.end_batch {
     first_trial = batch * lane_count
     lanes_used = min(@count - first_trial, lane_count)
+
+    // allow(slow-guard): it looks at each shortcut once, and the survey then walks them all.
     worker.surveyed.play(trails, @seed, u32(first_trial))
     worker.add_arrivals(lanes_used)
     worker.add_bounded(trails, questions, first_lanes(lanes_used), edit job.gauges)

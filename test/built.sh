@@ -1,5 +1,5 @@
 #!/bin/sh
-# Runs the built program, whose optimized build uses real vector instructions, unlike the tests.
+# Runs the built program, whose build under --thorough uses real vector instructions.
 set -e
 here=$(dirname "$0")
 
