@@ -114,6 +114,8 @@ pub spec fn Course.rest_at(self, junction: Int) -> RestSeconds {
 
 pub fn Course.new(route: Hike) -> Course {
   section_count = route.sections.size
+
+  // allow(slow-guard): a course is built once.
   Course {
     walker_count: route.walkers.size,
     sections: List.filled_by(section_count, at => Trail(route, at, at, at + 1, route.sections[at])),
@@ -137,6 +139,7 @@ fn Trail.new(route: Hike, id: Size, from: Size, to: Size, terrain: Terrain) -> T
     }
   })
 
+  // allow(slow-guard): each trail is built once.
   Trail {
     id,
     from,

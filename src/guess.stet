@@ -56,6 +56,8 @@ pub fn Pilot.new(trails: Course, seed: u32, goal: Goal) -> Pilot {
   trials = min(goal.count, goal.tuning.pilot_trials)
   batches = parallel.filled_by(trials.ceil_div(lane_count), batch => {
     var surveyed = Survey(trails)
+
+    // allow(slow-guard): it looks at each shortcut once, and the survey then walks them all.
     surveyed.play(trails, seed, u32(batch * lane_count))
     surveyed.bounds
   })
