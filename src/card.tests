@@ -94,6 +94,25 @@ test "a route that misses the share is warned of" {
   expect card_for(level_walk.replace("9:00", "9:00\nrest 30 min")).contains("WARNING")
 }
 
+test "on a route that goes there and back, each time says which visit it's for" {
+  card = card_for("""
+    bus 16:45
+    walker Ann, 4 km/h
+    start Bus stop, 9:30
+    section Hut, 4 km, up 400 m
+      shortcut Steps, to Bus stop, 2 km, down 400 m
+    section Top, 3 km, up 500 m
+    section Hut, 3 km, down 500 m
+      shortcut Steps, to Bus stop, 2 km, down 400 m
+    section Bus stop, 4 km, down 400 m
+    """)
+
+  expect card.contains("Until then, Steps at Hut (2) will do.")
+  expect card.contains("\nHut (1): after 10:45") and card.contains("\nHut (2): after 14:48")
+  expect card.contains("\nHut (1)  ") and card.contains("\nHut (2)  ")
+  expect card.count("\nBus stop  ") == 2
+}
+
 // A deadline as the leader writes it.
 data Limits { dark: ClockTime?, last_bus: ClockTime?, spare: Minutes }
 

@@ -118,3 +118,9 @@ test "no rest is silently dropped" {
   expect mistake_in(short_plan + "rest 5 min")
     == "the route ends with a rest. For time at the finish, use a spare line"
 }
+
+test "two shortcuts from one junction can't have the same name" {
+  expect mistake_in(
+    short_plan + "shortcut Road, to Bus, 1 km\nshortcut road, to Bus, 5 km\nsection Bus, 9 km"
+  ) == "line 6: there's already a shortcut called road at Hut"
+}
