@@ -113,6 +113,35 @@ test "on a route that goes there and back, each time says which visit it's for" 
   expect card.count("\nBus stop  ") == 2
 }
 
+fn card_with_names(take route: Hike, names: [Text]) -> Text {
+  for at, name in names { route.junctions[at].name = name }
+  due = Deadline.from(none, 1439, 0) else panic("that's a deadline")
+  make(Plan { title: none, start: 0, deadline: due, hike: route }, Trials { count: 3, seed: 1 }, 95)
+}
+
+test "a junction's name on the card stands for just one row of the timetable" (size: u8) {
+  route = any_hike(size)
+  given = route.junctions.map(_ => copy sim.one_of(["Hut", "HUT", "Hut (2)", "Inn", "Col", "Tarn"]))
+  card = card_with_names(route, given)
+  shown = printed.junction_names(card)
+
+  keys = given.map(name => name.lower_ascii())
+  for at, name in shown {
+    expect name.starts_with(given[at])
+    if keys.count(key => key == keys[at]) == 1 { expect name == given[at] }
+
+    // Nobody leaves the finish, and no shortcut leads to the start.
+    for earlier in 0..at {
+      if (earlier, at) != (0, route.sections.size) {
+        expect not name.equals_no_case_ascii(shown[earlier])
+      }
+    }
+  }
+
+  // The rest of the card uses the timetable's names.
+  expect card == card_with_names(route, shown)
+}
+
 // A deadline as the leader writes it.
 data Limits { dark: ClockTime?, last_bus: ClockTime?, spare: Minutes }
 

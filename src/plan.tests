@@ -1,3 +1,5 @@
+import sim
+
 const short_plan = "bus 16:00\nwalker Ann, 4 km/h\nstart Inn, 9:00\nsection Hut, 2 km\n"
 
 fn mistake_in(text: Str) -> Text {
@@ -123,4 +125,20 @@ test "two shortcuts from one junction can't have the same name" {
   expect mistake_in(
     short_plan + "shortcut Road, to Bus, 1 km\nshortcut road, to Bus, 5 km\nsection Bus, 9 km"
   ) == "line 6: there's already a shortcut called road at Hut"
+}
+
+test "a plan is read just if a name and a junction pick out each shortcut" (count: u8) {
+  var text = copy short_plan, junction = 0, places = List<(Int, Text)>()
+  for _ in 0..Int(count) % 8 {
+    name = sim.one_of(["Road", "ROAD", "Lane", "Steps"])
+    text += "shortcut {name}, to Bus, {Sim.below(9)} km\n"
+    places.push((junction, name.lower_ascii()))
+    if Sim.below(2) == 1 {
+      text += "section Hut, 1 km\n"
+      junction += 1
+    }
+  }
+
+  is_read = mistake_in(text + "section Bus, 9 km") == "no mistake"
+  expect is_read == (Set.of(places).size == places.size)
 }

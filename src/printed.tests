@@ -43,6 +43,12 @@ pub fn Printed.new(card: Str, route: Hike) -> Printed {
   }
 }
 
+// The timetable's first column. This one reads any names.
+pub fn junction_names(card: Str) -> List<Text> {
+  timetable = between(card, "Leave by\n", "\n---") else panic("a card has a timetable")
+  timetable.lines().map(line => copy line.cut_text("  ").0)
+}
+
 fn between(text: Str, before: Str, after: Str) -> Text? {
   rest = try text.cut_text(before).1
   copy rest.cut_text(after).0
