@@ -32,7 +32,9 @@
 - Of several shortcuts at a junction, the slowest that saves time is due first, and each quicker one
   once the last chance for the one before has passed. One that saves no time gets no turnaround time.
 - A hike that can't meet the share still gets its card, with a warning, and exit code 0.
-- A shortcut's destination matches a junction's name whatever its case.
+- Names match whatever their case, and however many spaces are between their words.
+- Junctions of one name are numbered on the card, as in "Hut (2)", unless they're just the start and
+  the finish. Two shortcuts of one name from one junction are refused.
 - A plan is refused if its shortcuts combine into more than 10,000 ways, or if a number is outside
   these ranges: up to 200 km and 9,000 m for a section or a shortcut, 0.1 to 30 km/h, 1 to 5,000 m/h,
   and tiring of up to 500%. A comma between digits is refused, since it also separates fields.

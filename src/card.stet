@@ -9,19 +9,26 @@ import ./hike { Way }
 import ./plan { Plan }
 import ./tally { Percent, Tally }
 import ./trials { Trials }
+import ./visits
 
 // In columns. This fits across an A6 card in 9-point type.
 const width = 50
 const indent = "  "
 
-type Card { outing: Plan, sample: Trials, on_time: Percent, outlook: Forecast }
+type Card {
+  outing: Plan,
+  sample: Trials,
+  on_time: Percent,
+  outlook: Forecast,
+  junction_names: List<Text>,
+}
 
 pub fn make(outing: Plan, sample: Trials, on_time: Percent) -> Text {
   lay_out(outing, sample, on_time, Forecast(outing.hike, sample, on_time))
 }
 
 pub fn lay_out(outing: Plan, sample: Trials, on_time: Percent, take outlook: Forecast) -> Text {
-  card = Card { outing, sample, on_time, outlook }
+  card = Card { outing, sample, on_time, outlook, junction_names: visits.names(outing.hike) }
   panels = [card.heading(), card.timetable(), card.turnarounds(), card.small_print()]
   panels.filter(panel => not panel.is_empty()).join("-".repeat(width) + "\n")
 }
@@ -62,7 +69,7 @@ fn Card.timetable(self) -> Text {
   var rows: List<List<Text>> = [["Junction", "Arrive", "Range", "Rest", "Leave by"]]
   for at, junction in @outing.hike.junctions {
     rows.push([
-      junction.name,
+      @junction_names[at],
       @arrival(at, 50),
       if at == 0 { "" } else { "{@arrival(at, 10)}-{@arrival(at, 90)}" },
       if junction.rest == 0 { "" } else { "{junction.rest}" },
@@ -91,7 +98,7 @@ fn Card.turnarounds(self) -> Text {
 
 fn Card.turnaround(self, index: Size) -> Text {
   shortcut = @outing.hike.shortcuts[index]
-  here = @outing.hike.junctions[shortcut.from].name
+  here = @junction_names[shortcut.from]
   turn = @outlook.turnarounds[index]
   last_chance = @outing.deadline.leave_by(turn.taking.minutes)
     else return wrap("{here}: {shortcut.name} is too far to be down in time.")
@@ -116,15 +123,14 @@ fn Card.turnaround(self, index: Size) -> Text {
 
   onward = turn.taking.way[1..]
   and_then = if onward.is_empty() { "" } else { ", then take {@names(onward)}" }
-  destination = @outing.hike.junctions[shortcut.to].name
+  destination = @junction_names[shortcut.to]
   text + indent + wrap("Last chance {clock.format(last_chance)}, to {destination}{and_then}.")
 }
 
 fn Card.names(self, way: Way) -> Text {
-  route = @outing.hike
   names = way.map(index => {
-    shortcut = route.shortcuts[index]
-    "{shortcut.name} at {route.junctions[shortcut.from].name}"
+    shortcut = @outing.hike.shortcuts[index]
+    "{shortcut.name} at {@junction_names[shortcut.from]}"
   })
 
   names.join(" and ")

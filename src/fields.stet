@@ -32,7 +32,8 @@ pub fn Fields.new(text: Str) -> Fields {
     }
   }
 
-  var unread: List<Text> = text.split(',').map(field => copy unicode.trim(field))
+  // Names that differ only in their spaces would look the same on the card.
+  var unread: List<Text> = text.split(',').map(field => unicode.words(field).join(" "))
   name = unread.remove(0)
   if name.is_empty() { fail Mistake { message: "the name is missing" } }
   Fields { name, unread }
@@ -70,7 +71,7 @@ pub fn Fields.destination(edit self) -> Text {
   }
 
   field = @unread.remove(at)
-  unicode.trim(field.trim_prefix("to "))
+  field.trim_prefix("to ")
 }
 
 pub fn Fields.refuse_unread(self) {

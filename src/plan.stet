@@ -30,6 +30,8 @@ type Draft {
   junctions: List<Junction> = [],
   sections: List<Terrain> = [],
   shortcuts: List<ShortcutLine> = [],
+  // The card calls a shortcut by its junction and its name, so no two may share both.
+  shortcut_keys: Set<(Size, Text)> = Set(),
 }
 
 pub fn parse(text: Str) -> Plan {
@@ -132,6 +134,11 @@ fn Draft.add_shortcut(edit self, take line: Fields, line_number: Int) {
   destination = line.destination()
   terrain = read_terrain(edit line)
   line.refuse_unread()
+  if not @shortcut_keys.add((from, unicode.name_key(line.name))) {
+    here = @junctions[from].name
+    fail Mistake { message: "there's already a shortcut called {line.name} at {here}" }
+  }
+
   @shortcuts.push(ShortcutLine { line_number, name: line.name, from, destination, terrain })
 }
 

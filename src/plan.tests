@@ -142,3 +142,8 @@ test "a plan is read just if a name and a junction pick out each shortcut" (coun
   is_read = mistake_in(text + "section Bus, 9 km") == "no mistake"
   expect is_read == (Set.of(places).size == places.size)
 }
+
+test "the spaces between a name's words make no difference" {
+  spaces = each("  ", "\t", "\u{a0}")
+  expect parse(short_plan.replace("Hut", "Old{spaces}hut")).hike.junctions[1].name == "Old hut"
+}
