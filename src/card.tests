@@ -57,6 +57,16 @@ test "a name can't send commands to the terminal" {
     .contains("\u{1b}")
 }
 
+test "a long name doesn't push the times to leave off the card" {
+  card = card_for(level_walk.replace("Mühle", "Patterdale post office"))
+  expect card.contains("""
+    Inn        09:00                        09:20
+    Patterdale post office
+               10:00  09:54-10:09    20     10:49
+    Station    11:21  11:07-11:37
+    """)
+}
+
 fn card_with(shortcuts: Str) -> Text { card_for(level_walk.replace("rest 20 min", shortcuts)) }
 
 test "a shortcut is due once the route's time has passed" {
