@@ -152,6 +152,25 @@ test "a junction's name on the card stands for just one row of the timetable" (s
   expect card == card_with_names(route, shown)
 }
 
+fn any_name() -> Text {
+  words = List.filled_by(1 + Sim.below(3), _ => {
+    sim.one_of(["a", "ü", "山"]).repeat(1 + Sim.below(sim.one_of([5, 15, 70])))
+  })
+
+  words.join(" ")
+}
+
+test "a card fits its width, and loses nothing to do so" (size: u8) {
+  route = any_hike(size)
+  names = List.filled_by(route.junctions.size, at => "J{at}{any_name()}")
+  card = card_with_names(route, names)
+  for line in card.lines() { expect unicode.display_width(line) <= 50 }
+
+  var expected = card_with_names(route, [])
+  for at, name in names { expected = expected.replace("J{at}", name) }
+  expect card.words().list().join("") == expected.words().list().join("")
+}
+
 // A deadline as the leader writes it.
 data Limits { dark: ClockTime?, last_bus: ClockTime?, spare: Minutes }
 
