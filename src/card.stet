@@ -1,7 +1,7 @@
 // Lays out the pocket card.
 import printf
 import unicode
-import unicode/wrapping
+import extra/ucd/breaks
 import ./clock { ClockTime, Minutes }
 import ./deadline { Deadline }
 import ./forecast { Forecast }
@@ -14,6 +14,8 @@ import ./visits
 // In columns. This fits across an A6 card in 9-point type.
 const width = 50
 const indent = "  "
+const column_gap = 2  // This is what unicode.format_table leaves.
+const next_day = "next day"
 
 type Card {
   outing: Plan,
@@ -71,19 +73,45 @@ fn Card.timetable(self) -> Text {
     rows.push([
       @junction_names[at],
       @arrival(at, 50),
-      if at == 0 { "" } else { "{@arrival(at, 10)}-{@arrival(at, 90)}" },
+      if at == 0 { "" } else { @range(at) },
       if junction.rest == 0 { "" } else { "{junction.rest}" },
       if at < @outing.hike.sections.size { @leave_by(@outlook.whole_route[at]) } else { "" },
     ])
   }
 
-  unicode.format_table(rows, [:left, :right, :left, :right, :right])
+  fit_table(rows)
+}
+
+// A name that's too wide for the first column goes on the line above its figures.
+fn fit_table(take rows: List<List<Text>>) -> Text {
+  var room = width
+  for column in 1..rows[0].size {
+    widest = rows.map(row => unicode.display_width(row[column])).max() else panic("there's a row")
+    room -= column_gap + widest
+  }
+
+  var above = List.filled(rows.size, Text())
+  for at, edit row in rows {
+    if unicode.display_width(row[0]) > room { above[at] = wrap(replace(edit row[0], "")) }
+  }
+
+  var text = ""
+  for at, line in unicode.format_table(rows, [:left, :right, :left, :right, :right]).lines() {
+    text += "{above[at]}{line}\n"
+  }
+
+  text
+}
+
+fn Card.range(self, junction: Size) -> Text {
+  early = @arrival(junction, 10)
+  if early == next_day { early } else { "{early}-{@arrival(junction, 90)}" }
 }
 
 // The time by which this share of the trials had reached a junction.
 fn Card.arrival(self, junction: Size, share: Percent) -> Text {
   minutes = if junction == 0 { 0 } else { @outlook.arrivals[junction - 1].percentile(share) }
-  time = ClockTime.of(@outing.start + minutes) else return "next day"
+  time = ClockTime.of(@outing.start + minutes) else return next_day
   clock.format(time)
 }
 
@@ -147,11 +175,6 @@ fn Card.small_print(self) -> Text {
 
 // A line that runs on is indented, or a junction's name there would look like a new entry.
 fn wrap(text: Str) -> Text {
-  lines = wrapping.at_spaces(
-    printf.replace_control_chars(text),
-    F64(width - indent.size),
-    part => F64(unicode.display_width(part)),
-  )
-
-  lines.join("\n{indent}") + "\n"
+  options = breaks.WrapOptions { columns: width - indent.size }
+  breaks.wrap(printf.replace_control_chars(text), options).join("\n{indent}") + "\n"
 }

@@ -47,7 +47,7 @@ test "the example's card is the one that test/built.sh gets from real vectors" {
 
 test "a time on another day isn't shown as a time of this one" {
   card = card_for(level_walk.replace("Station, 3 km", each("Station, 60 km", "Station, 200 km")))
-  expect card.contains("Station   next day  next day-next day")
+  expect card.contains("Station   next day  next day\n")
   expect card.count("too far\n") == 2
   expect card.contains("on time in 0% of trials")
 }

@@ -46,7 +46,7 @@ pub fn Printed.new(card: Str, route: Hike) -> Printed {
 // The timetable's first column. This one reads any names.
 pub fn junction_names(card: Str) -> List<Text> {
   timetable = between(card, "Leave by\n", "\n---") else panic("a card has a timetable")
-  timetable.lines().map(line => copy line.cut_text("  ").0)
+  timetable.replace("\n  ", "  ").lines().map(line => copy line.cut_text("  ").0)
 }
 
 fn between(text: Str, before: Str, after: Str) -> Text? {
@@ -65,7 +65,13 @@ fn read_row(line: Str, route: Hike, at: Size) -> Row {
   words = spaced.words().list()
   expect words[0] == "J{at}"
 
-  columns: List<Int> = if at == 0 { [1] } else { [2, 1, 3] }
+  // A range that's all on the next day says so just once.
+  columns: List<Int> = if at == 0 {
+    [1]
+  } else {
+    [2, 1, if words[2] == "next_day" { 2 } else { 3 }]
+  }
+
   is_finish = at == route.sections.size
   Row {
     arrivals: columns.map(column => time_unless(words[column], "next_day")),
