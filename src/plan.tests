@@ -147,3 +147,8 @@ test "the spaces between a name's words make no difference" {
   spaces = each("  ", "\t", "\u{a0}")
   expect parse(short_plan.replace("Hut", "Old{spaces}hut")).hike.junctions[1].name == "Old hut"
 }
+
+test "a climbing rate isn't taken for part of a walker's name" {
+  expect mistake_in(short_plan + "walker Bo up 100 m/h, 4 km/h")
+    == `line 5: expected a name and a comma before "up 100 m/h"`
+}
