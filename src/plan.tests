@@ -1,3 +1,4 @@
+import random
 import sim
 
 const short_plan = "bus 16:00\nwalker Ann, 4 km/h\nstart Inn, 9:00\nsection Hut, 2 km\n"
@@ -151,4 +152,24 @@ test "the spaces between a name's words make no difference" {
 test "a climbing rate isn't taken for part of a walker's name" {
   expect mistake_in(short_plan + "walker Bo up 100 m/h, 4 km/h")
     == `line 5: expected a name and a comma before "up 100 m/h"`
+}
+
+fn plan_with(parts: [Str]) -> Text { "{short_plan}{parts.join(", ")}\nsection Bus, 9 km" }
+
+test "fields come in any order, and a line that lacks a comma is refused" (seed: u32) {
+  (head, given) = sim.one_of([
+    ("walker Bo", "4 km/h|up 200 m/h|down 300m/h|tires 45%"),
+    ("section Crag 638 m", "2 km|up 120m|down 80.5 m"),
+    ("shortcut Way down", "to Bus|2 km|up 120 m|down 80 m"),
+  ])
+
+  var shuffled = given.split('|').list(), rng = random.new(seed)
+  in_order = plan_with([head] + shuffled)
+  rng.shuffle(edit shuffled)
+  parts = [head] + shuffled
+  expect parse(plan_with(parts)) == parse(in_order)
+
+  gap = 1 + Sim.below(shuffled.size)
+  slip = parts[..gap].join(", ") + sim.one_of([" ", "; ", ". "]) + parts[gap..].join(", ")
+  expect mistake_in(plan_with([slip])).starts_with("line 5: ")
 }
