@@ -39,4 +39,5 @@
   the finish. Two shortcuts of one name from one junction are refused.
 - A plan is refused if its shortcuts combine into more than 10,000 ways, or if a number is outside
   these ranges: up to 200 km and 9,000 m for a section or a shortcut, 0.1 to 30 km/h, 1 to 5,000 m/h,
-  and tiring of up to 500%. A comma between digits is refused, since it also separates fields.
+  and tiring of up to 500%. A comma between digits is refused, since it also separates fields. So is a
+  name that ends like a field, as in "Bo up 200 m/h", since a comma has been forgotten.

@@ -16,6 +16,8 @@ pub table Measure | label: Str | unit: Str | low: F32 | high: F32 | example: Str
   tiring          | "tires"    | "%"       | 0.0      | 500.0     | "tires 20%"
 }
 
+const most_words_in_measure = 3
+
 fn Measure.number_in(self, field: Str) -> F32? {
   after_label = try field.strip_prefix(@label)
   (try after_label.strip_suffix(@unit)).trim().to_f32()
@@ -36,7 +38,20 @@ pub fn Fields.new(text: Str) -> Fields {
   var unread: List<Text> = text.split(',').map(field => unicode.words(field).join(" "))
   name = unread.remove(0)
   if name.is_empty() { fail Mistake { message: "the name is missing" } }
+  refuse_field_in(name)
   Fields { name, unread }
+}
+
+// The measures with labels are optional, so nothing else would notice one that had joined the name.
+// A name may end in a bare number and unit, as in "Grey Crag 638 m".
+fn refuse_field_in(name: Str) {
+  words = unicode.words(name)
+  for count in 1..=most_words_in_measure {
+    ending = words.last_items(count).join(" ")
+    if Measure.all.any(measure => measure.label != "" and measure.number_in(ending) is not none) {
+      fail Mistake { message: "expected a name and a comma before \"{ending}\"" }
+    }
+  }
 }
 
 pub fn Fields.optional(edit self, measure: Measure) -> F32? {
