@@ -68,6 +68,11 @@ test "reads a file that was saved on Windows" {
   expect parse("\u{feff}" + short_plan.replace("\n", "\r\n")) == parse(short_plan)
 }
 
+test "a comment doesn't hide the line after a soft return" {
+  expect parse(short_plan + "# The clocks have gone back\u{2028}dark 15:00").deadline.time
+    == 15 * 60
+}
+
 test "a mistake names its line" {
   (line, message) = each(
     ("bus 17:00", "there's already a bus line"),
