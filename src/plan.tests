@@ -73,6 +73,18 @@ test "a comment doesn't hide the line after a soft return" {
     == 15 * 60
 }
 
+test "any mix of line breaks gives the same plan, and the same line numbers" (seed: u32) {
+  lines = ["title Walk", "dark 15:00", "# A comment"] + short_plan.lines()
+  var text = "", rng = random.new(seed)
+  for line in lines {
+    endings = ["\n", "\r\n", "\r", "\u{b}", "\u{c}", "\u{85}", "\u{2028}", "\u{2029}"]
+    text += line + endings[rng.below(endings.size)]
+  }
+
+  expect parse(text) == parse(lines.join("\n"))
+  expect mistake_in(text + "lunch").starts_with("line 8: ")
+}
+
 test "a mistake names its line" {
   (line, message) = each(
     ("bus 17:00", "there's already a bus line"),
