@@ -34,6 +34,7 @@
 - Of several shortcuts at a junction, the slowest that saves time is due first, and each quicker one
   once the last chance for the one before has passed. One that saves no time gets no turnaround time.
 - A hike that can't meet the share still gets its card, with a warning, and exit code 0.
+- Any of Unicode's line breaks ends a line of a plan, including a lone CR and a soft return.
 - Names match whatever their case, and however many spaces are between their words.
 - Junctions of one name are numbered on the card, as in "Hut (2)", unless they're just the start and
   the finish. Two shortcuts of one name from one junction are refused.

@@ -36,7 +36,7 @@ type Draft {
 
 pub fn parse(text: Str) -> Plan {
   var draft = Draft {}
-  for index, line in text.trim_prefix("\u{feff}").lines() {
+  for index, line in split_lines(text.trim_prefix("\u{feff}")) {
     line_number = index + 1
     draft.add_line(unicode.trim(line), line_number) catch mistake {
       fail on_line(line_number, mistake.message)
@@ -44,6 +44,13 @@ pub fn parse(text: Str) -> Plan {
   }
 
   draft.finish()
+}
+
+// An editor may show any of these as a new line, so a comment has to end there too.
+fn split_lines(text: Str) -> List<Text> {
+  unix = text.replace("\r\n", "\n")
+  lines = unicode.split_where(unix, c => c is '\n'..='\r' | '\u{85}' | '\u{2028}' | '\u{2029}')
+  lines.map(line => copy line)
 }
 
 fn on_line(line_number: Int, message: Str) -> Mistake {
