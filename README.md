@@ -98,8 +98,9 @@ with 30 walkers, 24 sections and 364 ways, takes under 0.1 s and about 7 MB. Tho
 take 50 MB.
 
 ## What's proved, and what's tested
-The proofs speak of a *model* outing, with every walker and no lanes (src/model.stet). It shares its
-paces and its formulas for luck, tiring and recovering with the program, so those are only tested.
+The proofs speak of a *model* outing, with every walker and no lanes (src/model.stet). Its rests, its
+number of walkers and the ends of its shortcuts are proved to be the plan's. It shares its paces, its
+climbs and its formulas for luck, tiring and recovering with the program, so those are only tested.
 The tests use a *plain run*, which plays one outing at a time, and has its own ways and formulas
 (test/models). It shares only the luck and the signpost times, which have tests of their own.
 

@@ -113,6 +113,18 @@ pub spec fn Course.rest_at(self, junction: Int) -> RestSeconds {
 }
 
 pub fn Course.new(route: Hike) -> Course {
+  // The model walks this course too, so it has to have the plan's walkers, rests and shortcuts.
+  claim result.walker_count == route.walkers.size
+  claim result.sections.size == route.sections.size and every at, section in result.sections {
+    section.rest_before == F32(route.junctions[at].rest * 60)
+  }
+
+  claim result.shortcuts.size == route.shortcuts.size and every at, shortcut in result.shortcuts {
+    shortcut.from == route.shortcuts[at].from
+      and shortcut.to == route.shortcuts[at].to
+      and shortcut.rest_before == result.rest_at(shortcut.from)
+  }
+
   section_count = route.sections.size
 
   // allow(slow-guard): a course is built once.
