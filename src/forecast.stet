@@ -84,6 +84,7 @@ pub fn Forecast.new(
   tuning: Tuning = Tuning {},
 ) -> Forecast {
   spec promise = Standard { route, trails: Course(route), sample, share }
+  claim if route.shortcuts.size <= 13 { succeeds }
   claim if succeeds and sweeps_count_right() {
     Purpose.from_start.is_served_by(promise, result.quickest)
       and result.whole_route.size == route.sections.size

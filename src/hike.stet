@@ -59,10 +59,12 @@ pub spec fn Hike.are_ways(self, ways: [Way], count: Int) -> Bool {
 // Lists every way from the start, beginning with the planned route.
 pub fn Hike.ways(self) -> List<Way> {
   claim if succeeds { @are_ways(result, @shortcuts.size) }
+  claim if @shortcuts.size <= 13 { succeeds }
 
   var ways: List<Way> = [[]]
   for index, shortcut in @shortcuts {
     invariant @are_ways(ways, index)
+    invariant index > 13 or ways.size <= 1 << index
 
     spec before = ways
     passing = ways.filter(way => way.all(taken => @shortcuts[taken].to <= shortcut.from))

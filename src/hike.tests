@@ -44,6 +44,12 @@ test "a way skips the junctions and rests that its shortcuts pass by" {
   expect legs.map(leg => leg.id) == [0, 5, 3, 7]
 }
 
+test "a hike may have 10,000 ways, and no more" {
+  nine_at_each = List.filled_by(36, at => (Size(at / 9), Size(at / 9 + 1)))
+  expect hike_with(4, nine_at_each).ways().size == 10_000
+  expect hike_with(4, [(Size(0), Size(4))] + nine_at_each).ways() fails TooManyWays {}
+}
+
 test "a hike with too many ways is refused before they fill memory" {
   expect hike_with(60, List.filled_by(60, at => (Size(at), Size(at + 1))))
     .ways() fails TooManyWays {}
