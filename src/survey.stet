@@ -362,6 +362,7 @@ inline fn Survey.walk_shortcut(
   edit aside = @aside[..@members.size]
   var slowest = Span {}
   for who, member in @members {
+    // The bounds so far hold each earlier walker's time for the shortcut.
     invariant every done in 0..who {
       batch.has_walked(shortcut, done, @members[done].any_tiredness, aside[done], slowest)
     }
