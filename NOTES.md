@@ -6,9 +6,18 @@
   names the shortcuts that each time counts on, and also gives a time for the whole route.
 - **Which trials does a time's share count?** All of them, each as if it left the junction at that
   time and kept to the way that the card names. A group that's late because it's having a slow day
-  has a worse chance than that, so a careful leader raises the share or adds spare minutes.
+  has a worse chance than that, so a careful leader raises the share or adds spare minutes. In the
+  example, of the outings that really leave Windy col in the three minutes up to its turnaround
+  time, and then follow the card, about 78% are on time, and not 95%. Of all that follow the card
+  from the start, 99% are. Counting only the outings that are really that late would give earlier
+  times there, and would have no trials to go by at other junctions.
+- **Should a time allow for a group that then follows the card?** It doesn't. A group that gains
+  time passes a shortcut that was counted on, and takes a new risk. With eight bypasses in a row,
+  that brings the first time's 95% down to about 94.7%.
 - **How do people tire and vary?** The spec gives no numbers. Those in README.md are our own
   estimates, and haven't been fitted to a club's records.
+- **Should "up 1.200 m" be refused?** A point is always a decimal point, so that's 1.2 m. A leader
+  who writes thousands that way gets times that are far too late.
 
 ## Rules that must always hold
 1. The group never leaves a junction before its last member arrives.

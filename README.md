@@ -95,7 +95,8 @@ A wrong guess costs a second pass, and doesn't change the card. Nor does the num
 
 On four cores with AVX-512, the example takes about 5 ms. [plans/big-club.txt](plans/big-club.txt),
 with 30 walkers, 24 sections and 364 ways, takes under 0.1 s and about 7 MB. Thousands of ways can
-take 50 MB.
+take 50 MB or more, and far longer: 30 walkers on 30 sections, with 13 bypasses in a row (8,192
+ways), take about 30 s. With 100 sections, so many ways take minutes.
 
 ## What's proved, and what's tested
 The proofs speak of a *model* outing, with every walker and no lanes (src/model.stet). Its rests, its
@@ -139,7 +140,8 @@ Only tested:
 - The built program prints the plain runs' card for 49 large plans, at shares from 1% to 100%.
   `stet test --thorough --scripts` tries that with real cores and vectors, but only with the widest
   vectors that the machine has.
-- Reading plans, the order of one junction's shortcuts, breaking ties, and the card's layout.
+- Reading plans, the order of one junction's shortcuts, breaking ties, and the card's layout,
+  including its width and the numbering of visits to one place.
 
 Checked at run time, where a failure stops the program without a card:
 - The paces and climbs are in the ranges that the proof about rounding needs, and the trails join up.
