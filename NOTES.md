@@ -35,7 +35,7 @@
   the start is shown, since it says how much earlier to set out.
 - Arrivals are for the planned route: the median, and the range from 10% to 90% of the trials.
 - The card is 50 columns wide, to fit across A6. A name that's too long for the timetable goes on
-  the line above its times. Only a web address that's longer than a line is left to overflow.
+  the line above its times, and a word that's wider than a line is split.
 - A late group still takes its later rests in full. A shortcut skips the rests of the junctions that
   it passes by, has none of its own, and keeps the one where it rejoins. A rest at the finish is
   refused.

@@ -1,7 +1,7 @@
 // Lays out the pocket card.
 import printf
 import unicode
-import extra/ucd/breaks
+import unicode/wrapping
 import ./clock { ClockTime, Minutes }
 import ./deadline { Deadline }
 import ./forecast { Forecast }
@@ -175,6 +175,30 @@ fn Card.small_print(self) -> Text {
 
 // A line that runs on is indented, or a junction's name there would look like a new entry.
 fn wrap(text: Str) -> Text {
-  options = breaks.WrapOptions { columns: width - indent.size }
-  breaks.wrap(printf.replace_control_chars(text), options).join("\n{indent}") + "\n"
+  room = width - indent.size
+  printable = printf.replace_control_chars(text)
+  lines = wrapping.at_spaces(
+    printable.words().map(word => split_word(word, room)).join(" "),
+    F64(room),
+    part => F64(unicode.display_width(part)),
+  )
+
+  lines.join("\n{indent}") + "\n"
+}
+
+// Puts spaces in a word that's wider than a line, as a title in Japanese may be.
+fn split_word(word: Str, room: Int) -> Text {
+  var text = "", used = 0
+  for c in word.chars {
+    columns = unicode.display_width("{c}")
+    if used + columns > room {
+      text.push(' ')
+      used = 0
+    }
+
+    text.push_char(c)
+    used += columns
+  }
+
+  text
 }
