@@ -41,3 +41,26 @@ test "a wrong command line prints no card" with scenarios {
     }
   })
 }
+
+const summit_walk = """
+  bus 15:00
+  walker Ann, 4 km/h
+  start Village, 09:00
+  section Summit, 5 km, up 1200 m
+  section Village, 5 km, down 1200 m
+  """
+
+test "a plan whose point might mark thousands prints no card" with scenarios {
+  (usual, written, line_number, field) = each(
+    ("up 1200 m", "up 1.200 m", 4, "up 1.200 m"),
+    ("up 1200 m", "up 1200 m\nshortcut Gully, down1.050m, to Village, 3 km", 5, "down1.050m"),
+    ("4 km/h", "4 km/h, down 1.000 m/h", 2, "down 1.000 m/h"),
+    ("4 km/h", "4 km/h, up 0.300 m/h", 2, "up 0.300 m/h"),
+  )
+
+  advice = "Write thousands without a point, as in 1200"
+  with_tool(() => {
+    expect run_command("-", input: summit_walk.replace(usual, written))
+      == refusal(1, "line {line_number}: \"{field}\" is unclear. {advice}")
+  })
+}
