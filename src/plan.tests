@@ -190,3 +190,64 @@ test "fields come in any order, and a line that lacks a comma is refused" (seed:
   slip = parts[..gap].join(", ") + sim.one_of([" ", "; ", ". "]) + parts[gap..].join(", ")
   expect mistake_in(plan_with([slip])).starts_with("line 5: ")
 }
+
+// Every place for a number in m or m/h: the line before it, its label and its unit.
+const meter_fields: List<(Text, Text, Text)> = [
+  ("section Top, 2 km", "up", "m"),
+  ("section Top, 2 km", "down", "m"),
+  ("shortcut Lane, to Bus, 2 km", "up", "m"),
+  ("shortcut Lane, to Bus, 2 km", "down", "m"),
+  ("walker Bo, 4 km/h", "up", "m/h"),
+  ("walker Bo, 4 km/h", "down", "m/h"),
+]
+
+fn any_digits(count: Int) -> Text { List.filled_by(count, _ => "{Sim.below(10)}").join("") }
+
+fn any_spaces() -> Text { copy sim.one_of(["", " ", "  ", "\t", "\u{a0}", "\u{202f}"]) }
+
+test "no height or rate is read if its point might mark thousands, in range or not" (size: u8) {
+  groups = List.filled_by(sim.one_of([1, 1, 2]), _ => ".{any_digits(3)}")
+  numeral = sim.one_of(["", "", "+", "-"]) + any_digits(Int(size) % 6) + groups.join("")
+  for (head, label, unit) in meter_fields {
+    field = "{label}{any_spaces()}{numeral}{any_spaces()}{unit}"
+    quoted = unicode.words(field).join(" ")
+    expect mistake_in(plan_with([head, field]))
+      == "line 5: \"{quoted}\" is unclear. Write thousands without a point, as in 1200"
+  }
+}
+
+test "a height or a rate with any other count of decimals is read" (size: u16) {
+  numeral = "{1 + size % 4999}.{any_digits(sim.one_of([0, 1, 2, 4, 5, 6]))}"
+  heights = "up{any_spaces()}{numeral}{any_spaces()}m, down {numeral} m"
+  route = parse(
+    short_plan + """
+      walker Bo, 4 km/h, {heights.replace("m", "m/h")}
+      shortcut Lane, to Top, 1 km, {heights}
+      section Top, 2 km, {heights}
+      """
+  ).hike
+
+  number = numeral.to_f32() else panic("that's a number")
+  walker = route.walkers[1]
+  expect (walker.meters_up_per_hour, walker.meters_down_per_hour) == (number, number)
+  for terrain in [route.sections[1], route.shortcuts[0].terrain] {
+    expect (terrain.meters_up, terrain.meters_down) == (number, number)
+  }
+}
+
+test "three digits after a point are decimals in km, km/h and %" {
+  line = each("section Top, 2.400 km", "walker Bo, 4.200 km/h", "walker Bo, 4 km/h, tires 12.500%")
+  expect parse(short_plan + line) == parse(short_plan + line.replace("00", ""))
+}
+
+test "a number that ends in an exponent has a decimal point" {
+  expect parse("{short_plan}section Top, 2 km, up {each("1.2e3", "1.200e3")} m")
+    == parse("{short_plan}section Top, 2 km, up 1200 m")
+}
+
+test "a name may end in an altitude with a point, but not in a climb" {
+  expect parse(short_plan + "section Summit 2.340 m, 5 km").hike.junctions[2].name
+    == "Summit 2.340 m"
+  expect mistake_in(short_plan + "section Summit up 1.200 m, 5 km")
+    == `line 5: expected a name and a comma before "up 1.200 m"`
+}
