@@ -16,8 +16,6 @@
   that brings the first time's 95% down to about 94.7%.
 - **How do people tire and vary?** The spec gives no numbers. Those in README.md are our own
   estimates, and haven't been fitted to a club's records.
-- **Should "up 1.200 m" be refused?** A point is always a decimal point, so that's 1.2 m. A leader
-  who writes thousands that way gets times that are far too late.
 
 ## Rules that must always hold
 1. The group never leaves a junction before its last member arrives.
@@ -27,6 +25,7 @@
 4. Nobody is hurried for nothing: a minute later would miss that share.
 5. Bringing the deadline forward never makes a time on the card later.
 6. "In time" means both before dark and in time for the last bus.
+7. No card is made from a height, or a rate of climb or descent, whose point might mark thousands.
 
 ## Other rules
 - Arriving exactly at the deadline is on time. The card's percentage of trials on time rounds down.
@@ -51,3 +50,5 @@
   these ranges: up to 200 km and 9,000 m for a section or a shortcut, 0.1 to 30 km/h, 1 to 5,000 m/h,
   and tiring of up to 500%. A comma between digits is refused, since it also separates fields. So is a
   name that ends like a field, as in "Bo up 200 m/h", since a comma has been forgotten.
+- A number such as the one in "up 1.200 m" is refused as unclear even if it's also out of range. A name
+  such as "Summit 2.340 m" is fine, and "Summit up 1.200 m" is refused for its forgotten comma.

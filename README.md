@@ -70,6 +70,10 @@ route in the order that you'll walk it. A rest or a shortcut belongs to the junc
 | `shortcut Steps, to Bus stop, 2.2 km, down 430 m` | A way to the next junction of that name |
 | `# Bring gloves` | A comment |
 
+Write thousands without a point, as in `up 1200 m`. A number in m or m/h that ends in a point and
+exactly three digits is refused, since `up 1.200 m` could mean 1200 m or 1.2 m. Any other point is a
+decimal point, as in `up 280.25 m` or `2.400 km`.
+
 ## How an outing is played
 - A rested walker keeps to the rule for alpine signposts (DIN 33466), at their own rates. Unless you
   give those, 4 km/h goes with 300 m/h up and 500 m/h down, and other paces in proportion.
@@ -140,8 +144,9 @@ Only tested:
 - The built program prints the plain runs' card for 49 large plans, at shares from 1% to 100%.
   `stet test --thorough --scripts` tries that with real cores and vectors, but only with the widest
   vectors that the machine has.
-- Reading plans, the order of one junction's shortcuts, breaking ties, and the card's layout,
-  including its width and the numbering of visits to one place.
+- Reading plans, including refusing a height or a rate whose point might mark thousands.
+- The order of one junction's shortcuts, breaking ties, and the card's layout, including its width
+  and the numbering of visits to one place.
 
 Checked at run time, where a failure stops the program without a card:
 - The paces and climbs are in the ranges that the proof about rounding needs, and the trails join up.

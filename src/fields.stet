@@ -18,9 +18,22 @@ pub table Measure | label: Str | unit: Str | low: F32 | high: F32 | example: Str
 
 const most_words_in_measure = 3
 
-fn Measure.number_in(self, field: Str) -> F32? {
+// What's written between the label and the unit.
+fn Measure.numeral_in(self, field: Str) -> Str? {
   after_label = try field.strip_prefix(@label)
-  (try after_label.strip_suffix(@unit)).trim().to_f32()
+  (try after_label.strip_suffix(@unit)).trim()
+}
+
+fn Measure.number_in(self, field: Str) -> F32? { (try @numeral_in(field)).to_f32() }
+
+// Many guidebooks write 1200 as 1.200. Only meters run to thousands, so "2.400 km" is clear.
+fn Measure.is_unclear_in(self, field: Str) -> Bool {
+  if @unit is not "m" | "m/h" { return false }
+  numeral = @numeral_in(field) else return false
+  (before_point, some(after_point)) = numeral.cut_last('.') else return false
+  before_point.bytes.all(c => c is '0'..='9' | '.' | '+' | '-')
+    and after_point.size == 3
+    and after_point.bytes.all(c => c.is_digit())
 }
 
 // A name, and then fields in any order. Reading a field removes it, so what's left is a mistake.
@@ -55,6 +68,12 @@ fn refuse_field_in(name: Str) {
 }
 
 pub fn Fields.optional(edit self, measure: Measure) -> F32? {
+  if @unread.first_where(field => measure.is_unclear_in(field)) is some(unclear) {
+    fail Mistake {
+      message: "\"{unclear}\" is unclear. Write thousands without a point, as in 1200",
+    }
+  }
+
   at = try @unread.find_where(field => measure.number_in(field) is not none)
   field = @unread.remove(at)
   if measure.number_in(field) is some(number) and measure.low <= number <= measure.high {
