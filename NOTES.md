@@ -1,21 +1,7 @@
 # Notes
 
 ## Open questions about the spec
-- **Does "going on" mean the whole route?** We take it to mean the quickest way that's still
-  ahead, so that a group isn't sent down at the first shortcut while a later one would do. The card
-  names the shortcuts that each time counts on, and also gives a time for the whole route.
-- **Which trials does a time's share count?** All of them, each as if it left the junction at that
-  time and kept to the way that the card names. A group that's late because it's having a slow day
-  has a worse chance than that, so a careful leader raises the share or adds spare minutes. In the
-  example, of the outings that really leave Windy col in the three minutes up to its turnaround
-  time, and then follow the card, about 78% are on time, and not 95%. Of all that follow the card
-  from the start, 99% are. Counting only the outings that are really that late would give earlier
-  times there, and would have no trials to go by at other junctions.
-- **Should a time allow for a group that then follows the card?** It doesn't. A group that gains
-  time passes a shortcut that was counted on, and takes a new risk. With eight bypasses in a row,
-  that brings the first time's 95% down to about 94.7%.
-- **How do people tire and vary?** The spec gives no numbers. Those in README.md are our own
-  estimates, and haven't been fitted to a club's records.
+None.
 
 ## Rules that must always hold
 1. The group never leaves a junction before its last member arrives.
@@ -28,6 +14,12 @@
 7. No card is made from a height, or a rate of climb or descent, whose point might mark thousands.
 
 ## Other rules
+- A shortcut is due when it's too late to go on. "Going on" means the quickest way that's still ahead,
+  so that a group isn't sent down at the first shortcut while a later one would do.
+- A time is for a group that keeps to the way that the card names for it. One that gains time, and
+  passes a shortcut that was counted on, takes a new risk.
+- A time's share counts all the trials, each as if it left the junction at that time. Directly after
+  that share, every card warns that the chance is less on a slow day.
 - Arriving exactly at the deadline is on time. The card's percentage of trials on time rounds down.
 - The start and the deadline are on one day, and the clocks don't change. An arrival after midnight
   is shown as "next day", and a time to leave on the day before as "too far". One that's just before
