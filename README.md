@@ -38,12 +38,20 @@ Arrive: when the last walker is likely to be in.
 Range: covers 8 in 10 trials.
 Leave by: the latest time for the whole route.
 Each time to leave is on time in 95% of trials.
+On a slow day the chance is less: turn sooner.
 5 walkers, 100,000 trials, seed 1.
 ```
 
 At Windy col, for example, look at your watch as the rest ends. Until 12:00 there's time for
 everything. Until 12:31 you can still climb Grey Crag, if you go down by the Steps. After that,
 take Miners' path. After 14:13, even that path and the Steps are too often late.
+
+**On a slow day, turn sooner.** The card's 95% counts all the trials, quick and slow, as if each left
+at that time. But a group that's at a junction near its turnaround time is often there because it's
+slow. Groups that leave Windy col in the three minutes up to 12:31, and go down by the Steps, are on
+time in about three outings of four. Those that leave six to nine minutes before 12:31 are on time in
+about 97%. To allow for a slow day, add spare minutes to the plan, or choose a higher share with
+`--on-time`.
 
 | Option | Default | |
 |-|-|-|

@@ -170,6 +170,7 @@ fn Card.small_print(self) -> Text {
     + wrap("Range: covers 8 in 10 trials.")
     + wrap("Leave by: the latest time for the whole route.")
     + wrap("Each time to leave is on time in {@on_time}% of trials.")
+    + wrap("On a slow day the chance is less: turn sooner.")
     + wrap("{walkers}, {@sample.count.with_noun("trial", "trials")}, seed {@sample.seed}.")
 }
 

@@ -32,6 +32,7 @@ test "the group moves at its slowest member's pace" {
     Range: covers 8 in 10 trials.
     Leave by: the latest time for the whole route.
     Each time to leave is on time in 95% of trials.
+    On a slow day the chance is less: turn sooner.
     2 walkers, 500 trials, seed 1.
 
     """
@@ -202,10 +203,26 @@ fn any_day(size: u8, share: Percent, seed: u32) -> Day {
   Day { route: any_hike(size), start, limits: any_limits(start), sample, share }
 }
 
-fn Day.print(self) -> Printed {
+fn Day.card(self) -> Text {
   due = Deadline.from(@limits.dark, @limits.last_bus, @limits.spare) else panic("that's a deadline")
   outing = Plan { title: none, start: @start, deadline: due, hike: @route }
-  Printed(make(outing, @sample, @share), @route)
+  make(outing, @sample, @share)
+}
+
+fn Day.print(self) -> Printed { Printed(@card(), @route) }
+
+test "every card warns of a slow day, directly after its share" (
+  size: u8,
+  share: Percent,
+  seed: u32,
+) {
+  card = any_day(size, share, seed).card()
+  expect card.contains("""
+
+    Each time to leave is on time in {share}% of trials.
+    On a slow day the chance is less: turn sooner.
+
+    """)
 }
 
 // A day's plain runs: every trial, along every way.

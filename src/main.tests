@@ -64,3 +64,74 @@ test "a plan whose point might mark thousands prints no card" with scenarios {
       == refusal(1, "line {line_number}: \"{field}\" is unclear. {advice}")
   })
 }
+
+test "a climb that's written without a point is counted in full" with scenarios {
+  expected = """
+    Start 09:00. Be down by 15:00.
+    (last bus 15:00)
+    The whole route is on time in 0% of trials.
+    WARNING: no way down reaches 95%. Start earlier,
+      or plan a shorter walk.
+    --------------------------------------------------
+    Junction  Arrive  Range        Rest  Leave by
+    Village    09:00                        04:39
+    Summit     14:15  13:31-14:53           10:37
+    Village    17:57  16:47-19:07
+    --------------------------------------------------
+    Arrive: when the last walker is likely to be in.
+    Range: covers 8 in 10 trials.
+    Leave by: the latest time for the whole route.
+    Each time to leave is on time in 95% of trials.
+    On a slow day the chance is less: turn sooner.
+    1 walker, 200 trials, seed 1.
+
+    """
+
+  with_tool(() => {
+    expect run_command("- --trials 200 --seed 1 --on-time 95", input: summit_walk)
+      == CommandResult { stdout: expected }
+  })
+}
+
+test "a plan whose points are all clear gets its card" with scenarios {
+  input = """
+    bus 13:00
+    walker Ann, 4.125 km/h, up 310.25 m/h, tires 12.500%
+    start Village, 09:00
+    section Hut, 2.400 km, up 280.25 m, down 1.2 m
+    rest 15 min
+    shortcut Track, to Village, 2.125 km, down 280.1234 m
+    section Summit 2.340 m, 1.200 km, up 200 m
+    section Village, 3.5 km, down 480 m
+    """
+
+  expected = """
+    Start 09:00. Be down by 13:00.
+    (last bus 13:00)
+    The whole route is on time in 76% of trials.
+    That's under 90%: be ready to take a shortcut.
+    --------------------------------------------------
+    Junction  Arrive  Range        Rest  Leave by
+    Village    09:00                        08:48
+    Hut        10:14  10:05-10:26    15     10:25
+    Summit 2.340 m
+               11:19  11:04-11:36           11:21
+    Village    12:46  12:21-13:12
+    --------------------------------------------------
+    Hut: after 10:25 take Track.
+      Last chance 12:02, to Village.
+    --------------------------------------------------
+    Arrive: when the last walker is likely to be in.
+    Range: covers 8 in 10 trials.
+    Leave by: the latest time for the whole route.
+    Each time to leave is on time in 90% of trials.
+    On a slow day the chance is less: turn sooner.
+    1 walker, 200 trials, seed 2.
+
+    """
+
+  with_tool(() => {
+    expect run_command("- --trials 200 --seed 2 --on-time 90", input: input)
+      == CommandResult { stdout: expected }
+  })
+}

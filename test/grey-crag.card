@@ -28,4 +28,5 @@ Arrive: when the last walker is likely to be in.
 Range: covers 8 in 10 trials.
 Leave by: the latest time for the whole route.
 Each time to leave is on time in 95% of trials.
+On a slow day the chance is less: turn sooner.
 5 walkers, 333 trials, seed 1.
