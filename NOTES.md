@@ -8,14 +8,17 @@ None.
 2. Arrival minutes are those of a plain run, which plays one outing at a time.
 3. A group that leaves by a time on the card is down in time in at least the chosen share of the
    trials, whichever way it came to that junction.
-4. Nobody is hurried for nothing: a minute later would miss that share.
-5. Bringing the deadline forward never makes a time on the card later.
-6. "In time" means both before dark and in time for the last bus.
+4. Nobody is hurried for nothing: a minute later, that time's way would miss that share.
+5. Bringing any one bus forward, or dark, never makes a time on the card later.
+6. "In time" means both before dark and in time for the last bus where the way ends.
 7. No card is made from a height, or a rate of climb or descent, whose point might mark thousands.
 
 ## Other rules
-- A shortcut is due when it's too late to go on. "Going on" means the quickest way that's still ahead,
-  so that a group isn't sent down at the first shortcut while a later one would do.
+- A shortcut is due when it's too late to go on. "Going on" means the quickest way to the finish that's
+  still ahead, so that a group isn't sent down at the first shortcut while a later one would do.
+- An escape is due when it's too late for every other way, apart from the escapes below it at its
+  junction. Of ways with the same time, the card names one to the finish, then the one with fewer
+  shortcuts, then the one whose escape is written first, then the one whose last shortcut is.
 - A time is for a group that keeps to the way that the card names for it. One that gains time, and
   passes a shortcut that was counted on, takes a new risk.
 - A time's share counts all the trials, each as if it left the junction at that time. Directly after
@@ -30,16 +33,21 @@ None.
 - A late group still takes its later rests in full. A shortcut skips the rests of the junctions that
   it passes by, has none of its own, and keeps the one where it rejoins. A rest at the finish is
   refused.
-- Every way ends at the same finish, so there's one bus.
+- An escape may end at any name but the finish's, even that of the start or of a later junction. Its
+  place is spelled on the card as on its own line, and is never numbered.
+- Two escapes to one place disagree if their buses differ, even if both are after dark, or if just one
+  says "no bus". An escape that gives both a bus and "no bus" is refused.
+- A junction gets one "head for" entry, however many shortcuts it has. That way needn't take any of
+  them, and its ties are broken as for "Until then".
 - Of several shortcuts at a junction, the slowest that saves time is due first, and each quicker one
   once the last chance for the one before has passed. One that saves no time gets no turnaround time.
 - A hike that can't meet the share still gets its card, with a warning, and exit code 0.
 - Any of Unicode's line breaks ends a line of a plan, including a lone CR and a soft return.
 - Names match whatever their case, and however many spaces are between their words.
 - Junctions of one name are numbered on the card, as in "Hut (2)", unless they're just the start and
-  the finish. Two shortcuts of one name from one junction are refused.
-- A plan is refused if its shortcuts combine into more than 10,000 ways, or if a number is outside
-  these ranges: up to 200 km and 9,000 m for a section or a shortcut, 0.1 to 30 km/h, 1 to 5,000 m/h,
+  the finish. Two shortcuts or escapes of one name from one junction are refused.
+- A plan is refused if its shortcuts and escapes combine into more than 10,000 ways, or if a number is
+  outside these ranges: up to 200 km and 9,000 m for any one trail, 0.1 to 30 km/h, 1 to 5,000 m/h,
   and tiring of up to 500%. A comma between digits is refused, since it also separates fields. So is a
   name that ends like a field, as in "Bo up 200 m/h", since a comma has been forgotten.
 - A number such as the one in "up 1.200 m" is refused as unclear even if it's also out of range. A name
