@@ -127,7 +127,7 @@ fn Card.turnarounds(self) -> Text {
 fn Card.turnaround(self, index: Size) -> Text {
   shortcut = @outing.hike.shortcuts[index]
   here = @junction_names[shortcut.from]
-  turn = @outlook.turnarounds[index]
+  turn = @outlook.turnarounds[index] else return ""
   last_chance = @outing.deadline.leave_by(turn.taking.minutes)
     else return wrap("{here}: {shortcut.name} is too far to be down in time.")
 

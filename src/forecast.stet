@@ -11,7 +11,7 @@ import ./tally { Percent, Tally }
 import ./trials { Trials, sweeps_count_right }
 
 pub data Turnaround {
-  // The quickest way down that begins with the shortcut.
+  // The quickest way to the finish that begins with the shortcut.
   taking: Onward,
   // The shortcut is due once there's no time left for this. It's the quickest way that either
   // stays on the route for now, or begins with a slower shortcut from the same junction.
@@ -25,10 +25,10 @@ pub data Forecast {
   arrivals: List<Tally>,
   // For each junction but the last, how long to allow if the group takes no more shortcuts.
   whole_route: List<Minutes>,
-  // The quickest way from the start.
+  // The quickest way from the start to the finish.
   quickest: Onward,
-  // One for each shortcut.
-  turnarounds: List<Turnaround>,
+  // One for each shortcut, which is none for an escape.
+  turnarounds: List<Turnaround?>,
 }
 
 // Why the quickest of some ways is wanted. Each holds a junction, but `taking` holds a shortcut.
@@ -43,7 +43,7 @@ spec fn Purpose.junction(self, route: Hike) -> Size {
 }
 
 spec fn Purpose.admits(self, route: Hike, way: Way) -> Bool {
-  route.is_way(way) and match self {
+  route.is_way(way) and route.ending(way) == :finish and match self {
     :from_start => true
     :whole_route(_) => way.is_empty()
     :staying(here) => way.is_empty() or route.shortcuts[way[0]].from > here
@@ -70,9 +70,19 @@ spec fn Turnaround.is_right(self, promise: Standard, index: Size) -> Bool {
     }
 }
 
-// A way on from the junction that doesn't begin with this shortcut.
+// The first shortcuts each have their turnaround, unless they're escapes.
+spec fn are_turnarounds(turnarounds: [Turnaround?], promise: Standard) -> Bool {
+  turnarounds.size <= promise.route.shortcuts.size and every index, entry in turnarounds {
+    (entry is none) == promise.route.shortcuts[index].is_escape()
+      and if entry is some(turn) { turn.is_right(promise, index) }
+  }
+}
+
+// A way from the junction to the finish that doesn't begin with this shortcut.
 spec fn is_alternative(route: Hike, way: Way, here: Size, index: Size) -> Bool {
-  route.is_way(way) and (way.is_empty() or way[0] != index and route.shortcuts[way[0]].from >= here)
+  route.is_way(way)
+    and route.ending(way) == :finish
+    and (way.is_empty() or way[0] != index and route.shortcuts[way[0]].from >= here)
 }
 
 type Answers = Map<Purpose, Onward>
@@ -92,7 +102,7 @@ pub fn Forecast.new(
       and (every at, minutes in result.whole_route {
         Onward { way: [], minutes }.is_exact(promise, at)
       })
-      and every index, turn in result.turnarounds { turn.is_right(promise, index) }
+      and are_turnarounds(result.turnarounds, promise)
   }
 
   ways = route.ways()
@@ -129,7 +139,7 @@ fn list_choices(route: Hike, ways: [Way]) -> Map<Purpose, Choice> {
   claim are_well_put(result, route, ways)
 
   var choices = Map<Purpose, Choice>(), next: Size = 0
-  choices[:from_start] = choice_where(0, ways, _ => true)
+  choices[:from_start] = choice_where(0, ways, way => route.ending(way) == :finish)
   for here in 0..route.sections.size {
     invariant are_well_put(choices, route, ways) and next <= route.shortcuts.size
 
@@ -141,14 +151,20 @@ fn list_choices(route: Hike, ways: [Way]) -> Map<Purpose, Choice> {
         if index < next { shortcut.from <= here } else { shortcut.from >= here }
       }
 
-      choices[:taking(next)] = choice_where(here, ways, way => way.first() == next)
+      if not route.shortcuts[next].is_escape() {
+        choices[:taking(next)] =
+          choice_where(here, ways, way => way.first() == next and route.ending(way) == :finish)
+      }
+
       next += 1
     }
 
     prove every index, shortcut in route.shortcuts { (index < next) == (shortcut.from <= here) }
 
-    if next > first {
-      choices[:staying(here)] = choice_where(here, ways, way => way.is_empty() or way[0] >= next)
+    if route.shortcuts[first..next].any(shortcut => not shortcut.is_escape()) {
+      choices[:staying(here)] = choice_where(here, ways, way => {
+        (way.is_empty() or way[0] >= next) and route.ending(way) == :finish
+      })
     }
   }
 
@@ -178,32 +194,39 @@ fn find_turnarounds(
   shortcuts: [Shortcut],
   answers: Answers,
   promise: ProofOnly<Standard>,
-) -> List<Turnaround> {
+) -> List<Turnaround?> {
   proved require identical(shortcuts, promise.route.shortcuts)
   claim result.size == shortcuts.size
-  claim if are_right(answers, promise) {
-    every index, turn in result { turn.is_right(promise, index) }
-  }
+  claim if are_right(answers, promise) { are_turnarounds(result, promise) }
 
-  by_shortcut = List.filled_by(shortcuts.size, index => answer(answers, :taking(index)))
+  by_shortcut = List.filled_by(shortcuts.size, index => {
+    if shortcuts[index].is_escape() { none } else { answer(answers, :taking(index)) }
+  })
+
   prove if are_right(answers, promise) {
-    every index, onward in by_shortcut { Purpose.taking(index).is_served_by(promise, onward) }
+    every index, entry in by_shortcut {
+      if entry is some(onward) { Purpose.taking(index).is_served_by(promise, onward) }
+    }
   }
 
-  var turnarounds = List<Turnaround>()
-  for index, taking in by_shortcut {
+  var turnarounds = List<Turnaround?>()
+  for index, entry in by_shortcut {
     invariant turnarounds.size == index
-    invariant if are_right(answers, promise) {
-      every done, turn in turnarounds { turn.is_right(promise, done) }
+    invariant if are_right(answers, promise) { are_turnarounds(turnarounds, promise) }
+
+    taking = entry else {
+      turnarounds.push(none)
+      continue
     }
 
     here = shortcuts[index].from
     var otherwise = answer(answers, :staying(here))
-    for other, onward in by_shortcut {
+    for other, rival in by_shortcut {
       invariant if are_right(answers, promise) {
         Turnaround { taking, otherwise }.is_right(promise, index)
       }
 
+      onward = rival else continue
       if shortcuts[other].from == here and taking.minutes < onward.minutes < otherwise.minutes {
         proof slower_shortcut_is_right(
           promise,

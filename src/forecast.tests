@@ -2,7 +2,7 @@ import sim
 import /test/models/plain
 import /test/models/plain_forecast
 import ./plan
-import ./samples { any_hike, any_large_hike }
+import ./samples { any_hike, any_large_hike, with_any_escapes }
 
 // In plain runs, does a group that has `minutes` left as it leaves the junction get down in time
 // often enough, however it came there?
@@ -49,7 +49,7 @@ test "each time meets the share in plain runs, and a minute later doesn't" (
   }
 
   for index, shortcut in route.shortcuts {
-    turn = outlook.turnarounds[index]
+    turn = outlook.turnarounds[index] else panic("a shortcut has a turnaround")
     expect turn.taking.way.first() == index and not turn.otherwise.way.has(index)
     advice.push((shortcut.from, turn.taking))
     advice.push((shortcut.from, turn.otherwise))
@@ -81,6 +81,11 @@ fn check_forecast(route: Hike, sample: Trials, share: Percent) {
 
 test "the forecast is the plain one" (size: u8, count: u8, share: Percent, seed: u32) {
   check_forecast(any_hike(size), Trials { count: 1 + Int(count) % 100, seed }, share)
+}
+
+test "so is that of a hike with escapes" (size: u8, count: u8, share: Percent, seed: u32) {
+  route = with_any_escapes(any_hike(size))
+  check_forecast(route, Trials { count: 1 + Int(count) % 100, seed }, share)
 }
 
 test "so is that of a large hike" (share: Percent, seed: u32) {
@@ -152,8 +157,8 @@ test "the group may pass a shortcut while a later one would do" {
     section Bus, 12 km
     """)
 
-  expect outlook.turnarounds[0].otherwise.way == [1]
-  expect outlook.turnarounds[1].otherwise.way == []
+  expect outlook.turnarounds[0]?.otherwise.way == [1]
+  expect outlook.turnarounds[1]?.otherwise.way == []
   expect outlook.quickest.way == [0]
 }
 
@@ -165,10 +170,9 @@ test "of a junction's shortcuts, the longest that saves time is due first" {
     section Bus, 12 km
     """)
 
-  expect outlook.turnarounds[1].otherwise == Onward { way: [], minutes: outlook.whole_route[0] }
-  expect outlook.turnarounds[0].otherwise == outlook.turnarounds[1].taking
-  expect outlook.turnarounds[0].saves_time() and outlook.turnarounds[1].saves_time()
-  expect not outlook.turnarounds[2].saves_time()
+  expect outlook.turnarounds[1]?.otherwise == Onward { way: [], minutes: outlook.whole_route[0] }
+  expect outlook.turnarounds[0]?.otherwise == outlook.turnarounds[1]?.taking
+  expect outlook.turnarounds.filter_map(turn => turn?.saves_time()) == [true, true, false]
 }
 
 test "one shortcut can lead to another" {
@@ -179,7 +183,7 @@ test "one shortcut can lead to another" {
     section Bus, 4 km
     """)
 
-  expect outlook.turnarounds[0].taking.way == [0, 1]
+  expect outlook.turnarounds[0]?.taking.way == [0, 1]
 }
 
 test "a junction's time allows for a group that came by a steep shortcut" {

@@ -14,7 +14,16 @@ pub data Walker {
 pub data Junction { name: Text, rest: Minutes = 0 }
 
 // Leaves the planned route at one junction, and joins it again at a later one.
-pub data Shortcut { name: Text, from: Size, to: Size, terrain: Terrain } where from < to
+pub data Shortcut {
+  name: Text,
+  from: Size,
+  to: Size,
+  terrain: Terrain,
+  // An escape ends at this other place, but is played as a shortcut to the finish.
+  escapes_to: Text? = none,
+} where from < to
+
+pub fn Shortcut.is_escape(self) -> Bool { @escapes_to is not none }
 
 // The planned route runs through every junction, and section `i` leaves junction `i`.
 pub data Hike {
@@ -27,11 +36,19 @@ pub data Hike {
     sections.size > 0,
     junctions.size == sections.size + 1,
     every shortcut in shortcuts { shortcut.to < junctions.size },
+    every shortcut in shortcuts { shortcut.to == sections.size or not shortcut.is_escape() },
     every i in 1..shortcuts.size { shortcuts[i - 1].from <= shortcuts[i].from }
 
-// A way to the finish takes these shortcuts, by index and in order, and otherwise keeps to the
-// planned route.
+// A way down takes these shortcuts, by index and in order, and otherwise keeps to the planned
+// route. Only the last can be an escape.
 pub type Way = List<Size>
+
+// An escape goes by its index among the shortcuts.
+pub type Ending = finish | escape(Size)
+
+pub fn Hike.ending(self, way: Way) -> Ending {
+  if way.last() is some(taken) and @shortcuts[taken].is_escape() { :escape(taken) } else { :finish }
+}
 
 // Each shortcut that can be combined with the others doubles the ways. A real hike has a few dozen
 // at most, but a short plan could have more than fit in memory.

@@ -58,6 +58,24 @@ pub fn any_hike(size: u8) -> Hike {
   }
 }
 
+// Adds up to four escapes, among the shortcuts. Escape S2 leads to V2, and so on.
+pub fn with_any_escapes(route: Hike) -> Hike {
+  finish = route.sections.size
+  var shortcuts = copy route.shortcuts
+  for _ in 0..Sim.below(5) {
+    escape = Shortcut { ..any_shortcut(finish), to: finish, escapes_to: "" }
+    shortcuts.insert(Sim.below(shortcuts.size + 1), escape)
+  }
+
+  shortcuts.sort_by(shortcut => shortcut.from)
+  for index, edit shortcut in shortcuts {
+    shortcut.name = "S{index}"
+    if shortcut.is_escape() { shortcut.escapes_to = "V{index}" }
+  }
+
+  Hike { ..route, shortcuts }
+}
+
 // A crowd, a long route or a maze. One that was all three would be too slow to play plainly.
 pub fn any_large_hike(seed: u32) -> Hike {
   shape = sim.one_of([

@@ -36,6 +36,11 @@ pub fn Walk.ahead(self, route: Hike, junction: Size) -> Way {
   @way.filter(taken => route.shortcuts[taken].from >= junction)
 }
 
+// The escape that a way takes, or none if it goes to the finish.
+pub fn escape_in(route: Hike, way: Way) -> Size? {
+  way.first_where(taken => route.shortcuts[taken].escapes_to is not none)
+}
+
 // When the group set out on a leg, and when each walker finished it, in seconds since the start.
 pub data Passage { left: Int, arrivals: List<Int> }
 

@@ -29,25 +29,36 @@ pub fn make(route: Hike, sample: Trials, share: Percent) -> Forecast {
     }
   }
 
+  to_finish = allowances.map(here => here.filter((way, _) => plain.escape_in(route, way) is none))
   Forecast {
     arrivals,
     whole_route: allowances.map(here => quickest_where(here, way => way.is_empty()).minutes),
-    quickest: quickest_where(allowances[0], _ => true),
-    turnarounds: find_turnarounds(route.shortcuts, allowances),
+    quickest: quickest_where(to_finish[0], _ => true),
+    turnarounds: find_turnarounds(route.shortcuts, to_finish),
   }
 }
 
-fn find_turnarounds(shortcuts: [Shortcut], allowances: [Allowances]) -> List<Turnaround> {
+fn find_turnarounds(shortcuts: [Shortcut], allowances: [Allowances]) -> List<Turnaround?> {
   by_shortcut = List.filled_by(shortcuts.size, index => {
-    quickest_where(allowances[shortcuts[index].from], way => way.first() == index)
+    if shortcuts[index].escapes_to is none {
+      quickest_where(allowances[shortcuts[index].from], way => way.first() == index)
+    } else {
+      none
+    }
   })
 
-  var turnarounds = List<Turnaround>()
-  for index, taking in by_shortcut {
+  var turnarounds = List<Turnaround?>()
+  for index, entry in by_shortcut {
+    taking = entry else {
+      turnarounds.push(none)
+      continue
+    }
+
     here = shortcuts[index].from
     var otherwise =
       quickest_where(allowances[here], way => way.all(later => shortcuts[later].from > here))
-    for other, onward in by_shortcut {
+    for other, rival in by_shortcut {
+      onward = rival else continue
       if shortcuts[other].from == here and taking.minutes < onward.minutes < otherwise.minutes {
         otherwise = onward
       }
