@@ -4,7 +4,7 @@ part proofs/purposes
 import ./clock { Minutes }
 import ./course { Course }
 import ./guess { Tuning }
-import ./hike { Hike, Shortcut, Way }
+import ./hike { Ending, Hike, Shortcut, Way }
 import ./quickest { Choice, Onward }
 import ./standard { Standard }
 import ./tally { Percent, Tally }
@@ -29,22 +29,28 @@ pub data Forecast {
   quickest: Onward,
   // One for each shortcut, which is none for an escape.
   turnarounds: List<Turnaround?>,
+  // For each junction but the last, the quickest way to each of its `endings_to_compare`. Which of
+  // those can be left latest depends on their deadlines, so that isn't decided here.
+  exits: List<List<Onward>>,
 }
 
 // Why the quickest of some ways is wanted. Each holds a junction, but `taking` holds a shortcut.
-type Purpose = from_start | whole_route(Size) | staying(Size) | taking(Size)
+type Purpose = reaching(Size, Ending) | whole_route(Size) | staying(Size) | taking(Size)
 
 spec fn Purpose.junction(self, route: Hike) -> Size {
   match self {
-    :from_start => 0
-    :whole_route(here) | :staying(here) => here
+    :reaching(here, _) | :whole_route(here) | :staying(here) => here
     :taking(index) => route.shortcuts.get(index)?.from else 0
   }
 }
 
+spec fn Purpose.ending(self) -> Ending {
+  if self is :reaching(_, ending) { ending } else { :finish }
+}
+
 spec fn Purpose.admits(self, route: Hike, way: Way) -> Bool {
-  route.is_way(way) and route.ending(way) == :finish and match self {
-    :from_start => true
+  route.is_way(way) and route.ending(way) == @ending() and match self {
+    :reaching(here, _) => route.leads_from(way, here)
     :whole_route(_) => way.is_empty()
     :staying(here) => way.is_empty() or route.shortcuts[way[0]].from > here
     :taking(index) => way.first() == index
@@ -85,6 +91,22 @@ spec fn is_alternative(route: Hike, way: Way, here: Size, index: Size) -> Bool {
     and (way.is_empty() or way[0] != index and route.shortcuts[way[0]].from >= here)
 }
 
+// Each exit's minutes are exact, and every way from the junction has an exit that ends as it does
+// and is at least as quick.
+pub spec fn are_exits(exits: [Onward], promise: Standard, here: Size) -> Bool {
+  route = promise.route
+  (every exit in exits {
+    route.leads_from(exit.way, here) and exit.is_exact(promise, here)
+  })
+    and every way: Way {
+      if route.leads_from(way, here) {
+        any exit in exits {
+          route.ending(exit.way) == route.ending(way) and promise.needs(here, way, exit.minutes)
+        }
+      }
+    }
+}
+
 type Answers = Map<Purpose, Onward>
 
 pub fn Forecast.new(
@@ -96,13 +118,17 @@ pub fn Forecast.new(
   spec promise = Standard { route, trails: Course(route), sample, share }
   claim if route.shortcuts.size <= 13 { succeeds }
   claim if succeeds and sweeps_count_right() {
-    Purpose.from_start.is_served_by(promise, result.quickest)
+    Purpose.reaching(0, :finish).is_served_by(promise, result.quickest)
       and result.whole_route.size == route.sections.size
       and result.turnarounds.size == route.shortcuts.size
       and (every at, minutes in result.whole_route {
         Onward { way: [], minutes }.is_exact(promise, at)
       })
       and are_turnarounds(result.turnarounds, promise)
+      and result.exits.size == route.sections.size
+      and every here, exits in result.exits {
+        if weighs_escapes(route, here) { are_exits(exits, promise, here) }
+      }
   }
 
   ways = route.ways()
@@ -127,10 +153,32 @@ pub fn Forecast.new(
       route.sections.size,
       at => answer(answers, :whole_route(at)).minutes,
     ),
-    quickest: answer(answers, :from_start),
+    quickest: answer(answers, :reaching(0, :finish)),
     turnarounds: find_turnarounds(route.shortcuts, answers, proof_only(promise)),
+    exits: List.filled_by(route.sections.size, here => find_exits(route, here, answers)),
     arrivals: found.arrivals,
   }
+}
+
+// While an escape is still ahead, the card speaks of it at the start and wherever the route forks.
+fn weighs_escapes(route: Hike, here: Size) -> Bool {
+  (here == 0 or route.shortcuts.any(shortcut => shortcut.from == here))
+    and route.shortcuts.any(shortcut => shortcut.is_escape() and shortcut.from >= here)
+}
+
+// Lists the finish, and then the escapes in the plan's order.
+fn endings_to_compare(route: Hike, here: Size) -> List<Ending> {
+  if not weighs_escapes(route, here) { return [] }
+  var endings: List<Ending> = [:finish]
+  for index, shortcut in route.shortcuts {
+    if shortcut.is_escape() and shortcut.from >= here { endings.push(:escape(index)) }
+  }
+
+  endings
+}
+
+fn find_exits(route: Hike, here: Size, answers: Answers) -> List<Onward> {
+  endings_to_compare(route, here).map(ending => answer(answers, :reaching(here, ending)))
 }
 
 // Lists them in the order of their junctions.
@@ -139,11 +187,17 @@ fn list_choices(route: Hike, ways: [Way]) -> Map<Purpose, Choice> {
   claim are_well_put(result, route, ways)
 
   var choices = Map<Purpose, Choice>(), next: Size = 0
-  choices[:from_start] = choice_where(0, ways, way => route.ending(way) == :finish)
+  choices[:reaching(0, :finish)] = choice_reaching(route, ways, 0, :finish)
   for here in 0..route.sections.size {
     invariant are_well_put(choices, route, ways) and next <= route.shortcuts.size
 
     choices[:whole_route(here)] = Choice { from: here, ways: [0] }
+    for ending in endings_to_compare(route, here) {
+      invariant are_well_put(choices, route, ways)
+
+      choices[:reaching(here, ending)] = choice_reaching(route, ways, here, ending)
+    }
+
     first = next
     while next < route.shortcuts.size and route.shortcuts[next].from == here {
       invariant are_well_put(choices, route, ways) and next <= route.shortcuts.size
@@ -169,6 +223,12 @@ fn list_choices(route: Hike, ways: [Way]) -> Map<Purpose, Choice> {
   }
 
   choices
+}
+
+fn choice_reaching(route: Hike, ways: [Way], from: Size, ending: Ending) -> Choice {
+  choice_where(from, ways, way => {
+    route.ending(way) == ending and (way.is_empty() or route.shortcuts[way[0]].from >= from)
+  })
 }
 
 fn choice_where(from: Size, ways: [Way], is_wanted: fn(Way) -> Bool) -> Choice {

@@ -194,3 +194,23 @@ test "a junction's time allows for a group that came by a steep shortcut" {
   expect tired.whole_route[0] == fresh.whole_route[0]
   expect tired.arrivals == fresh.arrivals
 }
+
+test "an escape is played as a shortcut to the finish would be, with the same luck" (
+  size: u8,
+  share: Percent,
+  seed: u32,
+) {
+  route = with_any_escapes(any_hike(size))
+  shortcuts = route.shortcuts.map(shortcut => Shortcut { ..shortcut, escapes_to: none })
+  sample = Trials { count: 9, seed }
+  outlook = Forecast(route, sample, share)
+  as_shortcuts = Forecast(Hike { ..route, shortcuts }, sample, share)
+
+  expect outlook.arrivals == as_shortcuts.arrivals
+  expect outlook.whole_route == as_shortcuts.whole_route
+  for index, shortcut in route.shortcuts {
+    if not shortcut.is_escape() { continue }
+    expect outlook.exits[shortcut.from].first_where(exit => exit.way == [index])?.minutes
+      == as_shortcuts.turnarounds[index]?.taking.minutes
+  }
+}

@@ -66,6 +66,10 @@ pub spec fn Hike.leads_to(self, way: [Size], junction: Int) -> Bool {
   @is_way(way) and every taken in way { @shortcuts[taken].to <= junction }
 }
 
+pub spec fn Hike.leads_from(self, way: Way, junction: Int) -> Bool {
+  @is_way(way) and (way.is_empty() or @shortcuts[way[0]].from >= junction)
+}
+
 // These are all the ways that use only the first `count` shortcuts, with the planned route first.
 pub spec fn Hike.are_ways(self, ways: [Way], count: Int) -> Bool {
   ways.size > 0 and ways[0].is_empty() and (every way in ways { @is_way(way) }) and every way: Way {

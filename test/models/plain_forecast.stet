@@ -35,7 +35,19 @@ pub fn make(route: Hike, sample: Trials, share: Percent) -> Forecast {
     whole_route: allowances.map(here => quickest_where(here, way => way.is_empty()).minutes),
     quickest: quickest_where(to_finish[0], _ => true),
     turnarounds: find_turnarounds(route.shortcuts, to_finish),
+    exits: List.filled_by(allowances.size, here => find_exits(route, here, allowances[here])),
   }
+}
+
+// They're only wanted at the start and at forks, and only if there's more than one place to end.
+fn find_exits(route: Hike, junction: Size, here: Allowances) -> List<Onward> {
+  var escapes = here.keys().filter_map(way => plain.escape_in(route, way)).sorted()
+  escapes.dedup()
+  forks = route.shortcuts.map(shortcut => shortcut.from)
+  if escapes.is_empty() or (junction > 0 and not forks.has(junction)) { return [] }
+
+  [quickest_where(here, way => plain.escape_in(route, way) is none)]
+    + escapes.map(escape => quickest_where(here, way => way.has(escape)))
 }
 
 fn find_turnarounds(shortcuts: [Shortcut], allowances: [Allowances]) -> List<Turnaround?> {
