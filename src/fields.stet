@@ -108,6 +108,22 @@ pub fn Fields.destination(edit self) -> Text {
   field.trim_prefix("to ")
 }
 
+// No junction has to have this name, so nothing else would notice a field that had joined it.
+pub fn Fields.destination_off_route(edit self) -> Text {
+  place = @destination()
+  refuse_field_in(place)
+  place
+}
+
+// Returns none for "no bus".
+pub fn Fields.bus(edit self) -> ClockTime? {
+  at = @unread.find_where(field => field == "no bus" or field.starts_with("bus "))
+    else fail Mistake { message: `expected a bus such as "bus 16:45", or "no bus"` }
+
+  field = @unread.remove(at)
+  read_time(try field.strip_prefix("bus "))
+}
+
 pub fn Fields.refuse_unread(self) {
   if @unread.first() is some(field) {
     fail Mistake { message: "\"{field}\" doesn't belong on this line, or is given twice" }

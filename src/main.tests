@@ -135,3 +135,43 @@ test "a plan whose points are all clear gets its card" with scenarios {
       == CommandResult { stdout: expected }
   })
 }
+
+fn summit_walk_with(lines: Str) -> Text {
+  """
+    bus 17:00
+    walker Ann, 4 km/h
+    start Village, 09:00
+    section Summit, 5 km, up 600 m
+    {lines}
+    section Bus stop, 5 km, down 600 m
+    """
+}
+
+test "a plan with a mistake in an escape prints no card" with scenarios {
+  (written, message) = each(
+    ("Oberdorf, 2 km, down 500 m", `line 5: expected a bus such as "bus 16:45", or "no bus"`),
+    ("Oberdorf, 2 km, no bus", "line 5: an escape with no bus needs a dark line"),
+    ("bus  STOP, 2 km, bus 17:00", "line 5: an escape can't begin or end at the finish"),
+    (
+      "OBERDORF, 2 km, bus 15:40\nescape Track, to Oberdorf, 4 km, bus 16:40",
+      "line 6: there's already a different bus for Oberdorf",
+    ),
+    (
+      "Oberdorf down 500 m, 2 km, bus 15:40",
+      `line 5: expected a name and a comma before "down 500 m"`,
+    ),
+  )
+
+  with_tool(() => {
+    expect run_command("-", input: summit_walk_with("escape Gully, to {written}"))
+      == refusal(1, message)
+  })
+}
+
+test "an escape counts toward the limit on ways" with scenarios {
+  maze = "shortcut Lane, to Gate, 1 km\nsection Gate, 2 km\n".repeat(13)
+  with_tool(() => {
+    expect run_command("-", input: summit_walk_with("{maze}escape Gully, to Farm, 2 km, bus 17:00"))
+      == refusal(1, "the shortcuts combine into over 10,000 ways. Leave some out")
+  })
+}

@@ -3,7 +3,7 @@ import unicode
 import ./clock { ClockTime, Minutes }
 import ./deadline { Deadline }
 import ./fields { Fields, Mistake, read_minutes, read_time }
-import ./hike { Hike, Junction, Shortcut, Terrain, Walker }
+import ./hike { Ending, Hike, Junction, Shortcut, Terrain, Walker }
 
 // Alpine signposts assume 4 km/h on the flat, 300 m/h up and 500 m/h down. A walker who gives only
 // a pace gets rates in the same proportion.
@@ -11,13 +11,38 @@ const meters_up_per_km: F32 = 75.0
 const meters_down_per_km: F32 = 125.0
 const usual_tiring: F32 = 20.0
 
-pub data Plan { title: Text?, start: ClockTime, deadline: Deadline, hike: Hike }
-  where start < deadline.time
+pub data Plan {
+  title: Text?,
+  start: ClockTime,
+  deadline: Deadline,
+  hike: Hike,
+  // By each escape's index among the shortcuts.
+  escape_deadlines: Map<Size, Deadline> = Map(),
+}
+  where start < deadline.time,
+    every index, shortcut in hike.shortcuts { escape_deadlines.has(index) == shortcut.is_escape() },
+    every _, due in escape_deadlines { due.dark == deadline.dark and due.spare == deadline.spare }
 
-type Keyword = title | dark | bus | spare | walker | start | section | rest | shortcut
+pub fn Plan.deadline_at(self, ending: Ending) -> Deadline {
+  match ending {
+    :finish => @deadline
+    :escape(index) => @escape_deadlines.get(index) else panic("an escape has a deadline")
+  }
+}
+
+type Keyword = title | dark | bus | spare | walker | start | section | rest | shortcut | escape
 
 // A shortcut names a junction that hasn't been read yet.
-type ShortcutLine { line_number: Int, name: Text, from: Size, destination: Text, terrain: Terrain }
+type ShortcutLine {
+  line_number: Int,
+  name: Text,
+  from: Size,
+  destination: Text,
+  terrain: Terrain,
+  kind: ShortcutKind,
+}
+
+type ShortcutKind = rejoining | escape(last_bus: ClockTime?)
 
 // What the lines so far have said.
 type Draft {
@@ -75,7 +100,7 @@ fn Draft.add_line(edit self, line: Str, line_number: Int) {
     :start => @add_start(Fields(text))
     :section => @add_section(Fields(text))
     :rest => @add_rest(read_minutes(text))
-    :shortcut => @add_shortcut(Fields(text), line_number)
+    :shortcut | :escape => @add_shortcut(Fields(text), line_number, is_escape: keyword == :escape)
   }
 }
 
@@ -136,21 +161,32 @@ fn Draft.add_rest(edit self, minutes: Minutes) {
   junction.rest = minutes
 }
 
-fn Draft.add_shortcut(edit self, take line: Fields, line_number: Int) {
+fn Draft.add_shortcut(edit self, take line: Fields, line_number: Int, is_escape: Bool) {
   from = @current_junction()
-  destination = line.destination()
+  destination = if is_escape { line.destination_off_route() } else { line.destination() }
   terrain = read_terrain(edit line)
+  kind: ShortcutKind = if is_escape { :escape(line.bus()) } else { :rejoining }
   line.refuse_unread()
   if not @shortcut_keys.add((from, unicode.name_key(line.name))) {
     here = @junctions[from].name
     fail Mistake { message: "there's already a shortcut called {line.name} at {here}" }
   }
 
-  @shortcuts.push(ShortcutLine { line_number, name: line.name, from, destination, terrain })
+  @shortcuts.push(ShortcutLine { line_number, name: line.name, from, destination, terrain, kind })
 }
 
 // A route may pass a place twice, so a shortcut leads to the next junction with that name.
 fn Draft.connect(self, line: ShortcutLine) -> Shortcut {
+  if line.kind is :escape(_) {
+    return Shortcut {
+      name: line.name,
+      from: line.from,
+      to: @sections.size,
+      terrain: line.terrain,
+      escapes_to: line.destination,
+    }
+  }
+
   wanted = unicode.name_key(line.destination)
   for to in line.from + 1..@junctions.size {
     if unicode.name_key(@junctions[to].name) == wanted {
@@ -162,6 +198,38 @@ fn Draft.connect(self, line: ShortcutLine) -> Shortcut {
   fail on_line(line.line_number, "no section after {here} ends at \"{line.destination}\"")
 }
 
+fn Draft.deadline_for(self, last_bus: ClockTime?, start: ClockTime) -> Deadline {
+  if Deadline.from(@dark, last_bus, @spare else 0) is some(due) and start < due.time { return due }
+  fail Mistake { message: "the deadline isn't after the start. Times are on the 24-hour clock" }
+}
+
+// This has to wait for the whole plan, since the finish and the dark line may come after an escape.
+fn Draft.check_escapes(self, start: ClockTime) -> Map<Size, Deadline> {
+  finish = unicode.name_key(@junctions[@sections.size].name)
+  var deadlines = Map<Size, Deadline>(), buses = Map<Text, ClockTime?>()
+  for index, line in @shortcuts {
+    :escape(last_bus) = line.kind else continue
+    place = unicode.name_key(line.destination)
+    if last_bus is none and @dark is none {
+      fail on_line(line.line_number, "an escape with no bus needs a dark line")
+    }
+
+    if line.from == @sections.size or place == finish {
+      fail on_line(line.line_number, "an escape can't begin or end at the finish")
+    }
+
+    if buses.get_or_insert(place, last_bus) != last_bus {
+      fail on_line(line.line_number, "there's already a different bus for {line.destination}")
+    }
+
+    deadlines[index] = @deadline_for(last_bus, start) catch mistake {
+      fail on_line(line.line_number, mistake.message)
+    }
+  }
+
+  deadlines
+}
+
 fn Draft.finish(self) -> Plan {
   start = @start else fail missing("start")
   if @sections.is_empty() { fail missing("section") }
@@ -171,19 +239,18 @@ fn Draft.finish(self) -> Plan {
     fail Mistake { message: "the route ends with a rest. For time at the finish, use a spare line" }
   }
 
-  if Deadline.from(@dark, @last_bus, @spare else 0) is some(due) and start < due.time {
-    // allow(slow-guard): a hike is built once.
-    route = Hike {
-      walkers: @walkers,
-      junctions: @junctions,
-      sections: @sections,
-      shortcuts: @shortcuts.map(line => @connect(line)),
-    }
+  due = @deadline_for(@last_bus, start)
+  escape_deadlines = @check_escapes(start)
 
-    return Plan { title: @title, start, deadline: due, hike: route }
+  // allow(slow-guard): a hike is built once.
+  route = Hike {
+    walkers: @walkers,
+    junctions: @junctions,
+    sections: @sections,
+    shortcuts: @shortcuts.map(line => @connect(line)),
   }
 
-  fail Mistake { message: "the deadline isn't after the start. Times are on the 24-hour clock" }
+  Plan { title: @title, start, deadline: due, hike: route, escape_deadlines }
 }
 
 fn missing(keyword: Str) -> Mistake { Mistake { message: "the plan needs a {keyword} line" } }

@@ -178,6 +178,7 @@ test "fields come in any order, and a line that lacks a comma is refused" (seed:
     ("walker Bo", "4 km/h|up 200 m/h|down 300m/h|tires 45%"),
     ("section Crag 638 m", "2 km|up 120m|down 80.5 m"),
     ("shortcut Way down", "to Bus|2 km|up 120 m|down 80 m"),
+    ("escape Way down", "to Farm 638 m|2 km|up 120 m|down 80 m|bus 17:30"),
   ])
 
   var shuffled = given.split('|').list(), rng = random.new(seed)
@@ -197,6 +198,8 @@ const meter_fields: List<(Text, Text, Text)> = [
   ("section Top, 2 km", "down", "m"),
   ("shortcut Lane, to Bus, 2 km", "up", "m"),
   ("shortcut Lane, to Bus, 2 km", "down", "m"),
+  ("escape Gully, to Farm, 2 km, bus 17:30", "up", "m"),
+  ("escape Gully, to Farm, 2 km, bus 17:30", "down", "m"),
   ("walker Bo, 4 km/h", "up", "m/h"),
   ("walker Bo, 4 km/h", "down", "m/h"),
 ]
@@ -250,4 +253,87 @@ test "a name may end in an altitude with a point, but not in a climb" {
     == "Summit 2.340 m"
   expect mistake_in(short_plan + "section Summit up 1.200 m, 5 km")
     == `line 5: expected a name and a comma before "up 1.200 m"`
+}
+
+test "an escape keeps its place among the shortcuts, and doesn't rejoin the route" {
+  place = each("Farm", "Inn", "Top")
+  plan = parse(
+    short_plan + """
+        escape Gully, to {place}, 2.6 km, down 560 m, bus 17:30
+        shortcut Lane, to Top, 1 km
+      section Top, 2 km
+      section Bus, 9 km
+      """
+  )
+
+  terrain = Terrain { km: 2.6, meters_down: 560.0 }
+  expect plan.hike.shortcuts == [
+    Shortcut { name: "Gully", from: 1, to: 3, terrain, escapes_to: place },
+    Shortcut { name: "Lane", from: 1, to: 2, terrain: Terrain { km: 1.0 } },
+  ]
+}
+
+test "an escape's deadline is the earlier of its own bus and dark, less the spare minutes" {
+  (bus, time) = each(
+    ("bus 15:00", "14:50"),
+    ("bus 17:30", "17:20"),
+    ("bus 20:30", "17:50"),
+    ("no bus", "17:50"),
+    ("bus 9:11", "09:01"),
+  )
+
+  plan = parse(plan_with(["escape Gully", bus, "to Farm", "2 km"]) + "\ndark 18:00\nspare 10 min")
+  expect clock.format(plan.deadline_at(:escape(0)).time) == time
+  expect clock.format(plan.deadline_at(:finish).time) == "15:50"
+}
+
+test "a mistake in an escape names its line" {
+  too_early = "the deadline isn't after the start. Times are on the 24-hour clock"
+  (written, message) = each(
+    ("to Farm", `expected a bus such as "bus 16:45", or "no bus"`),
+    ("to Farm no bus", `expected a bus such as "bus 16:45", or "no bus"`),
+    ("to Farm, bus 5pm", `expected a time such as 16:45, not "5pm"`),
+    ("to Farm, bus 17:00, no bus", `"no bus" doesn't belong on this line, or is given twice`),
+    ("to Farm, no bus", "an escape with no bus needs a dark line"),
+    ("to BUS, bus 17:00", "an escape can't begin or end at the finish"),
+    ("to Farm down 1.200 m, bus 17:00", `expected a name and a comma before "down 1.200 m"`),
+    ("to Farm, bus 9:00", too_early),
+    ("to Farm, bus 9:10\nspare 10 min", too_early),
+    ("to Farm, bus 0:05\nspare 10 min", too_early),
+  )
+
+  expect mistake_in(plan_with(["escape Gully, 2 km", written])) == "line 5: {message}"
+}
+
+test "an escape can't begin before the start, or at the finish" {
+  line = "escape Gully, to Farm, 2 km, bus 17:00"
+  expect mistake_in(line) == "line 1: the start line has to come first"
+  expect mistake_in(short_plan + line) == "line 5: an escape can't begin or end at the finish"
+}
+
+test "an escape's bus isn't one for the finish" {
+  expect mistake_in(plan_with(["escape Gully, to Farm, 2 km, bus 17:00"]).replace("bus 16:00", ""))
+    == "the plan needs a dark or a bus line"
+}
+
+test "escapes to one place have to agree about its bus, even after dark" {
+  buses = ["bus 17:00", "bus 19:00", "bus 20:00", "no bus"]
+  (first, second) = (each(buses), each(buses))
+  text = short_plan + """
+      escape Gully, to OLD  FARM, 2 km, {first}
+      escape Lane, to Mill, 2 km, bus 12:00
+    section Top, 1 km
+      escape Gully, to Old farm, 2 km, {second}
+    section Bus, 9 km
+    dark 18:00
+    """
+
+  refusal = "line 8: there's already a different bus for Old farm"
+  expect mistake_in(text) == if first == second { "no mistake" } else { refusal }
+}
+
+test "an escape can't share its name with another way off its junction" {
+  lines = ["shortcut Road, to Bus, 1 km", "escape Road, to Farm, 1 km, bus 17:00"]
+  expect mistake_in(plan_with(["{each(lines)}\n{each(lines)}"]))
+    == "line 6: there's already a shortcut called Road at Hut"
 }
