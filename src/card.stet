@@ -4,6 +4,7 @@ import unicode
 import unicode/wrapping
 import ./clock { ClockTime, Minutes }
 import ./deadline { Deadline }
+import ./departure { Aim, Departure }
 import ./forecast { Forecast }
 import ./hike { Way }
 import ./plan { Plan }
@@ -53,10 +54,16 @@ fn Card.heading(self) -> Text {
 fn Card.warning(self) -> Text {
   sets_out = @outing.start + @outing.hike.junctions[0].rest
   if @outing.deadline.leave_by(@outlook.quickest.minutes) is some(latest) and sets_out <= latest {
-    "That's under {@on_time}%: be ready to take a shortcut."
-  } else {
-    "WARNING: no way down reaches {@on_time}%. Start earlier, or plan a shorter walk."
+    return "That's under {@on_time}%: be ready to take a shortcut."
   }
+
+  can_escape = @latest(0, :any_escape) is some(escape) and sets_out <= escape.time
+  ways = if can_escape { "only an escape" } else { "no way down" }
+  "WARNING: {ways} reaches {@on_time}%. Start earlier, or plan a shorter walk."
+}
+
+fn Card.latest(self, junction: Size, aim: Aim) -> Departure? {
+  departure.latest(@outing, @outlook.exits[junction], aim)
 }
 
 fn reasons(due: Deadline) -> List<Text> {

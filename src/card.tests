@@ -105,6 +105,16 @@ test "a route that misses the share is warned of" {
   expect card_for(level_walk.replace("9:00", "9:00\nrest 30 min")).contains("WARNING")
 }
 
+test "the warning says when only an escape meets the share" {
+  escape = "escape Gully, to Farm, 1 km, bus 11:00"
+  too_long = level_walk.replace("rest 20 min", "{escape}\nsection Far, 90 km")
+  expect card_for(too_long).contains("WARNING: only an escape reaches 95%")
+  expect card_for(too_long.replace("11:00", "10:00")).contains("WARNING: no way down")
+  expect card_for(too_long.replace("9:00", "9:00\nrest 60 min")).contains("WARNING: no way down")
+  expect card_for(too_long.replace(escape, "{escape}\nshortcut Lane, to Station, 1 km"))
+    .contains("That's under 95%: be ready to take a shortcut.")
+}
+
 test "on a route that goes there and back, each time says which visit it's for" {
   card = card_for("""
     bus 16:45

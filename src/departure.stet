@@ -1,0 +1,37 @@
+// Compares ways that end in different places. The quickest may have the earliest bus, so they're
+// compared by how late the group can leave.
+import ./clock { ClockTime }
+import ./hike { Ending, Hike, Way }
+import ./plan { Plan }
+import ./quickest { Onward }
+
+// A way on from a junction, and the latest time to leave for the deadline where it ends.
+pub data Departure { way: Way, time: ClockTime }
+
+// Which ways to compare. An escape goes by its index among the shortcuts.
+pub type Aim = finish | any_escape | escape(Size) | instead_of(Size)
+
+fn Aim.admits(self, route: Hike, ending: Ending) -> Bool {
+  :escape(taken) = ending else return self is :finish | :instead_of(_)
+  match self {
+    :finish => false
+    :any_escape => true
+    :escape(index) => taken == index
+    // A junction's escapes are listed by preference, so those below this one don't count.
+    :instead_of(index) =>
+      taken < index or route.shortcuts[taken].from != route.shortcuts[index].from
+  }
+}
+
+// `exits` are the forecast's for one junction. Returns none if no time of the day would do.
+pub fn latest(outing: Plan, exits: [Onward], aim: Aim) -> Departure? {
+  route = outing.hike
+  options = exits.filter_map(exit => {
+    ending = route.ending(exit.way)
+    if not aim.admits(route, ending) { return none }
+    Departure { way: exit.way, time: try outing.deadline_at(ending).leave_by(exit.minutes) }
+  })
+
+  // A tie goes to the finish, then to fewer shortcuts, and then to the first.
+  options.min_by(option => (-option.time, route.ending(option.way) != :finish, option.way.size))
+}
