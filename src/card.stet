@@ -6,7 +6,7 @@ import ./clock { ClockTime, Minutes }
 import ./deadline { Deadline }
 import ./departure { Aim, Departure }
 import ./forecast { Forecast }
-import ./hike { Way }
+import ./hike { Shortcut, Way }
 import ./plan { Plan }
 import ./tally { Percent, Tally }
 import ./trials { Trials }
@@ -32,7 +32,13 @@ pub fn make(outing: Plan, sample: Trials, on_time: Percent) -> Text {
 
 pub fn lay_out(outing: Plan, sample: Trials, on_time: Percent, take outlook: Forecast) -> Text {
   card = Card { outing, sample, on_time, outlook, junction_names: visits.names(outing.hike) }
-  panels = [card.heading(), card.timetable(), card.turnarounds(), card.small_print()]
+  panels = [
+    card.heading(),
+    card.timetable(),
+    card.turnarounds(),
+    card.escapes(),
+    card.small_print(),
+  ]
   panels.filter(panel => not panel.is_empty()).join("-".repeat(width) + "\n")
 }
 
@@ -135,23 +141,14 @@ fn Card.turnaround(self, index: Size) -> Text {
   shortcut = @outing.hike.shortcuts[index]
   here = @junction_names[shortcut.from]
   turn = @outlook.turnarounds[index] else return ""
-  last_chance = @outing.deadline.leave_by(turn.taking.minutes)
-    else return wrap("{here}: {shortcut.name} is too far to be down in time.")
+  last_chance = @outing.deadline.leave_by(turn.taking.minutes) else return @too_far(shortcut)
 
   var text = ""
   if not turn.saves_time() {
-    rival = if turn.otherwise.way.is_empty() {
-      "the whole route"
-    } else {
-      @names(turn.otherwise.way)
-    }
-
-    text = wrap("{here}: {shortcut.name} is no quicker than {rival}.")
+    text = wrap("{here}: {shortcut.name} is no quicker than {@names(turn.otherwise.way)}.")
   } else if @outing.deadline.leave_by(turn.otherwise.minutes) is some(time) {
     text = wrap("{here}: after {clock.format(time)} take {shortcut.name}.")
-    if not turn.otherwise.way.is_empty() {
-      text += indent + wrap("Until then, {@names(turn.otherwise.way)} will do.")
-    }
+    text += @until_then(turn.otherwise.way)
   } else {
     text = wrap("{here}: always take {shortcut.name}.")
   }
@@ -162,7 +159,70 @@ fn Card.turnaround(self, index: Size) -> Text {
   text + indent + wrap("Last chance {clock.format(last_chance)}, to {destination}{and_then}.")
 }
 
+fn Card.too_far(self, shortcut: Shortcut) -> Text {
+  wrap("{@junction_names[shortcut.from]}: {shortcut.name} is too far to be down in time.")
+}
+
+fn Card.escapes(self) -> Text {
+  shortcuts = @outing.hike.shortcuts
+  indexes = List.filled_by(shortcuts.size, index => Size(index))
+  var text = ""
+  for fork in indexes.chunks_by(index => shortcuts[index].from) {
+    escapes = fork.filter(index => shortcuts[index].is_escape())
+    for index in escapes { text += @escape(index) }
+    if escapes.is_empty() { text += @way_to_escape(shortcuts[fork[0]].from) }
+  }
+
+  text
+}
+
+fn Card.escape(self, index: Size) -> Text {
+  escape = @outing.hike.shortcuts[index]
+  here = @junction_names[escape.from]
+  last_chance = @latest(escape.from, :escape(index)) else return @too_far(escape)
+  otherwise = @latest(escape.from, :instead_of(index))
+
+  var text = ""
+  if otherwise is some(rival) and last_chance.time <= rival.time {
+    text = wrap("{here}: {escape.name} gains no time on {@names(rival.way)}.")
+  } else {
+    text = wrap("{here}: {when_too_late_for(otherwise)} escape by {escape.name}.")
+    if otherwise is some(rival) { text += @until_then(rival.way) }
+  }
+
+  due = @outing.deadline_at(:escape(index))
+  bus = if due.last_bus is some(time) { "last bus {clock.format(time)}" } else { "no bus" }
+  text += indent + wrap("Last chance {clock.format(last_chance.time)}, to {@place(last_chance)}.")
+  text + indent + wrap("Be there by {clock.format(due.time)} ({bus}).")
+}
+
+// Once it's too late for the finish from this junction, there may be time for a later escape.
+fn Card.way_to_escape(self, junction: Size) -> Text {
+  last_chance = @latest(junction, :any_escape) else return ""
+  otherwise = @latest(junction, :finish)
+  if otherwise is some(rival) and last_chance.time <= rival.time { return "" }
+
+  here = @junction_names[junction]
+  wrap("{here}: {when_too_late_for(otherwise)} head for {@place(last_chance)}.")
+    + indent
+    + wrap("Last chance {clock.format(last_chance.time)}, by {@names(last_chance.way)}.")
+}
+
+fn when_too_late_for(otherwise: Departure?) -> Text {
+  if otherwise is some(rival) { "after {clock.format(rival.time)}" } else { "always" }
+}
+
+fn Card.place(self, escaping: Departure) -> Text {
+  escape = @outing.hike.shortcuts[escaping.way[escaping.way.size - 1]]
+  escape.escapes_to else panic("the way ends with an escape")
+}
+
+fn Card.until_then(self, way: Way) -> Text {
+  if way.is_empty() { "" } else { indent + wrap("Until then, {@names(way)} will do.") }
+}
+
 fn Card.names(self, way: Way) -> Text {
+  if way.is_empty() { return "the whole route" }
   names = way.map(index => {
     shortcut = @outing.hike.shortcuts[index]
     "{shortcut.name} at {@junction_names[shortcut.from]}"

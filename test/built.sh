@@ -7,6 +7,9 @@ here=$(dirname "$0")
 "$PROGRAM" "$here/../plans/grey-crag.txt" --trials 333 > card
 diff "$here/grey-crag.card" card
 
+"$PROGRAM" "$here/../plans/escapes.txt" --trials 2000 > card
+diff "$here/escapes.card" card
+
 # This card came from playing every trial in full along each of the 364 ways.
 "$PROGRAM" "$here/../plans/big-club.txt" > card
 diff "$here/big-club.card" card
