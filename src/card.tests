@@ -2,7 +2,7 @@ import sim
 import ./hike { Hike }
 import /test/models/plain { Passage, Walk }
 import ./printed { Entry, Printed }
-import ./samples { any_hike }
+import ./samples { any_hike, with_any_escapes }
 
 // Each section usually takes Bo an hour, and Ann half of that.
 const level_walk = """
@@ -205,7 +205,15 @@ fn any_limits(start: ClockTime) -> Limits {
 }
 
 // All that a card depends on.
-data Day { route: Hike, start: ClockTime, limits: Limits, sample: Trials, share: Percent }
+data Day {
+  route: Hike,
+  start: ClockTime,
+  limits: Limits,
+  sample: Trials,
+  share: Percent,
+  // By the index of each escape that has a bus.
+  escape_buses: Map<Size, ClockTime> = Map(),
+}
 
 fn any_day(size: u8, share: Percent, seed: u32) -> Day {
   start = sim.one_of([0, 510, Sim.below(1300)])
@@ -213,9 +221,37 @@ fn any_day(size: u8, share: Percent, seed: u32) -> Day {
   Day { route: any_hike(size), start, limits: any_limits(start), sample, share }
 }
 
+fn Day.with_escapes(self) -> Day {
+  var day = Day { ..self, route: with_any_escapes(@route) }
+  for index, shortcut in day.route.shortcuts {
+    if not shortcut.is_escape() or (@limits.dark is not none and Sim.below(4) == 0) { continue }
+    room = min(sim.one_of([200, 600, 1440]), 1440 - @soonest_limit())
+    day.escape_buses[index] = ClockTime(@soonest_limit() + Sim.below(room))
+  }
+
+  day
+}
+
+// A plan with an earlier bus or dark is refused.
+fn Day.soonest_limit(self) -> Int { @start + @limits.spare + 1 }
+
+fn Day.limits_for(self, way: Way) -> Limits {
+  escape = plain.escape_in(@route, way) else return @limits
+  Limits { ..@limits, last_bus: @escape_buses.get(escape) }
+}
+
+fn Limits.deadline(self) -> Deadline {
+  Deadline.from(@dark, @last_bus, @spare) else panic("that's a deadline")
+}
+
 fn Day.card(self) -> Text {
-  due = Deadline.from(@limits.dark, @limits.last_bus, @limits.spare) else panic("that's a deadline")
-  outing = Plan { title: none, start: @start, deadline: due, hike: @route }
+  var escape_deadlines = Map<Size, Deadline>()
+  for index, shortcut in @route.shortcuts {
+    if shortcut.is_escape() { escape_deadlines[index] = @limits_for([index]).deadline() }
+  }
+
+  due = @limits.deadline()
+  outing = Plan { title: none, start: @start, deadline: due, hike: @route, escape_deadlines }
   make(outing, @sample, @share)
 }
 
@@ -252,12 +288,13 @@ fn Played.new(day: Day) -> Played {
 
 // The ways on that are down in time often enough, for a group that leaves the junction at this
 // minute of the day, however it came there.
-fn Played.safe_ways(self, junction: Size, leaves: Int) -> List<Way> {
+fn Played.safe_ways_anywhere(self, junction: Size, leaves: Int) -> List<Way> {
   var is_safe = Map<Way, Bool>()
   for (walk, runs) in @walks {
     at = walk.legs.find_where(leg => leg.from == junction) else continue
+    limits = @day.limits_for(walk.way)
     on_time = runs.count(run => {
-      @day.limits.allow(leaves * 60 + run[run.size - 1].last_arrival() - run[at].left)
+      limits.allow(leaves * 60 + run[run.size - 1].last_arrival() - run[at].left)
     })
 
     edit verdict = is_safe.get_or_insert(walk.ahead(@day.route, junction), true)
@@ -265,6 +302,11 @@ fn Played.safe_ways(self, junction: Size, leaves: Int) -> List<Way> {
   }
 
   is_safe.keys().filter(way => is_safe.get(way) == true)
+}
+
+// Just those that end at the finish.
+fn Played.safe_ways(self, junction: Size, leaves: Int) -> List<Way> {
+  @safe_ways_anywhere(junction, leaves).filter(way => plain.escape_in(@day.route, way) is none)
 }
 
 fn Played.check_entry(self, index: Size, entry: Entry) {
@@ -300,7 +342,8 @@ test "each printed time and way meets the share in plain runs, and a minute late
   share: Percent,
   seed: u32,
 ) {
-  day = any_day(size, share, seed)
+  var day = any_day(size, share, seed)
+  if each(false, true) { day = day.with_escapes() }
   (card, played) = (day.print(), Played(day))
   for junction, row in card.rows[..day.route.sections.size] {
     if row.leave_by is some(time) { expect played.safe_ways(junction, time).has([]) }
@@ -315,7 +358,8 @@ test "the printed arrivals, percentage and warning are those of plain runs" (
   share: Percent,
   seed: u32,
 ) {
-  day = any_day(size, share, seed)
+  var day = any_day(size, share, seed)
+  if each(false, true) { day = day.with_escapes() }
   (card, played) = (day.print(), Played(day))
   runs = played.walks[0].1
   expect card.rows[0].arrivals == [day.start]
@@ -328,16 +372,18 @@ test "the printed arrivals, percentage and warning are those of plain runs" (
   on_time = runs.count(run => day.limits.allow(day.start * 60 + run[run.size - 1].last_arrival()))
   expect card.percent_on_time == on_time * 100 / runs.size
 
-  safe = played.safe_ways(0, day.start + day.route.junctions[0].rest)
-  expect card.warns_of_no_way == safe.is_empty()
+  sets_out = day.start + day.route.junctions[0].rest
+  (safe, anywhere) = (played.safe_ways(0, sets_out), played.safe_ways_anywhere(0, sets_out))
+  expect card.warns_of_no_way == anywhere.is_empty()
+  expect card.warns_of_only_escape == (safe.is_empty() and not anywhere.is_empty())
   expect card.urges_shortcut == (not safe.is_empty() and not safe.has([]))
 }
 
 // Every time to leave, with -1 where the card has none.
 fn times_to_leave(card: Printed) -> List<Int> {
   card.rows.map(row => row.leave_by else -1)
-    + card.entries.map(entry => if entry.advice is :take_after(time, _) { time } else { -1 })
-    + card.entries.map(entry => entry.last_chance?.time else -1)
+    + card.entries.map((_, entry) => if entry.advice is :take_after(time, _) { time } else { -1 })
+    + card.entries.map((_, entry) => entry.last_chance?.time else -1)
 }
 
 type Change = earlier_dark | earlier_bus | more_spare
@@ -349,16 +395,143 @@ test "an earlier bus, an earlier dark or more spare minutes never makes a printe
   change: Change,
 ) {
   var day = any_day(size, share, seed)
-  before = times_to_leave(day.print())
+  if each(false, true) { day = day.with_escapes() }
+  before = day.print()
 
   (dark, last_bus) = (day.limits.dark else 1439, day.limits.last_bus else 1439)
-  soonest = day.start + day.limits.spare + 1
+  soonest = day.soonest_limit()
   step = sim.one_of([1, Sim.below(60), Sim.below(1440)])
   match change {
     :earlier_dark => day.limits.dark = ClockTime(max(dark - step, soonest))
     :earlier_bus => day.limits.last_bus = ClockTime(max(last_bus - step, soonest))
-    :more_spare => day.limits.spare += min(step, min(dark, last_bus) - soonest)
+    :more_spare => {
+      first_bus = min(last_bus, day.escape_buses.values().min() else last_bus)
+      day.limits.spare += min(step, min(dark, first_bus) - soonest)
+    }
   }
 
-  for at, time in times_to_leave(day.print()) { expect time <= before[at] }
+  check_no_later(before, day.print())
+}
+
+test "nor does an earlier bus from one escape's place" (size: u8, share: Percent, seed: u32) {
+  day = any_day(size, share, seed).with_escapes()
+  before = day.print()
+  for index, bus in day.escape_buses {
+    step = sim.one_of([1, Sim.below(60), Sim.below(1440)])
+    var changed = copy day
+    changed.escape_buses[index] = ClockTime(max(bus - step, day.soonest_limit()))
+    after = changed.print()
+    check_no_later(before, after)
+    expect after.rows == before.rows and after.entries == before.entries
+  }
+}
+
+fn check_no_later(before: Printed, after: Printed) {
+  (originals, escape_originals) = (times_to_leave(before), before.escape_times())
+  for at, time in times_to_leave(after) { expect time <= originals[at] }
+  for purpose, time in after.escape_times() {
+    if escape_originals.get(purpose) is some(original) {
+      expect time <= original
+    } else {
+      // An escape may start to gain time on the other ways, but one that was too far still is.
+      expect purpose.starts_with("J") or purpose.ends_with("after")
+    }
+  }
+}
+
+// Every way on that has a time that day, with the latest first, and ties as the card breaks them.
+fn Played.ranking(self, junction: Size) -> List<Departure> {
+  minutes = List.filled_by(1440, minute => minute)
+  timed = @safe_ways_anywhere(junction, 0).map(way => {
+    too_late = minutes.partition_point(minute => @safe_ways_anywhere(junction, minute).has(way))
+    Departure { way, time: too_late - 1 }
+  })
+
+  timed.sorted_by(option => {
+    escape = plain.escape_in(@day.route, option.way)
+    shortcuts = option.way.filter(taken => taken != escape)
+    (-option.time, escape is not none, shortcuts.size, escape else 0, shortcuts.reversed())
+  })
+}
+
+fn Day.names(self, way: Way) -> Text {
+  way.map(taken => "S{taken} at J{@route.shortcuts[taken].from}").join(" and ")
+}
+
+fn Day.escape_entry(self, index: Size, below: [Size], ranking: [Departure]) -> Text {
+  own = ranking.first_where(option => option.way == [index])
+    else return "S{index} is too far to be down in time."
+  other = ranking.first_where(option => {
+    option.way != [index] and not option.way.any(taken => below.has(taken))
+  })
+
+  advice = match other {
+    none => "always escape by S{index}."
+    some(rival) if rival.time < own.time => {
+      until = if rival.way.is_empty() { "" } else { " Until then, {@names(rival.way)} will do." }
+      "after {clock.format(rival.time)} escape by S{index}.{until}"
+    }
+    some(rival) if rival.way.is_empty() => "S{index} gains no time on the whole route."
+    some(rival) => "S{index} gains no time on {@names(rival.way)}."
+  }
+
+  last_bus = @escape_buses.get(index)
+  due = clock.format(min(last_bus else 1439, @limits.dark else 1439) - @limits.spare)
+  bus = if last_bus is some(time) { "last bus {clock.format(time)}" } else { "no bus" }
+  "{advice} Last chance {clock.format(own.time)}, to V{index}. Be there by {due} ({bus})."
+}
+
+// A tie ranks the finish first, so an escape that's ranked first is later than every way there.
+fn Day.head_for_entry(self, ranking: [Departure]) -> Text? {
+  best = try ranking.first()
+  escape = try plain.escape_in(@route, best.way)
+  to_finish = ranking.first_where(option => plain.escape_in(@route, option.way) is none)
+  when = if to_finish is some(rival) { "after {clock.format(rival.time)}" } else { "always" }
+  "{when} head for V{escape}. Last chance {clock.format(best.time)}, by {@names(best.way)}."
+}
+
+fn Played.escape_lines(self) -> List<Text> {
+  var lines = List<Text>()
+  for here in 0..@day.route.sections.size {
+    var escapes = List<Size>(), has_shortcut = false
+    for index, shortcut in @day.route.shortcuts {
+      if shortcut.from != here { continue }
+      if shortcut.escapes_to is none { has_shortcut = true } else { escapes.push(index) }
+    }
+
+    if escapes.is_empty() and not has_shortcut { continue }
+    ranking = @ranking(here)
+    for at, index in escapes {
+      lines.push("J{here}: {@day.escape_entry(index, escapes[at + 1..], ranking)}")
+    }
+
+    if escapes.is_empty() and @day.head_for_entry(ranking) is some(entry) {
+      lines.push("J{here}: {entry}")
+    }
+  }
+
+  lines
+}
+
+// Drawn buses seldom give ties. This moves them so that ways from one junction are a minute apart
+// at most, where dark and the start allow that.
+fn Played.make_ties(edit self) {
+  ranking = @ranking(Sim.below(@day.route.sections.size))
+  target =
+    ranking.first_where(option => plain.escape_in(@day.route, option.way) is none) else return
+  for index, bus in copy @day.escape_buses {
+    best = ranking.first_where(option => option.way.has(index)) else continue
+    moved = bus + target.time - best.time + Sim.below(2)
+    @day.escape_buses[index] = ClockTime(moved.clamp(@day.soonest_limit(), 1439))
+  }
+}
+
+test "the panel of escapes has the last minutes that meet the share in plain runs" (
+  size: u8,
+  share: Percent,
+  seed: u32,
+) {
+  var played = Played(any_day(size, share, seed).with_escapes())
+  if each(false, true) { played.make_ties() }
+  expect played.day.print().escape_lines == played.escape_lines()
 }

@@ -22,25 +22,52 @@ pub data Printed {
   percent_on_time: Int,
   urges_shortcut: Bool,
   warns_of_no_way: Bool,
+  warns_of_only_escape: Bool,
   rows: List<Row>,
-  entries: List<Entry>,
+  // By each shortcut's index.
+  entries: Map<Size, Entry>,
+  // The panel of escapes, with each entry on one line.
+  escape_lines: List<Text>,
 }
 
 pub fn Printed.new(card: Str, route: Hike) -> Printed {
   unwrapped = card.replace("\n  ", " ")
   lines = unwrapped.lines().filter(line => line.starts_with("J") and line[1].is_digit())
-  expect lines.size == route.junctions.size + route.shortcuts.size
+  var entries = Map<Size, Entry>()
+  for index, shortcut in route.shortcuts {
+    if shortcut.is_escape() { continue }
+    entries[index] = read_entry(lines[route.junctions.size + entries.size], route, index)
+  }
+
+  escape_lines = lines[route.junctions.size + entries.size..].map(line => copy line)
+  if entries.size == route.shortcuts.size { expect escape_lines.is_empty() }
 
   percent = between(unwrapped, "The whole route is on time in ", "%")?.to_int()
   Printed {
     percent_on_time: percent else panic("a card has a percentage"),
     urges_shortcut: unwrapped.contains("be ready to take a shortcut"),
     warns_of_no_way: unwrapped.contains("WARNING: no way down"),
+    warns_of_only_escape: unwrapped.contains("WARNING: only an escape"),
     rows: List.filled_by(route.junctions.size, at => read_row(lines[at], route, at)),
-    entries: List.filled_by(route.shortcuts.size, index => {
-      read_entry(lines[route.junctions.size + index], route, index)
-    }),
+    entries,
+    escape_lines,
   }
+}
+
+// Each time in the panel of escapes, by what it's for, as in "S2 Last chance" or "J1 after".
+pub fn Printed.escape_times(self) -> Map<Text, ClockTime> {
+  var times = Map<Text, ClockTime>()
+  for line in @escape_lines {
+    initial = if line.contains(" head for ") { "J" } else { "S" }
+    subject =
+      line.words().first_where(word => word.starts_with(initial)) else panic("it has a name")
+    for label in ["after", "Last chance", "Be there by"] {
+      rest = line.cut_text(" {label} ").1 else continue
+      times["{subject.trim_suffix(":").trim_suffix(".")} {label}"] = read_time(rest.first_bytes(5))
+    }
+  }
+
+  times
 }
 
 // The timetable's first column. This one reads any names.
