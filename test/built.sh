@@ -42,3 +42,12 @@ cmp card again
 plan 10 13 13 > maze.txt
 "$PROGRAM" maze.txt --trials 500 > card
 test "$(grep -c ': after ..:.. take Lane' card)" -eq 13
+
+# 9,999 escapes and the planned route make 10,000 ways.
+{
+  plan 2 1 0
+  for i in $(seq 9999); do echo "escape Gully $i, to Farm $i, 1 km, bus 19:00"; done
+  echo "section Town, 9 km"
+} > ridge.txt
+"$PROGRAM" ridge.txt --trials 500 > card
+test "$(grep -c '^  Be there by 19:00' card)" -eq 9999

@@ -19,6 +19,8 @@ const sizes: List<(Shape, TrialCount)> = [
   (Shape { walkers: 32, sections: 6, shortcuts: 4 }, 31),
   (Shape { walkers: 33, sections: 8, shortcuts: 4 }, 1500),
   (Shape { walkers: 100, sections: 5, shortcuts: 3 }, 700),
+  (Shape { walkers: 4, sections: 5, shortcuts: 3, escapes: 4 }, 6001),
+  (Shape { walkers: 9, sections: 14, shortcuts: 7, escapes: 10 }, 600),
 ]
 
 const shares: List<Percent> = [1, 10, 50, 80, 95, 99, 100]

@@ -2,7 +2,7 @@
 // script can use them too.
 import random { Rng }
 
-pub data Shape { walkers: Int, sections: Int, shortcuts: Int }
+pub data Shape { walkers: Int, sections: Int, shortcuts: Int, escapes: Int = 0 }
 
 // `spread` is how far apart the paces are, in hundredths of a km/h. In a close field the slowest
 // walker keeps changing, and in a wide one most are never last. One number in `odds_of_extreme` is
@@ -35,13 +35,18 @@ fn Writer.pace(edit self) -> Text {
 
 // A route has about the same length however many sections it has, so most fit in a day.
 fn Writer.route(edit self, shape: Shape) -> Text {
-  forks = List.filled_by(shape.shortcuts, _ => @rng.below(shape.sections))
+  forks = List.filled_by(shape.escapes + shape.shortcuts, _ => @rng.below(shape.sections))
   part = 1.0 / F64(shape.sections)
   var text = "start J0, 7:00\n"
   for here in 0..shape.sections {
     if @rng.chance(3.0 * part) { text += "rest {1 + @rng.below(40)} min\n" }
     for index, from in forks {
       if from != here { continue }
+      if index < shape.escapes {
+        text += "escape S{index}, to V{index}, {@terrain(0.3)}, {@bus()}\n"
+        continue
+      }
+
       span = 1 + @rng.below(min(shape.sections - here, [3, 99][@rng.below(2)]))
       text += "shortcut S{index}, to J{here + span}, {@terrain(part * F64(span))}\n"
     }
@@ -50,6 +55,11 @@ fn Writer.route(edit self, shape: Shape) -> Text {
   }
 
   text
+}
+
+fn Writer.bus(edit self) -> Text {
+  if @rng.chance(0.25) { return "no bus" }
+  "bus {15 + @rng.below(7)}:{@rng.below(60).zero_pad(2)}"
 }
 
 fn Writer.terrain(edit self, part_of_route: F64) -> Text {
