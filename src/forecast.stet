@@ -107,6 +107,12 @@ pub spec fn are_exits(exits: [Onward], promise: Standard, here: Size) -> Bool {
     }
 }
 
+spec fn are_all_exits(by_junction: [List<Onward>], promise: Standard) -> Bool {
+  every here, exits in by_junction {
+    if weighs_escapes(promise.route, here) { are_exits(exits, promise, here) }
+  }
+}
+
 type Answers = Map<Purpose, Onward>
 
 pub fn Forecast.new(
@@ -126,9 +132,7 @@ pub fn Forecast.new(
       })
       and are_turnarounds(result.turnarounds, promise)
       and result.exits.size == route.sections.size
-      and every here, exits in result.exits {
-        if weighs_escapes(route, here) { are_exits(exits, promise, here) }
-      }
+      and are_all_exits(result.exits, promise)
   }
 
   ways = route.ways()
@@ -155,7 +159,7 @@ pub fn Forecast.new(
     ),
     quickest: answer(answers, :reaching(0, :finish)),
     turnarounds: find_turnarounds(route.shortcuts, answers, proof_only(promise)),
-    exits: List.filled_by(route.sections.size, here => find_exits(route, here, answers)),
+    exits: find_exits(route, answers, proof_only(promise)),
     arrivals: found.arrivals,
   }
 }
@@ -168,6 +172,8 @@ fn weighs_escapes(route: Hike, here: Size) -> Bool {
 
 // Lists the finish, and then the escapes in the plan's order.
 fn endings_to_compare(route: Hike, here: Size) -> List<Ending> {
+  claim if weighs_escapes(route, here) { has_every_ending(result, route, here) }
+
   if not weighs_escapes(route, here) { return [] }
   var endings: List<Ending> = [:finish]
   for index, shortcut in route.shortcuts {
@@ -177,8 +183,29 @@ fn endings_to_compare(route: Hike, here: Size) -> List<Ending> {
   endings
 }
 
-fn find_exits(route: Hike, here: Size, answers: Answers) -> List<Onward> {
-  endings_to_compare(route, here).map(ending => answer(answers, :reaching(here, ending)))
+fn find_exits(route: Hike, answers: Answers, promise: ProofOnly<Standard>) -> List<List<Onward>> {
+  proved require identical(route, promise.route)
+  claim result.size == route.sections.size
+  claim if are_right(answers, promise) { are_all_exits(result, promise) }
+
+  var found = List<List<Onward>>()
+  for here in 0..route.sections.size {
+    invariant found.size == here
+    invariant if are_right(answers, promise) { are_all_exits(found, promise) }
+
+    endings = endings_to_compare(route, here)
+    exits = endings.map(ending => answer(answers, :reaching(here, ending)))
+    prove if are_right(answers, promise) {
+      every at, ending in endings {
+        Purpose.reaching(here, ending).is_served_by(promise, exits[at])
+      }
+    }
+
+    proof each_ending_gives_exits(promise, here, endings, exits)
+    found.push(exits)
+  }
+
+  found
 }
 
 // Lists them in the order of their junctions.

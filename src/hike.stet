@@ -47,6 +47,11 @@ pub type Way = List<Size>
 pub type Ending = finish | escape(Size)
 
 pub fn Hike.ending(self, way: Way) -> Ending {
+  claim if result is :escape(taken) { way.has(taken) }
+  claim if @is_way(way) {
+    every taken in way { @shortcuts[taken].is_escape() == (result == :escape(taken)) }
+  }
+
   if way.last() is some(taken) and @shortcuts[taken].is_escape() { :escape(taken) } else { :finish }
 }
 

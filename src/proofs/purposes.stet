@@ -49,3 +49,26 @@ proof fn slower_shortcut_is_right(
     Turnaround { taking: turn.taking, otherwise: onward }.is_right(promise, index)
   }
 }
+
+spec fn has_every_ending(endings: [Ending], route: Hike, here: Size) -> Bool {
+  every way: Way {
+    if route.leads_from(way, here) { endings.has(route.ending(way)) }
+  }
+}
+
+proof fn each_ending_gives_exits(
+  promise: Standard,
+  here: Size,
+  endings: [Ending],
+  exits: [Onward],
+) {
+  require exits.size == endings.size
+
+  spec are_served = every at, ending in endings {
+    Purpose.reaching(here, ending).is_served_by(promise, exits[at])
+  }
+
+  claim if are_served and has_every_ending(endings, promise.route, here) {
+    are_exits(exits, promise, here)
+  }
+}
