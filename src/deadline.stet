@@ -70,3 +70,12 @@ pub proof fn earlier_deadline_is_never_later(early: Deadline, late: Deadline, wa
     late.leave_by(walk) is some(original) and time <= original
   }
 }
+
+// An earlier bus, an earlier dark or more spare minutes never puts the deadline back.
+pub proof fn earlier_limits_are_never_later(early: Deadline, late: Deadline) {
+  require if late.dark is some(dark) { early.dark is some(sooner) and sooner <= dark }
+  require if late.last_bus is some(bus) { early.last_bus is some(sooner) and sooner <= bus }
+  require early.spare >= late.spare
+
+  claim early.time <= late.time
+}

@@ -1,9 +1,13 @@
 // Compares ways that end in different places. The quickest may have the earliest bus, so they're
 // compared by how late the group can leave.
+part proofs/latest
+
 import ./clock { ClockTime }
+import ./forecast { are_exits }
 import ./hike { Ending, Hike, Way }
 import ./plan { Plan }
 import ./quickest { Onward }
+import ./standard { Standard }
 
 // A way on from a junction, and the latest time to leave for the deadline where it ends.
 pub data Departure { way: Way, time: ClockTime }
@@ -25,6 +29,10 @@ fn Aim.admits(self, route: Hike, ending: Ending) -> Bool {
 
 // `exits` are the forecast's for one junction. Returns none if no time of the day would do.
 pub fn latest(outing: Plan, exits: [Onward], aim: Aim) -> Departure? {
+  claim if (every exit in exits { outing.hike.is_way(exit.way) }) {
+    is_latest(result, outing, exits, aim)
+  }
+
   route = outing.hike
   options = exits.filter_map(exit => {
     ending = route.ending(exit.way)

@@ -1,0 +1,95 @@
+// What the latest departure promises the group.
+part of departure
+
+// When to leave by this exit. It's negative if the exit isn't wanted, or has no time that day.
+spec fn time_for(exit: Onward, outing: Plan, aim: Aim) -> Int {
+  route = outing.hike
+  if not (route.is_way(exit.way) and aim.admits(route, route.ending(exit.way))) { return -1 }
+  outing.deadline_at(route.ending(exit.way)).time - exit.minutes
+}
+
+spec fn is_latest(best: Departure?, outing: Plan, exits: [Onward], aim: Aim) -> Bool {
+  (every exit in exits { time_for(exit, outing, aim) <= (best?.time else -1) })
+    and if best is some(found) {
+      any exit in exits {
+        exit.way == found.way and time_for(exit, outing, aim) == found.time
+      }
+    }
+}
+
+// The way meets the share for the deadline where it ends, if the group leaves the junction then.
+spec fn is_in_time(outing: Plan, promise: Standard, here: Size, way: Way, leaves: Int) -> Bool {
+  outing.hike.leads_from(way, here)
+    and promise.is_met(here, way, outing.deadline_at(outing.hike.ending(way)).time - leaves)
+}
+
+// Its way meets the share up to its time, and after that none of the ways that were compared does.
+// Forecast.new claims `are_exits` wherever the card speaks of an escape.
+pub proof fn latest_is_exact(
+  outing: Plan,
+  promise: Standard,
+  here: Size,
+  exits: [Onward],
+  aim: Aim,
+  leaves: ClockTime,
+) {
+  require identical(promise.route, outing.hike), are_exits(exits, promise, here)
+
+  spec route = outing.hike
+  claim if latest(outing, exits, aim) returns best {
+    if best is some(found) and leaves <= found.time {
+      is_in_time(outing, promise, here, found.way, leaves)
+        and aim.admits(route, route.ending(found.way))
+    } else {
+      every way: Way {
+        not (is_in_time(outing, promise, here, way, leaves)
+          and aim.admits(route, route.ending(way)))
+      }
+    }
+  }
+
+  prove every way: Way {
+    if is_in_time(outing, promise, here, way, leaves) and aim.admits(route, route.ending(way)) {
+      any exit in exits { leaves <= time_for(exit, outing, aim) }
+    }
+  } by {
+    deadline_has_not_passed(promise, here, way, outing.deadline_at(route.ending(way)).time - leaves)
+  }
+}
+
+proof fn deadline_has_not_passed(promise: Standard, here: Size, way: Way, minutes: Int) {
+  claim if promise.is_met(here, way, minutes) { minutes >= 0 }
+
+  prove promise.route.leads_to([], here)
+}
+
+// A group that meets its way's deadline is down by dark, and by the last bus where it comes down.
+pub proof fn nobody_misses_their_bus(outing: Plan, way: Way) {
+  require outing.hike.is_way(way)
+
+  spec ready = outing.deadline_at(outing.hike.ending(way)).time + outing.deadline.spare
+  claim if outing.deadline.dark is some(dark) { ready <= dark }
+  claim every taken in way {
+    if outing.escape_deadlines.get(taken)?.last_bus is some(last_bus) { ready <= last_bus }
+  }
+
+  claim if outing.deadline.last_bus is some(last_bus) {
+    ready <= last_bus or any taken in way { outing.hike.shortcuts[taken].is_escape() }
+  }
+}
+
+// Bringing any of the deadlines forward never makes a time later, and never gives one where there
+// was none, even if another way becomes the latest.
+pub proof fn earlier_deadlines_are_never_later(early: Plan, late: Plan, exits: [Onward], aim: Aim) {
+  require identical(early.hike, late.hike), early.deadline.time <= late.deadline.time
+  require every exit in exits { early.hike.is_way(exit.way) }
+  require every index, due in early.escape_deadlines {
+    late.escape_deadlines.get(index) is some(original) and due.time <= original.time
+  }
+
+  claim if latest(early, exits, aim) returns changed and latest(late, exits, aim) returns original {
+    (changed?.time else -1) <= (original?.time else -1)
+  }
+
+  prove every exit in exits { time_for(exit, early, aim) <= time_for(exit, late, aim) }
+}
