@@ -191,6 +191,8 @@ fn find_exits(route: Hike, answers: Answers, promise: ProofOnly<Standard>) -> Li
   var found = List<List<Onward>>()
   for here in 0..route.sections.size {
     invariant found.size == here
+
+    // Each junction so far has the quickest way to each of its endings.
     invariant if are_right(answers, promise) { are_all_exits(found, promise) }
 
     endings = endings_to_compare(route, here)
@@ -216,6 +218,7 @@ fn list_choices(route: Hike, ways: [Way]) -> Map<Purpose, Choice> {
   var choices = Map<Purpose, Choice>(), next: Size = 0
   choices[:reaching(0, :finish)] = choice_reaching(route, ways, 0, :finish)
   for here in 0..route.sections.size {
+    // Each choice so far has just the ways that would serve its purpose.
     invariant are_well_put(choices, route, ways) and next <= route.shortcuts.size
 
     choices[:whole_route(here)] = Choice { from: here, ways: [0] }
@@ -299,6 +302,8 @@ fn find_turnarounds(
   var turnarounds = List<Turnaround?>()
   for index, entry in by_shortcut {
     invariant turnarounds.size == index
+
+    // The shortcuts so far have exact times, and the escapes among them have none.
     invariant if are_right(answers, promise) { are_turnarounds(turnarounds, promise) }
 
     taking = entry else {
@@ -315,13 +320,6 @@ fn find_turnarounds(
 
       onward = rival else continue
       if shortcuts[other].from == here and taking.minutes < onward.minutes < otherwise.minutes {
-        proof slower_shortcut_is_right(
-          promise,
-          Turnaround { taking, otherwise },
-          index,
-          other,
-          onward,
-        )
         otherwise = onward
       }
     }

@@ -170,6 +170,7 @@ fn Search.measure(
 
   var next = 0
   while next < probes.size {
+    // No sweep so far has taught the search anything false.
     invariant if was_sound and sweeps_count_right() { @is_sound(known) }
 
     first = next

@@ -90,6 +90,4 @@ pub proof fn earlier_deadlines_are_never_later(early: Plan, late: Plan, exits: [
   claim if latest(early, exits, aim) returns changed and latest(late, exits, aim) returns original {
     (changed?.time else -1) <= (original?.time else -1)
   }
-
-  prove every exit in exits { time_for(exit, early, aim) <= time_for(exit, late, aim) }
 }

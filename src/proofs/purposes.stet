@@ -33,23 +33,6 @@ proof fn choice_serves_purpose(
   }
 }
 
-proof fn slower_shortcut_is_right(
-  promise: Standard,
-  turn: Turnaround,
-  index: Size,
-  other: Size,
-  onward: Onward,
-) {
-  spec shortcuts = promise.route.shortcuts
-
-  require index < shortcuts.size, other < shortcuts.size, index != other
-  require shortcuts[index].from == shortcuts[other].from, onward.minutes < turn.otherwise.minutes
-
-  claim if turn.is_right(promise, index) and Purpose.taking(other).is_served_by(promise, onward) {
-    Turnaround { taking: turn.taking, otherwise: onward }.is_right(promise, index)
-  }
-}
-
 spec fn has_every_ending(endings: [Ending], route: Hike, here: Size) -> Bool {
   every way: Way {
     if route.leads_from(way, here) { endings.has(route.ending(way)) }
