@@ -64,23 +64,62 @@ a wrong option or a file that can't be read, and 3 if the card couldn't be writt
 
 ## Writing a plan
 A plan is a text file, so start from a copy of [plans/grey-crag.txt](plans/grey-crag.txt). Write the
-route in the order that you'll walk it. A rest or a shortcut belongs to the junction above it.
+route in the order that you'll walk it. A rest, a shortcut or an escape belongs to the junction above it.
 
 | Line | Meaning |
 |-|-|
 | `title Grey Crag round` | Optional |
-| `bus 16:45`, `dark 17:50` | Give either or both. The earlier is the deadline |
+| `bus 16:45`, `dark 17:50` | Give either or both. The earlier is the deadline at the finish |
 | `spare 10 min` | Optional: be down this long before it |
 | `walker Ann, 4.4 km/h` | A member's usual pace on the flat. You can add `, up 320 m/h`, `, down 450 m/h` and `, tires 30%` |
 | `start Bus stop, 08:30` | The first junction |
 | `section Larch hut, 2.1 km, up 280 m, down 10 m` | The trail to the next junction. `up` and `down` are optional. The last section ends at the finish |
 | `rest 15 min` | A rest, which begins when the last walker is in |
 | `shortcut Steps, to Bus stop, 2.2 km, down 430 m` | A way to the next junction of that name |
+| `escape North ridge, to Oberdorf, 2.6 km, down 560 m, bus 17:30` | A way down to another place, with its own last bus or `no bus`. See [Escapes](#escapes) |
 | `# Bring gloves` | A comment |
 
 Write thousands without a point, as in `up 1200 m`. A number in m or m/h that ends in a point and
 exactly three digits is refused, since `up 1.200 m` could mean 1200 m or 1.2 m. Any other point is a
 decimal point, as in `up 280.25 m` or `2.400 km`.
+
+## Escapes
+An escape is a last resort: a way off the route that ends in another valley, and never rejoins. It has
+a shortcut's fields, plus `bus 17:30` or `no bus`, in any order. Its deadline is the earlier of its own
+bus and dark, less the spare minutes. The plan's `bus` line is only for the finish.
+
+`no bus` needs a `dark` line. An escape can't begin or end at the finish, its deadline has to be after
+the start, and escapes to one place have to agree about its bus. It's played just as a shortcut to the
+finish would be, and counts as one for repeated names and for the limit of 10,000 ways.
+
+The timetable, the percentage and the shortcuts' entries count only ways to the finish. Escapes have a
+panel of their own. [plans/escapes.txt](plans/escapes.txt) adds two to the example, and gets this:
+
+```
+Windy col: after 14:13 head for Mill inn.
+  Last chance 15:36, by Miners' path at Windy col
+  and Beck path at Tarn.
+Grey Crag: after 15:08 escape by North ridge.
+  Until then, Beck path at Tarn will do.
+  Last chance 15:24, to Oberdorf.
+  Be there by 17:20 (last bus 17:30).
+Tarn: after 15:04 escape by Beck path.
+  Until then, Steps at Tarn will do.
+  Last chance 16:26, to Mill inn.
+  Be there by 17:40 (no bus).
+```
+
+- **After** is the latest time for any other way from there, even one through another escape, and
+  **Until then** names that way, unless it's the whole route. List a junction's escapes with your
+  favorite first, since an escape doesn't wait for those below it at the same junction.
+- **Last chance** is the latest time to leave for that valley's deadline. If it's no later than the
+  other way's time, the card says that the escape *gains no time*.
+- **Head for** is for a junction that has a shortcut but no escape, where there's still time for a later
+  escape once it's too late for every way to the finish.
+- *Always* means that no time of the day would do for the other ways, and *too far* that none would do
+  for the escape.
+
+If only a way through an escape meets the share from the start, the card's warning says so.
 
 ## How an outing is played
 - A rested walker keeps to the rule for alpine signposts (DIN 33466), at their own rates. Unless you
@@ -110,6 +149,10 @@ with 30 walkers, 24 sections and 364 ways, takes under 0.1 s and about 7 MB. Tho
 take 50 MB or more, and far longer: 30 walkers on 30 sections, with 13 bypasses in a row (8,192
 ways), take about 30 s. With 100 sections, so many ways take minutes.
 
+Each escape is timed from every fork before it. A few dozen add little, but with ten walkers, an escape
+at each of 300 junctions takes about 1 s, at each of 1,000 about 15 s, and at each of 2,000 over a
+minute and 600 MB.
+
 ## What's proved, and what's tested
 The proofs speak of a *model* outing, with every walker and no lanes (src/model.stet). Its rests, its
 number of walkers and the ends of its shortcuts are proved to be the plan's. It shares its paces, its
@@ -133,9 +176,14 @@ Proved:
   keeps the counts at the marks that are left. A tally's minute, as for an arrival, is the first that
   meets its share. Filling the gauges and the tallies is only tested.
 - **If the trials were counted rightly, each time to leave meets the share,** whichever way the group
-  came, and a minute later doesn't. A last chance is for the quickest way that begins with its
-  shortcut, and no shortcut is due while staying on the route would do. That holds however wrong the
-  guesses were. The counting is only tested, and so is putting these times in the card's text.
+  came, and a minute later doesn't. A shortcut's last chance is for the quickest way to the finish that
+  begins with it, and no shortcut is due while staying on the route would get to the finish in time.
+  That holds however wrong the guesses were. The counting is only tested, and so is putting these
+  times in the card's text.
+- **So does each time for an escape, on the same condition.** The latest of the ways that are compared
+  meets the share for dark and for the bus where it ends, and a minute later none of them does.
+  Bringing any bus forward, or dark, never makes that time later, even if another way becomes the
+  latest. Which ways an entry compares is only tested, and so is reading each escape's bus.
 - **The deadline.** A walk that starts at its time to leave, and takes no longer than was allowed,
   ends by dark and by the last bus, with the spare minutes in hand. For a walk of a given length, an
   earlier deadline never gives a later time to leave.
@@ -148,8 +196,11 @@ Only tested:
   The generated hikes include crowds, long routes, mazes and thousands of trials.
 - Read back from the printed card, each time and its named way meet the share in plain runs, and a
   minute later doesn't. The arrivals, the percentage and the warning are those of plain runs.
-- An earlier bus, an earlier dark or more spare minutes never makes a printed time to leave later.
-- The built program prints the plain runs' card for 49 large plans, at shares from 1% to 100%.
+- The panel of escapes is the one worked out from plain runs, word for word. An escape gets the times
+  that a shortcut to the finish would take.
+- An earlier bus in any one valley, an earlier dark or more spare minutes never makes a printed time to
+  leave later.
+- The built program prints the plain runs' card for 63 large plans, at shares from 1% to 100%.
   `stet test --thorough --scripts` tries that with real cores and vectors, but only with the widest
   vectors that the machine has.
 - Reading plans, including refusing a height or a rate whose point might mark thousands.
