@@ -169,8 +169,8 @@ Proved:
   came. This allows for rounding, on routes of up to 10,000 sections. That the replayed walkers get
   their own paces and luck is only tested.
 - **No way is missed.** The list of ways has every combination of shortcuts that can be walked, and
-  no other. A hike with up to 13 shortcuts is never refused for having too many ways. The exact limit
-  of 10,000 is only tested.
+  no other. A hike with up to 13 shortcuts, counting its escapes, is never refused for having too many
+  ways. The exact limit of 10,000 is only tested.
 - **Counts are read rightly.** A gauge's minute for a number of trials is the first of its marks that
   has that many on every approach. Merging gauges adds their counts at each mark, and narrowing one
   keeps the counts at the marks that are left. A tally's minute, as for an arrival, is the first that
