@@ -1,7 +1,10 @@
 # Notes
 
 ## Open questions about the spec
-None.
+- When dark has its own spare minutes, does dark or the bus "set the deadline"? For now it's whichever
+  is earlier once its own spare minutes are taken off. So `bus 16:50`, `spare 10 min` and
+  `dark 17:00, spare 30 min` give 16:30, though the bus goes before dark. Going by the earlier clock
+  time would give 16:40, and break rule 5, since a bus at 17:10 gives 16:30.
 
 ## Rules that must always hold
 1. The group never leaves a junction before its last member arrives.
@@ -10,7 +13,8 @@ None.
    trials, whichever way it came to that junction.
 4. Nobody is hurried for nothing: a minute later, that time's way would miss that share.
 5. Bringing any one bus forward, or dark, never makes a time on the card later.
-6. "In time" means both before dark and in time for the last bus where the way ends.
+6. "In time" means both before dark and in time for the last bus where the way ends, each with its spare
+   minutes in hand. Those are the `spare` line's, unless the `dark` line gives its own for dark.
 7. No card is made from a height, or a rate of climb or descent, whose point might mark thousands.
 
 ## Other rules
@@ -27,6 +31,8 @@ None.
 - The start and the deadline are on one day, and the clocks don't change. An arrival after midnight
   is shown as "next day", and a time to leave on the day before as "too far". One that's just before
   the start is shown, since it says how much earlier to set out.
+- Dark gets its own bracket in the heading whenever its line has a `spare` field, even one of 0 min or
+  the same as the `spare` line's. Like any field, it has to be written in lower case.
 - Arrivals are for the planned route: the median, and the range from 10% to 90% of the trials.
 - The card is 50 columns wide, to fit across A6. A name that's too long for the timetable goes on
   the line above its times, and a word that's wider than a line is split.
