@@ -75,7 +75,7 @@ fn Card.latest(self, junction: Size, aim: Aim) -> Departure? {
 fn reasons(due: Deadline) -> List<Text> {
   var parts = List<Text>()
   if due.last_bus is some(time) { parts.push("last bus {clock.format(time)}") }
-  if due.dark is some(time) { parts.push("dark {clock.format(time)}") }
+  if due.dark is some(dark) { parts.push("dark {clock.format(dark.time)}") }
   if due.spare > 0 { parts.push("{due.spare} min spare") }
   parts
 }

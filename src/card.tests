@@ -1,4 +1,5 @@
 import sim
+import ./deadline { Dark }
 import ./hike { Hike }
 import /test/models/plain { Passage, Walk }
 import ./printed { Entry, Printed }
@@ -183,24 +184,35 @@ test "a card fits its width, and loses nothing to do so" (size: u8) {
 }
 
 // A deadline as the leader writes it.
-data Limits { dark: ClockTime?, last_bus: ClockTime?, spare: Minutes }
+data Limits { dark: ClockTime?, last_bus: ClockTime?, spare: Minutes, dark_spare: Minutes? }
+
+fn Limits.spare_before_dark(self) -> Minutes { @dark_spare else @spare }
 
 fn Limits.allow(self, seconds_since_midnight: Int) -> Bool {
-  [@dark, @last_bus].all(limit => {
-    if limit is some(time) { seconds_since_midnight + @spare * 60 <= time * 60 } else { true }
+  [(@dark, @spare_before_dark()), (@last_bus, @spare)].all(((limit, spare)) => {
+    if limit is some(time) { seconds_since_midnight + spare * 60 <= time * 60 } else { true }
   })
 }
 
-// These always leave a minute or more after the start.
+fn Limits.last_minute(self) -> ClockTime {
+  List.filled_by(1440, minute => minute).partition_point(minute => @allow(minute * 60)) - 1
+}
+
+// This always leaves a minute or more after the start.
+fn any_limit(start: ClockTime, spare: Minutes, span: Int) -> ClockTime {
+  soonest = start + spare + 1
+  soonest + Sim.below(min(span, 1440 - soonest))
+}
+
 fn any_limits(start: ClockTime) -> Limits {
   spare = sim.one_of([0, Sim.below(90)])
-  soonest = start + spare + 1
-  room = min(sim.one_of([200, 600, 1440]), 1440 - soonest)
-  (dark, last_bus) = (ClockTime(soonest + Sim.below(room)), ClockTime(soonest + Sim.below(room)))
+  dark_spare: Minutes? = if Sim.below(2) == 0 { none } else { sim.one_of([0, Sim.below(90)]) }
+  span = sim.one_of([200, 600, 1440])
+  (dark, last_bus) = (any_limit(start, dark_spare else spare, span), any_limit(start, spare, span))
   sim.one_of([
-    Limits { dark, last_bus, spare },
-    Limits { dark, last_bus: none, spare },
-    Limits { dark: none, last_bus, spare },
+    Limits { dark, last_bus, spare, dark_spare },
+    Limits { dark, last_bus: none, spare, dark_spare },
+    Limits { dark: none, last_bus, spare, dark_spare: none },
   ])
 }
 
@@ -225,15 +237,15 @@ fn Day.with_escapes(self) -> Day {
   var day = Day { ..self, route: with_any_escapes(@route) }
   for index, shortcut in day.route.shortcuts {
     if not shortcut.is_escape() or (@limits.dark is not none and Sim.below(4) == 0) { continue }
-    room = min(sim.one_of([200, 600, 1440]), 1440 - @soonest_limit())
-    day.escape_buses[index] = ClockTime(@soonest_limit() + Sim.below(room))
+    day.escape_buses[index] = any_limit(@start, @limits.spare, sim.one_of([200, 600, 1440]))
   }
 
   day
 }
 
 // A plan with an earlier bus or dark is refused.
-fn Day.soonest_limit(self) -> Int { @start + @limits.spare + 1 }
+fn Day.soonest_bus(self) -> Int { @start + @limits.spare + 1 }
+fn Day.soonest_dark(self) -> Int { @start + @limits.spare_before_dark() + 1 }
 
 fn Day.limits_for(self, way: Way) -> Limits {
   escape = plain.escape_in(@route, way) else return @limits
@@ -241,7 +253,8 @@ fn Day.limits_for(self, way: Way) -> Limits {
 }
 
 fn Limits.deadline(self) -> Deadline {
-  Deadline.from(@dark, @last_bus, @spare) else panic("that's a deadline")
+  dark = @dark.map(time => Dark { time, spare: @dark_spare })
+  Deadline.from(dark, @last_bus, @spare) else panic("that's a deadline")
 }
 
 fn Day.card(self) -> Text {
@@ -386,7 +399,7 @@ fn times_to_leave(card: Printed) -> List<Int> {
     + card.entries.map((_, entry) => entry.last_chance?.time else -1)
 }
 
-type Change = earlier_dark | earlier_bus | more_spare
+type Change = earlier_dark | earlier_bus | more_spare | more_dark_spare
 
 test "an earlier bus, an earlier dark or more spare minutes never makes a printed time later" (
   size: u8,
@@ -399,15 +412,18 @@ test "an earlier bus, an earlier dark or more spare minutes never makes a printe
   before = day.print()
 
   (dark, last_bus) = (day.limits.dark else 1439, day.limits.last_bus else 1439)
-  soonest = day.soonest_limit()
+  dark_room = dark - day.soonest_dark()
   step = sim.one_of([1, Sim.below(60), Sim.below(1440)])
   match change {
-    :earlier_dark => day.limits.dark = ClockTime(max(dark - step, soonest))
-    :earlier_bus => day.limits.last_bus = ClockTime(max(last_bus - step, soonest))
+    :earlier_dark => day.limits.dark = ClockTime(max(dark - step, day.soonest_dark()))
+    :earlier_bus => day.limits.last_bus = ClockTime(max(last_bus - step, day.soonest_bus()))
     :more_spare => {
       first_bus = min(last_bus, day.escape_buses.values().min() else last_bus)
-      day.limits.spare += min(step, min(dark, first_bus) - soonest)
+      more = min(step, first_bus - day.soonest_bus())
+      day.limits.spare += if day.limits.dark_spare is none { min(more, dark_room) } else { more }
     }
+    :more_dark_spare =>
+      day.limits.dark_spare = day.limits.spare_before_dark() + min(step, dark_room)
   }
 
   check_no_later(before, day.print())
@@ -419,7 +435,7 @@ test "nor does an earlier bus from one escape's place" (size: u8, share: Percent
   for index, bus in day.escape_buses {
     step = sim.one_of([1, Sim.below(60), Sim.below(1440)])
     var changed = copy day
-    changed.escape_buses[index] = ClockTime(max(bus - step, day.soonest_limit()))
+    changed.escape_buses[index] = ClockTime(max(bus - step, day.soonest_bus()))
     after = changed.print()
     check_no_later(before, after)
     expect after.rows == before.rows and after.entries == before.entries
@@ -476,7 +492,7 @@ fn Day.escape_entry(self, index: Size, below: [Size], ranking: [Departure]) -> T
   }
 
   last_bus = @escape_buses.get(index)
-  due = clock.format(min(last_bus else 1439, @limits.dark else 1439) - @limits.spare)
+  due = clock.format(@limits_for([index]).last_minute())
   bus = if last_bus is some(time) { "last bus {clock.format(time)}" } else { "no bus" }
   "{advice} Last chance {clock.format(own.time)}, to V{index}. Be there by {due} ({bus})."
 }
@@ -522,7 +538,7 @@ fn Played.make_ties(edit self) {
   for index, bus in copy @day.escape_buses {
     best = ranking.first_where(option => option.way.has(index)) else continue
     moved = bus + target.time - best.time + Sim.below(2)
-    @day.escape_buses[index] = ClockTime(moved.clamp(@day.soonest_limit(), 1439))
+    @day.escape_buses[index] = ClockTime(moved.clamp(@day.soonest_bus(), 1439))
   }
 }
 

@@ -3,34 +3,44 @@ import ./clock { ClockTime, Minutes }
 import ./quickest { Onward }
 import ./standard { Standard }
 
+// If dark has spare minutes of its own, they replace the plan's.
+pub data Dark { time: ClockTime, spare: Minutes? = none }
+
+// The last minute that leaves dark's spare minutes in hand. It's negative on the day before.
+pub spec fn Dark.limit(self, usual_spare: Minutes) -> Int { @time - (@spare else usual_spare) }
+
 pub type Deadline {
-  pub readonly dark: ClockTime?,
+  pub readonly dark: Dark?,
   pub readonly last_bus: ClockTime?,
   pub readonly spare: Minutes,
   pub readonly time: ClockTime,
 }
-  claim if @dark is some(dark) { @time + @spare <= dark }
+  claim if @dark is some(dark) { @time <= dark.limit(@spare) }
   claim if @last_bus is some(last_bus) { @time + @spare <= last_bus }
-  claim @dark == @time + @spare or @last_bus == @time + @spare
+  claim @dark?.limit(@spare) == @time or @last_bus == @time + @spare
 
 // Returns none if neither time is given, or if the spare minutes reach back into the day before.
-pub fn Deadline.from(dark: ClockTime?, last_bus: ClockTime?, spare: Minutes) -> Deadline? {
+pub fn Deadline.from(dark: Dark?, last_bus: ClockTime?, spare: Minutes) -> Deadline? {
   claim if result is some(due) {
     due.dark == dark and due.last_bus == last_bus and due.spare == spare
   }
 
   claim (result is not none)
     == ((dark is not none or last_bus is not none)
-      and (dark else spare) >= spare
+      and (dark?.limit(spare) else 0) >= 0
       and (last_bus else spare) >= spare)
 
-  first = match (dark, last_bus) {
+  // The spare minutes come off before the times are compared. Otherwise, bringing a bus forward to
+  // just before dark could put the deadline back.
+  for_dark = dark.map(given => given.time - (given.spare else spare))
+  for_bus = last_bus.map(time => time - spare)
+  first = match (for_dark, for_bus) {
     (some(one), some(other)) => min(one, other)
     (some(only), none) | (none, some(only)) => only
     (none, none) => return none
   }
 
-  Deadline { dark, last_bus, spare, time: try ClockTime.of(first - spare) }
+  Deadline { dark, last_bus, spare, time: try ClockTime.of(first) }
 }
 
 // The latest time to set out on a walk of this length, or none if no time of the day would do.
@@ -57,7 +67,7 @@ pub proof fn leaving_by_then_meets_the_share(
 pub proof fn nobody_is_stranded(due: Deadline, walk: Minutes) {
   claim if due.leave_by(walk) is some(latest) {
     walk < clock.minutes_in_day
-      and (if due.dark is some(dark) { latest + walk + due.spare <= dark })
+      and (if due.dark is some(dark) { latest + walk + (dark.spare else due.spare) <= dark.time })
       and (if due.last_bus is some(last_bus) { latest + walk + due.spare <= last_bus })
   }
 }
@@ -73,7 +83,12 @@ pub proof fn earlier_deadline_is_never_later(early: Deadline, late: Deadline, wa
 
 // An earlier bus, an earlier dark or more spare minutes never puts the deadline back.
 pub proof fn earlier_limits_are_never_later(early: Deadline, late: Deadline) {
-  require if late.dark is some(dark) { early.dark is some(sooner) and sooner <= dark }
+  require if late.dark is some(dark) {
+    early.dark is some(sooner)
+      and sooner.time <= dark.time
+      and (sooner.spare else early.spare) >= (dark.spare else late.spare)
+  }
+
   require if late.last_bus is some(bus) { early.last_bus is some(sooner) and sooner <= bus }
   require early.spare >= late.spare
 

@@ -1,7 +1,7 @@
 // Reads the leader's plan. README.md describes the format.
 import unicode
 import ./clock { ClockTime, Minutes }
-import ./deadline { Deadline }
+import ./deadline { Dark, Deadline }
 import ./fields { Fields, Mistake, read_minutes, read_time }
 import ./hike { Ending, Hike, Junction, Shortcut, Terrain, Walker }
 
@@ -48,7 +48,7 @@ type ShortcutKind = rejoining | escape(last_bus: ClockTime?)
 type Draft {
   title: Text? = none,
   start: ClockTime? = none,
-  dark: ClockTime? = none,
+  dark: Dark? = none,
   last_bus: ClockTime? = none,
   spare: Minutes? = none,
   walkers: List<Walker> = [],
@@ -93,7 +93,7 @@ fn Draft.add_line(edit self, line: Str, line_number: Int) {
 
   match keyword {
     :title => set_once(edit @title, copy text, keyword)
-    :dark => set_once(edit @dark, read_time(text), keyword)
+    :dark => set_once(edit @dark, Dark { time: read_time(text) }, keyword)
     :bus => set_once(edit @last_bus, read_time(text), keyword)
     :spare => set_once(edit @spare, read_minutes(text), keyword)
     :walker => @walkers.push(read_walker(Fields(text)))

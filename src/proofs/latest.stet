@@ -63,12 +63,17 @@ proof fn deadline_has_not_passed(promise: Standard, here: Size, way: Way, minute
   prove promise.route.leads_to([], here)
 }
 
-// A group that meets its way's deadline is down by dark, and by the last bus where it comes down.
+// A group that meets its way's deadline is down by dark, and by the last bus where it comes down,
+// with the spare minutes for each in hand.
 pub proof fn nobody_misses_their_bus(outing: Plan, way: Way) {
   require outing.hike.is_way(way)
 
-  spec ready = outing.deadline_at(outing.hike.ending(way)).time + outing.deadline.spare
-  claim if outing.deadline.dark is some(dark) { ready <= dark }
+  spec down = outing.deadline_at(outing.hike.ending(way)).time
+  claim if outing.deadline.dark is some(dark) {
+    down + (dark.spare else outing.deadline.spare) <= dark.time
+  }
+
+  spec ready = down + outing.deadline.spare
   claim every taken in way {
     if outing.escape_deadlines.get(taken)?.last_bus is some(last_bus) { ready <= last_bus }
   }
