@@ -1,6 +1,7 @@
 // Reads what follows the first word of a line in a plan, such as "Hut, 2.4 km, up 120 m".
 import unicode
 import ./clock { ClockTime, Minutes, minutes_in_day }
+import ./deadline { Dark }
 
 pub data Mistake { message: Text }
 
@@ -42,7 +43,7 @@ pub type Fields { pub readonly name: Text, unread: List<Text> }
 pub fn Fields.new(text: Str) -> Fields {
   // "Hut 2,4 km" would otherwise be 4 km to a place called "Hut 2".
   for at in 1..text.size - 1 {
-    if text[at] == ',' and text[at - 1].is_digit() and text[at + 1].is_digit() {
+    if text[at] == ',' and is_between_digits(text, at) {
       fail Mistake { message: "write numbers without commas, as in 2.4 or 1200" }
     }
   }
@@ -53,6 +54,10 @@ pub fn Fields.new(text: Str) -> Fields {
   if name.is_empty() { fail Mistake { message: "the name is missing" } }
   refuse_field_in(name)
   Fields { name, unread }
+}
+
+fn is_between_digits(text: Str, at: Int) -> Bool {
+  0 < at < text.size - 1 and text[at - 1].is_digit() and text[at + 1].is_digit()
 }
 
 // The measures with labels are optional, so nothing else would notice one that had joined the name.
@@ -125,13 +130,49 @@ pub fn Fields.bus(edit self) -> ClockTime? {
 }
 
 pub fn Fields.refuse_unread(self) {
-  if @unread.first() is some(field) {
-    fail Mistake { message: "\"{field}\" doesn't belong on this line, or is given twice" }
-  }
+  if @unread.first() is some(field) { fail unwanted(field) }
 }
 
-pub fn read_time(text: Str) -> ClockTime {
-  clock.parse(text) else fail Mistake { message: "expected a time such as 16:45, not \"{text}\"" }
+fn unwanted(field: Str) -> Mistake {
+  Mistake { message: "\"{field}\" doesn't belong on this line, or is given twice" }
+}
+
+// Reads "17:00" or "17:00, spare 30 min". That field is read just as a spare line is.
+pub fn read_dark(text: Str) -> Dark {
+  (first, rest) = text.cut(',')
+  var dark = Dark { time: clock.parse(unicode.trim(first)) else fail not_a_time(text) }
+  after_time = rest else return dark
+  for field in split_outside_numbers(after_time) {
+    (label, minutes) = cut_first_word(field)
+    if label != "spare" or dark.spare is not none { fail unwanted(field) }
+    dark.spare = read_minutes(minutes)
+  }
+
+  dark
+}
+
+// Splits at commas, but keeps "1,5 min" whole, so that a refusal can quote it.
+fn split_outside_numbers(text: Str) -> List<Text> {
+  var parts = List<Text>(), from = 0
+  for at in 0..=text.size {
+    if at == text.size or (text[at] == ',' and not is_between_digits(text, at)) {
+      parts.push(unicode.trim(text[from..at]))
+      from = at + 1
+    }
+  }
+
+  parts
+}
+
+pub fn cut_first_word(text: Str) -> (Str, Str) {
+  (word, after_word) = unicode.split_prefix_where(text, c => not c.is_space())
+  (word, unicode.trim(after_word))
+}
+
+pub fn read_time(text: Str) -> ClockTime { clock.parse(text) else fail not_a_time(text) }
+
+fn not_a_time(text: Str) -> Mistake {
+  Mistake { message: "expected a time such as 16:45, not \"{text}\"" }
 }
 
 pub fn read_minutes(text: Str) -> Minutes {

@@ -2,7 +2,7 @@
 import unicode
 import ./clock { ClockTime, Minutes }
 import ./deadline { Dark, Deadline }
-import ./fields { Fields, Mistake, read_minutes, read_time }
+import ./fields { Fields, Mistake, cut_first_word, read_dark, read_minutes, read_time }
 import ./hike { Ending, Hike, Junction, Shortcut, Terrain, Walker }
 
 // Alpine signposts assume 4 km/h on the flat, 300 m/h up and 500 m/h down. A walker who gives only
@@ -84,8 +84,7 @@ fn on_line(line_number: Int, message: Str) -> Mistake {
 
 fn Draft.add_line(edit self, line: Str, line_number: Int) {
   if line.is_empty() or line.starts_with("#") { return }
-  (word, after_word) = unicode.split_prefix_where(line, c => not c.is_space())
-  text = unicode.trim(after_word)
+  (word, text) = cut_first_word(line)
   keyword = Keyword.from_name(word.lower_ascii()) else {
     keywords = Keyword.all.map(known => known.name).join(", ")
     fail Mistake { message: "\"{word}\" isn't one of: {keywords}" }
@@ -93,7 +92,7 @@ fn Draft.add_line(edit self, line: Str, line_number: Int) {
 
   match keyword {
     :title => set_once(edit @title, copy text, keyword)
-    :dark => set_once(edit @dark, Dark { time: read_time(text) }, keyword)
+    :dark => set_once(edit @dark, read_dark(text), keyword)
     :bus => set_once(edit @last_bus, read_time(text), keyword)
     :spare => set_once(edit @spare, read_minutes(text), keyword)
     :walker => @walkers.push(read_walker(Fields(text)))
