@@ -47,7 +47,7 @@ fn Card.heading(self) -> Text {
   if @outing.title is some(title) { text += wrap(title) }
   due = @outing.deadline
   text += wrap("Start {clock.format(@outing.start)}. Be down by {clock.format(due.time)}.")
-  text += wrap("({reasons(due).join(", ")})")
+  text += reasons(due)
 
   finish = @outlook.arrivals[@outlook.arrivals.size - 1]
   percent_on_time = finish.trials_within(due.time - @outing.start) * 100 / finish.trials()
@@ -72,12 +72,20 @@ fn Card.latest(self, junction: Size, aim: Aim) -> Departure? {
   departure.latest(@outing, @outlook.exits[junction], aim)
 }
 
-fn reasons(due: Deadline) -> List<Text> {
-  var parts = List<Text>()
-  if due.last_bus is some(time) { parts.push("last bus {clock.format(time)}") }
-  if due.dark is some(dark) { parts.push("dark {clock.format(dark.time)}") }
-  if due.spare > 0 { parts.push("{due.spare} min spare") }
-  parts
+// The bus and dark share a bracket, unless dark has spare minutes of its own.
+fn reasons(due: Deadline) -> Text {
+  var bus = List<Text>()
+  if due.last_bus is some(time) { bus.push("last bus {clock.format(time)}") }
+  dark = due.dark else return bracket(bus, due.spare)
+  nightfall = "dark {clock.format(dark.time)}"
+  dark_spare = dark.spare else return bracket(bus + [nightfall], due.spare)
+  bus_line = if bus.is_empty() { "" } else { bracket(bus, due.spare) }
+  bus_line + bracket([nightfall], dark_spare)
+}
+
+fn bracket(take limits: List<Text>, spare: Minutes) -> Text {
+  if spare > 0 { limits.push("{spare} min spare") }
+  wrap("({limits.join(", ")})")
 }
 
 fn Card.timetable(self) -> Text {

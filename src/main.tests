@@ -309,3 +309,220 @@ test "an escape's entry gives no time on the day before" with scenarios {
       == CommandResult { stdout: expected }
   })
 }
+
+fn check_card(input: Str, expected: Str) {
+  with_tool(() => {
+    expect run_command("- --trials 200 --seed 1 --on-time 95", input: input)
+      == CommandResult { stdout: expected }
+  })
+}
+
+test "dark's own spare minutes aren't added to the spare line's" with scenarios {
+  input = grey_crag.utf8_lossy().replace("16:45", "18:45").replace("17:50", "17:00, spare 30 min")
+  expected = """
+    Grey Crag round, 14 October
+    Start 08:30. Be down by 16:30.
+    (last bus 18:45, 10 min spare)
+    (dark 17:00, 30 min spare)
+    The whole route is on time in 70% of trials.
+    That's under 95%: be ready to take a shortcut.
+    --------------------------------------------------
+    Junction    Arrive  Range        Rest  Leave by
+    Bus stop     08:30                        08:01
+    Footbridge   09:19  09:14-09:24           08:56
+    Larch hut    10:36  10:22-10:48    15     10:33
+    Windy col    11:56  11:37-12:16    10     11:56
+    Grey Crag    12:46  12:25-13:09    30     13:13
+    Tarn         14:18  13:49-14:43    10     14:28
+    Bus stop     16:13  15:33-16:49
+    --------------------------------------------------
+    Larch hut: after 12:48 take Forest road.
+      Until then, Miners' path at Windy col and Steps
+      at Tarn will do.
+      Last chance 14:51, to Bus stop.
+    Windy col: after 12:28 take Miners' path.
+      Until then, Steps at Tarn will do.
+      Last chance 14:09, to Tarn, then take Steps at
+      Tarn.
+    Tarn: after 14:28 take Steps.
+      Last chance 15:00, to Bus stop.
+    --------------------------------------------------
+    Arrive: when the last walker is likely to be in.
+    Range: covers 8 in 10 trials.
+    Leave by: the latest time for the whole route.
+    Each time to leave is on time in 95% of trials.
+    On a slow day the chance is less: turn sooner.
+    5 walkers, 200 trials, seed 1.
+
+    """
+
+  check_card(input, expected)
+}
+
+test "each escape keeps the spare minutes of whichever sets its deadline" with scenarios {
+  input = escapes.utf8_lossy()
+    .replace("17:50", "18:20, spare 30 min")
+    .replace("180 m", "180 m\nescape Quarry track, to Unterau, 3.4 km, down 500 m, bus 20:00")
+  expected = """
+    Grey Crag round, 14 October
+    Start 08:30. Be down by 16:35.
+    (last bus 16:45, 10 min spare)
+    (dark 18:20, 30 min spare)
+    The whole route is on time in 76% of trials.
+    That's under 95%: be ready to take a shortcut.
+    --------------------------------------------------
+    Junction    Arrive  Range        Rest  Leave by
+    Bus stop     08:30                        08:06
+    Footbridge   09:19  09:14-09:24           09:01
+    Larch hut    10:36  10:22-10:48    15     10:38
+    Windy col    11:56  11:37-12:16    10     12:01
+    Grey Crag    12:46  12:25-13:09    30     13:18
+    Tarn         14:18  13:49-14:43    10     14:33
+    Bus stop     16:13  15:33-16:49
+    --------------------------------------------------
+    Larch hut: after 12:51 take Forest road.
+      Until then, Miners' path at Windy col and Steps
+      at Tarn will do.
+      Last chance 14:56, to Bus stop.
+    Windy col: after 12:30 take Miners' path.
+      Until then, Steps at Tarn will do.
+      Last chance 14:14, to Tarn, then take Steps at
+      Tarn.
+    Tarn: after 14:33 take Steps.
+      Last chance 15:05, to Bus stop.
+    --------------------------------------------------
+    Windy col: after 15:47 escape by Quarry track.
+      Until then, Miners' path at Windy col and Beck
+      path at Tarn will do.
+      Last chance 15:56, to Unterau.
+      Be there by 17:50 (last bus 20:00).
+    Grey Crag: after 15:19 escape by North ridge.
+      Until then, Beck path at Tarn will do.
+      Last chance 15:25, to Oberdorf.
+      Be there by 17:20 (last bus 17:30).
+    Tarn: after 15:05 escape by Beck path.
+      Until then, Steps at Tarn will do.
+      Last chance 16:36, to Mill inn.
+      Be there by 17:50 (no bus).
+    --------------------------------------------------
+    Arrive: when the last walker is likely to be in.
+    Range: covers 8 in 10 trials.
+    Leave by: the latest time for the whole route.
+    Each time to leave is on time in 95% of trials.
+    On a slow day the chance is less: turn sooner.
+    5 walkers, 200 trials, seed 1.
+
+    """
+
+  check_card(input, expected)
+}
+
+const over_the_top = """
+  walker W0, 4.0 km/h
+  walker W1, 3.7 km/h, tires 30%
+  start Car park, 09:00
+  section Top, 4 km, up 600 m
+    rest 20 min
+    shortcut Gully, to Inn, 3 km, down 600 m
+  section Inn, 7 km, down 600 m
+  """
+
+test "dark's spare minutes need no spare line, and no bus" with scenarios {
+  input = "dark 17:00, spare 45 min\n{over_the_top}"
+  expected = """
+    Start 09:00. Be down by 16:15.
+    (dark 17:00, 45 min spare)
+    The whole route is on time in 99% of trials.
+    --------------------------------------------------
+    Junction  Arrive  Range        Rest  Leave by
+    Car park   09:00                        09:18
+    Top        11:57  11:39-12:21    20     13:01
+    Inn        15:08  14:30-15:49
+    --------------------------------------------------
+    Top: after 13:01 take Gully.
+      Last chance 14:04, to Inn.
+    --------------------------------------------------
+    Arrive: when the last walker is likely to be in.
+    Range: covers 8 in 10 trials.
+    Leave by: the latest time for the whole route.
+    Each time to leave is on time in 95% of trials.
+    On a slow day the chance is less: turn sooner.
+    2 walkers, 200 trials, seed 1.
+
+    """
+
+  check_card(input, expected)
+}
+
+test "dark may have no spare minutes, though the bus has some" with scenarios {
+  input = "bus 20:00\ndark 17:00, spare 0 min\nspare 15 min\n{over_the_top}"
+  expected = """
+    Start 09:00. Be down by 17:00.
+    (last bus 20:00, 15 min spare)
+    (dark 17:00)
+    The whole route is on time in 100% of trials.
+    --------------------------------------------------
+    Junction  Arrive  Range        Rest  Leave by
+    Car park   09:00                        10:03
+    Top        11:57  11:39-12:21    20     13:46
+    Inn        15:08  14:30-15:49
+    --------------------------------------------------
+    Top: after 13:46 take Gully.
+      Last chance 14:49, to Inn.
+    --------------------------------------------------
+    Arrive: when the last walker is likely to be in.
+    Range: covers 8 in 10 trials.
+    Leave by: the latest time for the whole route.
+    Each time to leave is on time in 95% of trials.
+    On a slow day the chance is less: turn sooner.
+    2 walkers, 200 trials, seed 1.
+
+    """
+
+  check_card(input, expected)
+}
+
+test "the bus doesn't get dark's spare minutes" with scenarios {
+  input = "bus 16:00\ndark 19:00, spare 40 min\n{over_the_top}"
+  expected = """
+    Start 09:00. Be down by 16:00.
+    (last bus 16:00)
+    (dark 19:00, 40 min spare)
+    The whole route is on time in 97% of trials.
+    --------------------------------------------------
+    Junction  Arrive  Range        Rest  Leave by
+    Car park   09:00                        09:03
+    Top        11:57  11:39-12:21    20     12:46
+    Inn        15:08  14:30-15:49
+    --------------------------------------------------
+    Top: after 12:46 take Gully.
+      Last chance 13:49, to Inn.
+    --------------------------------------------------
+    Arrive: when the last walker is likely to be in.
+    Range: covers 8 in 10 trials.
+    Leave by: the latest time for the whole route.
+    Each time to leave is on time in 95% of trials.
+    On a slow day the chance is less: turn sooner.
+    2 walkers, 200 trials, seed 1.
+
+    """
+
+  check_card(input, expected)
+}
+
+test "a plan with a mistake in dark's spare minutes prints no card" with scenarios {
+  (written, message) = each(
+    (
+      "17:00, spare half an hour",
+      `line 2: expected whole minutes under a day, such as 15 min, not "half an hour"`,
+    ),
+    (
+      "17:00, spare 30 min, spare 20 min",
+      `line 2: "spare 20 min" doesn't belong on this line, or is given twice`,
+    ),
+    ("09:00, spare 30 min", "the deadline isn't after the start. Times are on the 24-hour clock"),
+  )
+
+  input = "walker Ann, 4 km/h\ndark {written}\nstart Car park, 08:30\nsection Inn, 5 km, up 200 m"
+  with_tool(() => { expect run_command("-", input: input) == refusal(1, message) })
+}
