@@ -69,8 +69,9 @@ route in the order that you'll walk it. A rest, a shortcut or an escape belongs 
 | Line | Meaning |
 |-|-|
 | `title Grey Crag round` | Optional |
-| `bus 16:45`, `dark 17:50` | Give either or both. The earlier is the deadline at the finish |
-| `spare 10 min` | Optional: be down this long before it |
+| `bus 16:45`, `dark 17:50` | Give either or both. The group has to be at the finish by each |
+| `spare 10 min` | Optional: be down this long before the bus, and before dark |
+| `dark 17:00, spare 30 min` | Dark can have [spare minutes of its own](#spare-minutes-for-dark) |
 | `walker Ann, 4.4 km/h` | A member's usual pace on the flat. You can add `, up 320 m/h`, `, down 450 m/h` and `, tires 30%` |
 | `start Bus stop, 08:30` | The first junction |
 | `section Larch hut, 2.1 km, up 280 m, down 10 m` | The trail to the next junction. `up` and `down` are optional. The last section ends at the finish |
@@ -83,10 +84,27 @@ Write thousands without a point, as in `up 1200 m`. A number in m or m/h that en
 exactly three digits is refused, since `up 1.200 m` could mean 1200 m or 1.2 m. Any other point is a
 decimal point, as in `up 280.25 m` or `2.400 km`.
 
+## Spare minutes for dark
+Ten minutes in hand may be plenty at a bus stop, but too little where the light goes early:
+
+    bus 18:45
+    dark 17:00, spare 30 min
+    spare 10 min
+
+Before dark, these 30 minutes replace the `spare` line's, which then count only for buses. They aren't
+added together. The field needs no `spare` line, and may be `0 min`. The card's heading shows both:
+
+    Start 08:30. Be down by 16:30.
+    (last bus 18:45, 10 min spare)
+    (dark 17:00, 30 min spare)
+
+At the finish and for each escape, the deadline is whichever is earlier once its own spare minutes are
+taken off. So with a bus at 16:50 it would still be 16:30, and with one at 16:35 it would be 16:25.
+
 ## Escapes
 An escape is a last resort: a way off the route that ends in another valley, and never rejoins. It has
 a shortcut's fields, plus `bus 17:30` or `no bus`, in any order. Its deadline is the earlier of its own
-bus and dark, less the spare minutes. The plan's `bus` line is only for the finish.
+bus and dark, each less its spare minutes. The plan's `bus` line is only for the finish.
 
 `no bus` needs a `dark` line. An escape can't begin or end at the finish, its deadline has to be after
 the start, and escapes to one place have to agree about its bus. It's played just as a shortcut to the
@@ -185,8 +203,10 @@ Proved:
   Bringing any bus forward, or dark, never makes that time later, even if another way becomes the
   latest. Which ways an entry compares is only tested, and so is reading each escape's bus.
 - **The deadline.** A walk that starts at its time to leave, and takes no longer than was allowed,
-  ends by dark and by the last bus, with the spare minutes in hand. For a walk of a given length, an
-  earlier deadline never gives a later time to leave.
+  ends by dark and by the last bus, with the spare minutes for each in hand: dark's own, if it has
+  them. The deadline is the last minute that allows both. For a walk of a given length, an earlier bus,
+  an earlier dark or more spare minutes never gives a later time to leave. Reading these from the plan
+  is only tested.
 
 Only tested:
 - The trials are counted rightly. A plain run along any way is within the survey's bounds, the lanes
