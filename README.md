@@ -178,40 +178,42 @@ climbs and its formulas for luck, tiring and recovering with the program, so tho
 The tests use a *plain run*, which plays one outing at a time, and has its own ways and formulas
 (test/models). It shares only the luck and the signpost times, which have tests of their own.
 
+No proof reaches all the way from the plan's text to the printed card. Reading the plan is only tested.
+So are counting how many trials take each number of minutes, and putting the times on the card.
+
 Proved:
-- **The group waits.** On the planned route, each lane's arrivals are exactly the model's. The group
-  isn't at a junction until every walker is, and then takes the whole rest. A replayed group doesn't
-  leave until each of its members has arrived and had the whole rest.
-- **Nobody who matters is left out.** The survey plays every walker. A replayed group goes without a
-  walker on a trail only if, in the model, someone else takes longer there, whichever way the group
-  came. This allows for rounding, on routes of up to 10,000 sections. That the replayed walkers get
-  their own paces and luck is only tested.
+- **The group waits.** It doesn't set out on a section until its last walker has arrived and had the
+  whole rest. On the planned route, each trial's arrivals are exactly the model's. It waits before a
+  shortcut or an escape too, but that's only tested.
+- **Nobody who matters is left out.** The survey plays every walker. A replay leaves a walker out on a
+  trail only if someone else takes longer there, whichever way the group came. This is proved for routes
+  of up to 10,000 sections. That the replayed walkers get their own paces and luck is only tested.
 - **No way is missed.** The list of ways has every combination of shortcuts that can be walked, and
   no other. A hike with up to 13 shortcuts, counting its escapes, is never refused for having too many
   ways. The exact limit of 10,000 is only tested.
-- **Counts are read rightly.** A gauge's minute for a number of trials is the first of its marks that
-  has that many on every approach. Merging gauges adds their counts at each mark, and narrowing one
-  keeps the counts at the marks that are left. A tally's minute, as for an arrival, is the first that
-  meets its share. Filling the gauges and the tallies is only tested.
-- **If the trials were counted rightly, each time to leave meets the share,** whichever way the group
-  came, and a minute later doesn't. A shortcut's last chance is for the quickest way to the finish that
-  begins with it, and no shortcut is due while staying on the route would get to the finish in time.
-  That holds however wrong the guesses were. The counting is only tested, and so is putting these
-  times in the card's text.
-- **So does each time for an escape, on the same condition.** The latest of the ways that are compared
-  meets the share for dark and for the bus where it ends, and a minute later none of them does.
-  Bringing any bus forward, or dark, never makes that time later, even if another way becomes the
-  latest. Which ways an entry compares is only tested, and so is reading each escape's bus.
-- **The deadline.** A walk that starts at its time to leave, and takes no longer than was allowed,
-  ends by dark and by the last bus, with the spare minutes for each in hand: dark's own, if it has
-  them. The deadline is the last minute that allows both. For a walk of a given length, an earlier bus,
-  an earlier dark or more spare minutes never gives a later time to leave. Reading these from the plan
-  is only tested.
+- **Counts are read rightly.** The minute that's picked from the counts is the first that has enough
+  trials. For times to leave, no trial is lost when the cores' counts are added together.
+- **The deadline keeps the spare minutes.** It's the last minute that leaves them in hand both before the
+  bus and before dark, using dark's own if it has them. A walk that starts at its time to leave, and takes
+  no longer than was allowed, ends by then.
+- **An earlier deadline never gives a later time to leave,** for a walk of a given length. That goes for
+  an earlier bus, an earlier dark and more spare minutes.
+
+Proved, if the trials were counted rightly:
+- **Each time to leave meets the share,** whichever way the group came to the junction. A minute later,
+  it misses the share for at least one of those ways. The share counts all the trials, so it doesn't give
+  the chance on a slow day.
+- **No shortcut is due while there's time to go on** to the finish, even by a later shortcut. Its last
+  chance is for the quickest way to the finish that begins with it.
+- **Each time in the panel of escapes is the latest that meets the share,** among the ways that its entry
+  compares. Each way is timed for dark and for the bus where it ends. Bringing any bus forward, or dark,
+  never makes that time later, even if another way becomes the best. Which junctions get an entry, and
+  which ways each compares, is only tested.
 
 Only tested:
 - The trials are counted rightly. A plain run along any way is within the survey's bounds, the lanes
-  match it to the second, and the gauges and tallies match its minutes. On hikes of up to three
-  sections, the counts are compared with the model's too.
+  match it to the second, and the counts match its minutes. On hikes of up to three sections, the counts
+  are compared with the model's too.
 - The whole forecast equals one made from plain runs, even when the guesses are made to go wrong.
   The generated hikes include crowds, long routes, mazes and thousands of trials.
 - Read back from the printed card, each time and its named way meet the share in plain runs, and a
