@@ -1,10 +1,7 @@
 # Notes
 
 ## Open questions about the spec
-- When dark has its own spare minutes, does dark or the bus "set the deadline"? For now it's whichever
-  is earlier once its own spare minutes are taken off. So `bus 16:50`, `spare 10 min` and
-  `dark 17:00, spare 30 min` give 16:30, though the bus goes before dark. Going by the earlier clock
-  time would give 16:40, and break rule 5, since a bus at 17:10 gives 16:30.
+None.
 
 ## Rules that must always hold
 1. The group never leaves a junction before its last member arrives.
@@ -15,6 +12,7 @@
 5. Bringing any one bus forward, or dark, never makes a time on the card later.
 6. "In time" means both before dark and in time for the last bus where the way ends, each with its spare
    minutes in hand. Those are the `spare` line's, unless the `dark` line gives its own for dark.
+   Dark or the bus sets the deadline, whichever is earlier once its own spare minutes are off.
 7. No card is made from a height, or a rate of climb or descent, whose point might mark thousands.
 
 ## Other rules
@@ -31,6 +29,9 @@
 - The start and the deadline are on one day, and the clocks don't change. An arrival after midnight
   is shown as "next day", and a time to leave on the day before as "too far". One that's just before
   the start is shown, since it says how much earlier to set out.
+- A route that passes the finish midway is walked to its end, unless a 0 km shortcut there says
+  otherwise.
+- Few trials get no warning.
 - Dark gets its own bracket in the heading whenever its line has a `spare` field, even one of 0 min or
   the same as the `spare` line's. Like any field, it has to be written in lower case.
 - Arrivals are for the planned route: the median, and the range from 10% to 90% of the trials.
@@ -49,6 +50,7 @@
   once the last chance for the one before has passed. One that saves no time gets no turnaround time.
 - A hike that can't meet the share still gets its card, with a warning, and exit code 0.
 - Any of Unicode's line breaks ends a line of a plan, including a lone CR and a soft return.
+- `#` begins a comment only at a line's start.
 - Names match whatever their case, and however many spaces are between their words.
 - Junctions of one name are numbered on the card, as in "Hut (2)", unless they're just the start and
   the finish. Two shortcuts or escapes of one name from one junction are refused.
