@@ -526,3 +526,59 @@ test "a plan with a mistake in dark's spare minutes prints no card" with scenari
   input = "walker Ann, 4 km/h\ndark {written}\nstart Car park, 08:30\nsection Inn, 5 km, up 200 m"
   with_tool(() => { expect run_command("-", input: input) == refusal(1, message) })
 }
+
+test "direction marks, and a tab in the title, leave no trace on the card" with scenarios {
+  input = escapes.utf8_lossy()
+    .replace(" 14 October", "\t14 October\u{200e}")
+    .replace("Tarn", "Tarn\u{200f}")
+    .replace("Mill inn", "\u{2068}Mill inn\u{2069}")
+  expected = """
+    Grey Crag round, 14 October
+    Start 08:30. Be down by 16:35.
+    (last bus 16:45, dark 17:50, 10 min spare)
+    The whole route is on time in 76% of trials.
+    That's under 95%: be ready to take a shortcut.
+    --------------------------------------------------
+    Junction    Arrive  Range        Rest  Leave by
+    Bus stop     08:30                        08:06
+    Footbridge   09:19  09:14-09:24           09:01
+    Larch hut    10:36  10:22-10:48    15     10:38
+    Windy col    11:56  11:37-12:16    10     12:01
+    Grey Crag    12:46  12:25-13:09    30     13:18
+    Tarn         14:18  13:49-14:43    10     14:33
+    Bus stop     16:13  15:33-16:49
+    --------------------------------------------------
+    Larch hut: after 12:51 take Forest road.
+      Until then, Miners' path at Windy col and Steps
+      at Tarn will do.
+      Last chance 14:56, to Bus stop.
+    Windy col: after 12:30 take Miners' path.
+      Until then, Steps at Tarn will do.
+      Last chance 14:14, to Tarn, then take Steps at
+      Tarn.
+    Tarn: after 14:33 take Steps.
+      Last chance 15:04, to Bus stop.
+    --------------------------------------------------
+    Windy col: after 14:14 head for Mill inn.
+      Last chance 15:37, by Miners' path at Windy col
+      and Beck path at Tarn.
+    Grey Crag: after 15:08 escape by North ridge.
+      Until then, Beck path at Tarn will do.
+      Last chance 15:25, to Oberdorf.
+      Be there by 17:20 (last bus 17:30).
+    Tarn: after 15:04 escape by Beck path.
+      Until then, Steps at Tarn will do.
+      Last chance 16:27, to Mill inn.
+      Be there by 17:40 (no bus).
+    --------------------------------------------------
+    Arrive: when the last walker is likely to be in.
+    Range: covers 8 in 10 trials.
+    Leave by: the latest time for the whole route.
+    Each time to leave is on time in 95% of trials.
+    On a slow day the chance is less: turn sooner.
+    5 walkers, 200 trials, seed 1.
+
+    """
+
+  check_card(input, expected)
+}
