@@ -2,6 +2,7 @@ import sim
 import ./deadline { Dark }
 import ./hike { Hike }
 import /test/models/plain { Passage, Walk }
+import /test/models/plans { Shape }
 import ./printed { Entry, Printed }
 import ./samples { any_hike, with_any_escapes }
 
@@ -198,6 +199,45 @@ test "a card fits its width, and loses nothing to do so" (size: u8) {
   var expected = card_with_names(route, [])
   for at, name in names { expected = expected.replace("J{at}", name) }
   expect card.words().list().join("") == expected.words().list().join("")
+}
+
+fn any_plan(seed: u32) -> Text {
+  plans.write(Shape { walkers: 1, sections: 1 + Sim.below(6), shortcuts: 2, escapes: 2 }, seed)
+}
+
+// Rewrites each mention of a name in one of those plans. Only its names begin with capitals.
+fn with_names(text: Str, rename: fn(Str) -> Text) -> Text {
+  words = text.split(' ').map(word => {
+    if word[0] is 'A'..='Z' { "{rename(word.trim_suffix(","))}," } else { copy word }
+  })
+
+  words.join(" ")
+}
+
+fn quick_card(text: Str) -> Text { make(plan.parse(text), Trials { count: 3, seed: 1 }, 95) }
+
+const direction_marks =
+  "\u{61c}\u{200e}\u{200f}\u{202a}\u{202b}\u{202c}\u{202d}\u{202e}\u{2066}\u{2067}\u{2068}\u{2069}"
+
+fn any_marks() -> Text {
+  List.filled_by(Sim.below(3), _ => "{sim.one_of(direction_marks.char_list())}").join("")
+}
+
+test "a plan with direction marks, or tabs between words, gets the card that it would without" (
+  seed: u32,
+) {
+  (text, ending) = ("title T0, in spring\n" + any_plan(seed), any_name())
+  before = any_marks() + sim.one_of(["", " "])
+  between = any_marks() + sim.one_of([" ", "\t", " {any_marks()} "]) + any_marks()
+  after = sim.one_of(["", " "]) + any_marks()
+  expect quick_card(with_names(text, name => "{before}{name}{between}{ending}{after}"))
+    == quick_card(with_names(text, name => "{name} {ending}"))
+}
+
+test "other control characters are shown as U+FFFD, and other invisible ones are kept" {
+  (written, shown) = each(("\u{7}", "\u{fffd}"), ("\u{9b}", "\u{fffd}"), ("\u{200c}", "\u{200c}"))
+  card = card_for("title A{written}B\n" + level_walk.replace("Inn", "C{written}D"))
+  expect card.starts_with("A{shown}B\n") and card.contains("\nC{shown}D  ")
 }
 
 // A deadline as the leader writes it.
