@@ -37,6 +37,8 @@ None.
 - Arrivals are for the planned route: the median, and the range from 10% to 90% of the trials.
 - The card is 50 columns wide, to fit across A6. A name that's too long for the timetable goes on
   the line above its times, and a word that's wider than a line is split.
+- Direction marks (Unicode's bidi controls) are left off the whole card, and a tab in the title is a
+  space. Other control characters are shown as U+FFFD.
 - A late group still takes its later rests in full. A shortcut skips the rests of the junctions that
   it passes by, has none of its own, and keeps the one where it rejoins. A rest at the finish is
   refused.

@@ -6,7 +6,7 @@ import ./clock { ClockTime, Minutes }
 import ./deadline { Deadline }
 import ./departure { Aim, Departure }
 import ./forecast { Forecast }
-import ./hike { Shortcut, Way }
+import ./hike { Hike, Junction, Shortcut, Way }
 import ./plan { Plan }
 import ./tally { Percent, Tally }
 import ./trials { Trials }
@@ -30,7 +30,8 @@ pub fn make(outing: Plan, sample: Trials, on_time: Percent) -> Text {
   lay_out(outing, sample, on_time, Forecast(outing.hike, sample, on_time))
 }
 
-pub fn lay_out(outing: Plan, sample: Trials, on_time: Percent, take outlook: Forecast) -> Text {
+pub fn lay_out(written: Plan, sample: Trials, on_time: Percent, take outlook: Forecast) -> Text {
+  outing = with_tidy_text(written)
   card = Card { outing, sample, on_time, outlook, junction_names: visits.names(outing.hike) }
   panels = [
     card.heading(),
@@ -40,6 +41,28 @@ pub fn lay_out(outing: Plan, sample: Trials, on_time: Percent, take outlook: For
     card.small_print(),
   ]
   panels.filter(panel => not panel.is_empty()).join("-".repeat(width) + "\n")
+}
+
+fn with_tidy_text(outing: Plan) -> Plan {
+  route = outing.hike
+  junctions = route.junctions.map(junction => Junction { ..junction, name: tidy(junction.name) })
+  shortcuts = route.shortcuts.map(shortcut => {
+    Shortcut { ..shortcut, name: tidy(shortcut.name), escapes_to: shortcut.escapes_to.map(tidy) }
+  })
+
+  Plan { ..outing, title: outing.title.map(tidy), hike: Hike { ..route, junctions, shortcuts } }
+}
+
+// Leaves out direction marks, and puts one space between words. A mark or a tab would otherwise be
+// shown as U+FFFD, like any control character.
+fn tidy(text: Str) -> Text {
+  unmarked = unicode.split_where(text, is_direction_mark).join("")
+  unmarked.words().list().join(" ")
+}
+
+// These are Unicode's Bidi_Control characters.
+fn is_direction_mark(c: Char) -> Bool {
+  c is '\u{61c}' | '\u{200e}' | '\u{200f}' | '\u{202a}'..='\u{202e}' | '\u{2066}'..='\u{2069}'
 }
 
 fn Card.heading(self) -> Text {

@@ -226,12 +226,14 @@ fn any_marks() -> Text {
 test "a plan with direction marks, or tabs between words, gets the card that it would without" (
   seed: u32,
 ) {
-  (text, ending) = ("title T0, in spring\n" + any_plan(seed), any_name())
+  (text, ending) = (any_plan(seed), any_name())
   before = any_marks() + sim.one_of(["", " "])
   between = any_marks() + sim.one_of([" ", "\t", " {any_marks()} "]) + any_marks()
   after = sim.one_of(["", " "]) + any_marks()
-  expect quick_card(with_names(text, name => "{before}{name}{between}{ending}{after}"))
-    == quick_card(with_names(text, name => "{name} {ending}"))
+  marked = with_names(text, name => "{before}{name}{between}{ending}{after}")
+  unmarked = with_names(text, name => "{name} {ending}")
+  expect quick_card("title {before}Walk{between}{ending}{after}\n{marked}")
+    == quick_card("title Walk {ending}\n{unmarked}")
 }
 
 test "other control characters are shown as U+FFFD, and other invisible ones are kept" {
