@@ -1,6 +1,6 @@
 import sim
 import ./deadline { Dark }
-import ./hike { Hike }
+import ./fields { Mistake }
 import /test/models/plain { Passage, Walk }
 import /test/models/plans { Shape }
 import ./printed { Entry, Printed }
@@ -240,6 +240,68 @@ test "other control characters are shown as U+FFFD, and other invisible ones are
   (written, shown) = each(("\u{7}", "\u{fffd}"), ("\u{9b}", "\u{fffd}"), ("\u{200c}", "\u{200c}"))
   card = card_for("title A{written}B\n" + level_walk.replace("Inn", "C{written}D"))
   expect card.starts_with("A{shown}B\n") and card.contains("\nC{shown}D  ")
+}
+
+// The spellings in each row stand for one another.
+const look_alikes: List<List<Text>> = [
+  ["'", "\u{2018}", "\u{2019}", "\u{2bc}", "\u{b4}", "`", "\u{1fef}", "\u{1ffd}"],
+  ["\"", "\u{201c}", "\u{201d}", "\u{201e}"],
+  ["-", "\u{2010}", "\u{2011}", "\u{2012}", "\u{2013}", "\u{2014}", "\u{2015}"],
+  ["é", "É", "e\u{301}", "e\u{34f}\u{301}"],
+  [" ", "  ", "\u{a0}", " \u{200b} "],
+]
+
+const invisibles = "\u{ad}\u{34f}\u{200b}\u{200d}\u{200e}\u{2060}\u{2068}\u{3164}\u{fe0f}\u{feff}"
+
+fn any_invisible() -> Text {
+  if Sim.below(8) == 7 { "{sim.one_of(invisibles.char_list())}" } else { "" }
+}
+
+fn any_spelling(name: Str) -> Text {
+  var text = any_invisible()
+  for c in " {name} ".chars {
+    row = look_alikes.first_where(spellings => spellings[0] == "{c}")
+    text += if row is some(spellings) { copy sim.one_of(spellings) } else { "{c}" }
+    text += any_invisible()
+  }
+
+  text
+}
+
+// The card's times and its numbers for visits, or else the number of the line that's refused.
+fn figures_for(text: Str) -> List<Char> {
+  outcome = quick_card(text) catch Mistake(mistake) { mistake.message }
+  outcome.char_list().filter(c => c is '0'..='9' | ':' | '(' | ')')
+}
+
+test "swapping names for ones that match changes no time, no visit's number and no refusal" (
+  seed: u32,
+) {
+  // With fewer numbers, the route comes back to its places, and escapes share theirs.
+  numbers = 1 + Sim.below(4)
+  text = any_plan(seed).replace("to V", sim.one_of(["to V", "to J"]))
+  expect figures_for(with_names(text, name => any_spelling(inn_name(name, numbers))))
+    == figures_for(with_names(text, name => inn_name(name, numbers)))
+}
+
+fn inn_name(name: Str, numbers: Int) -> Text {
+  number = name[1..].to_int() else panic("a name is a letter and a number")
+  "{name[..1]}{number % numbers}'s \"café-inn\""
+}
+
+test "any other difference makes two places" {
+  (first, second) = each(
+    ("Café", "Cafe"),
+    ("St. Luc", "St Luc"),
+    ("KAPI", "Kapı"),
+    ("Saint-Luc", "Saint Luc"),
+    ("Miners' hut", "Miners hut"),
+    ("Old hut", "Old\u{200b}hut"),
+    ("'Inn'", "\"Inn\""),
+  )
+
+  card = card_for(level_walk.replace("Inn", first).replace("Mühle", second))
+  expect printed.junction_names(card) == [first, second, "Station"]
 }
 
 // A deadline as the leader writes it.
