@@ -14,6 +14,7 @@ None.
    minutes in hand. Those are the `spare` line's, unless the `dark` line gives its own for dark.
    Dark or the bus sets the deadline, whichever is earlier once its own spare minutes are off.
 7. No card is made from a height, or a rate of climb or descent, whose point might mark thousands.
+8. Swapping a name for one that matches it never changes a time, or which visits are numbered.
 
 ## Other rules
 - A shortcut is due when it's too late to go on. "Going on" means the quickest way to the finish that's
@@ -53,7 +54,8 @@ None.
 - A hike that can't meet the share still gets its card, with a warning, and exit code 0.
 - Any of Unicode's line breaks ends a line of a plan, including a lone CR and a soft return.
 - `#` begins a comment only at a line's start.
-- Names match whatever their case, and however many spaces are between their words.
+- Wherever names are compared, Unicode's default ignorable characters are ignored. U+2018, U+2019,
+  U+02BC, U+00B4 and U+0060 count as `'`, U+201C to U+201E as `"`, and U+2010 to U+2015 as `-`.
 - Junctions of one name are numbered on the card, as in "Hut (2)", unless they're just the start and
   the finish. Two shortcuts or escapes of one name from one junction are refused.
 - A plan is refused if its shortcuts and escapes combine into more than 10,000 ways, or if a number is

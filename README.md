@@ -76,13 +76,24 @@ route in the order that you'll walk it. A rest, a shortcut or an escape belongs 
 | `start Bus stop, 08:30` | The first junction |
 | `section Larch hut, 2.1 km, up 280 m, down 10 m` | The trail to the next junction. `up` and `down` are optional. The last section ends at the finish |
 | `rest 15 min` | A rest, which begins when the last walker is in |
-| `shortcut Steps, to Bus stop, 2.2 km, down 430 m` | A way to the next junction of that name |
+| `shortcut Steps, to Bus stop, 2.2 km, down 430 m` | A way to the next junction of that [name](#names) |
 | `escape North ridge, to Oberdorf, 2.6 km, down 560 m, bus 17:30` | A way down to another place, with its own last bus or `no bus`. See [Escapes](#escapes) |
 | `# Bring gloves` | A comment |
 
 Write thousands without a point, as in `up 1200 m`. A number in m or m/h that ends in a point and
 exactly three digits is refused, since `up 1.200 m` could mean 1200 m or 1.2 m. Any other point is a
 decimal point, as in `up 280.25 m` or `2.400 km`.
+
+## Names
+Names match whatever their case, and however many spaces are between their words. Invisible characters
+are ignored, curly quotes and apostrophes match straight ones, and dashes match a hyphen. Each name
+keeps its own spelling on the card.
+
+**Any other difference makes two places,** such as an accent (Café and Cafe), a full stop (St. Luc and
+St Luc) or Turkish capitals (KAPI and Kapı). That's dangerous on a route that passes a place twice. If a
+shortcut's destination matches only the second visit, its times leave out all the walking in between.
+Its last chance can then be hours too late, with no warning. So spell a place the same way each time,
+and check that the card numbers its visits, as in "Hut (1)" and "Hut (2)".
 
 ## Spare minutes for dark
 Ten minutes in hand may be plenty at a bus stop, but too little where the light goes early:

@@ -4,6 +4,7 @@ import ./clock { ClockTime, Minutes }
 import ./deadline { Dark, Deadline }
 import ./fields { Fields, Mistake, cut_first_word, read_dark, read_minutes, read_time }
 import ./hike { Ending, Hike, Junction, Shortcut, Terrain, Walker }
+import ./spelling
 
 // Alpine signposts assume 4 km/h on the flat, 300 m/h up and 500 m/h down. A walker who gives only
 // a pace gets rates in the same proportion.
@@ -166,7 +167,7 @@ fn Draft.add_shortcut(edit self, take line: Fields, line_number: Int, is_escape:
   terrain = read_terrain(edit line)
   kind: ShortcutKind = if is_escape { :escape(line.bus()) } else { :rejoining }
   line.refuse_unread()
-  if not @shortcut_keys.add((from, unicode.name_key(line.name))) {
+  if not @shortcut_keys.add((from, spelling.key(line.name))) {
     here = @junctions[from].name
     fail Mistake { message: "there's already a shortcut called {line.name} at {here}" }
   }
@@ -186,9 +187,9 @@ fn Draft.connect(self, line: ShortcutLine) -> Shortcut {
     }
   }
 
-  wanted = unicode.name_key(line.destination)
+  wanted = spelling.key(line.destination)
   for to in line.from + 1..@junctions.size {
-    if unicode.name_key(@junctions[to].name) == wanted {
+    if spelling.key(@junctions[to].name) == wanted {
       return Shortcut { name: line.name, from: line.from, to, terrain: line.terrain }
     }
   }
@@ -204,11 +205,11 @@ fn Draft.deadline_for(self, last_bus: ClockTime?, start: ClockTime) -> Deadline 
 
 // This has to wait for the whole plan, since the finish and the dark line may come after an escape.
 fn Draft.check_escapes(self, start: ClockTime) -> Map<Size, Deadline> {
-  finish = unicode.name_key(@junctions[@sections.size].name)
+  finish = spelling.key(@junctions[@sections.size].name)
   var deadlines = Map<Size, Deadline>(), buses = Map<Text, ClockTime?>()
   for index, line in @shortcuts {
     :escape(last_bus) = line.kind else continue
-    place = unicode.name_key(line.destination)
+    place = spelling.key(line.destination)
     if last_bus is none and @dark is none {
       fail on_line(line.line_number, "an escape with no bus needs a dark line")
     }

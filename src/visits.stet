@@ -1,12 +1,12 @@
 // A route may pass a place twice, and a time for the way back would be far too late on the way out.
 // So the card numbers the visits.
-import unicode
 import ./hike { Hike }
+import ./spelling
 
 // Returns a name for each junction.
 pub fn names(route: Hike) -> List<Text> {
   given = route.junctions.map(junction => junction.name)
-  keys = given.map(name => unicode.name_key(name))
+  keys = given.map(name => spelling.key(name))
   finish = route.sections.size
 
   // Nobody leaves the finish, and no shortcut leads to the start, so those two can't be confused.
@@ -21,9 +21,9 @@ pub fn names(route: Hike) -> List<Text> {
 // A number is skipped if the plan has a name such as "Hut (2)" of its own.
 fn number_repeats(given: [Text]) -> List<Text> {
   var uses = Map<Text, Int>(), last_numbers = Map<Text, Int>(), numbered = List<Text>()
-  for name in given { uses.increment(unicode.name_key(name)) }
+  for name in given { uses.increment(spelling.key(name)) }
   for name in given {
-    key = unicode.name_key(name)
+    key = spelling.key(name)
     if uses.get(key) == 1 {
       numbered.push(name)
       continue
@@ -31,7 +31,7 @@ fn number_repeats(given: [Text]) -> List<Text> {
 
     edit number = last_numbers.get_or_insert(key, 0)
     number += 1
-    while uses.has(unicode.name_key("{name} ({number})")) { number += 1 }
+    while uses.has(spelling.key("{name} ({number})")) { number += 1 }
     numbered.push("{name} ({number})")
   }
 
