@@ -685,3 +685,21 @@ test "escapes to places that look alike have to agree about the bus" with scenar
       == refusal(1, "line 6: there's already a different bus for King's Arms")
   })
 }
+
+test "a forgotten comma prints no card, even if the field is misspelled too" with scenarios {
+  (name, line_number, field) = each(
+    ("Summit", 4, "Up 1200 m"),
+    ("Summit", 4, "Up 1 200 m"),
+    ("Summit", 4, "up 1 200 m"),
+    ("Summit", 4, "up 1'200 m"),
+    ("Summit", 4, "up 1200"),
+    ("Ann", 2, "Up 200 m/h"),
+    ("Ann", 2, "TIRES40 up 200"),
+  )
+
+  input = summit_walk.replace(", up 1200 m", "").replace(name, "{name} {field}")
+  with_tool(() => {
+    expect run_command("-", input: input)
+      == refusal(1, "line {line_number}: expected a name and a comma before \"{field}\"")
+  })
+}
