@@ -255,6 +255,50 @@ test "a name may end in an altitude with a point, but not in a climb" {
     == `line 5: expected a name and a comma before "up 1.200 m"`
 }
 
+// Every place for a name, except a shortcut's destination, which has to be a junction's.
+const named_lines: List<Text> = [
+  "walker NAME, 4 km/h",
+  "start NAME, 9:00",
+  "section NAME, 2 km",
+  "shortcut NAME, to Bus, 2 km",
+  "escape NAME, to Farm, 2 km, bus 17:30",
+  "escape Gully, to NAME, 2 km, bus 17:30",
+]
+
+fn any_invisible() -> Text {
+  copy sim.one_of(["", "", "", "\u{200b}", "\u{200e}", "\u{ad}"])
+}
+
+fn any_label() -> Text {
+  letters = sim.one_of(["up", "down", "tires"]).char_list()
+  letters.map(c => "{any_invisible()}{sim.one_of([c, unicode.upper_char(c)])}").join("")
+}
+
+test "no name is read that has a label and then a digit, whatever follows" (size: u8) {
+  before = sim.one_of(["", "Summit ", "Way down\u{a0}", "Pick-up 2\t", "Straße up "])
+  gap = any_spaces() + any_invisible() + any_spaces()
+  digit = if size % 8 == 7 { copy sim.one_of(["３", "٣"]) } else { any_digits(1) }
+  rest =
+    sim.one_of(["", "00 m", " 200 m", "'200m", "0%", "00 ft or so", "0 m down 80 m", "rd gate"])
+  field = "{any_label()}{gap}{digit}{rest}"
+  quoted = unicode.words(field).join(" ")
+  for line in named_lines {
+    expect mistake_in(plan_with([line.replace("NAME", before + field)]))
+      == "line 5: expected a name and a comma before \"{quoted}\""
+  }
+}
+
+test "a name may have a label inside a word, or one that no digit follows" {
+  name = each("Tennyson Down (147 m)", "Pick-up 2", "Sundown 5", "Upper 2", "U p2", "Down", "2 up")
+  expect parse("{short_plan}section {name}, 5 km").hike.junctions[2].name == name
+}
+
+test "a name can't end in a field whose number begins with a sign or a point" {
+  field = each("up +120 m", "down -80m", "tires.5%")
+  expect mistake_in("{short_plan}section Summit {field}, 5 km")
+    == "line 5: expected a name and a comma before \"{field}\""
+}
+
 test "an escape keeps its place among the shortcuts, and doesn't rejoin the route" {
   place = each("Farm", "Inn", "Top")
   plan = parse(
