@@ -15,6 +15,8 @@ None.
    Dark or the bus sets the deadline, whichever is earlier once its own spare minutes are off.
 7. No card is made from a height, or a rate of climb or descent, whose point might mark thousands.
 8. Swapping a name for one that matches it never changes a time, or which visits are numbered.
+9. No card is made from a plan with a name in which `up`, `down` or `tires`, in any case, begins the
+   name or follows a space, and is followed by a digit, with or without spaces between.
 
 ## Other rules
 - A shortcut is due when it's too late to go on. "Going on" means the quickest way to the finish that's
@@ -61,6 +63,8 @@ None.
 - A plan is refused if its shortcuts and escapes combine into more than 10,000 ways, or if a number is
   outside these ranges: up to 200 km and 9,000 m for any one trail, 0.1 to 30 km/h, 1 to 5,000 m/h,
   and tiring of up to 500%. A comma between digits is refused, since it also separates fields. So is a
-  name that ends like a field, as in "Bo up 200 m/h", since a comma has been forgotten.
+  name that ends like a field, as in "Bo up +200 m/h", since a comma has been forgotten.
+- Rule 9 ignores invisible characters, as matching does, and counts the digits of any script. The
+  refusal quotes from the first such word to the name's end.
 - A number such as the one in "up 1.200 m" is refused as unclear even if it's also out of range. A name
   such as "Summit 2.340 m" is fine, and "Summit up 1.200 m" is refused for its forgotten comma.

@@ -95,6 +95,10 @@ shortcut's destination matches only the second visit, its times leave out all th
 Its last chance can then be hours too late, with no warning. So spell a place the same way each time,
 and check that the card numbers its visits, as in "Hut (1)" and "Hut (2)".
 
+A name is refused if a word in it begins with `up`, `down` or `tires`, in any case, and a digit comes next,
+with or without spaces between. That's usually a forgotten comma, and `section Summit Up 1200 m, 5 km`
+would lose its climb. For a hill such as Tennyson Down 147 m, write `Tennyson Down (147 m)`.
+
 ## Spare minutes for dark
 Ten minutes in hand may be plenty at a bus stop, but too little where the light goes early:
 

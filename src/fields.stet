@@ -2,6 +2,7 @@
 import unicode
 import ./clock { ClockTime, Minutes, minutes_in_day }
 import ./deadline { Dark }
+import ./spelling
 
 pub data Mistake { message: Text }
 
@@ -64,12 +65,36 @@ fn is_between_digits(text: Str, at: Int) -> Bool {
 // A name may end in a bare number and unit, as in "Grey Crag 638 m".
 fn refuse_field_in(name: Str) {
   words = unicode.words(name)
-  for count in 1..=most_words_in_measure {
-    ending = words.last_items(count).join(" ")
+  if (find_label_before_digit(words) else find_final_measure(words)) is some(at) {
+    fail Mistake { message: "expected a name and a comma before \"{words[at..].join(" ")}\"" }
+  }
+}
+
+// The field may be misspelled too, as in "Up 1 200 m". The keys have no case, and nothing
+// invisible.
+fn find_label_before_digit(words: [Str]) -> Size? {
+  keys = words.map(spelling.key)
+  for at, key in keys {
+    measure = Measure.all.first_where(known => known.label != "" and key.starts_with(known.label))
+      else continue
+    next = keys[at + 1..].first_where(later => not later.is_empty()) else ""
+    after_label = key.trim_prefix(measure.label) + next
+    if after_label.chars.first() is some(c) and unicode.is_digit(c) { return at }
+  }
+
+  none
+}
+
+// A number needn't begin with a digit, as in "up +120 m".
+fn find_final_measure(words: [Str]) -> Size? {
+  for at in max(words.size - most_words_in_measure, 0)..words.size {
+    ending = words[at..].join(" ")
     if Measure.all.any(measure => measure.label != "" and measure.number_in(ending) is not none) {
-      fail Mistake { message: "expected a name and a comma before \"{ending}\"" }
+      return at
     }
   }
+
+  none
 }
 
 pub fn Fields.optional(edit self, measure: Measure) -> F32? {
