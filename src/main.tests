@@ -290,6 +290,8 @@ test "an escape's entry gives no time on the day before" with scenarios {
     Inn: always head for Lock.
       Last chance 07:55, by Lane at Inn and Towpath at
       Ford.
+    Gate: always head for Lock.
+      Last chance 08:28, by Towpath at Ford.
     Gate: Moor is too far to be down in time.
     Ford: always escape by Towpath.
       Last chance 09:07, to Lock.
@@ -702,4 +704,62 @@ test "a forgotten comma prints no card, even if the field is misspelled too" wit
     expect run_command("-", input: input)
       == refusal(1, "line {line_number}: expected a name and a comma before \"{field}\"")
   })
+}
+
+test "an escape that gains no time doesn't hide the time for a later one" with scenarios {
+  input = escapes.utf8_lossy()
+    .replace("180 m", "180 m\nescape Gully, to Farm, 3 km, down 500 m, bus 13:00")
+  expected = """
+    Grey Crag round, 14 October
+    Start 08:30. Be down by 16:35.
+    (last bus 16:45, dark 17:50, 10 min spare)
+    The whole route is on time in 76% of trials.
+    That's under 95%: be ready to take a shortcut.
+    --------------------------------------------------
+    Junction    Arrive  Range        Rest  Leave by
+    Bus stop     08:30                        08:06
+    Footbridge   09:19  09:14-09:24           09:01
+    Larch hut    10:36  10:22-10:48    15     10:38
+    Windy col    11:56  11:37-12:16    10     12:01
+    Grey Crag    12:46  12:25-13:09    30     13:18
+    Tarn         14:18  13:49-14:43    10     14:33
+    Bus stop     16:13  15:33-16:49
+    --------------------------------------------------
+    Larch hut: after 12:51 take Forest road.
+      Until then, Miners' path at Windy col and Steps
+      at Tarn will do.
+      Last chance 14:56, to Bus stop.
+    Windy col: after 12:30 take Miners' path.
+      Until then, Steps at Tarn will do.
+      Last chance 14:14, to Tarn, then take Steps at
+      Tarn.
+    Tarn: after 14:33 take Steps.
+      Last chance 15:05, to Bus stop.
+    --------------------------------------------------
+    Windy col: after 14:14 head for Mill inn.
+      Last chance 15:37, by Miners' path at Windy col
+      and Beck path at Tarn.
+    Windy col: Gully gains no time on Miners' path
+      at Windy col and Beck path at Tarn.
+      Last chance 11:00, to Farm.
+      Be there by 12:50 (last bus 13:00).
+    Grey Crag: after 15:09 escape by North ridge.
+      Until then, Beck path at Tarn will do.
+      Last chance 15:25, to Oberdorf.
+      Be there by 17:20 (last bus 17:30).
+    Tarn: after 15:05 escape by Beck path.
+      Until then, Steps at Tarn will do.
+      Last chance 16:26, to Mill inn.
+      Be there by 17:40 (no bus).
+    --------------------------------------------------
+    Arrive: when the last walker is likely to be in.
+    Range: covers 8 in 10 trials.
+    Leave by: the latest time for the whole route.
+    Each time to leave is on time in 95% of trials.
+    On a slow day the chance is less: turn sooner.
+    5 walkers, 200 trials, seed 1.
+
+    """
+
+  check_card(input, expected)
 }
