@@ -199,9 +199,9 @@ fn Card.escapes(self) -> Text {
   indexes = List.filled_by(shortcuts.size, index => Size(index))
   var text = ""
   for fork in indexes.chunks_by(index => shortcuts[index].from) {
+    text += @way_to_escape(shortcuts[fork[0]].from)
     escapes = fork.filter(index => shortcuts[index].is_escape())
     for index in escapes { text += @escape(index) }
-    if escapes.is_empty() { text += @way_to_escape(shortcuts[fork[0]].from) }
   }
 
   text
@@ -227,12 +227,9 @@ fn Card.escape(self, index: Size) -> Text {
   text + indent + wrap("Be there by {clock.format(due.time)} ({bus}).")
 }
 
-// Once it's too late for the finish from this junction, there may be time for a later escape.
 fn Card.way_to_escape(self, junction: Size) -> Text {
-  last_chance = @latest(junction, :any_escape) else return ""
+  last_chance = departure.head_for(@outing, @outlook.exits[junction], junction) else return ""
   otherwise = @latest(junction, :finish)
-  if otherwise is some(rival) and last_chance.time <= rival.time { return "" }
-
   here = @junction_names[junction]
   wrap("{here}: {when_too_late_for(otherwise)} head for {@place(last_chance)}.")
     + indent

@@ -672,3 +672,19 @@ test "the panel of escapes has the last minutes that meet the share in plain run
   if each(false, true) { played.make_ties() }
   expect played.day.print().escape_lines == played.escape_lines()
 }
+
+test "wherever the route forks, the card gives the latest time if that's through an escape" (
+  size: u8,
+  share: Percent,
+  seed: u32,
+) {
+  var played = Played(any_day(size, share, seed).with_escapes())
+  if each(false, true) { played.make_ties() }
+  (route, lines) = (played.day.route, played.day.print().escape_lines)
+  for here in Set.of(route.shortcuts.map(shortcut => shortcut.from)) {
+    best = played.ranking(here).first() else continue
+    if plain.escape_in(route, best.way) is none { continue }
+    wanted = "Last chance {clock.format(best.time)}"
+    expect lines.any(line => line.starts_with("J{here}: ") and line.contains(wanted))
+  }
+}

@@ -43,3 +43,15 @@ pub fn latest(outing: Plan, exits: [Onward], aim: Aim) -> Departure? {
   // A tie goes to the finish, then to fewer shortcuts, and then to the first.
   options.min_by(option => (-option.time, route.ending(option.way) != :finish, option.way.size))
 }
+
+// Once it's too late for the finish from this junction, there may be time for a later escape.
+pub fn head_for(outing: Plan, exits: [Onward], here: Size) -> Departure? {
+  claim if (every exit in exits { outing.hike.is_way(exit.way) }) {
+    hides_no_time(result, outing, exits, here)
+  }
+
+  if outing.hike.shortcuts.any(way_off => way_off.from == here and way_off.is_escape()) { return none }
+  onward = try latest(outing, exits, :any_escape)
+  if latest(outing, exits, :finish) is some(rival) and onward.time <= rival.time { return none }
+  onward
+}

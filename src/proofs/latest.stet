@@ -17,6 +17,23 @@ spec fn is_latest(best: Departure?, outing: Plan, exits: [Onward], aim: Aim) -> 
     }
 }
 
+// No way through an escape can be left later than all of these: the one to head for, the ways to the
+// finish, and the escapes that aren't further on.
+spec fn hides_no_time(onward: Departure?, outing: Plan, exits: [Onward], here: Size) -> Bool {
+  every exit in exits {
+    time_for(exit, outing, :any_escape) <= (onward?.time else -1) or any other in exits {
+      time_for(exit, outing, :any_escape) <= time_without_later_escapes(other, outing, here)
+    }
+  }
+}
+
+spec fn time_without_later_escapes(exit: Onward, outing: Plan, here: Size) -> Int {
+  route = outing.hike
+  if not route.is_way(exit.way) { return -1 }
+  :escape(taken) = route.ending(exit.way) else return time_for(exit, outing, :finish)
+  if route.shortcuts[taken].from > here { -1 } else { time_for(exit, outing, :any_escape) }
+}
+
 // The way meets the share for the deadline where it ends, if the group leaves the junction then.
 spec fn is_in_time(outing: Plan, promise: Standard, here: Size, way: Way, leaves: Int) -> Bool {
   outing.hike.leads_from(way, here)
