@@ -17,6 +17,8 @@ None.
 8. Swapping a name for one that matches it never changes a time, or which visits are numbered.
 9. No card is made from a plan with a name in which `up`, `down` or `tires`, in any case, begins the
    name or follows a space, and is followed by a digit, with or without spaces between.
+10. At a junction with a shortcut or an escape, if a way through any escape has a time that day, later
+    than every way to the finish, the card gives the latest such time.
 
 ## Other rules
 - A shortcut is due when it's too late to go on. "Going on" means the quickest way to the finish that's

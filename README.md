@@ -147,8 +147,9 @@ Tarn: after 15:04 escape by Beck path.
   favorite first, since an escape doesn't wait for those below it at the same junction.
 - **Last chance** is the latest time to leave for that valley's deadline. If it's no later than the
   other way's time, the card says that the escape *gains no time*.
-- **Head for** is for a junction that has a shortcut but no escape, where there's still time for a later
-  escape once it's too late for every way to the finish.
+- **Head for** names an escape from a later junction, if there's still time for that once it's too late for
+  every way to the finish. It's given at each junction with a shortcut or an escape, unless one of that
+  junction's own escapes gains time, and comes before their entries.
 - *Always* means that no time of the day would do for the other ways, and *too far* that none would do
   for the escape.
 
@@ -224,6 +225,9 @@ Proved, if the trials were counted rightly:
   compares. Each way is timed for dark and for the bus where it ends. Bringing any bus forward, or dark,
   never makes that time later, even if another way becomes the best. Which junctions get an entry, and
   which ways each compares, is only tested.
+- **No time for an escape is hidden.** If a later junction's escape leaves more time than every way to the
+  finish, and than the junction's own escapes, then the latest such way is chosen for "head for". That the
+  card prints it is only tested.
 
 Only tested:
 - The trials are counted rightly. A plain run along any way is within the survey's bounds, the lanes
@@ -234,7 +238,8 @@ Only tested:
 - Read back from the printed card, each time and its named way meet the share in plain runs, and a
   minute later doesn't. The arrivals, the percentage and the warning are those of plain runs.
 - The panel of escapes is the one worked out from plain runs, word for word. An escape gets the times
-  that a shortcut to the finish would take.
+  that a shortcut to the finish would take. Wherever the route forks, the latest time is printed if it's
+  through an escape.
 - An earlier bus in any one valley, an earlier dark or more spare minutes never makes a printed time to
   leave later.
 - The built program prints the plain runs' card for 63 large plans, at shares from 1% to 100%.

@@ -619,8 +619,8 @@ fn Day.escape_entry(self, index: Size, below: [Size], ranking: [Departure]) -> T
 }
 
 // A tie ranks the finish first, so an escape that's ranked first is later than every way there.
-fn Day.head_for_entry(self, ranking: [Departure]) -> Text? {
-  best = try ranking.first()
+fn Day.head_for_entry(self, own_escapes: [Size], ranking: [Departure]) -> Text? {
+  best = try ranking.first_where(option => not option.way.any(taken => own_escapes.has(taken)))
   escape = try plain.escape_in(@route, best.way)
   to_finish = ranking.first_where(option => plain.escape_in(@route, option.way) is none)
   when = if to_finish is some(rival) { "after {clock.format(rival.time)}" } else { "always" }
@@ -638,13 +638,16 @@ fn Played.escape_lines(self) -> List<Text> {
 
     if escapes.is_empty() and not has_shortcut { continue }
     ranking = @ranking(here)
-    for at, index in escapes {
-      lines.push("J{here}: {@day.escape_entry(index, escapes[at + 1..], ranking)}")
-    }
+    entries = List.filled_by(escapes.size, at => {
+      @day.escape_entry(escapes[at], escapes[at + 1..], ranking)
+    })
 
-    if escapes.is_empty() and @day.head_for_entry(ranking) is some(entry) {
+    are_useless = entries.all(entry => entry.contains("gains no time") or entry.contains("too far"))
+    if are_useless and @day.head_for_entry(escapes, ranking) is some(entry) {
       lines.push("J{here}: {entry}")
     }
+
+    for entry in entries { lines.push("J{here}: {entry}") }
   }
 
   lines

@@ -13,13 +13,14 @@ import ./standard { Standard }
 pub data Departure { way: Way, time: ClockTime }
 
 // Which ways to compare. An escape goes by its index among the shortcuts.
-pub type Aim = finish | any_escape | escape(Size) | instead_of(Size)
+pub type Aim = finish | any_escape | escape_after(junction: Size) | escape(Size) | instead_of(Size)
 
 fn Aim.admits(self, route: Hike, ending: Ending) -> Bool {
   :escape(taken) = ending else return self is :finish | :instead_of(_)
   match self {
     :finish => false
     :any_escape => true
+    :escape_after(junction) => route.shortcuts[taken].from > junction
     :escape(index) => taken == index
     // A junction's escapes are listed by preference, so those below this one don't count.
     :instead_of(index) =>
@@ -48,10 +49,13 @@ pub fn latest(outing: Plan, exits: [Onward], aim: Aim) -> Departure? {
 pub fn head_for(outing: Plan, exits: [Onward], here: Size) -> Departure? {
   claim if (every exit in exits { outing.hike.is_way(exit.way) }) {
     hides_no_time(result, outing, exits, here)
+      and (result is none or is_latest(result, outing, exits, :escape_after(here)))
   }
 
-  if outing.hike.shortcuts.any(way_off => way_off.from == here and way_off.is_escape()) { return none }
-  onward = try latest(outing, exits, :any_escape)
+  onward = try latest(outing, exits, :escape_after(here))
   if latest(outing, exits, :finish) is some(rival) and onward.time <= rival.time { return none }
+
+  // Only this junction's own escapes can be later still, and then one of them gains time.
+  if latest(outing, exits, :any_escape) is some(own) and onward.time < own.time { return none }
   onward
 }

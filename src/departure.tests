@@ -43,3 +43,16 @@ test "a time on the day before is no time" {
   expect latest_of(:any_escape, [([], 0), ([0], 15 * 60 + 1), ([2], 1440)]) is none
   expect latest_of(:any_escape, []) is none
 }
+
+test "a later escape is headed for if it beats the finish, and no escape from here beats it" {
+  // These are how much later than the Beck's the times for the route and for the Gully are.
+  (route_gain, gully_gain) = (each(-1..=1), each(-1..=1))
+  exits = [
+    Onward { way: [], minutes: 120 - route_gain },
+    Onward { way: [0], minutes: 60 - gully_gain },
+    Onward { way: [1, 3], minutes: 180 },
+  ]
+
+  beck = Departure { way: [1, 3], time: 14 * 60 }
+  expect head_for(ridge(), exits, 0) == if route_gain < 0 and gully_gain <= 0 { beck } else { none }
+}

@@ -17,8 +17,8 @@ spec fn is_latest(best: Departure?, outing: Plan, exits: [Onward], aim: Aim) -> 
     }
 }
 
-// No way through an escape can be left later than all of these: the one to head for, the ways to the
-// finish, and the escapes that aren't further on.
+// No way through an escape can be left later than all of these: the one to head for, the ways to
+// the finish, and the escapes that aren't further on.
 spec fn hides_no_time(onward: Departure?, outing: Plan, exits: [Onward], here: Size) -> Bool {
   every exit in exits {
     time_for(exit, outing, :any_escape) <= (onward?.time else -1) or any other in exits {
