@@ -763,3 +763,60 @@ test "an escape that gains no time doesn't hide the time for a later one" with s
 
   check_card(input, expected)
 }
+
+test "a no-break space may come before min" with scenarios {
+  input = escapes.utf8_lossy()
+    .replace("17:50", "17:50, spare 30\u{202f}min")
+    .replace("spare 10 min", "spare 10\u{a0}min")
+    .replace("15 min", "15\u{a0}min")
+  expected = """
+    Grey Crag round, 14 October
+    Start 08:30. Be down by 16:35.
+    (last bus 16:45, 10 min spare)
+    (dark 17:50, 30 min spare)
+    The whole route is on time in 76% of trials.
+    That's under 95%: be ready to take a shortcut.
+    --------------------------------------------------
+    Junction    Arrive  Range        Rest  Leave by
+    Bus stop     08:30                        08:06
+    Footbridge   09:19  09:14-09:24           09:01
+    Larch hut    10:36  10:22-10:48    15     10:38
+    Windy col    11:56  11:37-12:16    10     12:01
+    Grey Crag    12:46  12:25-13:09    30     13:18
+    Tarn         14:18  13:49-14:43    10     14:33
+    Bus stop     16:13  15:33-16:49
+    --------------------------------------------------
+    Larch hut: after 12:51 take Forest road.
+      Until then, Miners' path at Windy col and Steps
+      at Tarn will do.
+      Last chance 14:56, to Bus stop.
+    Windy col: after 12:30 take Miners' path.
+      Until then, Steps at Tarn will do.
+      Last chance 14:14, to Tarn, then take Steps at
+      Tarn.
+    Tarn: after 14:33 take Steps.
+      Last chance 15:04, to Bus stop.
+    --------------------------------------------------
+    Windy col: after 14:14 head for Mill inn.
+      Last chance 15:17, by Miners' path at Windy col
+      and Beck path at Tarn.
+    Grey Crag: after 14:48 escape by North ridge.
+      Until then, Beck path at Tarn will do.
+      Last chance 15:25, to Oberdorf.
+      Be there by 17:20 (last bus 17:30).
+    Tarn: after 15:04 escape by Beck path.
+      Until then, Steps at Tarn will do.
+      Last chance 16:07, to Mill inn.
+      Be there by 17:20 (no bus).
+    --------------------------------------------------
+    Arrive: when the last walker is likely to be in.
+    Range: covers 8 in 10 trials.
+    Leave by: the latest time for the whole route.
+    Each time to leave is on time in 95% of trials.
+    On a slow day the chance is less: turn sooner.
+    5 walkers, 200 trials, seed 1.
+
+    """
+
+  check_card(input, expected)
+}

@@ -407,6 +407,12 @@ test "dark's spare minutes are read, or refused, just as a spare line's are" {
   }
 }
 
+test "minutes may have any space before their unit that a distance may" {
+  text = plan_with(["rest 15 min\nspare 10 min\ndark 17:00", "spare 30 min"])
+  space = each("", "\t", "\u{a0}", "\u{1680}", "\u{2009}", "\u{202f}", "\u{3000}", " \u{a0} ")
+  expect parse(text.replace(" min", "{space}min").replace(" km", "{space}km")) == parse(text)
+}
+
 test "a dark line takes one spare field, and no other" {
   (written, unwanted) = each(
     (" bus 17:30", "bus 17:30"),
