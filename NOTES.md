@@ -57,6 +57,7 @@ None.
   once the last chance for the one before has passed. One that saves no time gets no turnaround time.
 - A hike that can't meet the share still gets its card, with a warning, and exit code 0.
 - Any of Unicode's line breaks ends a line of a plan, including a lone CR and a soft return.
+- Any of Unicode's spaces may stand between a number and its unit, including `min`.
 - `#` begins a comment only at a line's start.
 - Wherever names are compared, Unicode's default ignorable characters are ignored. U+2018, U+2019,
   U+02BC, U+00B4 and U+0060 count as `'`, U+201C to U+201E as `"`, and U+2010 to U+2015 as `-`.

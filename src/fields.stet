@@ -202,7 +202,7 @@ fn not_a_time(text: Str) -> Mistake {
 
 pub fn read_minutes(text: Str) -> Minutes {
   if text.strip_suffix("min") is some(digits)
-      and digits.trim().parse_digits(10) is some(minutes)
+      and unicode.trim(digits).parse_digits(10) is some(minutes)
       and minutes < minutes_in_day {
     return Minutes(minutes)
   }
