@@ -245,7 +245,10 @@ Only tested:
 - The built program prints the plain runs' card for 63 large plans, at shares from 1% to 100%.
   `stet test --thorough --scripts` tries that with real cores and vectors, but only with the widest
   vectors that the machine has.
-- Reading plans, including refusing a height or a rate whose point might mark thousands.
+- Reading plans, including refusing a height or a rate whose point might mark thousands, and a name with
+  a forgotten comma.
+- Swapping a name for one that matches changes no time, and no visit's number. Direction marks in names or
+  in the title don't change the card.
 - The order of one junction's shortcuts, breaking ties, and the card's layout, including its width
   and the numbering of visits to one place.
 
