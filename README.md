@@ -86,8 +86,8 @@ decimal point, as in `up 280.25 m` or `2.400 km`.
 
 ## Names
 Names match whatever their case, and however many spaces are between their words. Invisible characters
-are ignored, curly quotes and apostrophes match straight ones, and dashes match a hyphen. Each name
-keeps its own spelling on the card.
+are ignored, the usual curly quotes and apostrophes match straight ones, and the usual dashes match a
+hyphen. [NOTES.md](NOTES.md) lists them. Each name keeps its own spelling on the card.
 
 **Any other difference makes two places,** such as an accent (Café and Cafe), a full stop (St. Luc and
 St Luc) or Turkish capitals (KAPI and Kapı). That's dangerous on a route that passes a place twice. If a
