@@ -1,5 +1,6 @@
 // These tests run the real main on a simulated machine.
 import server/scenarios { CommandResult, run_command }
+import ./command { check_card, check_refusal, refusal }
 
 const grey_crag: [u8] = embed "../plans/grey-crag.txt"
 
@@ -14,10 +15,6 @@ test "prints the card for a file, or for standard input" with scenarios {
     expect run_command("plan.txt {options}") == CommandResult { stdout: expected }
     expect run_command("- {options}", input: grey_crag) == CommandResult { stdout: expected }
   })
-}
-
-fn refusal(exit_code: Int, message: Str) -> CommandResult {
-  CommandResult { exit_code, stderr: "turnaround: {message}\n" }
 }
 
 test "a plan that can't be used prints no card" with scenarios {
@@ -59,10 +56,10 @@ test "a plan whose point might mark thousands prints no card" with scenarios {
   )
 
   advice = "Write thousands without a point, as in 1200"
-  with_tool(() => {
-    expect run_command("-", input: summit_walk.replace(usual, written))
-      == refusal(1, "line {line_number}: \"{field}\" is unclear. {advice}")
-  })
+  check_refusal(
+    summit_walk.replace(usual, written),
+    "line {line_number}: \"{field}\" is unclear. {advice}",
+  )
 }
 
 test "a climb that's written without a point is counted in full" with scenarios {
@@ -77,20 +74,9 @@ test "a climb that's written without a point is counted in full" with scenarios 
     Village    09:00                        04:39
     Summit     14:15  13:31-14:53           10:37
     Village    17:57  16:47-19:07
-    --------------------------------------------------
-    Arrive: when the last walker is likely to be in.
-    Range: covers 8 in 10 trials.
-    Leave by: the latest time for the whole route.
-    Each time to leave is on time in 95% of trials.
-    On a slow day the chance is less: turn sooner.
-    1 walker, 200 trials, seed 1.
-
     """
 
-  with_tool(() => {
-    expect run_command("- --trials 200 --seed 1 --on-time 95", input: summit_walk)
-      == CommandResult { stdout: expected }
-  })
+  check_card(summit_walk, expected)
 }
 
 test "a plan whose points are all clear gets its card" with scenarios {
@@ -120,20 +106,9 @@ test "a plan whose points are all clear gets its card" with scenarios {
     --------------------------------------------------
     Hut: after 10:25 take Track.
       Last chance 12:02, to Village.
-    --------------------------------------------------
-    Arrive: when the last walker is likely to be in.
-    Range: covers 8 in 10 trials.
-    Leave by: the latest time for the whole route.
-    Each time to leave is on time in 90% of trials.
-    On a slow day the chance is less: turn sooner.
-    1 walker, 200 trials, seed 2.
-
     """
 
-  with_tool(() => {
-    expect run_command("- --trials 200 --seed 2 --on-time 90", input: input)
-      == CommandResult { stdout: expected }
-  })
+  check_card(input, expected, options: "--trials 200 --seed 2 --on-time 90")
 }
 
 fn summit_walk_with(lines: Str) -> Text {
@@ -162,18 +137,15 @@ test "a plan with a mistake in an escape prints no card" with scenarios {
     ),
   )
 
-  with_tool(() => {
-    expect run_command("-", input: summit_walk_with("escape Gully, to {written}"))
-      == refusal(1, message)
-  })
+  check_refusal(summit_walk_with("escape Gully, to {written}"), message)
 }
 
 test "an escape counts toward the limit on ways" with scenarios {
   maze = "shortcut Lane, to Gate, 1 km\nsection Gate, 2 km\n".repeat(13)
-  with_tool(() => {
-    expect run_command("-", input: summit_walk_with("{maze}escape Gully, to Farm, 2 km, bus 17:00"))
-      == refusal(1, "the shortcuts combine into over 10,000 ways. Leave some out")
-  })
+  check_refusal(
+    summit_walk_with("{maze}escape Gully, to Farm, 2 km, bus 17:00"),
+    "the shortcuts combine into over 10,000 ways. Leave some out",
+  )
 }
 
 const escapes: [u8] = embed "../plans/escapes.txt"
@@ -242,20 +214,9 @@ test "a junction's escapes are due in the order that they're written" with scena
       route.
       Last chance 12:20, to Quarry gate.
       Be there by 13:55 (last bus 14:00).
-    --------------------------------------------------
-    Arrive: when the last walker is likely to be in.
-    Range: covers 8 in 10 trials.
-    Leave by: the latest time for the whole route.
-    Each time to leave is on time in 90% of trials.
-    On a slow day the chance is less: turn sooner.
-    2 walkers, 600 trials, seed 2.
-
     """
 
-  with_tool(() => {
-    expect run_command("- --trials 600 --seed 2 --on-time 90", input: input)
-      == CommandResult { stdout: expected }
-  })
+  check_card(input, expected, options: "--trials 600 --seed 2 --on-time 90")
 }
 
 test "an escape's entry gives no time on the day before" with scenarios {
@@ -296,27 +257,9 @@ test "an escape's entry gives no time on the day before" with scenarios {
     Ford: always escape by Towpath.
       Last chance 09:07, to Lock.
       Be there by 10:00 (last bus 10:00).
-    --------------------------------------------------
-    Arrive: when the last walker is likely to be in.
-    Range: covers 8 in 10 trials.
-    Leave by: the latest time for the whole route.
-    Each time to leave is on time in 95% of trials.
-    On a slow day the chance is less: turn sooner.
-    1 walker, 200 trials, seed 3.
-
     """
 
-  with_tool(() => {
-    expect run_command("- --trials 200 --seed 3 --on-time 95", input: input)
-      == CommandResult { stdout: expected }
-  })
-}
-
-fn check_card(input: Str, expected: Str) {
-  with_tool(() => {
-    expect run_command("- --trials 200 --seed 1 --on-time 95", input: input)
-      == CommandResult { stdout: expected }
-  })
+  check_card(input, expected, options: "--trials 200 --seed 3 --on-time 95")
 }
 
 test "dark's own spare minutes aren't added to the spare line's" with scenarios {
@@ -348,14 +291,6 @@ test "dark's own spare minutes aren't added to the spare line's" with scenarios 
       Tarn.
     Tarn: after 14:28 take Steps.
       Last chance 15:00, to Bus stop.
-    --------------------------------------------------
-    Arrive: when the last walker is likely to be in.
-    Range: covers 8 in 10 trials.
-    Leave by: the latest time for the whole route.
-    Each time to leave is on time in 95% of trials.
-    On a slow day the chance is less: turn sooner.
-    5 walkers, 200 trials, seed 1.
-
     """
 
   check_card(input, expected)
@@ -406,14 +341,6 @@ test "each escape keeps the spare minutes of whichever sets its deadline" with s
       Until then, Steps at Tarn will do.
       Last chance 16:36, to Mill inn.
       Be there by 17:50 (no bus).
-    --------------------------------------------------
-    Arrive: when the last walker is likely to be in.
-    Range: covers 8 in 10 trials.
-    Leave by: the latest time for the whole route.
-    Each time to leave is on time in 95% of trials.
-    On a slow day the chance is less: turn sooner.
-    5 walkers, 200 trials, seed 1.
-
     """
 
   check_card(input, expected)
@@ -443,14 +370,6 @@ test "dark's spare minutes need no spare line, and no bus" with scenarios {
     --------------------------------------------------
     Top: after 13:01 take Gully.
       Last chance 14:04, to Inn.
-    --------------------------------------------------
-    Arrive: when the last walker is likely to be in.
-    Range: covers 8 in 10 trials.
-    Leave by: the latest time for the whole route.
-    Each time to leave is on time in 95% of trials.
-    On a slow day the chance is less: turn sooner.
-    2 walkers, 200 trials, seed 1.
-
     """
 
   check_card(input, expected)
@@ -471,14 +390,6 @@ test "dark may have no spare minutes, though the bus has some" with scenarios {
     --------------------------------------------------
     Top: after 13:46 take Gully.
       Last chance 14:49, to Inn.
-    --------------------------------------------------
-    Arrive: when the last walker is likely to be in.
-    Range: covers 8 in 10 trials.
-    Leave by: the latest time for the whole route.
-    Each time to leave is on time in 95% of trials.
-    On a slow day the chance is less: turn sooner.
-    2 walkers, 200 trials, seed 1.
-
     """
 
   check_card(input, expected)
@@ -499,14 +410,6 @@ test "the bus doesn't get dark's spare minutes" with scenarios {
     --------------------------------------------------
     Top: after 12:46 take Gully.
       Last chance 13:49, to Inn.
-    --------------------------------------------------
-    Arrive: when the last walker is likely to be in.
-    Range: covers 8 in 10 trials.
-    Leave by: the latest time for the whole route.
-    Each time to leave is on time in 95% of trials.
-    On a slow day the chance is less: turn sooner.
-    2 walkers, 200 trials, seed 1.
-
     """
 
   check_card(input, expected)
@@ -526,7 +429,7 @@ test "a plan with a mistake in dark's spare minutes prints no card" with scenari
   )
 
   input = "walker Ann, 4 km/h\ndark {written}\nstart Car park, 08:30\nsection Inn, 5 km, up 200 m"
-  with_tool(() => { expect run_command("-", input: input) == refusal(1, message) })
+  check_refusal(input, message)
 }
 
 test "direction marks, and a tab in the title, leave no trace on the card" with scenarios {
@@ -572,14 +475,6 @@ test "direction marks, and a tab in the title, leave no trace on the card" with 
       Until then, Steps at Tarn will do.
       Last chance 16:27, to Mill inn.
       Be there by 17:40 (no bus).
-    --------------------------------------------------
-    Arrive: when the last walker is likely to be in.
-    Range: covers 8 in 10 trials.
-    Leave by: the latest time for the whole route.
-    Each time to leave is on time in 95% of trials.
-    On a slow day the chance is less: turn sooner.
-    5 walkers, 200 trials, seed 1.
-
     """
 
   check_card(input, expected)
@@ -617,19 +512,9 @@ test "a shortcut goes to the first visit, though that has a curly apostrophe" wi
     --------------------------------------------------
     Bridge: after 07:02 take Ladder.
       Last chance 07:20, to Miners’ hut (1).
-    --------------------------------------------------
-    Arrive: when the last walker is likely to be in.
-    Range: covers 8 in 10 trials.
-    Leave by: the latest time for the whole route.
-    Each time to leave is on time in 95% of trials.
-    On a slow day the chance is less: turn sooner.
-    1 walker, 100,000 trials, seed 1.
-
     """
 
-  with_tool(() => {
-    expect run_command("-", input: input) == CommandResult { stdout: expected }
-  })
+  check_card(input, expected, options: "")
 }
 
 test "a dash and an invisible mark don't make another place" with scenarios {
@@ -663,14 +548,6 @@ test "a dash and an invisible mark don't make another place" with scenarios {
     --------------------------------------------------
     Pick-up 2: after 07:03 take Ladder.
       Last chance 07:26, to Saint–Luc (1).
-    --------------------------------------------------
-    Arrive: when the last walker is likely to be in.
-    Range: covers 8 in 10 trials.
-    Leave by: the latest time for the whole route.
-    Each time to leave is on time in 95% of trials.
-    On a slow day the chance is less: turn sooner.
-    1 walker, 200 trials, seed 1.
-
     """
 
   check_card(input, expected)
@@ -682,10 +559,7 @@ test "escapes to places that look alike have to agree about the bus" with scenar
     escape Track, to King's Arms, 4 km, bus 16:40
     """)
 
-  with_tool(() => {
-    expect run_command("-", input: input)
-      == refusal(1, "line 6: there's already a different bus for King's Arms")
-  })
+  check_refusal(input, "line 6: there's already a different bus for King's Arms")
 }
 
 test "a forgotten comma prints no card, even if the field is misspelled too" with scenarios {
@@ -700,10 +574,7 @@ test "a forgotten comma prints no card, even if the field is misspelled too" wit
   )
 
   input = summit_walk.replace(", up 1200 m", "").replace(name, "{name} {field}")
-  with_tool(() => {
-    expect run_command("-", input: input)
-      == refusal(1, "line {line_number}: expected a name and a comma before \"{field}\"")
-  })
+  check_refusal(input, "line {line_number}: expected a name and a comma before \"{field}\"")
 }
 
 test "an escape that gains no time doesn't hide the time for a later one" with scenarios {
@@ -751,14 +622,6 @@ test "an escape that gains no time doesn't hide the time for a later one" with s
       Until then, Steps at Tarn will do.
       Last chance 16:26, to Mill inn.
       Be there by 17:40 (no bus).
-    --------------------------------------------------
-    Arrive: when the last walker is likely to be in.
-    Range: covers 8 in 10 trials.
-    Leave by: the latest time for the whole route.
-    Each time to leave is on time in 95% of trials.
-    On a slow day the chance is less: turn sooner.
-    5 walkers, 200 trials, seed 1.
-
     """
 
   check_card(input, expected)
@@ -808,14 +671,6 @@ test "a no-break space may come before min" with scenarios {
       Until then, Steps at Tarn will do.
       Last chance 16:07, to Mill inn.
       Be there by 17:20 (no bus).
-    --------------------------------------------------
-    Arrive: when the last walker is likely to be in.
-    Range: covers 8 in 10 trials.
-    Leave by: the latest time for the whole route.
-    Each time to leave is on time in 95% of trials.
-    On a slow day the chance is less: turn sooner.
-    5 walkers, 200 trials, seed 1.
-
     """
 
   check_card(input, expected)

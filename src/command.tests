@@ -1,0 +1,43 @@
+// Helpers that run the real main on a simulated machine, with a plan as its standard input.
+import server/scenarios { CommandResult, run_command }
+import ./main
+
+// Checks the whole card. `expected` is all that's above the small print.
+pub fn check_card(input: Str, expected: Str, options: Str = "--trials 200 --seed 1 --on-time 95") {
+  check_run(input, options, CommandResult { stdout: "{expected}\n{small_print(input, options)}\n" })
+}
+
+pub fn check_refusal(input: Str, message: Str) { check_run(input, "", refusal(1, message)) }
+
+pub fn refusal(exit_code: Int, message: Str) -> CommandResult {
+  CommandResult { exit_code, stderr: "turnaround: {message}\n" }
+}
+
+fn check_run(input: Str, options: Str, expected: CommandResult) {
+  scenarios.run(main.main, autostart: false, () => {
+    expect run_command("- {options}", input: input) == expected
+  })
+}
+
+fn small_print(input: Str, options: Str) -> Text {
+  count = input.lines().count(line => line.starts_with("walker "))
+  walkers = if count == 1 { "1 walker" } else { "{count} walkers" }
+  trials = value_of("--trials", options) else 100_000
+  seed = value_of("--seed", options) else 1
+  share = value_of("--on-time", options) else 95
+  """
+    --------------------------------------------------
+    Arrive: when the last walker is likely to be in.
+    Range: covers 8 in 10 trials.
+    Leave by: the latest time for the whole route.
+    Each time to leave is on time in {share}% of trials.
+    On a slow day the chance is less: turn sooner.
+    {walkers}, {trials.with_commas()} trials, seed {seed}.
+    """
+}
+
+fn value_of(option: Str, options: Str) -> Int? {
+  words = options.words().list()
+  at = try words.find(option)
+  words[at + 1].to_int()
+}
