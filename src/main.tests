@@ -1,19 +1,20 @@
 // These tests run the real main on a simulated machine.
 import server/scenarios { CommandResult, run_command }
 import ./command { check_card, check_refusal, refusal }
-
-const grey_crag: [u8] = embed "../plans/grey-crag.txt"
+import ./sample_plans {
+  grey_crag, grey_crag_card, grey_crag_with_escapes, usual_bracket, usual_escapes, usual_top,
+}
 
 fn with_tool(scene: fn()) {
-  scenarios.run(main, autostart: false, files: [("plan.txt", grey_crag)], scene)
+  scenarios.run(main, autostart: false, files: [("plan.txt", grey_crag().bytes)], scene)
 }
 
 test "prints the card for a file, or for standard input" with scenarios {
-  expected = card.make(plan.parse(grey_crag.utf8_lossy()), Trials { count: 40, seed: 7 }, 80)
+  expected = card.make(plan.parse(grey_crag()), Trials { count: 40, seed: 7 }, 80)
   with_tool(() => {
     options = "--trials 40 --seed 7 --on-time 80"
     expect run_command("plan.txt {options}") == CommandResult { stdout: expected }
-    expect run_command("- {options}", input: grey_crag) == CommandResult { stdout: expected }
+    expect run_command("- {options}", input: grey_crag()) == CommandResult { stdout: expected }
   })
 }
 
@@ -24,7 +25,7 @@ test "a plan that can't be used prints no card" with scenarios {
     expect run_command("-", input: [0xff])
       == refusal(1, "the plan has to be saved as plain UTF-8 text")
     maze = "shortcut Lane, to Gate, 1 km\nsection Gate, 2 km\n".repeat(40)
-    expect run_command("-", input: concat([grey_crag, maze]))
+    expect run_command("-", input: grey_crag() + maze)
       == refusal(1, "the shortcuts combine into over 10,000 ways. Leave some out")
     expect run_command("lost.txt") == refusal(2, `"lost.txt": no such file or folder`)
   })
@@ -148,12 +149,11 @@ test "an escape counts toward the limit on ways" with scenarios {
   )
 }
 
-const escapes: [u8] = embed "../plans/escapes.txt"
 const escapes_card: [u8] = embed "../test/escapes.card"
 
 test "the example with escapes gets the card that test/built.sh expects" with scenarios {
   with_tool(() => {
-    expect run_command("- --trials 2000 --seed 1 --on-time 95", input: escapes)
+    expect run_command("- --trials 2000 --seed 1 --on-time 95", input: grey_crag_with_escapes())
       == CommandResult { stdout: escapes_card.utf8_lossy() }
   })
 }
@@ -263,71 +263,25 @@ test "an escape's entry gives no time on the day before" with scenarios {
 }
 
 test "dark's own spare minutes aren't added to the spare line's" with scenarios {
-  input = grey_crag.utf8_lossy().replace("16:45", "18:45").replace("17:50", "17:00, spare 30 min")
-  expected = """
-    Grey Crag round, 14 October
-    Start 08:30. Be down by 16:30.
-    (last bus 18:45, 10 min spare)
-    (dark 17:00, 30 min spare)
-    The whole route is on time in 70% of trials.
-    That's under 95%: be ready to take a shortcut.
-    --------------------------------------------------
-    Junction    Arrive  Range        Rest  Leave by
-    Bus stop     08:30                        08:01
-    Footbridge   09:19  09:14-09:24           08:56
-    Larch hut    10:36  10:22-10:48    15     10:33
-    Windy col    11:56  11:37-12:16    10     11:56
-    Grey Crag    12:46  12:25-13:09    30     13:13
-    Tarn         14:18  13:49-14:43    10     14:28
-    Bus stop     16:13  15:33-16:49
-    --------------------------------------------------
-    Larch hut: after 12:48 take Forest road.
-      Until then, Miners' path at Windy col and Steps
-      at Tarn will do.
-      Last chance 14:51, to Bus stop.
-    Windy col: after 12:28 take Miners' path.
-      Until then, Steps at Tarn will do.
-      Last chance 14:09, to Tarn, then take Steps at
-      Tarn.
-    Tarn: after 14:28 take Steps.
-      Last chance 15:00, to Bus stop.
-    """
+  input = grey_crag().replace("16:45", "18:45").replace("17:50", "17:00, spare 30 min")
+  brackets = "(last bus 18:45, 10 min spare)\n(dark 17:00, 30 min spare)"
+  var expected = usual_top.replace("16:35.\n{usual_bracket}", "16:30.\n{brackets}")
 
+  // The percentage and the times to leave follow from that deadline.
+  usual = "76% 08:06 09:01 10:38 12:01 13:18 14:33 12:51 14:56 12:30 14:14 15:04".words().list()
+  moved = "70% 08:01 08:56 10:33 11:56 13:13 14:28 12:48 14:51 12:28 14:09 15:00".words().list()
+  for at, figure in usual { expected = expected.replace(figure, moved[at]) }
   check_card(input, expected)
 }
 
 test "each escape keeps the spare minutes of whichever sets its deadline" with scenarios {
-  input = escapes.utf8_lossy()
+  input = grey_crag_with_escapes()
     .replace("17:50", "18:20, spare 30 min")
     .replace("180 m", "180 m\nescape Quarry track, to Unterau, 3.4 km, down 500 m, bus 20:00")
-  expected = """
-    Grey Crag round, 14 October
-    Start 08:30. Be down by 16:35.
-    (last bus 16:45, 10 min spare)
-    (dark 18:20, 30 min spare)
-    The whole route is on time in 76% of trials.
-    That's under 95%: be ready to take a shortcut.
-    --------------------------------------------------
-    Junction    Arrive  Range        Rest  Leave by
-    Bus stop     08:30                        08:06
-    Footbridge   09:19  09:14-09:24           09:01
-    Larch hut    10:36  10:22-10:48    15     10:38
-    Windy col    11:56  11:37-12:16    10     12:01
-    Grey Crag    12:46  12:25-13:09    30     13:18
-    Tarn         14:18  13:49-14:43    10     14:33
-    Bus stop     16:13  15:33-16:49
-    --------------------------------------------------
-    Larch hut: after 12:51 take Forest road.
-      Until then, Miners' path at Windy col and Steps
-      at Tarn will do.
-      Last chance 14:56, to Bus stop.
-    Windy col: after 12:30 take Miners' path.
-      Until then, Steps at Tarn will do.
-      Last chance 14:14, to Tarn, then take Steps at
-      Tarn.
-    Tarn: after 14:33 take Steps.
-      Last chance 15:05, to Bus stop.
-    --------------------------------------------------
+  top = usual_top
+    .replace(usual_bracket, "(last bus 16:45, 10 min spare)\n(dark 18:20, 30 min spare)")
+    .replace("Last chance 15:04", "Last chance 15:05")
+  escapes = """
     Windy col: after 15:47 escape by Quarry track.
       Until then, Miners' path at Windy col and Beck
       path at Tarn will do.
@@ -343,7 +297,7 @@ test "each escape keeps the spare minutes of whichever sets its deadline" with s
       Be there by 17:50 (no bus).
     """
 
-  check_card(input, expected)
+  check_card(input, grey_crag_card(top, escapes))
 }
 
 const over_the_top = """
@@ -433,51 +387,11 @@ test "a plan with a mistake in dark's spare minutes prints no card" with scenari
 }
 
 test "direction marks, and a tab in the title, leave no trace on the card" with scenarios {
-  input = escapes.utf8_lossy()
+  input = grey_crag_with_escapes()
     .replace(" 14 October", "\t14 October\u{200e}")
     .replace("Tarn", "Tarn\u{200f}")
     .replace("Mill inn", "\u{2068}Mill inn\u{2069}")
-  expected = """
-    Grey Crag round, 14 October
-    Start 08:30. Be down by 16:35.
-    (last bus 16:45, dark 17:50, 10 min spare)
-    The whole route is on time in 76% of trials.
-    That's under 95%: be ready to take a shortcut.
-    --------------------------------------------------
-    Junction    Arrive  Range        Rest  Leave by
-    Bus stop     08:30                        08:06
-    Footbridge   09:19  09:14-09:24           09:01
-    Larch hut    10:36  10:22-10:48    15     10:38
-    Windy col    11:56  11:37-12:16    10     12:01
-    Grey Crag    12:46  12:25-13:09    30     13:18
-    Tarn         14:18  13:49-14:43    10     14:33
-    Bus stop     16:13  15:33-16:49
-    --------------------------------------------------
-    Larch hut: after 12:51 take Forest road.
-      Until then, Miners' path at Windy col and Steps
-      at Tarn will do.
-      Last chance 14:56, to Bus stop.
-    Windy col: after 12:30 take Miners' path.
-      Until then, Steps at Tarn will do.
-      Last chance 14:14, to Tarn, then take Steps at
-      Tarn.
-    Tarn: after 14:33 take Steps.
-      Last chance 15:04, to Bus stop.
-    --------------------------------------------------
-    Windy col: after 14:14 head for Mill inn.
-      Last chance 15:37, by Miners' path at Windy col
-      and Beck path at Tarn.
-    Grey Crag: after 15:08 escape by North ridge.
-      Until then, Beck path at Tarn will do.
-      Last chance 15:25, to Oberdorf.
-      Be there by 17:20 (last bus 17:30).
-    Tarn: after 15:04 escape by Beck path.
-      Until then, Steps at Tarn will do.
-      Last chance 16:27, to Mill inn.
-      Be there by 17:40 (no bus).
-    """
-
-  check_card(input, expected)
+  check_card(input, grey_crag_card())
 }
 
 test "a shortcut goes to the first visit, though that has a curly apostrophe" with scenarios {
@@ -578,100 +492,39 @@ test "a forgotten comma prints no card, even if the field is misspelled too" wit
 }
 
 test "an escape that gains no time doesn't hide the time for a later one" with scenarios {
-  input = escapes.utf8_lossy()
+  input = grey_crag_with_escapes()
     .replace("180 m", "180 m\nescape Gully, to Farm, 3 km, down 500 m, bus 13:00")
-  expected = """
-    Grey Crag round, 14 October
-    Start 08:30. Be down by 16:35.
-    (last bus 16:45, dark 17:50, 10 min spare)
-    The whole route is on time in 76% of trials.
-    That's under 95%: be ready to take a shortcut.
-    --------------------------------------------------
-    Junction    Arrive  Range        Rest  Leave by
-    Bus stop     08:30                        08:06
-    Footbridge   09:19  09:14-09:24           09:01
-    Larch hut    10:36  10:22-10:48    15     10:38
-    Windy col    11:56  11:37-12:16    10     12:01
-    Grey Crag    12:46  12:25-13:09    30     13:18
-    Tarn         14:18  13:49-14:43    10     14:33
-    Bus stop     16:13  15:33-16:49
-    --------------------------------------------------
-    Larch hut: after 12:51 take Forest road.
-      Until then, Miners' path at Windy col and Steps
-      at Tarn will do.
-      Last chance 14:56, to Bus stop.
-    Windy col: after 12:30 take Miners' path.
-      Until then, Steps at Tarn will do.
-      Last chance 14:14, to Tarn, then take Steps at
-      Tarn.
-    Tarn: after 14:33 take Steps.
-      Last chance 15:05, to Bus stop.
-    --------------------------------------------------
-    Windy col: after 14:14 head for Mill inn.
-      Last chance 15:37, by Miners' path at Windy col
-      and Beck path at Tarn.
+  gully = """
     Windy col: Gully gains no time on Miners' path
       at Windy col and Beck path at Tarn.
       Last chance 11:00, to Farm.
       Be there by 12:50 (last bus 13:00).
-    Grey Crag: after 15:09 escape by North ridge.
-      Until then, Beck path at Tarn will do.
-      Last chance 15:25, to Oberdorf.
-      Be there by 17:20 (last bus 17:30).
-    Tarn: after 15:05 escape by Beck path.
-      Until then, Steps at Tarn will do.
-      Last chance 16:26, to Mill inn.
-      Be there by 17:40 (no bus).
     """
 
-  check_card(input, expected)
+  // Windy col keeps its "head for Mill inn", above the Gully. The other changes are just luck.
+  escapes = usual_escapes
+    .replace("Grey Crag: after 15:08", "{gully}\nGrey Crag: after 15:09")
+    .replace("Tarn: after 15:04", "Tarn: after 15:05")
+    .replace("Last chance 16:27", "Last chance 16:26")
+  top = usual_top.replace("Last chance 15:04", "Last chance 15:05")
+  check_card(input, grey_crag_card(top, escapes))
 }
 
 test "a no-break space may come before min" with scenarios {
-  input = escapes.utf8_lossy()
+  input = grey_crag_with_escapes()
     .replace("17:50", "17:50, spare 30\u{202f}min")
     .replace("spare 10 min", "spare 10\u{a0}min")
     .replace("15 min", "15\u{a0}min")
-  expected = """
-    Grey Crag round, 14 October
-    Start 08:30. Be down by 16:35.
-    (last bus 16:45, 10 min spare)
-    (dark 17:50, 30 min spare)
-    The whole route is on time in 76% of trials.
-    That's under 95%: be ready to take a shortcut.
-    --------------------------------------------------
-    Junction    Arrive  Range        Rest  Leave by
-    Bus stop     08:30                        08:06
-    Footbridge   09:19  09:14-09:24           09:01
-    Larch hut    10:36  10:22-10:48    15     10:38
-    Windy col    11:56  11:37-12:16    10     12:01
-    Grey Crag    12:46  12:25-13:09    30     13:18
-    Tarn         14:18  13:49-14:43    10     14:33
-    Bus stop     16:13  15:33-16:49
-    --------------------------------------------------
-    Larch hut: after 12:51 take Forest road.
-      Until then, Miners' path at Windy col and Steps
-      at Tarn will do.
-      Last chance 14:56, to Bus stop.
-    Windy col: after 12:30 take Miners' path.
-      Until then, Steps at Tarn will do.
-      Last chance 14:14, to Tarn, then take Steps at
-      Tarn.
-    Tarn: after 14:33 take Steps.
-      Last chance 15:04, to Bus stop.
-    --------------------------------------------------
-    Windy col: after 14:14 head for Mill inn.
-      Last chance 15:17, by Miners' path at Windy col
-      and Beck path at Tarn.
-    Grey Crag: after 14:48 escape by North ridge.
-      Until then, Beck path at Tarn will do.
-      Last chance 15:25, to Oberdorf.
-      Be there by 17:20 (last bus 17:30).
-    Tarn: after 15:04 escape by Beck path.
-      Until then, Steps at Tarn will do.
-      Last chance 16:07, to Mill inn.
-      Be there by 17:20 (no bus).
-    """
+  top = usual_top.replace(
+    usual_bracket,
+    "(last bus 16:45, 10 min spare)\n(dark 17:50, 30 min spare)",
+  )
 
-  check_card(input, expected)
+  // Dark's 30 minutes bring each time for Mill inn forward by 20.
+  escapes = usual_escapes
+    .replace("Last chance 15:37", "Last chance 15:17")
+    .replace("after 15:08", "after 14:48")
+    .replace("Last chance 16:27", "Last chance 16:07")
+    .replace("Be there by 17:40", "Be there by 17:20")
+  check_card(input, grey_crag_card(top, escapes))
 }
