@@ -1,21 +1,10 @@
 import sim
+import ./command { card_for }
 import ./fields { Mistake }
-import /test/models/plans { Shape }
 import ./printed
+import ./sample_names { any_invisible, any_name, any_plan, with_names }
+import ./sample_plans { grey_crag, level_walk }
 import ./samples { any_hike }
-
-// Each section usually takes Bo an hour, and Ann half of that.
-const level_walk = """
-  bus 12:00
-  walker Ann, 6 km/h
-  walker Bo, 3 km/h
-  start Inn, 9:00
-  section Mühle, 3 km
-    rest 20 min
-  section Station, 3 km
-  """
-
-fn card_for(text: Str) -> Text { make(plan.parse(text), Trials { count: 500, seed: 1 }, 95) }
 
 test "the group moves at its slowest member's pace" {
   expect card_for(level_walk) == """
@@ -38,12 +27,10 @@ test "the group moves at its slowest member's pace" {
     """
 }
 
-const grey_crag: [u8] = embed "../plans/grey-crag.txt"
 const grey_crag_card: [u8] = embed "../test/grey-crag.card"
 
 test "the example's card is the one that test/built.sh gets from real vectors" {
-  outing = plan.parse(grey_crag.utf8_lossy())
-  expect make(outing, Trials { count: 333, seed: 1 }, 95) == grey_crag_card.utf8_lossy()
+  expect card_for(grey_crag(), count: 333) == grey_crag_card.utf8_lossy()
 }
 
 test "dark has its own bracket just if it has its own spare minutes" {
@@ -180,14 +167,6 @@ test "a junction's name on the card stands for just one row of the timetable" (s
   expect card == card_with_names(route, shown)
 }
 
-fn any_name() -> Text {
-  words = List.filled_by(1 + Sim.below(3), _ => {
-    sim.one_of(["a", "ü", "山"]).repeat(1 + Sim.below(sim.one_of([5, 15, 70])))
-  })
-
-  words.join(" ")
-}
-
 test "a card fits its width, and loses nothing to do so" (size: u8) {
   route = any_hike(size)
   names = List.filled_by(route.junctions.size, at => "J{at}{any_name()}")
@@ -198,21 +177,6 @@ test "a card fits its width, and loses nothing to do so" (size: u8) {
   for at, name in names { expected = expected.replace("J{at}", name) }
   expect card.words().list().join("") == expected.words().list().join("")
 }
-
-fn any_plan(seed: u32) -> Text {
-  plans.write(Shape { walkers: 1, sections: 1 + Sim.below(6), shortcuts: 2, escapes: 2 }, seed)
-}
-
-// Rewrites each mention of a name in one of those plans. Only its names begin with capitals.
-fn with_names(text: Str, rename: fn(Str) -> Text) -> Text {
-  words = text.split(' ').map(word => {
-    if word[0] is 'A'..='Z' { "{rename(word.trim_suffix(","))}," } else { copy word }
-  })
-
-  words.join(" ")
-}
-
-fn quick_card(text: Str) -> Text { make(plan.parse(text), Trials { count: 3, seed: 1 }, 95) }
 
 const direction_marks =
   "\u{61c}\u{200e}\u{200f}\u{202a}\u{202b}\u{202c}\u{202d}\u{202e}\u{2066}\u{2067}\u{2068}\u{2069}"
@@ -230,8 +194,8 @@ test "a plan with direction marks, or tabs between words, gets the card that it 
   after = sim.one_of(["", " "]) + any_marks()
   marked = with_names(text, name => "{before}{name}{between}{ending}{after}")
   unmarked = with_names(text, name => "{name} {ending}")
-  expect quick_card("title {before}Walk{between}{ending}{after}\n{marked}")
-    == quick_card("title Walk {ending}\n{unmarked}")
+  expect card_for("title {before}Walk{between}{ending}{after}\n{marked}", count: 3)
+    == card_for("title Walk {ending}\n{unmarked}", count: 3)
 }
 
 test "other control characters are shown as U+FFFD, and other invisible ones are kept" {
@@ -249,18 +213,12 @@ const look_alikes: List<List<Text>> = [
   [" ", "  ", "\u{a0}", " \u{200b} "],
 ]
 
-const invisibles = "\u{ad}\u{34f}\u{200b}\u{200d}\u{200e}\u{2060}\u{2068}\u{3164}\u{fe0f}\u{feff}"
-
-fn any_invisible() -> Text {
-  if Sim.below(8) == 7 { "{sim.one_of(invisibles.char_list())}" } else { "" }
-}
-
 fn any_spelling(name: Str) -> Text {
-  var text = any_invisible()
+  var text = any_invisible(odds: 8)
   for c in " {name} ".chars {
     row = look_alikes.first_where(spellings => spellings[0] == "{c}")
     text += if row is some(spellings) { copy sim.one_of(spellings) } else { "{c}" }
-    text += any_invisible()
+    text += any_invisible(odds: 8)
   }
 
   text
@@ -268,7 +226,7 @@ fn any_spelling(name: Str) -> Text {
 
 // The card's times and its numbers for visits, or else the number of the line that's refused.
 fn figures_for(text: Str) -> List<Char> {
-  outcome = quick_card(text) catch Mistake(mistake) { mistake.message }
+  outcome = card_for(text, count: 3) catch Mistake(mistake) { mistake.message }
   outcome.char_list().filter(c => c is '0'..='9' | ':' | '(' | ')')
 }
 

@@ -1,6 +1,18 @@
-// Helpers that run the real main on a simulated machine, with a plan as its standard input.
+// Helpers that try a plan. The checks run the real main on a simulated machine.
 import server/scenarios { CommandResult, run_command }
+import ./card
 import ./main
+import ./plan
+import ./trials { TrialCount, Trials }
+
+pub fn card_for(text: Str, count: TrialCount = 500) -> Text {
+  card.make(plan.parse(text), Trials { count, seed: 1 }, 95)
+}
+
+pub fn mistake_in(text: Str) -> Text {
+  _ = plan.parse(text) catch mistake { return mistake.message }
+  "no mistake"
+}
 
 // Checks the whole card. `expected` is all that's above the small print.
 pub fn check_card(input: Str, expected: Str, options: Str = "--trials 200 --seed 1 --on-time 95") {

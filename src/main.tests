@@ -2,7 +2,8 @@
 import server/scenarios { CommandResult, run_command }
 import ./command { check_card, check_refusal, refusal }
 import ./sample_plans {
-  grey_crag, grey_crag_card, grey_crag_with_escapes, usual_bracket, usual_escapes, usual_top,
+  grey_crag, grey_crag_card, grey_crag_with_escapes, summit_walk, summit_walk_with, usual_bracket,
+  usual_escapes, usual_top,
 }
 
 fn with_tool(scene: fn()) {
@@ -39,14 +40,6 @@ test "a wrong command line prints no card" with scenarios {
     }
   })
 }
-
-const summit_walk = """
-  bus 15:00
-  walker Ann, 4 km/h
-  start Village, 09:00
-  section Summit, 5 km, up 1200 m
-  section Village, 5 km, down 1200 m
-  """
 
 test "a plan whose point might mark thousands prints no card" with scenarios {
   (usual, written, line_number, field) = each(
@@ -110,17 +103,6 @@ test "a plan whose points are all clear gets its card" with scenarios {
     """
 
   check_card(input, expected, options: "--trials 200 --seed 2 --on-time 90")
-}
-
-fn summit_walk_with(lines: Str) -> Text {
-  """
-    bus 17:00
-    walker Ann, 4 km/h
-    start Village, 09:00
-    section Summit, 5 km, up 600 m
-    {lines}
-    section Bus stop, 5 km, down 600 m
-    """
 }
 
 test "a plan with a mistake in an escape prints no card" with scenarios {

@@ -1,12 +1,8 @@
 import random
 import sim
-
-const short_plan = "bus 16:00\nwalker Ann, 4 km/h\nstart Inn, 9:00\nsection Hut, 2 km\n"
-
-fn mistake_in(text: Str) -> Text {
-  _ = parse(text) catch mistake { return mistake.message }
-  "no mistake"
-}
+import ./command { mistake_in }
+import ./sample_names { any_invisible }
+import ./sample_plans { plan_with, short_plan }
 
 test "reads every kind of line" {
   plan = parse("""
@@ -171,8 +167,6 @@ test "a climbing rate isn't taken for part of a walker's name" {
     == `line 5: expected a name and a comma before "up 100 m/h"`
 }
 
-fn plan_with(parts: [Str]) -> Text { "{short_plan}{parts.join(", ")}\nsection Bus, 9 km" }
-
 test "fields come in any order, and a line that lacks a comma is refused" (seed: u32) {
   (head, given) = sim.one_of([
     ("walker Bo", "4 km/h|up 200 m/h|down 300m/h|tires 45%"),
@@ -265,18 +259,14 @@ const named_lines: List<Text> = [
   "escape Gully, to NAME, 2 km, bus 17:30",
 ]
 
-fn any_invisible() -> Text {
-  copy sim.one_of(["", "", "", "\u{200b}", "\u{200e}", "\u{ad}"])
-}
-
 fn any_label() -> Text {
   letters = sim.one_of(["up", "down", "tires"]).char_list()
-  letters.map(c => "{any_invisible()}{sim.one_of([c, unicode.upper_char(c)])}").join("")
+  letters.map(c => "{any_invisible(odds: 2)}{sim.one_of([c, unicode.upper_char(c)])}").join("")
 }
 
 test "no name is read that has a label and then a digit, whatever follows" (size: u8) {
   before = sim.one_of(["", "Summit ", "Way down\u{a0}", "Pick-up 2\t", "Straße up "])
-  gap = any_spaces() + any_invisible() + any_spaces()
+  gap = any_spaces() + any_invisible(odds: 2) + any_spaces()
   digit = if size % 8 == 7 { copy sim.one_of(["３", "٣"]) } else { any_digits(1) }
   rest =
     sim.one_of(["", "00 m", " 200 m", "'200m", "0%", "00 ft or so", "0 m down 80 m", "rd gate"])

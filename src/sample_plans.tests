@@ -57,3 +57,37 @@ pub const usual_escapes = """
     Last chance 16:27, to Mill inn.
     Be there by 17:40 (no bus).
   """
+
+// Each section usually takes Bo an hour, and Ann half of that.
+pub const level_walk = """
+  bus 12:00
+  walker Ann, 6 km/h
+  walker Bo, 3 km/h
+  start Inn, 9:00
+  section Mühle, 3 km
+    rest 20 min
+  section Station, 3 km
+  """
+
+pub const summit_walk = """
+  bus 15:00
+  walker Ann, 4 km/h
+  start Village, 09:00
+  section Summit, 5 km, up 1200 m
+  section Village, 5 km, down 1200 m
+  """
+
+pub fn summit_walk_with(lines: Str) -> Text {
+  """
+    bus 17:00
+    walker Ann, 4 km/h
+    start Village, 09:00
+    section Summit, 5 km, up 600 m
+    {lines}
+    section Bus stop, 5 km, down 600 m
+    """
+}
+
+pub const short_plan = "bus 16:00\nwalker Ann, 4 km/h\nstart Inn, 9:00\nsection Hut, 2 km\n"
+
+pub fn plan_with(parts: [Str]) -> Text { "{short_plan}{parts.join(", ")}\nsection Bus, 9 km" }
