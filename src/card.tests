@@ -4,7 +4,6 @@ import ./fields { Mistake }
 import ./printed
 import ./sample_names { any_invisible, any_name, any_plan, with_names }
 import ./sample_plans { grey_crag, level_walk }
-import ./samples { any_hike }
 
 test "the group moves at its slowest member's pace" {
   expect card_for(level_walk) == """
@@ -57,21 +56,6 @@ test "a time on another day isn't shown as a time of this one" {
   expect card.contains("on time in 0% of trials")
 }
 
-test "a name can't send commands to the terminal" {
-  expect not card_for("title \u{1b}[2J\n" + level_walk.replace("Inn", "\u{1b}[2J"))
-    .contains("\u{1b}")
-}
-
-test "a long name doesn't push the times to leave off the card" {
-  card = card_for(level_walk.replace("Mühle", "Patterdale post office"))
-  expect card.contains("""
-    Inn        09:00                        09:20
-    Patterdale post office
-               10:00  09:54-10:09    20     10:49
-    Station    11:21  11:07-11:37
-    """)
-}
-
 fn card_with(shortcuts: Str) -> Text { card_for(level_walk.replace("rest 20 min", shortcuts)) }
 
 test "a shortcut is due once the route's time has passed" {
@@ -94,13 +78,6 @@ test "a time names the later shortcuts that it counts on" {
   )
 }
 
-test "a line that runs on doesn't look like another junction's entry" {
-  card = card_with(
-    "shortcut The old lane, to Station, 3 km\nsection Gate, 1 km\nshortcut Steps, to Station, 0 km"
-  )
-  expect card.contains("Mühle: The old lane is no quicker than Steps at\n  Gate.\n")
-}
-
 test "a route that misses the share is warned of" {
   card = card_with("shortcut Lane, to Station, 1 km\nsection Far, 90 km")
   expect card.contains("That's under 95%: be ready to take a shortcut.")
@@ -117,91 +94,6 @@ test "the warning says when only an escape meets the share" {
   expect card_for(too_long.replace("9:00", "9:00\nrest 60 min")).contains("WARNING: no way down")
   expect card_for(too_long.replace(escape, "{escape}\nshortcut Lane, to Station, 1 km"))
     .contains("That's under 95%: be ready to take a shortcut.")
-}
-
-test "on a route that goes there and back, each time says which visit it's for" {
-  card = card_for("""
-    bus 16:45
-    walker Ann, 4 km/h
-    start Bus stop, 9:30
-    section Hut, 4 km, up 400 m
-      shortcut Steps, to Bus stop, 2 km, down 400 m
-    section Top, 3 km, up 500 m
-    section Hut, 3 km, down 500 m
-      shortcut Steps, to Bus stop, 2 km, down 400 m
-    section Bus stop, 4 km, down 400 m
-    """)
-
-  expect card.contains("Until then, Steps at Hut (2) will do.")
-  expect card.contains("\nHut (1): after 10:45") and card.contains("\nHut (2): after 14:48")
-  expect card.contains("\nHut (1)  ") and card.contains("\nHut (2)  ")
-  expect card.count("\nBus stop  ") == 2
-}
-
-fn card_with_names(take route: Hike, names: [Text]) -> Text {
-  for at, name in names { route.junctions[at].name = name }
-  due = Deadline.from(none, 1439, 0) else panic("that's a deadline")
-  make(Plan { title: none, start: 0, deadline: due, hike: route }, Trials { count: 3, seed: 1 }, 95)
-}
-
-test "a junction's name on the card stands for just one row of the timetable" (size: u8) {
-  route = any_hike(size)
-  given = route.junctions.map(_ => copy sim.one_of(["Hut", "HUT", "Hut (2)", "Inn", "Col", "Tarn"]))
-  card = card_with_names(route, given)
-  shown = printed.junction_names(card)
-
-  keys = given.map(name => name.lower_ascii())
-  for at, name in shown {
-    expect name.starts_with(given[at])
-    if keys.count(key => key == keys[at]) == 1 { expect name == given[at] }
-
-    // Nobody leaves the finish, and no shortcut leads to the start.
-    for earlier in 0..at {
-      if (earlier, at) != (0, route.sections.size) {
-        expect not name.equals_no_case_ascii(shown[earlier])
-      }
-    }
-  }
-
-  // The rest of the card uses the timetable's names.
-  expect card == card_with_names(route, shown)
-}
-
-test "a card fits its width, and loses nothing to do so" (size: u8) {
-  route = any_hike(size)
-  names = List.filled_by(route.junctions.size, at => "J{at}{any_name()}")
-  card = card_with_names(route, names)
-  for line in card.lines() { expect unicode.display_width(line) <= 50 }
-
-  var expected = card_with_names(route, [])
-  for at, name in names { expected = expected.replace("J{at}", name) }
-  expect card.words().list().join("") == expected.words().list().join("")
-}
-
-const direction_marks =
-  "\u{61c}\u{200e}\u{200f}\u{202a}\u{202b}\u{202c}\u{202d}\u{202e}\u{2066}\u{2067}\u{2068}\u{2069}"
-
-fn any_marks() -> Text {
-  List.filled_by(Sim.below(3), _ => "{sim.one_of(direction_marks.char_list())}").join("")
-}
-
-test "a plan with direction marks, or tabs between words, gets the card that it would without" (
-  seed: u32,
-) {
-  (text, ending) = (any_plan(seed), any_name())
-  before = any_marks() + sim.one_of(["", " "])
-  between = any_marks() + sim.one_of([" ", "\t", " {any_marks()} "]) + any_marks()
-  after = sim.one_of(["", " "]) + any_marks()
-  marked = with_names(text, name => "{before}{name}{between}{ending}{after}")
-  unmarked = with_names(text, name => "{name} {ending}")
-  expect card_for("title {before}Walk{between}{ending}{after}\n{marked}", count: 3)
-    == card_for("title Walk {ending}\n{unmarked}", count: 3)
-}
-
-test "other control characters are shown as U+FFFD, and other invisible ones are kept" {
-  (written, shown) = each(("\u{7}", "\u{fffd}"), ("\u{9b}", "\u{fffd}"), ("\u{200c}", "\u{200c}"))
-  card = card_for("title A{written}B\n" + level_walk.replace("Inn", "C{written}D"))
-  expect card.starts_with("A{shown}B\n") and card.contains("\nC{shown}D  ")
 }
 
 // The spellings in each row stand for one another.

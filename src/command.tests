@@ -1,12 +1,25 @@
 // Helpers that try a plan. The checks run the real main on a simulated machine.
 import server/scenarios { CommandResult, run_command }
 import ./card
+import ./deadline { Deadline }
+import ./hike { Hike }
 import ./main
-import ./plan
+import ./plan { Plan }
 import ./trials { TrialCount, Trials }
 
 pub fn card_for(text: Str, count: TrialCount = 500) -> Text {
   card.make(plan.parse(text), Trials { count, seed: 1 }, 95)
+}
+
+// Gives the first junctions these names, and the group the whole day.
+pub fn card_with_names(take route: Hike, names: [Text]) -> Text {
+  for at, name in names { route.junctions[at].name = name }
+  due = Deadline.from(none, 1439, 0) else panic("that's a deadline")
+  card.make(
+    Plan { title: none, start: 0, deadline: due, hike: route },
+    Trials { count: 3, seed: 1 },
+    95,
+  )
 }
 
 pub fn mistake_in(text: Str) -> Text {

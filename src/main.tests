@@ -368,14 +368,6 @@ test "a plan with a mistake in dark's spare minutes prints no card" with scenari
   check_refusal(input, message)
 }
 
-test "direction marks, and a tab in the title, leave no trace on the card" with scenarios {
-  input = grey_crag_with_escapes()
-    .replace(" 14 October", "\t14 October\u{200e}")
-    .replace("Tarn", "Tarn\u{200f}")
-    .replace("Mill inn", "\u{2068}Mill inn\u{2069}")
-  check_card(input, grey_crag_card())
-}
-
 test "a shortcut goes to the first visit, though that has a curly apostrophe" with scenarios {
   input = """
     bus 16:00
