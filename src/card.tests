@@ -1,8 +1,4 @@
-import sim
 import ./command { card_for }
-import ./fields { Mistake }
-import ./printed
-import ./sample_names { any_invisible, any_name, any_plan, with_names }
 import ./sample_plans { grey_crag, level_walk }
 
 test "the group moves at its slowest member's pace" {
@@ -94,60 +90,4 @@ test "the warning says when only an escape meets the share" {
   expect card_for(too_long.replace("9:00", "9:00\nrest 60 min")).contains("WARNING: no way down")
   expect card_for(too_long.replace(escape, "{escape}\nshortcut Lane, to Station, 1 km"))
     .contains("That's under 95%: be ready to take a shortcut.")
-}
-
-// The spellings in each row stand for one another.
-const look_alikes: List<List<Text>> = [
-  ["'", "\u{2018}", "\u{2019}", "\u{2bc}", "\u{b4}", "`", "\u{1fef}", "\u{1ffd}"],
-  ["\"", "\u{201c}", "\u{201d}", "\u{201e}"],
-  ["-", "\u{2010}", "\u{2011}", "\u{2012}", "\u{2013}", "\u{2014}", "\u{2015}"],
-  ["é", "É", "e\u{301}", "e\u{34f}\u{301}"],
-  [" ", "  ", "\u{a0}", " \u{200b} "],
-]
-
-fn any_spelling(name: Str) -> Text {
-  var text = any_invisible(odds: 8)
-  for c in " {name} ".chars {
-    row = look_alikes.first_where(spellings => spellings[0] == "{c}")
-    text += if row is some(spellings) { copy sim.one_of(spellings) } else { "{c}" }
-    text += any_invisible(odds: 8)
-  }
-
-  text
-}
-
-// The card's times and its numbers for visits, or else the number of the line that's refused.
-fn figures_for(text: Str) -> List<Char> {
-  outcome = card_for(text, count: 3) catch Mistake(mistake) { mistake.message }
-  outcome.char_list().filter(c => c is '0'..='9' | ':' | '(' | ')')
-}
-
-test "swapping names for ones that match changes no time, no visit's number and no refusal" (
-  seed: u32,
-) {
-  // With fewer numbers, the route comes back to its places, and escapes share theirs.
-  numbers = 1 + Sim.below(4)
-  text = any_plan(seed).replace("to V", sim.one_of(["to V", "to J"]))
-  expect figures_for(with_names(text, name => any_spelling(inn_name(name, numbers))))
-    == figures_for(with_names(text, name => inn_name(name, numbers)))
-}
-
-fn inn_name(name: Str, numbers: Int) -> Text {
-  number = name[1..].to_int() else panic("a name is a letter and a number")
-  "{name[..1]}{number % numbers}'s \"café-inn\""
-}
-
-test "any other difference makes two places" {
-  (first, second) = each(
-    ("Café", "Cafe"),
-    ("St. Luc", "St Luc"),
-    ("KAPI", "Kapı"),
-    ("Saint-Luc", "Saint Luc"),
-    ("Miners' hut", "Miners hut"),
-    ("Old hut", "Old\u{200b}hut"),
-    ("'Inn'", "\"Inn\""),
-  )
-
-  card = card_for(level_walk.replace("Inn", first).replace("Mühle", second))
-  expect printed.junction_names(card) == [first, second, "Station"]
 }

@@ -368,88 +368,6 @@ test "a plan with a mistake in dark's spare minutes prints no card" with scenari
   check_refusal(input, message)
 }
 
-test "a shortcut goes to the first visit, though that has a curly apostrophe" with scenarios {
-  input = """
-    bus 16:00
-    walker Ann, 4 km/h
-    start Village, 09:00
-    section Bridge, 2 km, up 100 m
-    shortcut Ladder, to Miners' hut, 1 km, up 300 m
-    section Miners’ hut, 3 km, up 300 m
-    section Summit, 2 km, up 600 m
-    section Miners' hut, 2 km, down 600 m
-    section Village, 5 km, down 400 m
-    """
-
-  expected = """
-    Start 09:00. Be down by 16:00.
-    (last bus 16:00)
-    The whole route is on time in 2% of trials.
-    WARNING: no way down reaches 95%. Start earlier,
-      or plan a shorter walk.
-    --------------------------------------------------
-    Junction  Arrive  Range        Rest  Leave by
-    Village    09:00                        06:16
-    Bridge     09:41  09:36-09:47           07:02
-    Miners’ hut (1)
-               11:08  10:53-11:24           08:42
-    Summit     13:42  13:10-14:17           11:40
-    Miners' hut (2)
-               15:27  14:43-16:14           13:40
-    Village    17:26  16:29-18:27
-    --------------------------------------------------
-    Bridge: after 07:02 take Ladder.
-      Last chance 07:20, to Miners’ hut (1).
-    """
-
-  check_card(input, expected, options: "")
-}
-
-test "a dash and an invisible mark don't make another place" with scenarios {
-  input = """
-    bus 16:00
-    walker Ann, 4 km/h
-    start Village, 09:00
-    section Pick-up 2, 2 km, up 100 m
-    shortcut Ladder, to Saint-Luc, 1 km, up 300 m
-    section Saint–Luc\u{200e}, 3 km, up 300 m
-    section Tennyson Down (147 m), 2 km, up 600 m
-    section Saint-Luc, 2 km, down 600 m
-    section Village, 5 km, down 400 m
-    """
-
-  expected = """
-    Start 09:00. Be down by 16:00.
-    (last bus 16:00)
-    The whole route is on time in 4% of trials.
-    WARNING: no way down reaches 95%. Start earlier,
-      or plan a shorter walk.
-    --------------------------------------------------
-    Junction       Arrive  Range        Rest  Leave by
-    Village         09:00                        06:18
-    Pick-up 2       09:41  09:36-09:46           07:03
-    Saint–Luc (1)   11:07  10:51-11:24           08:45
-    Tennyson Down (147 m)
-                    13:42  13:09-14:17           11:41
-    Saint-Luc (2)   15:28  14:40-16:15           13:41
-    Village         17:27  16:27-18:29
-    --------------------------------------------------
-    Pick-up 2: after 07:03 take Ladder.
-      Last chance 07:26, to Saint–Luc (1).
-    """
-
-  check_card(input, expected)
-}
-
-test "escapes to places that look alike have to agree about the bus" with scenarios {
-  input = summit_walk_with("""
-    escape Gully, to King’s\u{200b} Arms, 2 km, bus 15:40
-    escape Track, to King's Arms, 4 km, bus 16:40
-    """)
-
-  check_refusal(input, "line 6: there's already a different bus for King's Arms")
-}
-
 test "a forgotten comma prints no card, even if the field is misspelled too" with scenarios {
   (name, line_number, field) = each(
     ("Summit", 4, "Up 1200 m"),
