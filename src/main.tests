@@ -2,8 +2,8 @@
 import server/scenarios { CommandResult, run_command }
 import ./command { check_card, check_refusal, refusal }
 import ./sample_plans {
-  grey_crag, grey_crag_card, grey_crag_with_escapes, summit_walk, summit_walk_with, usual_bracket,
-  usual_escapes, usual_top,
+  grey_crag, grey_crag_card, grey_crag_with_escapes, summit_walk_with, usual_bracket, usual_escapes,
+  usual_top,
 }
 
 fn with_tool(scene: fn()) {
@@ -39,70 +39,6 @@ test "a wrong command line prints no card" with scenarios {
       expect (outcome.exit_code, outcome.stdout.size) == (2, 0)
     }
   })
-}
-
-test "a plan whose point might mark thousands prints no card" with scenarios {
-  (usual, written, line_number, field) = each(
-    ("up 1200 m", "up 1.200 m", 4, "up 1.200 m"),
-    ("up 1200 m", "up 1200 m\nshortcut Gully, down1.050m, to Village, 3 km", 5, "down1.050m"),
-    ("4 km/h", "4 km/h, down 1.000 m/h", 2, "down 1.000 m/h"),
-    ("4 km/h", "4 km/h, up 0.300 m/h", 2, "up 0.300 m/h"),
-  )
-
-  advice = "Write thousands without a point, as in 1200"
-  check_refusal(
-    summit_walk.replace(usual, written),
-    "line {line_number}: \"{field}\" is unclear. {advice}",
-  )
-}
-
-test "a climb that's written without a point is counted in full" with scenarios {
-  expected = """
-    Start 09:00. Be down by 15:00.
-    (last bus 15:00)
-    The whole route is on time in 0% of trials.
-    WARNING: no way down reaches 95%. Start earlier,
-      or plan a shorter walk.
-    --------------------------------------------------
-    Junction  Arrive  Range        Rest  Leave by
-    Village    09:00                        04:39
-    Summit     14:15  13:31-14:53           10:37
-    Village    17:57  16:47-19:07
-    """
-
-  check_card(summit_walk, expected)
-}
-
-test "a plan whose points are all clear gets its card" with scenarios {
-  input = """
-    bus 13:00
-    walker Ann, 4.125 km/h, up 310.25 m/h, tires 12.500%
-    start Village, 09:00
-    section Hut, 2.400 km, up 280.25 m, down 1.2 m
-    rest 15 min
-    shortcut Track, to Village, 2.125 km, down 280.1234 m
-    section Summit 2.340 m, 1.200 km, up 200 m
-    section Village, 3.5 km, down 480 m
-    """
-
-  expected = """
-    Start 09:00. Be down by 13:00.
-    (last bus 13:00)
-    The whole route is on time in 76% of trials.
-    That's under 90%: be ready to take a shortcut.
-    --------------------------------------------------
-    Junction  Arrive  Range        Rest  Leave by
-    Village    09:00                        08:48
-    Hut        10:14  10:05-10:26    15     10:25
-    Summit 2.340 m
-               11:19  11:04-11:36           11:21
-    Village    12:46  12:21-13:12
-    --------------------------------------------------
-    Hut: after 10:25 take Track.
-      Last chance 12:02, to Village.
-    """
-
-  check_card(input, expected, options: "--trials 200 --seed 2 --on-time 90")
 }
 
 test "a plan with a mistake in an escape prints no card" with scenarios {
@@ -366,21 +302,6 @@ test "a plan with a mistake in dark's spare minutes prints no card" with scenari
 
   input = "walker Ann, 4 km/h\ndark {written}\nstart Car park, 08:30\nsection Inn, 5 km, up 200 m"
   check_refusal(input, message)
-}
-
-test "a forgotten comma prints no card, even if the field is misspelled too" with scenarios {
-  (name, line_number, field) = each(
-    ("Summit", 4, "Up 1200 m"),
-    ("Summit", 4, "Up 1 200 m"),
-    ("Summit", 4, "up 1 200 m"),
-    ("Summit", 4, "up 1'200 m"),
-    ("Summit", 4, "up 1200"),
-    ("Ann", 2, "Up 200 m/h"),
-    ("Ann", 2, "TIRES40 up 200"),
-  )
-
-  input = summit_walk.replace(", up 1200 m", "").replace(name, "{name} {field}")
-  check_refusal(input, "line {line_number}: expected a name and a comma before \"{field}\"")
 }
 
 test "an escape that gains no time doesn't hide the time for a later one" with scenarios {

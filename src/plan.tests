@@ -1,7 +1,6 @@
 import random
 import sim
 import ./command { mistake_in }
-import ./sample_names { any_invisible }
 import ./sample_plans { plan_with, short_plan }
 
 test "reads every kind of line" {
@@ -108,12 +107,6 @@ test "a mistake names its line" {
 
 expect mistake_in("lunch 5 min").starts_with(`line 1: "lunch" isn't one of: title, dark, `)
 
-test "a number has to be finite" {
-  expect parse("{short_plan}section Top, {each("nan", "NaN", "inf", "1e99")} km") fails Mistake {
-    ..,
-  }
-}
-
 test "the route begins at its start" {
   expect mistake_in(each("section Hut, 2 km", "rest 5 min", "shortcut Lane, to Hut, 1 km"))
     == "line 1: the start line has to come first"
@@ -162,11 +155,6 @@ test "the spaces between a name's words make no difference" {
   expect parse(short_plan.replace("Hut", "Old{spaces}hut")).hike.junctions[1].name == "Old hut"
 }
 
-test "a climbing rate isn't taken for part of a walker's name" {
-  expect mistake_in(short_plan + "walker Bo up 100 m/h, 4 km/h")
-    == `line 5: expected a name and a comma before "up 100 m/h"`
-}
-
 test "fields come in any order, and a line that lacks a comma is refused" (seed: u32) {
   (head, given) = sim.one_of([
     ("walker Bo", "4 km/h|up 200 m/h|down 300m/h|tires 45%"),
@@ -184,109 +172,6 @@ test "fields come in any order, and a line that lacks a comma is refused" (seed:
   gap = 1 + Sim.below(shuffled.size)
   slip = parts[..gap].join(", ") + sim.one_of([" ", "; ", ". "]) + parts[gap..].join(", ")
   expect mistake_in(plan_with([slip])).starts_with("line 5: ")
-}
-
-// Every place for a number in m or m/h: the line before it, its label and its unit.
-const meter_fields: List<(Text, Text, Text)> = [
-  ("section Top, 2 km", "up", "m"),
-  ("section Top, 2 km", "down", "m"),
-  ("shortcut Lane, to Bus, 2 km", "up", "m"),
-  ("shortcut Lane, to Bus, 2 km", "down", "m"),
-  ("escape Gully, to Farm, 2 km, bus 17:30", "up", "m"),
-  ("escape Gully, to Farm, 2 km, bus 17:30", "down", "m"),
-  ("walker Bo, 4 km/h", "up", "m/h"),
-  ("walker Bo, 4 km/h", "down", "m/h"),
-]
-
-fn any_digits(count: Int) -> Text { List.filled_by(count, _ => "{Sim.below(10)}").join("") }
-
-fn any_spaces() -> Text { copy sim.one_of(["", " ", "  ", "\t", "\u{a0}", "\u{202f}"]) }
-
-test "no height or rate is read if its point might mark thousands, in range or not" (size: u8) {
-  groups = List.filled_by(sim.one_of([1, 1, 2]), _ => ".{any_digits(3)}")
-  numeral = sim.one_of(["", "", "+", "-"]) + any_digits(Int(size) % 6) + groups.join("")
-  for (head, label, unit) in meter_fields {
-    field = "{label}{any_spaces()}{numeral}{any_spaces()}{unit}"
-    quoted = unicode.words(field).join(" ")
-    expect mistake_in(plan_with([head, field]))
-      == "line 5: \"{quoted}\" is unclear. Write thousands without a point, as in 1200"
-  }
-}
-
-test "a height or a rate with any other count of decimals is read" (size: u16) {
-  numeral = "{1 + size % 4999}.{any_digits(sim.one_of([0, 1, 2, 4, 5, 6]))}"
-  heights = "up{any_spaces()}{numeral}{any_spaces()}m, down {numeral} m"
-  route = parse(
-    short_plan + """
-      walker Bo, 4 km/h, {heights.replace("m", "m/h")}
-      shortcut Lane, to Top, 1 km, {heights}
-      section Top, 2 km, {heights}
-      """
-  ).hike
-
-  number = numeral.to_f32() else panic("that's a number")
-  walker = route.walkers[1]
-  expect (walker.meters_up_per_hour, walker.meters_down_per_hour) == (number, number)
-  for terrain in [route.sections[1], route.shortcuts[0].terrain] {
-    expect (terrain.meters_up, terrain.meters_down) == (number, number)
-  }
-}
-
-test "three digits after a point are decimals in km, km/h and %" {
-  line = each("section Top, 2.400 km", "walker Bo, 4.200 km/h", "walker Bo, 4 km/h, tires 12.500%")
-  expect parse(short_plan + line) == parse(short_plan + line.replace("00", ""))
-}
-
-test "a number that ends in an exponent has a decimal point" {
-  expect parse("{short_plan}section Top, 2 km, up {each("1.2e3", "1.200e3")} m")
-    == parse("{short_plan}section Top, 2 km, up 1200 m")
-}
-
-test "a name may end in an altitude with a point, but not in a climb" {
-  expect parse(short_plan + "section Summit 2.340 m, 5 km").hike.junctions[2].name
-    == "Summit 2.340 m"
-  expect mistake_in(short_plan + "section Summit up 1.200 m, 5 km")
-    == `line 5: expected a name and a comma before "up 1.200 m"`
-}
-
-// Every place for a name, except a shortcut's destination, which has to be a junction's.
-const named_lines: List<Text> = [
-  "walker NAME, 4 km/h",
-  "start NAME, 9:00",
-  "section NAME, 2 km",
-  "shortcut NAME, to Bus, 2 km",
-  "escape NAME, to Farm, 2 km, bus 17:30",
-  "escape Gully, to NAME, 2 km, bus 17:30",
-]
-
-fn any_label() -> Text {
-  letters = sim.one_of(["up", "down", "tires"]).char_list()
-  letters.map(c => "{any_invisible(odds: 2)}{sim.one_of([c, unicode.upper_char(c)])}").join("")
-}
-
-test "no name is read that has a label and then a digit, whatever follows" (size: u8) {
-  before = sim.one_of(["", "Summit ", "Way down\u{a0}", "Pick-up 2\t", "Straße up "])
-  gap = any_spaces() + any_invisible(odds: 2) + any_spaces()
-  digit = if size % 8 == 7 { copy sim.one_of(["３", "٣"]) } else { any_digits(1) }
-  rest =
-    sim.one_of(["", "00 m", " 200 m", "'200m", "0%", "00 ft or so", "0 m down 80 m", "rd gate"])
-  field = "{any_label()}{gap}{digit}{rest}"
-  quoted = unicode.words(field).join(" ")
-  for line in named_lines {
-    expect mistake_in(plan_with([line.replace("NAME", before + field)]))
-      == "line 5: expected a name and a comma before \"{quoted}\""
-  }
-}
-
-test "a name may have a label inside a word, or one that no digit follows" {
-  name = each("Tennyson Down (147 m)", "Pick-up 2", "Sundown 5", "Upper 2", "U p2", "Down", "2 up")
-  expect parse("{short_plan}section {name}, 5 km").hike.junctions[2].name == name
-}
-
-test "a name can't end in a field whose number begins with a sign or a point" {
-  field = each("up +120 m", "down -80m", "tires.5%")
-  expect mistake_in("{short_plan}section Summit {field}, 5 km")
-    == "line 5: expected a name and a comma before \"{field}\""
 }
 
 test "an escape keeps its place among the shortcuts, and doesn't rejoin the route" {

@@ -10,6 +10,8 @@ pub fn any_name() -> Text {
   words.join(" ")
 }
 
+pub fn any_spaces() -> Text { copy sim.one_of(["", " ", "  ", "\t", "\u{a0}", "\u{202f}"]) }
+
 const invisibles = "\u{ad}\u{34f}\u{200b}\u{200d}\u{200e}\u{2060}\u{2068}\u{3164}\u{fe0f}\u{feff}"
 
 // An invisible character one time in `odds`, and otherwise nothing.
