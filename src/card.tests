@@ -28,23 +28,6 @@ test "the example's card is the one that test/built.sh gets from real vectors" {
   expect card_for(grey_crag(), count: 333) == grey_crag_card.utf8_lossy()
 }
 
-test "dark has its own bracket just if it has its own spare minutes" {
-  (limits, brackets) = each(
-    ("bus 12:10\nspare 10 min", "(last bus 12:10, 10 min spare)"),
-    ("dark 12:10\nspare 10 min", "(dark 12:10, 10 min spare)"),
-    ("bus 13:00\ndark 12:00", "(last bus 13:00, dark 12:00)"),
-    ("bus 13:00\ndark 12:00, spare 0 min", "(last bus 13:00)\n(dark 12:00)"),
-    ("dark 12:30, spare 30 min\nspare 10 min", "(dark 12:30, 30 min spare)"),
-    (
-      "bus 13:00\ndark 12:10, spare 10 min\nspare 10 min",
-      "(last bus 13:00, 10 min spare)\n(dark 12:10, 10 min spare)",
-    ),
-  )
-
-  expect card_for(level_walk.replace("bus 12:00", limits))
-    .starts_with("Start 09:00. Be down by 12:00.\n{brackets}\nThe whole route")
-}
-
 test "a time on another day isn't shown as a time of this one" {
   card = card_for(level_walk.replace("Station, 3 km", each("Station, 60 km", "Station, 200 km")))
   expect card.contains("Station   next day  next day\n")

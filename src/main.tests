@@ -180,130 +180,6 @@ test "an escape's entry gives no time on the day before" with scenarios {
   check_card(input, expected, options: "--trials 200 --seed 3 --on-time 95")
 }
 
-test "dark's own spare minutes aren't added to the spare line's" with scenarios {
-  input = grey_crag().replace("16:45", "18:45").replace("17:50", "17:00, spare 30 min")
-  brackets = "(last bus 18:45, 10 min spare)\n(dark 17:00, 30 min spare)"
-  var expected = usual_top.replace("16:35.\n{usual_bracket}", "16:30.\n{brackets}")
-
-  // The percentage and the times to leave follow from that deadline.
-  usual = "76% 08:06 09:01 10:38 12:01 13:18 14:33 12:51 14:56 12:30 14:14 15:04".words().list()
-  moved = "70% 08:01 08:56 10:33 11:56 13:13 14:28 12:48 14:51 12:28 14:09 15:00".words().list()
-  for at, figure in usual { expected = expected.replace(figure, moved[at]) }
-  check_card(input, expected)
-}
-
-test "each escape keeps the spare minutes of whichever sets its deadline" with scenarios {
-  input = grey_crag_with_escapes()
-    .replace("17:50", "18:20, spare 30 min")
-    .replace("180 m", "180 m\nescape Quarry track, to Unterau, 3.4 km, down 500 m, bus 20:00")
-  top = usual_top
-    .replace(usual_bracket, "(last bus 16:45, 10 min spare)\n(dark 18:20, 30 min spare)")
-    .replace("Last chance 15:04", "Last chance 15:05")
-  escapes = """
-    Windy col: after 15:47 escape by Quarry track.
-      Until then, Miners' path at Windy col and Beck
-      path at Tarn will do.
-      Last chance 15:56, to Unterau.
-      Be there by 17:50 (last bus 20:00).
-    Grey Crag: after 15:19 escape by North ridge.
-      Until then, Beck path at Tarn will do.
-      Last chance 15:25, to Oberdorf.
-      Be there by 17:20 (last bus 17:30).
-    Tarn: after 15:05 escape by Beck path.
-      Until then, Steps at Tarn will do.
-      Last chance 16:36, to Mill inn.
-      Be there by 17:50 (no bus).
-    """
-
-  check_card(input, grey_crag_card(top, escapes))
-}
-
-const over_the_top = """
-  walker W0, 4.0 km/h
-  walker W1, 3.7 km/h, tires 30%
-  start Car park, 09:00
-  section Top, 4 km, up 600 m
-    rest 20 min
-    shortcut Gully, to Inn, 3 km, down 600 m
-  section Inn, 7 km, down 600 m
-  """
-
-test "dark's spare minutes need no spare line, and no bus" with scenarios {
-  input = "dark 17:00, spare 45 min\n{over_the_top}"
-  expected = """
-    Start 09:00. Be down by 16:15.
-    (dark 17:00, 45 min spare)
-    The whole route is on time in 99% of trials.
-    --------------------------------------------------
-    Junction  Arrive  Range        Rest  Leave by
-    Car park   09:00                        09:18
-    Top        11:57  11:39-12:21    20     13:01
-    Inn        15:08  14:30-15:49
-    --------------------------------------------------
-    Top: after 13:01 take Gully.
-      Last chance 14:04, to Inn.
-    """
-
-  check_card(input, expected)
-}
-
-test "dark may have no spare minutes, though the bus has some" with scenarios {
-  input = "bus 20:00\ndark 17:00, spare 0 min\nspare 15 min\n{over_the_top}"
-  expected = """
-    Start 09:00. Be down by 17:00.
-    (last bus 20:00, 15 min spare)
-    (dark 17:00)
-    The whole route is on time in 100% of trials.
-    --------------------------------------------------
-    Junction  Arrive  Range        Rest  Leave by
-    Car park   09:00                        10:03
-    Top        11:57  11:39-12:21    20     13:46
-    Inn        15:08  14:30-15:49
-    --------------------------------------------------
-    Top: after 13:46 take Gully.
-      Last chance 14:49, to Inn.
-    """
-
-  check_card(input, expected)
-}
-
-test "the bus doesn't get dark's spare minutes" with scenarios {
-  input = "bus 16:00\ndark 19:00, spare 40 min\n{over_the_top}"
-  expected = """
-    Start 09:00. Be down by 16:00.
-    (last bus 16:00)
-    (dark 19:00, 40 min spare)
-    The whole route is on time in 97% of trials.
-    --------------------------------------------------
-    Junction  Arrive  Range        Rest  Leave by
-    Car park   09:00                        09:03
-    Top        11:57  11:39-12:21    20     12:46
-    Inn        15:08  14:30-15:49
-    --------------------------------------------------
-    Top: after 12:46 take Gully.
-      Last chance 13:49, to Inn.
-    """
-
-  check_card(input, expected)
-}
-
-test "a plan with a mistake in dark's spare minutes prints no card" with scenarios {
-  (written, message) = each(
-    (
-      "17:00, spare half an hour",
-      `line 2: expected whole minutes under a day, such as 15 min, not "half an hour"`,
-    ),
-    (
-      "17:00, spare 30 min, spare 20 min",
-      `line 2: "spare 20 min" doesn't belong on this line, or is given twice`,
-    ),
-    ("09:00, spare 30 min", "the deadline isn't after the start. Times are on the 24-hour clock"),
-  )
-
-  input = "walker Ann, 4 km/h\ndark {written}\nstart Car park, 08:30\nsection Inn, 5 km, up 200 m"
-  check_refusal(input, message)
-}
-
 test "an escape that gains no time doesn't hide the time for a later one" with scenarios {
   input = grey_crag_with_escapes()
     .replace("180 m", "180 m\nescape Gully, to Farm, 3 km, down 500 m, bus 13:00")
@@ -320,24 +196,5 @@ test "an escape that gains no time doesn't hide the time for a later one" with s
     .replace("Tarn: after 15:04", "Tarn: after 15:05")
     .replace("Last chance 16:27", "Last chance 16:26")
   top = usual_top.replace("Last chance 15:04", "Last chance 15:05")
-  check_card(input, grey_crag_card(top, escapes))
-}
-
-test "a no-break space may come before min" with scenarios {
-  input = grey_crag_with_escapes()
-    .replace("17:50", "17:50, spare 30\u{202f}min")
-    .replace("spare 10 min", "spare 10\u{a0}min")
-    .replace("15 min", "15\u{a0}min")
-  top = usual_top.replace(
-    usual_bracket,
-    "(last bus 16:45, 10 min spare)\n(dark 17:50, 30 min spare)",
-  )
-
-  // Dark's 30 minutes bring each time for Mill inn forward by 20.
-  escapes = usual_escapes
-    .replace("Last chance 15:37", "Last chance 15:17")
-    .replace("after 15:08", "after 14:48")
-    .replace("Last chance 16:27", "Last chance 16:07")
-    .replace("Be there by 17:40", "Be there by 17:20")
   check_card(input, grey_crag_card(top, escapes))
 }

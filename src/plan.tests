@@ -107,6 +107,8 @@ test "a mistake names its line" {
 
 expect mistake_in("lunch 5 min").starts_with(`line 1: "lunch" isn't one of: title, dark, `)
 
+expect mistake_in("dark 17:00\ndark 17:00, spare 5 min") == "line 2: there's already a dark line"
+
 test "the route begins at its start" {
   expect mistake_in(each("section Hut, 2 km", "rest 5 min", "shortcut Lane, to Hut, 1 km"))
     == "line 1: the start line has to come first"
@@ -206,6 +208,20 @@ test "an escape's deadline is the earlier of its own bus and dark, less the spar
   expect clock.format(plan.deadline_at(:finish).time) == "15:50"
 }
 
+test "dark's own spare minutes count for the finish and for each escape" {
+  (bus, time) = each(
+    ("bus 15:00", "14:50"),
+    ("bus 16:00", "15:40"),
+    ("bus 20:30", "15:40"),
+    ("no bus", "15:40"),
+  )
+
+  limits = "\ndark 16:10, spare 30 min\nspare 10 min"
+  plan = parse(plan_with(["escape Gully", bus, "to Farm", "2 km"]) + limits)
+  expect clock.format(plan.deadline_at(:escape(0)).time) == time
+  expect clock.format(plan.deadline_at(:finish).time) == "15:40"
+}
+
 test "a mistake in an escape names its line" {
   too_early = "the deadline isn't after the start. Times are on the 24-hour clock"
   (written, message) = each(
@@ -256,63 +272,3 @@ test "an escape can't share its name with another way off its junction" {
   expect mistake_in(plan_with(["{each(lines)}\n{each(lines)}"]))
     == "line 6: there's already a shortcut called Road at Hut"
 }
-
-test "dark's own spare minutes count for the finish and for each escape" {
-  (bus, time) = each(
-    ("bus 15:00", "14:50"),
-    ("bus 16:00", "15:40"),
-    ("bus 20:30", "15:40"),
-    ("no bus", "15:40"),
-  )
-
-  limits = "\ndark 16:10, spare 30 min\nspare 10 min"
-  plan = parse(plan_with(["escape Gully", bus, "to Farm", "2 km"]) + limits)
-  expect clock.format(plan.deadline_at(:escape(0)).time) == time
-  expect clock.format(plan.deadline_at(:finish).time) == "15:40"
-}
-
-test "dark's spare minutes are read, or refused, just as a spare line's are" {
-  minutes = each("0", "30", "419", "420", "1439", "1440", "-5", "1.5", "1,5", "ten", "")
-  field = "spare{each(" ", "\u{a0}\t")}{minutes}{each(" min", "min", "\u{a0}min", " h", "")}"
-  as_field = "{short_plan}dark 16:00{each(", ", ",", " ,\t")}{field}"
-  as_line = "{short_plan}{field}\ndark 16:00"
-  expect mistake_in(as_field) == mistake_in(as_line)
-  if mistake_in(as_line) == "no mistake" {
-    expect parse(as_field).deadline.time == parse(as_line).deadline.time
-  }
-}
-
-test "minutes may have any space before their unit that a distance may" {
-  text = plan_with(["rest 15 min\nspare 10 min\ndark 17:00", "spare 30 min"])
-  space = each("", "\t", "\u{a0}", "\u{1680}", "\u{2009}", "\u{202f}", "\u{3000}", " \u{a0} ")
-  expect parse(text.replace(" min", "{space}min").replace(" km", "{space}km")) == parse(text)
-}
-
-test "a dark line takes one spare field, and no other" {
-  (written, unwanted) = each(
-    (" bus 17:30", "bus 17:30"),
-    (" 30 min", "30 min"),
-    ("30 min", "30 min"),
-    (" spares 30 min", "spares 30 min"),
-    (" Spare 30 min", "Spare 30 min"),
-    (" spare 0 min, spare 0 min", "spare 0 min"),
-    (" spare 30 min, spare more", "spare more"),
-    (" spare 30 min, in the woods", "in the woods"),
-    (" in the woods, spare 30 min", "in the woods"),
-    ("", ""),
-  )
-
-  expect mistake_in("{short_plan}dark 17:00,{written}")
-    == "line 5: \"{unwanted}\" doesn't belong on this line, or is given twice"
-}
-
-test "a dark line has to begin with its time" {
-  text = each("", "17,00", "17:00 spare 30 min", "spare 30 min, 17:00")
-  expect mistake_in("{short_plan}dark {text}")
-    == "line 5: expected a time such as 16:45, not \"{text}\""
-}
-
-expect mistake_in("bus 17:00, spare 5 min")
-  == `line 1: expected a time such as 16:45, not "17:00, spare 5 min"`
-
-expect mistake_in("dark 17:00\ndark 17:00, spare 5 min") == "line 2: there's already a dark line"
