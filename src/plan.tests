@@ -1,7 +1,8 @@
 import random
 import sim
-import ./command { mistake_in }
-import ./sample_plans { plan_with, short_plan }
+import server/scenarios
+import ./command { check_refusal, mistake_in }
+import ./sample_plans { plan_with, short_plan, summit_walk_with }
 
 test "reads every kind of line" {
   plan = parse("""
@@ -238,6 +239,24 @@ test "a mistake in an escape names its line" {
   )
 
   expect mistake_in(plan_with(["escape Gully, 2 km", written])) == "line 5: {message}"
+}
+
+test "a plan with a mistake in an escape prints no card" with scenarios {
+  (written, message) = each(
+    ("Oberdorf, 2 km, down 500 m", `line 5: expected a bus such as "bus 16:45", or "no bus"`),
+    ("Oberdorf, 2 km, no bus", "line 5: an escape with no bus needs a dark line"),
+    ("bus  STOP, 2 km, bus 17:00", "line 5: an escape can't begin or end at the finish"),
+    (
+      "OBERDORF, 2 km, bus 15:40\nescape Track, to Oberdorf, 4 km, bus 16:40",
+      "line 6: there's already a different bus for Oberdorf",
+    ),
+    (
+      "Oberdorf down 500 m, 2 km, bus 15:40",
+      `line 5: expected a name and a comma before "down 500 m"`,
+    ),
+  )
+
+  check_refusal(summit_walk_with("escape Gully, to {written}"), message)
 }
 
 test "an escape can't begin before the start, or at the finish" {
