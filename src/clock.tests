@@ -4,7 +4,7 @@ expect format(545) == "09:05"
 
 test "a time reads back as it was written" (time: ClockTime) { expect parse(format(time)) == time }
 
-test "other text isn't a time" {
+test "text that isn't hours and minutes on the 24-hour clock isn't a time" {
   expect parse(each("", "8", ":30", "8:5", "24:00", "8:60", "-1:30", "4:30pm", "008:30")) is none
 }
 

@@ -83,17 +83,22 @@ test "the forecast is the plain one" (size: u8, count: u8, share: Percent, seed:
   check_forecast(any_hike(size), Trials { count: 1 + Int(count) % 100, seed }, share)
 }
 
-test "so is that of a hike with escapes" (size: u8, count: u8, share: Percent, seed: u32) {
+test "the forecast for a hike with escapes is the plain one" (
+  size: u8,
+  count: u8,
+  share: Percent,
+  seed: u32,
+) {
   route = with_any_escapes(any_hike(size))
   check_forecast(route, Trials { count: 1 + Int(count) % 100, seed }, share)
 }
 
-test "so is that of a large hike" (share: Percent, seed: u32) {
+test "the forecast for a large hike is the plain one" (share: Percent, seed: u32) {
   route = any_large_hike(seed)
   check_forecast(route, Trials { count: 1 + Sim.below(100), seed }, share)
 }
 
-test "so is one with more trials than the pilot and the first job" (
+test "a forecast with more trials than the pilot and the first job is the plain one" (
   size: u8,
   share: Percent,
   seed: u32,
@@ -101,7 +106,7 @@ test "so is one with more trials than the pilot and the first job" (
   check_forecast(any_hike(size), Trials { count: 513 + Sim.below(2000), seed }, share)
 }
 
-test "so is that of a crowd, whose slowest member keeps changing" {
+test "the forecast for a crowd, whose slowest member keeps changing, is the plain one" {
   walkers = List.filled_by(70, who => "walker W{who}, 4.{who * 7 % 5} km/h, tires {who}%")
   route = plan.parse("""
     bus 20:00

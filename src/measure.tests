@@ -53,7 +53,7 @@ test "no height or rate is read if its point might mark thousands, in range or n
   }
 }
 
-test "a height or a rate with any other count of decimals is read" (size: u16) {
+test "a height or a rate is read if it has more or fewer than three decimals" (size: u16) {
   numeral = "{1 + size % 4999}.{any_digits(sim.one_of([0, 1, 2, 4, 5, 6]))}"
   heights = "up{any_spaces()}{numeral}{any_spaces()}m, down {numeral} m"
   route = parse(

@@ -88,7 +88,7 @@ test "escapes to places that look alike have to agree about the bus" with scenar
   check_refusal(input, "line 6: there's already a different bus for King's Arms")
 }
 
-test "any other difference makes two places" {
+test "names that differ in a letter, in punctuation or in their words are two places" {
   (first, second) = each(
     ("Café", "Cafe"),
     ("St. Luc", "St Luc"),

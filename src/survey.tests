@@ -42,7 +42,10 @@ test "the planned route matches a plain run, and every way is within its bounds"
   }
 }
 
-test "the same holds on a large hike" (seed: u32, first_trial: u32) {
+test "a large hike's planned route matches a plain run, and every way is within its bounds" (
+  seed: u32,
+  first_trial: u32,
+) {
   route = any_large_hike(seed)
   survey = surveyed(route, seed, first_trial)
   for walk in plain.walks(route) {

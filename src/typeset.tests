@@ -39,7 +39,7 @@ test "a name can't send commands to the terminal" {
     .contains("\u{1b}")
 }
 
-test "other control characters are shown as U+FFFD, and other invisible ones are kept" {
+test "a control character is shown as U+FFFD, but a zero-width non-joiner is kept" {
   (written, shown) = each(("\u{7}", "\u{fffd}"), ("\u{9b}", "\u{fffd}"), ("\u{200c}", "\u{200c}"))
   card = card_for("title A{written}B\n" + level_walk.replace("Inn", "C{written}D"))
   expect card.starts_with("A{shown}B\n") and card.contains("\nC{shown}D  ")
