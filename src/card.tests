@@ -54,6 +54,116 @@ test "a time names the later shortcuts that it counts on" {
   )
 }
 
+test "each quicker shortcut is due after the last chance for the one before" with scenarios {
+  input = """
+    bus 15:30
+    walker W0, 4 km/h
+    walker W1, 3.7 km/h, tires 30%
+    start Inn, 09:00
+    section Top, 4 km, up 600 m, down 0 m
+    rest 20 min
+    shortcut Gully, to Station, 2 km, up 0 m, down 600 m
+    shortcut Drove road, to Station, 6 km, up 0 m, down 600 m
+    shortcut Long lane, to Station, 12 km, up 0 m, down 600 m
+    section Station, 9 km, up 0 m, down 600 m
+    """
+
+  expected = """
+    Start 09:00. Be down by 15:30.
+    (last bus 15:30)
+    The whole route is on time in 39% of trials.
+    That's under 95%: be ready to take a shortcut.
+    --------------------------------------------------
+    Junction  Arrive  Range        Rest  Leave by
+    Inn        09:00                        07:53
+    Top        11:57  11:39-12:21    20     11:35
+    Station    15:44  15:00-16:29
+    --------------------------------------------------
+    Top: after 12:39 take Gully.
+      Until then, Drove road at Top will do.
+      Last chance 13:29, to Station.
+    Top: after 11:35 take Drove road.
+      Last chance 12:39, to Station.
+    Top: Long lane is no quicker than the whole
+      route.
+      Last chance 10:27, to Station.
+    """
+
+  check_card(input, expected)
+}
+
+test "a shortcut is always taken if going on is too far for one day" with scenarios {
+  input = """
+    dark 17:00
+    walker W0, 4 km/h
+    walker W1, 3.7 km/h, tires 30%
+    start Inn, 08:00
+    section Gate, 3 km, up 100 m, down 0 m
+    shortcut Ferry road, to Coast, 6 km, up 0 m, down 100 m
+    shortcut Moor, to Coast, 80 km, up 0 m, down 100 m
+    section Bothy, 40 km, up 900 m, down 300 m
+    rest 15 min
+    section Coast, 30 km, up 200 m, down 900 m
+    """
+
+  expected = """
+    Start 08:00. Be down by 17:00.
+    (dark 17:00)
+    The whole route is on time in 0% of trials.
+    That's under 95%: be ready to take a shortcut.
+    --------------------------------------------------
+    Junction    Arrive  Range           Rest  Leave by
+    Inn          08:00                         too far
+    Gate         09:01  08:55-09:09            too far
+    Bothy     next day  22:16-next day    15     03:47
+    Coast     next day  next day
+    --------------------------------------------------
+    Gate: always take Ferry road.
+      Last chance 14:57, to Coast.
+    Gate: Moor is too far to be down in time.
+    """
+
+  check_card(input, expected)
+}
+
+test "a 0 km shortcut lets the group stop where the route passes the finish" with scenarios {
+  input = """
+    title Figure of eight
+    bus 16:00
+    spare 10 min
+    walker W0, 4 km/h
+    walker W1, 3.7 km/h, tires 30%
+    start Village, 09:00
+    section Beacon, 3 km, up 300 m, down 0 m
+    rest 10 min
+    section Village, 3 km, up 0 m, down 300 m
+    rest 30 min
+    shortcut Early finish, to Village, 0 km, up 0 m, down 0 m
+    section Lake, 4 km, up 150 m, down 0 m
+    section Village, 4 km, up 0 m, down 150 m
+    """
+
+  expected = """
+    Figure of eight
+    Start 09:00. Be down by 15:50.
+    (last bus 16:00, 10 min spare)
+    The whole route is on time in 89% of trials.
+    That's under 95%: be ready to take a shortcut.
+    --------------------------------------------------
+    Junction     Arrive  Range        Rest  Leave by
+    Village (1)   09:00                        08:46
+    Beacon        10:34  10:24-10:46    10     10:46
+    Village (2)   11:58  11:40-12:18    30     12:39
+    Lake          13:54  13:29-14:23           14:18
+    Village (3)   15:13  14:40-15:51
+    --------------------------------------------------
+    Village (2): after 12:39 take Early finish.
+      Last chance 15:50, to Village (3).
+    """
+
+  check_card(input, expected)
+}
+
 test "a route that misses the share is warned of" {
   card = card_with("shortcut Lane, to Station, 1 km\nsection Far, 90 km")
   expect card.contains("That's under 95%: be ready to take a shortcut.")

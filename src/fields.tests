@@ -6,6 +6,17 @@ import ./sample_plans {
   usual_top,
 }
 
+test "a comma between digits doesn't end a field" with scenarios {
+  check_refusal(
+    short_plan.replace("2 km", "2,4 km"),
+    "line 4: write numbers without commas, as in 2.4 or 1200",
+  )
+  check_refusal(
+    "{short_plan}dark 17:00, spare 1,5 min\n",
+    `line 5: expected whole minutes under a day, such as 15 min, not "1,5 min"`,
+  )
+}
+
 test "minutes may have any space before their unit that a distance may" {
   text = plan_with(["rest 15 min\nspare 10 min\ndark 17:00", "spare 30 min"])
   space = each("", "\t", "\u{a0}", "\u{1680}", "\u{2009}", "\u{202f}", "\u{3000}", " \u{a0} ")
@@ -48,6 +59,8 @@ test "a dark line takes one spare field, and no other" {
     (" spare 30 min, spare more", "spare more"),
     (" spare 30 min, in the woods", "in the woods"),
     (" in the woods, spare 30 min", "in the woods"),
+    (" in  the  woods ", "in  the  woods"),
+    (" in the woods, spare more", "in the woods"),
     ("", ""),
   )
 

@@ -32,6 +32,21 @@ test "a name can't end in a field whose number begins with a sign or a point" {
     == "line 5: expected a name and a comma before \"{field}\""
 }
 
+test "a forgotten comma before a signed number is only noticed in lower case" with scenarios {
+  check_refusal(
+    short_plan.replace("Hut", "Summit up +120 m"),
+    `line 4: expected a name and a comma before "up +120 m"`,
+  )
+
+  // README.md warns that this climb is lost.
+  expect parse(short_plan.replace("Hut", "Summit Up +1200 m")).hike.sections[0].meters_up == 0.0
+}
+
+test "a numbered way down is taken for a forgotten comma" {
+  expect mistake_in(plan_with(["shortcut Way down 1, to Bus, 2 km"]))
+    == `line 5: expected a name and a comma before "down 1"`
+}
+
 test "a name may end in an altitude with a point, but not in a climb" {
   expect parse(short_plan + "section Summit 2.340 m, 5 km").hike.junctions[2].name
     == "Summit 2.340 m"

@@ -1,7 +1,7 @@
 import random
 import sim
 import server/scenarios
-import ./command { check_refusal, mistake_in }
+import ./command { check_card, check_refusal, mistake_in }
 import ./sample_plans { plan_with, short_plan, summit_walk_with }
 
 test "reads every kind of line" {
@@ -62,6 +62,40 @@ test "on a route that goes there and back, a shortcut leads to the next visit" {
 
 test "reads a file that was saved on Windows" {
   expect parse("\u{feff}" + short_plan.replace("\n", "\r\n")) == parse(short_plan)
+}
+
+test "# begins a comment only at a line's start" with scenarios {
+  input = """
+    # Bring gloves
+    title Walk #3, in May
+    bus 13:00
+    walker W0, 4 km/h
+    walker W1, 3.7 km/h, tires 30%
+    start Inn, 09:00
+    rest 15 min
+    shortcut Lane #1, to Gate #2, 2 km, up 200 m, down 0 m
+    section Gate #2, 3 km, up 200 m, down 0 m
+      # rest 45 min
+    rest 5 min
+    section Station, 4 km, up 0 m, down 200 m
+    """
+
+  expected = """
+    Walk #3, in May
+    Start 09:00. Be down by 13:00.
+    (last bus 13:00)
+    The whole route is on time in 100% of trials.
+    --------------------------------------------------
+    Junction  Arrive  Range        Rest  Leave by
+    Inn        09:00                 15     09:56
+    Gate #2    10:28  10:21-10:38     5     11:24
+    Station    11:57  11:40-12:14
+    --------------------------------------------------
+    Inn: after 09:56 take Lane #1.
+      Last chance 10:09, to Gate #2.
+    """
+
+  check_card(input, expected)
 }
 
 test "a comment doesn't hide the line after a soft return" {
@@ -290,4 +324,12 @@ test "an escape can't share its name with another way off its junction" {
   lines = ["shortcut Road, to Bus, 1 km", "escape Road, to Farm, 1 km, bus 17:00"]
   expect mistake_in(plan_with(["{each(lines)}\n{each(lines)}"]))
     == "line 6: there's already a shortcut called Road at Hut"
+}
+
+test "an escape can't have a shortcut's name in another case" with scenarios {
+  lines = "shortcut Road, to Station, 1 km\nescape road, to Farm, 1 km, bus 17:00"
+  check_refusal(
+    "{short_plan}{lines}\nsection Station, 5 km\n",
+    "line 6: there's already a shortcut called road at Hut",
+  )
 }

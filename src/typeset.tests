@@ -53,6 +53,10 @@ test "direction marks, and a tab in the title, leave no trace on the card" with 
   check_card(input, grey_crag_card())
 }
 
+test "a title keeps its no-break spaces" {
+  expect card_for("title Walk  on 14\u{a0}May\n{level_walk}").starts_with("Walk on 14\u{a0}May\n")
+}
+
 const direction_marks =
   "\u{61c}\u{200e}\u{200f}\u{202a}\u{202b}\u{202c}\u{202d}\u{202e}\u{2066}\u{2067}\u{2068}\u{2069}"
 
