@@ -13,13 +13,14 @@ pub data Walker {
 
 pub data Junction { name: Text, rest: Minutes = 0 }
 
-// Leaves the planned route at one junction, and joins it again at a later one.
+// A trail that leaves the planned route. A plain shortcut rejoins it at the junction `to`. An
+// escape never rejoins, but is played as if it led to the finish, so that's its `to`.
 pub data Shortcut {
   name: Text,
   from: Size,
   to: Size,
   terrain: Terrain,
-  // An escape ends at this other place, but is played as a shortcut to the finish.
+  // Where an escape really ends. It's none for a plain shortcut.
   escapes_to: Text? = none,
 } where from < to
 

@@ -33,17 +33,13 @@ pub fn Plan.deadline_at(self, ending: Ending) -> Deadline {
 
 type Keyword = title | dark | bus | spare | walker | start | section | rest | shortcut | escape
 
-// A shortcut names a junction that hasn't been read yet.
-type ShortcutLine {
-  line_number: Int,
-  name: Text,
-  from: Size,
-  destination: Text,
-  terrain: Terrain,
-  kind: ShortcutKind,
-}
+// A shortcut or an escape, as it's written. Each needs the whole route before it can be connected.
+type Turnoff { line_number: Int, name: Text, from: Size, to: Destination, terrain: Terrain }
 
-type ShortcutKind = rejoining | escape(last_bus: ClockTime?)
+type Destination = junction(name: Text) | valley(Valley)
+
+// Where an escape ends.
+type Valley { name: Text, last_bus: ClockTime? }
 
 // What the lines so far have said.
 type Draft {
@@ -55,9 +51,9 @@ type Draft {
   walkers: List<Walker> = [],
   junctions: List<Junction> = [],
   sections: List<Terrain> = [],
-  shortcuts: List<ShortcutLine> = [],
-  // The card calls a shortcut by its junction and its name, so no two may share both.
-  shortcut_keys: Set<(Size, Text)> = Set(),
+  turnoffs: List<Turnoff> = [],
+  // The card calls a turnoff by its junction and its name, so no two may share both.
+  turnoff_keys: Set<(Size, Text)> = Set(),
 }
 
 pub fn parse(text: Str) -> Plan {
@@ -100,7 +96,8 @@ fn Draft.add_line(edit self, line: Str, line_number: Int) {
     :start => @add_start(Fields(text))
     :section => @add_section(Fields(text))
     :rest => @add_rest(read_minutes(text))
-    :shortcut | :escape => @add_shortcut(Fields(text), line_number, is_escape: keyword == :escape)
+    :shortcut => @add_shortcut(Fields(text), line_number)
+    :escape => @add_escape(Fields(text), line_number)
   }
 }
 
@@ -161,41 +158,49 @@ fn Draft.add_rest(edit self, minutes: Minutes) {
   junction.rest = minutes
 }
 
-fn Draft.add_shortcut(edit self, take line: Fields, line_number: Int, is_escape: Bool) {
+fn Draft.add_shortcut(edit self, take line: Fields, line_number: Int) {
   from = @current_junction()
-  destination = if is_escape { line.destination_off_route() } else { line.destination() }
+  place = line.destination()
   terrain = read_terrain(edit line)
-  kind: ShortcutKind = if is_escape { :escape(line.bus()) } else { :rejoining }
   line.refuse_unread()
-  if not @shortcut_keys.add((from, spelling.key(line.name))) {
-    here = @junctions[from].name
-    fail Mistake { message: "there's already a shortcut called {line.name} at {here}" }
+  @add_turnoff(Turnoff { line_number, name: line.name, from, to: :junction(place), terrain })
+}
+
+fn Draft.add_escape(edit self, take line: Fields, line_number: Int) {
+  from = @current_junction()
+  place = line.destination_off_route()
+  terrain = read_terrain(edit line)
+  valley = Valley { name: place, last_bus: line.bus() }
+  line.refuse_unread()
+  @add_turnoff(Turnoff { line_number, name: line.name, from, to: :valley(valley), terrain })
+}
+
+fn Draft.add_turnoff(edit self, take turnoff: Turnoff) {
+  if not @turnoff_keys.add((turnoff.from, spelling.key(turnoff.name))) {
+    here = @junctions[turnoff.from].name
+    fail Mistake { message: "there's already a shortcut called {turnoff.name} at {here}" }
   }
 
-  @shortcuts.push(ShortcutLine { line_number, name: line.name, from, destination, terrain, kind })
+  @turnoffs.push(turnoff)
+}
+
+fn Draft.connect(self, turnoff: Turnoff) -> Shortcut {
+  Turnoff { name, from, terrain, .. } = turnoff
+  match turnoff.to {
+    :junction(place) => Shortcut { name, from, to: @next_visit(place, turnoff), terrain }
+    :valley(valley) => Shortcut { name, from, to: @sections.size, terrain, escapes_to: valley.name }
+  }
 }
 
 // A route may pass a place twice, so a shortcut leads to the next junction with that name.
-fn Draft.connect(self, line: ShortcutLine) -> Shortcut {
-  if line.kind is :escape(_) {
-    return Shortcut {
-      name: line.name,
-      from: line.from,
-      to: @sections.size,
-      terrain: line.terrain,
-      escapes_to: line.destination,
-    }
+fn Draft.next_visit(self, place: Str, shortcut: Turnoff) -> Size {
+  wanted = spelling.key(place)
+  for at in shortcut.from + 1..@junctions.size {
+    if spelling.key(@junctions[at].name) == wanted { return at }
   }
 
-  wanted = spelling.key(line.destination)
-  for to in line.from + 1..@junctions.size {
-    if spelling.key(@junctions[to].name) == wanted {
-      return Shortcut { name: line.name, from: line.from, to, terrain: line.terrain }
-    }
-  }
-
-  here = @junctions[line.from].name
-  fail on_line(line.line_number, "no section after {here} ends at \"{line.destination}\"")
+  here = @junctions[shortcut.from].name
+  fail on_line(shortcut.line_number, "no section after {here} ends at \"{place}\"")
 }
 
 fn Draft.deadline_for(self, last_bus: ClockTime?, start: ClockTime) -> Deadline {
@@ -203,31 +208,39 @@ fn Draft.deadline_for(self, last_bus: ClockTime?, start: ClockTime) -> Deadline 
   fail Mistake { message: "the deadline isn't after the start. Times are on the 24-hour clock" }
 }
 
+// The last bus from each valley so far, by the key of its name.
+type Buses = Map<Text, ClockTime?>
+
 // This has to wait for the whole plan, since the finish and the dark line may come after an escape.
-fn Draft.check_escapes(self, start: ClockTime) -> Map<Size, Deadline> {
-  finish = spelling.key(@junctions[@sections.size].name)
-  var deadlines = Map<Size, Deadline>(), buses = Map<Text, ClockTime?>()
-  for index, line in @shortcuts {
-    :escape(last_bus) = line.kind else continue
-    place = spelling.key(line.destination)
-    if last_bus is none and @dark is none {
-      fail on_line(line.line_number, "an escape with no bus needs a dark line")
-    }
-
-    if line.from == @sections.size or place == finish {
-      fail on_line(line.line_number, "an escape can't begin or end at the finish")
-    }
-
-    if buses.get_or_insert(place, last_bus) != last_bus {
-      fail on_line(line.line_number, "there's already a different bus for {line.destination}")
-    }
-
-    deadlines[index] = @deadline_for(last_bus, start) catch mistake {
-      fail on_line(line.line_number, mistake.message)
+fn Draft.escape_deadlines(self, start: ClockTime) -> Map<Size, Deadline> {
+  finish_key = spelling.key(@junctions[@sections.size].name)
+  var deadlines = Map<Size, Deadline>(), buses: Buses = Map()
+  for index, turnoff in @turnoffs {
+    :valley(valley) = turnoff.to else continue
+    {
+      @check_escape(turnoff.from, valley, finish_key, edit buses)
+      deadlines[index] = @deadline_for(valley.last_bus, start)
+    } catch mistake {
+      fail on_line(turnoff.line_number, mistake.message)
     }
   }
 
   deadlines
+}
+
+fn Draft.check_escape(self, from: Size, valley: Valley, finish_key: Str, edit buses: Buses) {
+  if valley.last_bus is none and @dark is none {
+    fail Mistake { message: "an escape with no bus needs a dark line" }
+  }
+
+  key = spelling.key(valley.name)
+  if from == @sections.size or key == finish_key {
+    fail Mistake { message: "an escape can't begin or end at the finish" }
+  }
+
+  if buses.get_or_insert(key, valley.last_bus) != valley.last_bus {
+    fail Mistake { message: "there's already a different bus for {valley.name}" }
+  }
 }
 
 fn Draft.finish(self) -> Plan {
@@ -240,14 +253,14 @@ fn Draft.finish(self) -> Plan {
   }
 
   due = @deadline_for(@last_bus, start)
-  escape_deadlines = @check_escapes(start)
+  escape_deadlines = @escape_deadlines(start)
 
   // allow(slow-guard): a hike is built once.
   route = Hike {
     walkers: @walkers,
     junctions: @junctions,
     sections: @sections,
-    shortcuts: @shortcuts.map(line => @connect(line)),
+    shortcuts: @turnoffs.map(turnoff => @connect(turnoff)),
   }
 
   Plan { title: @title, start, deadline: due, hike: route, escape_deadlines }
