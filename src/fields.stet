@@ -2,41 +2,10 @@
 import unicode
 import ./clock { ClockTime, Minutes, minutes_in_day }
 import ./deadline { Dark }
-import ./spelling
+import ./forgotten_comma
+import ./measure { Measure }
 
 pub data Mistake { message: Text }
-
-// A number, with the words around it. The ranges are far wider than any hike needs. They keep the
-// simulation's floats finite, and catch a number in the wrong unit.
-pub table Measure | label: Str | unit: Str | low: F32 | high: F32 | example: Str {
-  distance        | ""         | "km"      | 0.0      | 200.0     | "2.4 km"
-  ascent          | "up"       | "m"       | 0.0      | 9000.0    | "up 120 m"
-  descent         | "down"     | "m"       | 0.0      | 9000.0    | "down 80 m"
-  pace            | ""         | "km/h"    | 0.1      | 30.0      | "4.2 km/h"
-  ascent_rate     | "up"       | "m/h"     | 1.0      | 5000.0    | "up 300 m/h"
-  descent_rate    | "down"     | "m/h"     | 1.0      | 5000.0    | "down 500 m/h"
-  tiring          | "tires"    | "%"       | 0.0      | 500.0     | "tires 20%"
-}
-
-const most_words_in_measure = 3
-
-// What's written between the label and the unit.
-fn Measure.numeral_in(self, field: Str) -> Str? {
-  after_label = try field.strip_prefix(@label)
-  (try after_label.strip_suffix(@unit)).trim()
-}
-
-fn Measure.number_in(self, field: Str) -> F32? { (try @numeral_in(field)).to_f32() }
-
-// Many guidebooks write 1200 as 1.200. Only meters run to thousands, so "2.400 km" is clear.
-fn Measure.is_unclear_in(self, field: Str) -> Bool {
-  if @unit is not "m" | "m/h" { return false }
-  numeral = @numeral_in(field) else return false
-  (before_point, some(after_point)) = numeral.cut_last('.') else return false
-  before_point.bytes.all(c => c is '0'..='9' | '.' | '+' | '-')
-    and after_point.size == 3
-    and after_point.bytes.all(c => c.is_digit())
-}
 
 // A name, and then fields in any order. Reading a field removes it, so what's left is a mistake.
 pub type Fields { pub readonly name: Text, unread: List<Text> }
@@ -59,42 +28,6 @@ pub fn Fields.new(text: Str) -> Fields {
 
 fn is_between_digits(text: Str, at: Int) -> Bool {
   0 < at < text.size - 1 and text[at - 1].is_digit() and text[at + 1].is_digit()
-}
-
-// The measures with labels are optional, so nothing else would notice one that had joined the name.
-// A name may end in a bare number and unit, as in "Grey Crag 638 m".
-fn refuse_field_in(name: Str) {
-  words = unicode.words(name)
-  if (find_label_before_digit(words) else find_final_measure(words)) is some(at) {
-    fail Mistake { message: "expected a name and a comma before \"{words[at..].join(" ")}\"" }
-  }
-}
-
-// The field may be misspelled too, as in "Up 1 200 m". The keys have no case, and nothing
-// invisible.
-fn find_label_before_digit(words: [Str]) -> Size? {
-  keys = words.map(spelling.key)
-  for at, key in keys {
-    measure = Measure.all.first_where(known => known.label != "" and key.starts_with(known.label))
-      else continue
-    next = keys[at + 1..].first_where(later => not later.is_empty()) else ""
-    after_label = key.trim_prefix(measure.label) + next
-    if after_label.chars.first() is some(c) and unicode.is_digit(c) { return at }
-  }
-
-  none
-}
-
-// A number needn't begin with a digit, as in "up +120 m".
-fn find_final_measure(words: [Str]) -> Size? {
-  for at in max(words.size - most_words_in_measure, 0)..words.size {
-    ending = words[at..].join(" ")
-    if Measure.all.any(measure => measure.label != "" and measure.number_in(ending) is not none) {
-      return at
-    }
-  }
-
-  none
 }
 
 pub fn Fields.optional(edit self, measure: Measure) -> F32? {
@@ -160,6 +93,11 @@ pub fn Fields.refuse_unread(self) {
 
 fn unwanted(field: Str) -> Mistake {
   Mistake { message: "\"{field}\" doesn't belong on this line, or is given twice" }
+}
+
+fn refuse_field_in(name: Str) {
+  field = forgotten_comma.field_in(name) else return
+  fail Mistake { message: "expected a name and a comma before \"{field}\"" }
 }
 
 // Reads "17:00" or "17:00, spare 30 min". That field is read just as a spare line is.

@@ -1,5 +1,4 @@
 import sim
-import unicode
 import server/scenarios
 import ./command { check_refusal, mistake_in }
 import ./plan { parse }
