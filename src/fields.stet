@@ -4,6 +4,7 @@ import ./clock { ClockTime, Minutes, minutes_in_day }
 import ./deadline { Dark }
 import ./forgotten_comma
 import ./measure { Measure }
+import ./spelling
 
 pub data Mistake { message: Text }
 
@@ -11,23 +12,17 @@ pub data Mistake { message: Text }
 pub type Fields { pub readonly name: Text, unread: List<Text> }
 
 pub fn Fields.new(text: Str) -> Fields {
-  // "Hut 2,4 km" would otherwise be 4 km to a place called "Hut 2".
-  for at in 1..text.size - 1 {
-    if text[at] == ',' and is_between_digits(text, at) {
-      fail Mistake { message: "write numbers without commas, as in 2.4 or 1200" }
-    }
+  parts = split_fields(text)
+  if parts.any(part => part.has(',')) {
+    fail Mistake { message: "write numbers without commas, as in 2.4 or 1200" }
   }
 
   // Names that differ only in their spaces would look the same on the card.
-  var unread: List<Text> = text.split(',').map(field => unicode.words(field).join(" "))
+  var unread = parts.map(spelling.single_spaced)
   name = unread.remove(0)
   if name.is_empty() { fail Mistake { message: "the name is missing" } }
   refuse_field_in(name)
   Fields { name, unread }
-}
-
-fn is_between_digits(text: Str, at: Int) -> Bool {
-  0 < at < text.size - 1 and text[at - 1].is_digit() and text[at + 1].is_digit()
 }
 
 pub fn Fields.optional(edit self, measure: Measure) -> F32? {
@@ -87,36 +82,23 @@ pub fn Fields.bus(edit self) -> ClockTime? {
   read_time(try field.strip_prefix("bus "))
 }
 
+// Looks only at the next field, and reads it just as a spare line is read.
+fn Fields.spare(edit self) -> Minutes? {
+  (label, written) = cut_first_word(try @unread.first())
+  if label != "spare" { return none }
+  minutes = read_minutes(written)
+  @unread.remove(0)
+  minutes
+}
+
 pub fn Fields.refuse_unread(self) {
-  if @unread.first() is some(field) { fail unwanted(field) }
+  field = @unread.first() else return
+  fail Mistake { message: "\"{field}\" doesn't belong on this line, or is given twice" }
 }
 
-fn unwanted(field: Str) -> Mistake {
-  Mistake { message: "\"{field}\" doesn't belong on this line, or is given twice" }
-}
-
-fn refuse_field_in(name: Str) {
-  field = forgotten_comma.field_in(name) else return
-  fail Mistake { message: "expected a name and a comma before \"{field}\"" }
-}
-
-// Reads "17:00" or "17:00, spare 30 min". That field is read just as a spare line is.
-pub fn read_dark(text: Str) -> Dark {
-  (first, rest) = text.cut(',')
-  var dark = Dark { time: clock.parse(unicode.trim(first)) else fail not_a_time(text) }
-  after_time = rest else return dark
-  for field in split_outside_numbers(after_time) {
-    (label, minutes) = cut_first_word(field)
-    if label != "spare" or dark.spare is not none { fail unwanted(field) }
-    dark.spare = read_minutes(minutes)
-  }
-
-  dark
-}
-
-// Splits at commas, but keeps "1,5 min" whole, so that a refusal can quote it.
-fn split_outside_numbers(text: Str) -> List<Text> {
-  var parts = List<Text>(), from = 0
+// A comma between digits doesn't end a field, or "Hut 2,4 km" would be 4 km to "Hut 2".
+fn split_fields(text: Str) -> List<Str> {
+  var parts = List<Str>(), from = 0
   for at in 0..=text.size {
     if at == text.size or (text[at] == ',' and not is_between_digits(text, at)) {
       parts.push(unicode.trim(text[from..at]))
@@ -125,6 +107,28 @@ fn split_outside_numbers(text: Str) -> List<Text> {
   }
 
   parts
+}
+
+fn is_between_digits(text: Str, at: Int) -> Bool {
+  0 < at < text.size - 1 and text[at - 1].is_digit() and text[at + 1].is_digit()
+}
+
+fn refuse_field_in(name: Str) {
+  field = forgotten_comma.field_in(name) else return
+  fail Mistake { message: "expected a name and a comma before \"{field}\"" }
+}
+
+// Reads "17:00" or "17:00, spare 30 min". The line has no name, so it doesn't go through
+// Fields.new. Its time ends at the first comma, even before a digit, and a refusal quotes a field
+// as it's written, even "1,5 min".
+pub fn read_dark(text: Str) -> Dark {
+  (first, rest) = text.cut(',')
+  time = clock.parse(unicode.trim(first)) else fail not_a_time(text)
+  after_time = rest else return Dark { time }
+  var line = Fields { name: "", unread: split_fields(after_time).map(field => copy field) }
+  spare = line.spare()
+  line.refuse_unread()
+  Dark { time, spare }
 }
 
 pub fn cut_first_word(text: Str) -> (Str, Str) {

@@ -6,9 +6,12 @@ pub fn key(name: Str) -> Text {
   // These go first, since one may stand between two spaces, or between a letter and its accent.
   visible = unicode.split_where(name, unicode.is_default_ignorable).join("")
   var plain = ""
-  for c in unicode.name_key(unicode.words(visible).join(" ")).chars { plain.push_char(as_typed(c)) }
+  for c in unicode.name_key(single_spaced(visible)).chars { plain.push_char(as_typed(c)) }
   plain
 }
+
+// Puts one plain space between words, in place of any of Unicode's, and none at the ends.
+pub fn single_spaced(text: Str) -> Text { unicode.words(text).join(" ") }
 
 fn as_typed(c: Char) -> Char {
   match c {
