@@ -1,7 +1,4 @@
-// Lays out the pocket card.
-import printf
-import unicode
-import unicode/wrapping
+// What the pocket card says, a panel at a time.
 import ./clock { ClockTime, Minutes }
 import ./deadline { Deadline }
 import ./departure { Aim, Departure }
@@ -10,12 +7,9 @@ import ./hike { Hike, Junction, Shortcut, Way }
 import ./plan { Plan }
 import ./tally { Percent, Tally }
 import ./trials { Trials }
+import ./typeset { tidy, wrap, wrap_indented }
 import ./visits
 
-// In columns. This fits across an A6 card in 9-point type.
-const width = 50
-const indent = "  "
-const column_gap = 2  // This is what unicode.format_table leaves.
 const next_day = "next day"
 
 type Card {
@@ -33,14 +27,13 @@ pub fn make(outing: Plan, sample: Trials, on_time: Percent) -> Text {
 pub fn lay_out(written: Plan, sample: Trials, on_time: Percent, take outlook: Forecast) -> Text {
   outing = with_tidy_text(written)
   card = Card { outing, sample, on_time, outlook, junction_names: visits.names(outing.hike) }
-  panels = [
+  typeset.join_panels([
     card.heading(),
     card.timetable(),
     card.turnarounds(),
     card.escapes(),
     card.small_print(),
-  ]
-  panels.filter(panel => not panel.is_empty()).join("-".repeat(width) + "\n")
+  ])
 }
 
 fn with_tidy_text(outing: Plan) -> Plan {
@@ -51,18 +44,6 @@ fn with_tidy_text(outing: Plan) -> Plan {
   })
 
   Plan { ..outing, title: outing.title.map(tidy), hike: Hike { ..route, junctions, shortcuts } }
-}
-
-// Leaves out direction marks, and puts one space between words. A mark or a tab would otherwise be
-// shown as U+FFFD, like any control character.
-fn tidy(text: Str) -> Text {
-  unmarked = unicode.split_where(text, is_direction_mark).join("")
-  unmarked.words().list().join(" ")
-}
-
-// These are Unicode's Bidi_Control characters.
-fn is_direction_mark(c: Char) -> Bool {
-  c is '\u{61c}' | '\u{200e}' | '\u{200f}' | '\u{202a}'..='\u{202e}' | '\u{2066}'..='\u{2069}'
 }
 
 fn Card.heading(self) -> Text {
@@ -123,28 +104,7 @@ fn Card.timetable(self) -> Text {
     ])
   }
 
-  fit_table(rows)
-}
-
-// A name that's too wide for the first column goes on the line above its figures.
-fn fit_table(take rows: List<List<Text>>) -> Text {
-  var room = width
-  for column in 1..rows[0].size {
-    widest = rows.map(row => unicode.display_width(row[column])).max() else panic("there's a row")
-    room -= column_gap + widest
-  }
-
-  var above = List.filled(rows.size, Text())
-  for at, edit row in rows {
-    if unicode.display_width(row[0]) > room { above[at] = wrap(replace(edit row[0], "")) }
-  }
-
-  var text = ""
-  for at, line in unicode.format_table(rows, [:left, :right, :left, :right, :right]).lines() {
-    text += "{above[at]}{line}\n"
-  }
-
-  text
+  typeset.fit_table(rows, [:left, :right, :left, :right, :right])
 }
 
 fn Card.range(self, junction: Size) -> Text {
@@ -187,7 +147,7 @@ fn Card.turnaround(self, index: Size) -> Text {
   onward = turn.taking.way[1..]
   and_then = if onward.is_empty() { "" } else { ", then take {@names(onward)}" }
   destination = @junction_names[shortcut.to]
-  text + indent + wrap("Last chance {clock.format(last_chance)}, to {destination}{and_then}.")
+  text + wrap_indented("Last chance {clock.format(last_chance)}, to {destination}{and_then}.")
 }
 
 fn Card.too_far(self, shortcut: Shortcut) -> Text {
@@ -223,8 +183,8 @@ fn Card.escape(self, index: Size) -> Text {
 
   due = @outing.deadline_at(:escape(index))
   bus = if due.last_bus is some(time) { "last bus {clock.format(time)}" } else { "no bus" }
-  text += indent + wrap("Last chance {clock.format(last_chance.time)}, to {@place(last_chance)}.")
-  text + indent + wrap("Be there by {clock.format(due.time)} ({bus}).")
+  text += wrap_indented("Last chance {clock.format(last_chance.time)}, to {@place(last_chance)}.")
+  text + wrap_indented("Be there by {clock.format(due.time)} ({bus}).")
 }
 
 fn Card.way_to_escape(self, junction: Size) -> Text {
@@ -232,8 +192,7 @@ fn Card.way_to_escape(self, junction: Size) -> Text {
   otherwise = @latest(junction, :finish)
   here = @junction_names[junction]
   wrap("{here}: {when_too_late_for(otherwise)} head for {@place(last_chance)}.")
-    + indent
-    + wrap("Last chance {clock.format(last_chance.time)}, by {@names(last_chance.way)}.")
+    + wrap_indented("Last chance {clock.format(last_chance.time)}, by {@names(last_chance.way)}.")
 }
 
 fn when_too_late_for(otherwise: Departure?) -> Text {
@@ -246,7 +205,7 @@ fn Card.place(self, escaping: Departure) -> Text {
 }
 
 fn Card.until_then(self, way: Way) -> Text {
-  if way.is_empty() { "" } else { indent + wrap("Until then, {@names(way)} will do.") }
+  if way.is_empty() { "" } else { wrap_indented("Until then, {@names(way)} will do.") }
 }
 
 fn Card.names(self, way: Way) -> Text {
@@ -267,34 +226,4 @@ fn Card.small_print(self) -> Text {
     + wrap("Each time to leave is on time in {@on_time}% of trials.")
     + wrap("On a slow day the chance is less: turn sooner.")
     + wrap("{walkers}, {@sample.count.with_noun("trial", "trials")}, seed {@sample.seed}.")
-}
-
-// A line that runs on is indented, or a junction's name there would look like a new entry.
-fn wrap(text: Str) -> Text {
-  room = width - indent.size
-  printable = printf.replace_control_chars(text)
-  lines = wrapping.at_spaces(
-    printable.words().map(word => split_word(word, room)).join(" "),
-    F64(room),
-    part => F64(unicode.display_width(part)),
-  )
-
-  lines.join("\n{indent}") + "\n"
-}
-
-// Puts spaces in a word that's wider than a line, as a title in Japanese may be.
-fn split_word(word: Str, room: Int) -> Text {
-  var text = "", used = 0
-  for c in word.chars {
-    columns = unicode.display_width("{c}")
-    if used + columns > room {
-      text.push(' ')
-      used = 0
-    }
-
-    text.push_char(c)
-    used += columns
-  }
-
-  text
 }

@@ -1,5 +1,4 @@
 import sim
-import unicode
 import server/scenarios
 import ./command { card_for, card_with_names, check_card }
 import ./sample_names { any_name, any_plan, with_names }
