@@ -136,7 +136,7 @@ fn Card.turnaround(self, index: Size) -> Text {
 
   var text = ""
   if not turn.saves_time() {
-    text = wrap("{here}: {shortcut.name} is no quicker than {@names(turn.otherwise.way)}.")
+    text = wrap("{here}: {shortcut.name} is no quicker than {@describe_way(turn.otherwise.way)}.")
   } else if @outing.deadline.leave_by(turn.otherwise.minutes) is some(time) {
     text = wrap("{here}: after {clock.format(time)} take {shortcut.name}.")
     text += @until_then(turn.otherwise.way)
@@ -145,9 +145,9 @@ fn Card.turnaround(self, index: Size) -> Text {
   }
 
   onward = turn.taking.way[1..]
-  and_then = if onward.is_empty() { "" } else { ", then take {@names(onward)}" }
+  and_then = if onward.is_empty() { "" } else { ", then take {@describe_way(onward)}" }
   destination = @junction_names[shortcut.to]
-  text + wrap_indented("Last chance {clock.format(last_chance)}, to {destination}{and_then}.")
+  text + last_chance_line(last_chance, "to {destination}{and_then}")
 }
 
 fn Card.too_far(self, shortcut: Shortcut) -> Text {
@@ -159,7 +159,7 @@ fn Card.escapes(self) -> Text {
   indexes = List.filled_by(shortcuts.size, index => Size(index))
   var text = ""
   for fork in indexes.chunks_by(index => shortcuts[index].from) {
-    text += @way_to_escape(shortcuts[fork[0]].from)
+    text += @head_for(shortcuts[fork[0]].from)
     escapes = fork.filter(index => shortcuts[index].is_escape())
     for index in escapes { text += @escape(index) }
   }
@@ -175,7 +175,7 @@ fn Card.escape(self, index: Size) -> Text {
 
   var text = ""
   if otherwise is some(rival) and last_chance.time <= rival.time {
-    text = wrap("{here}: {escape.name} gains no time on {@names(rival.way)}.")
+    text = wrap("{here}: {escape.name} gains no time on {@describe_way(rival.way)}.")
   } else {
     text = wrap("{here}: {when_too_late_for(otherwise)} escape by {escape.name}.")
     if otherwise is some(rival) { text += @until_then(rival.way) }
@@ -183,16 +183,16 @@ fn Card.escape(self, index: Size) -> Text {
 
   due = @outing.deadline_at(:escape(index))
   bus = if due.last_bus is some(time) { "last bus {clock.format(time)}" } else { "no bus" }
-  text += wrap_indented("Last chance {clock.format(last_chance.time)}, to {@place(last_chance)}.")
+  text += last_chance_line(last_chance.time, "to {@place(last_chance)}")
   text + wrap_indented("Be there by {clock.format(due.time)} ({bus}).")
 }
 
-fn Card.way_to_escape(self, junction: Size) -> Text {
+fn Card.head_for(self, junction: Size) -> Text {
   last_chance = departure.head_for(@outing, @outlook.exits[junction], junction) else return ""
   otherwise = @latest(junction, :finish)
   here = @junction_names[junction]
   wrap("{here}: {when_too_late_for(otherwise)} head for {@place(last_chance)}.")
-    + wrap_indented("Last chance {clock.format(last_chance.time)}, by {@names(last_chance.way)}.")
+    + last_chance_line(last_chance.time, "by {@describe_way(last_chance.way)}")
 }
 
 fn when_too_late_for(otherwise: Departure?) -> Text {
@@ -205,10 +205,15 @@ fn Card.place(self, escaping: Departure) -> Text {
 }
 
 fn Card.until_then(self, way: Way) -> Text {
-  if way.is_empty() { "" } else { wrap_indented("Until then, {@names(way)} will do.") }
+  if way.is_empty() { "" } else { wrap_indented("Until then, {@describe_way(way)} will do.") }
 }
 
-fn Card.names(self, way: Way) -> Text {
+fn last_chance_line(time: ClockTime, directions: Str) -> Text {
+  wrap_indented("Last chance {clock.format(time)}, {directions}.")
+}
+
+// As in "Miners' path at Windy col and Steps at Tarn".
+fn Card.describe_way(self, way: Way) -> Text {
   if way.is_empty() { return "the whole route" }
   names = way.map(index => {
     shortcut = @outing.hike.shortcuts[index]
