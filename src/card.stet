@@ -13,20 +13,20 @@ import ./visits
 const next_day = "next day"
 
 type Card {
-  outing: Plan,
+  plan: Plan,
   sample: Trials,
   on_time: Percent,
   outlook: Forecast,
   junction_names: List<Text>,
 }
 
-pub fn make(outing: Plan, sample: Trials, on_time: Percent) -> Text {
-  lay_out(outing, sample, on_time, Forecast(outing.hike, sample, on_time))
+pub fn make(plan: Plan, sample: Trials, on_time: Percent) -> Text {
+  lay_out(plan, sample, on_time, Forecast(plan.hike, sample, on_time))
 }
 
 pub fn lay_out(written: Plan, sample: Trials, on_time: Percent, take outlook: Forecast) -> Text {
-  outing = with_tidy_text(written)
-  card = Card { outing, sample, on_time, outlook, junction_names: visits.names(outing.hike) }
+  plan = with_tidy_text(written)
+  card = Card { plan, sample, on_time, outlook, junction_names: visits.names(plan.hike) }
   typeset.join_panels([
     card.heading(),
     card.timetable(),
@@ -36,25 +36,25 @@ pub fn lay_out(written: Plan, sample: Trials, on_time: Percent, take outlook: Fo
   ])
 }
 
-fn with_tidy_text(outing: Plan) -> Plan {
-  route = outing.hike
+fn with_tidy_text(plan: Plan) -> Plan {
+  route = plan.hike
   junctions = route.junctions.map(junction => Junction { ..junction, name: tidy(junction.name) })
   shortcuts = route.shortcuts.map(shortcut => {
     Shortcut { ..shortcut, name: tidy(shortcut.name), escapes_to: shortcut.escapes_to.map(tidy) }
   })
 
-  Plan { ..outing, title: outing.title.map(tidy), hike: Hike { ..route, junctions, shortcuts } }
+  Plan { ..plan, title: plan.title.map(tidy), hike: Hike { ..route, junctions, shortcuts } }
 }
 
 fn Card.heading(self) -> Text {
   var text = ""
-  if @outing.title is some(title) { text += wrap(title) }
-  due = @outing.deadline
-  text += wrap("Start {clock.format(@outing.start)}. Be down by {clock.format(due.time)}.")
+  if @plan.title is some(title) { text += wrap(title) }
+  due = @plan.deadline
+  text += wrap("Start {clock.format(@plan.start)}. Be down by {clock.format(due.time)}.")
   text += reasons(due)
 
   finish = @outlook.arrivals[@outlook.arrivals.size - 1]
-  percent_on_time = finish.trials_within(due.time - @outing.start) * 100 / finish.trials()
+  percent_on_time = finish.trials_within(due.time - @plan.start) * 100 / finish.trials()
   text += wrap("The whole route is on time in {percent_on_time}% of trials.")
   if percent_on_time < @on_time { text += wrap(@warning()) }
   text
@@ -62,8 +62,8 @@ fn Card.heading(self) -> Text {
 
 // Says what to do about a planned route that misses the share.
 fn Card.warning(self) -> Text {
-  sets_out = @outing.start + @outing.hike.junctions[0].rest
-  if @outing.deadline.leave_by(@outlook.quickest.minutes) is some(latest) and sets_out <= latest {
+  sets_out = @plan.start + @plan.hike.junctions[0].rest
+  if @plan.deadline.leave_by(@outlook.quickest.minutes) is some(latest) and sets_out <= latest {
     return "That's under {@on_time}%: be ready to take a shortcut."
   }
 
@@ -73,7 +73,7 @@ fn Card.warning(self) -> Text {
 }
 
 fn Card.latest(self, junction: Size, aim: Aim) -> Departure? {
-  departure.latest(@outing, @outlook.exits[junction], aim)
+  departure.latest(@plan, @outlook.exits[junction], aim)
 }
 
 // The bus and dark share a bracket, unless dark has spare minutes of its own.
@@ -94,13 +94,13 @@ fn bracket(take limits: List<Text>, spare: Minutes) -> Text {
 
 fn Card.timetable(self) -> Text {
   var rows: List<List<Text>> = [["Junction", "Arrive", "Range", "Rest", "Leave by"]]
-  for at, junction in @outing.hike.junctions {
+  for at, junction in @plan.hike.junctions {
     rows.push([
       @junction_names[at],
       @arrival(at, 50),
       if at == 0 { "" } else { @range(at) },
       if junction.rest == 0 { "" } else { "{junction.rest}" },
-      if at < @outing.hike.sections.size { @leave_by(@outlook.whole_route[at]) } else { "" },
+      if at < @plan.hike.sections.size { @leave_by(@outlook.whole_route[at]) } else { "" },
     ])
   }
 
@@ -115,29 +115,29 @@ fn Card.range(self, junction: Size) -> Text {
 // The time by which this share of the trials had reached a junction.
 fn Card.arrival(self, junction: Size, share: Percent) -> Text {
   minutes = if junction == 0 { 0 } else { @outlook.arrivals[junction - 1].percentile(share) }
-  time = ClockTime.of(@outing.start + minutes) else return next_day
+  time = ClockTime.of(@plan.start + minutes) else return next_day
   clock.format(time)
 }
 
 fn Card.leave_by(self, walk: Minutes) -> Text {
-  time = @outing.deadline.leave_by(walk) else return "too far"
+  time = @plan.deadline.leave_by(walk) else return "too far"
   clock.format(time)
 }
 
 fn Card.turnarounds(self) -> Text {
-  List.filled_by(@outing.hike.shortcuts.size, index => @turnaround(index)).join("")
+  List.filled_by(@plan.hike.shortcuts.size, index => @turnaround(index)).join("")
 }
 
 fn Card.turnaround(self, index: Size) -> Text {
-  shortcut = @outing.hike.shortcuts[index]
+  shortcut = @plan.hike.shortcuts[index]
   here = @junction_names[shortcut.from]
   turn = @outlook.turnarounds[index] else return ""
-  last_chance = @outing.deadline.leave_by(turn.taking.minutes) else return @too_far(shortcut)
+  last_chance = @plan.deadline.leave_by(turn.taking.minutes) else return @too_far(shortcut)
 
   var text = ""
   if not turn.saves_time() {
     text = wrap("{here}: {shortcut.name} is no quicker than {@describe_way(turn.otherwise.way)}.")
-  } else if @outing.deadline.leave_by(turn.otherwise.minutes) is some(time) {
+  } else if @plan.deadline.leave_by(turn.otherwise.minutes) is some(time) {
     text = wrap("{here}: after {clock.format(time)} take {shortcut.name}.")
     text += @until_then(turn.otherwise.way)
   } else {
@@ -155,7 +155,7 @@ fn Card.too_far(self, shortcut: Shortcut) -> Text {
 }
 
 fn Card.escapes(self) -> Text {
-  shortcuts = @outing.hike.shortcuts
+  shortcuts = @plan.hike.shortcuts
   indexes = List.filled_by(shortcuts.size, index => Size(index))
   var text = ""
   for fork in indexes.chunks_by(index => shortcuts[index].from) {
@@ -168,7 +168,7 @@ fn Card.escapes(self) -> Text {
 }
 
 fn Card.escape(self, index: Size) -> Text {
-  escape = @outing.hike.shortcuts[index]
+  escape = @plan.hike.shortcuts[index]
   here = @junction_names[escape.from]
   last_chance = @latest(escape.from, :escape(index)) else return @too_far(escape)
   otherwise = @latest(escape.from, :instead_of(index))
@@ -181,14 +181,14 @@ fn Card.escape(self, index: Size) -> Text {
     if otherwise is some(rival) { text += @until_then(rival.way) }
   }
 
-  due = @outing.deadline_at(:escape(index))
+  due = @plan.deadline_at(:escape(index))
   bus = if due.last_bus is some(time) { "last bus {clock.format(time)}" } else { "no bus" }
   text += last_chance_line(last_chance.time, "to {@place(last_chance)}")
   text + wrap_indented("Be there by {clock.format(due.time)} ({bus}).")
 }
 
 fn Card.head_for(self, junction: Size) -> Text {
-  last_chance = departure.head_for(@outing, @outlook.exits[junction], junction) else return ""
+  last_chance = departure.head_for(@plan, @outlook.exits[junction], junction) else return ""
   otherwise = @latest(junction, :finish)
   here = @junction_names[junction]
   wrap("{here}: {when_too_late_for(otherwise)} head for {@place(last_chance)}.")
@@ -200,7 +200,7 @@ fn when_too_late_for(otherwise: Departure?) -> Text {
 }
 
 fn Card.place(self, escaping: Departure) -> Text {
-  escape = @outing.hike.shortcuts[escaping.way[escaping.way.size - 1]]
+  escape = @plan.hike.shortcuts[escaping.way[escaping.way.size - 1]]
   escape.escapes_to else panic("the way ends with an escape")
 }
 
@@ -216,7 +216,7 @@ fn last_chance_line(time: ClockTime, directions: Str) -> Text {
 fn Card.describe_way(self, way: Way) -> Text {
   if way.is_empty() { return "the whole route" }
   names = way.map(index => {
-    shortcut = @outing.hike.shortcuts[index]
+    shortcut = @plan.hike.shortcuts[index]
     "{shortcut.name} at {@junction_names[shortcut.from]}"
   })
 
@@ -224,7 +224,7 @@ fn Card.describe_way(self, way: Way) -> Text {
 }
 
 fn Card.small_print(self) -> Text {
-  walkers = @outing.hike.walkers.size.with_noun("walker", "walkers")
+  walkers = @plan.hike.walkers.size.with_noun("walker", "walkers")
   wrap("Arrive: when the last walker is likely to be in.")
     + wrap("Range: covers 8 in 10 trials.")
     + wrap("Leave by: the latest time for the whole route.")

@@ -61,8 +61,8 @@ fn Day.card(self) -> Text {
   }
 
   due = @limits.deadline()
-  outing = Plan { title: none, start: @start, deadline: due, hike: @route, escape_deadlines }
-  make(outing, @sample, @share)
+  plan = Plan { title: none, start: @start, deadline: due, hike: @route, escape_deadlines }
+  make(plan, @sample, @share)
 }
 
 fn Day.print(self) -> Printed { Printed(@card(), @route) }

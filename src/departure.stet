@@ -29,16 +29,16 @@ fn Aim.admits(self, route: Hike, ending: Ending) -> Bool {
 }
 
 // `exits` are the forecast's for one junction. Returns none if no time of the day would do.
-pub fn latest(outing: Plan, exits: [Onward], aim: Aim) -> Departure? {
-  claim if (every exit in exits { outing.hike.is_way(exit.way) }) {
-    is_latest(result, outing, exits, aim)
+pub fn latest(plan: Plan, exits: [Onward], aim: Aim) -> Departure? {
+  claim if (every exit in exits { plan.hike.is_way(exit.way) }) {
+    is_latest(result, plan, exits, aim)
   }
 
-  route = outing.hike
+  route = plan.hike
   options = exits.filter_map(exit => {
     ending = route.ending(exit.way)
     if not aim.admits(route, ending) { return none }
-    Departure { way: exit.way, time: try outing.deadline_at(ending).leave_by(exit.minutes) }
+    Departure { way: exit.way, time: try plan.deadline_at(ending).leave_by(exit.minutes) }
   })
 
   // A tie goes to the finish, then to fewer shortcuts, and then to the first.
@@ -46,16 +46,16 @@ pub fn latest(outing: Plan, exits: [Onward], aim: Aim) -> Departure? {
 }
 
 // Once it's too late for the finish from this junction, there may be time for a later escape.
-pub fn head_for(outing: Plan, exits: [Onward], here: Size) -> Departure? {
-  claim if (every exit in exits { outing.hike.is_way(exit.way) }) {
-    hides_no_time(result, outing, exits, here)
-      and (result is none or is_latest(result, outing, exits, :escape_after(here)))
+pub fn head_for(plan: Plan, exits: [Onward], here: Size) -> Departure? {
+  claim if (every exit in exits { plan.hike.is_way(exit.way) }) {
+    hides_no_time(result, plan, exits, here)
+      and (result is none or is_latest(result, plan, exits, :escape_after(here)))
   }
 
-  onward = try latest(outing, exits, :escape_after(here))
-  if latest(outing, exits, :finish) is some(rival) and onward.time <= rival.time { return none }
+  onward = try latest(plan, exits, :escape_after(here))
+  if latest(plan, exits, :finish) is some(rival) and onward.time <= rival.time { return none }
 
   // Only this junction's own escapes can be later still, and then one of them gains time.
-  if latest(outing, exits, :any_escape) is some(own) and onward.time < own.time { return none }
+  if latest(plan, exits, :any_escape) is some(own) and onward.time < own.time { return none }
   onward
 }

@@ -145,8 +145,8 @@ test "a holdup on a section of almost no length doesn't take all day" {
 }
 
 fn forecast_for(route: Str) -> Forecast {
-  outing = plan.parse("bus 20:00\nwalker Ann, 4 km/h, tires 50%\nstart Inn, 8:00\n{route}")
-  Forecast(outing.hike, Trials { count: 64, seed: 1 }, 90)
+  parsed = plan.parse("bus 20:00\nwalker Ann, 4 km/h, tires 50%\nstart Inn, 8:00\n{route}")
+  Forecast(parsed.hike, Trials { count: 64, seed: 1 }, 90)
 }
 
 test "a section whose numbers are all -0 takes no time" {

@@ -25,10 +25,10 @@ fn main() -> u8 {
   options = cli.read<Options>("turnaround") catch e { return cli.report(e) }
   bytes = io.reader_or_stdin(options.file.path()).read_all() catch e { return report(2, "{e}") }
   text = bytes.utf8() else return report(1, "the plan has to be saved as plain UTF-8 text")
-  outing = plan.parse(text) catch mistake { return report(1, mistake.message) }
+  parsed = plan.parse(text) catch mistake { return report(1, mistake.message) }
 
   sample = Trials { count: options.trials, seed: options.seed }
-  pocket_card = card.make(outing, sample, options.on_time) catch hike.TooManyWays {} {
+  pocket_card = card.make(parsed, sample, options.on_time) catch hike.TooManyWays {} {
     return report(
       1,
       "the shortcuts combine into over {hike.max_ways.with_commas()} ways. Leave some out",

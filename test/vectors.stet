@@ -28,8 +28,8 @@ const shares: List<Percent> = [1, 10, 50, 80, 95, 99, 100]
 type Case { plan_text: Text, sample: Trials, share: Percent }
 
 fn Case.expected(self) -> Text {
-  outing = plan.parse(@plan_text) catch _ { panic("the plans are valid") }
-  card.lay_out(outing, @sample, @share, plain_forecast.make(outing.hike, @sample, @share))
+  parsed = plan.parse(@plan_text) catch _ { panic("the plans are valid") }
+  card.lay_out(parsed, @sample, @share, plain_forecast.make(parsed.hike, @sample, @share))
 }
 
 fn list_cases() -> List<Case> {
