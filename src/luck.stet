@@ -1,4 +1,4 @@
-// What differs from one outing to the next. Each draw is a hash of the outing and of what it's
+// What differs from one outing to the next. Each draw is a hash of the trial's key and of what it's
 // for, with no generator's state. So an outing is the same in any lane, on any core, and alone.
 import ./hike { longest_usual_seconds }
 
@@ -23,11 +23,11 @@ inline fn scramble(value: u32) -> u32 {
 }
 
 // No two trials of a seed have the same key.
-pub inline fn outing_key(seed: u32, trial: u32) -> u32 { mix(mix(trial) +% mix(~seed)) }
+pub inline fn trial_key(seed: u32, trial: u32) -> u32 { mix(mix(trial) +% mix(~seed)) }
 
 inline fn salt(stage: Int, walker: Size) -> u32 { mix(mix(u32.wrap(stage)) +% u32.wrap(walker)) }
 
-inline fn draw(outing: u32, stage: Int, walker: Size) -> u32 { mix(outing ^ salt(stage, walker)) }
+inline fn draw(key: u32, stage: Int, walker: Size) -> u32 { mix(key ^ salt(stage, walker)) }
 
 // Adds the two low bytes like a pair of dice, so that factors near 1 are the likeliest.
 inline fn factor(bits: u32, spread: F32) -> F32 {
@@ -38,23 +38,21 @@ inline fn factor(bits: u32, spread: F32) -> F32 {
 }
 
 // The day's weather and ground, which the whole group shares.
-pub inline fn conditions(outing: u32) -> F32 { factor(draw(outing, -2, 0), conditions_spread) }
+pub inline fn conditions(key: u32) -> F32 { factor(draw(key, -2, 0), conditions_spread) }
 
 // How one walker feels all day.
-pub inline fn form(outing: u32, walker: Size) -> F32 {
-  factor(draw(outing, -1, walker), form_spread)
-}
+pub inline fn form(key: u32, walker: Size) -> F32 { factor(draw(key, -1, walker), form_spread) }
 
 // How one leg goes for one walker.
-pub inline fn on_leg(outing: u32, leg: Size, walker: Size) -> F32 {
-  factor(draw(outing, leg, walker), leg_spread)
+pub inline fn on_leg(key: u32, leg: Size, walker: Size) -> F32 {
+  factor(draw(key, leg, walker), leg_spread)
 }
 
 // The seconds that a walker loses on a leg, which is usually none. It uses the half of the draw
 // that `on_leg` leaves. A roll under `chance` is a holdup, and the further under, the longer.
-pub inline fn holdup(outing: u32, leg: Size, walker: Size, usual_seconds: F32) -> F32 {
+pub inline fn holdup(key: u32, leg: Size, walker: Size, usual_seconds: F32) -> F32 {
   chance = usual_seconds / seconds_between_holdups
-  roll = F32(i32(draw(outing, leg, walker) >> 16)) / 65_536.0
+  roll = F32(i32(draw(key, leg, walker) >> 16)) / 65_536.0
   if roll >= chance { return 0.0 }
 
   // This overflows only on a leg so short that the roll has to be 0.
@@ -91,11 +89,11 @@ pub fn Odds.new(leg: Size, walker: Size, usual_seconds: F32) -> Odds {
 
 pub data Luck { factor: F32, holdup: F32 }
 
-pub inline fn Odds.draw(self, folded_outing: u32) -> Luck {
+pub inline fn Odds.draw(self, folded_key: u32) -> Luck {
   claim 0.89 <= result.factor <= 1.11
   claim if @keeps_holdups_short() { 0.0 <= result.holdup <= longest_holdup + 2.0 }
 
-  bits = scramble(folded_outing ^ @folded_salt)
+  bits = scramble(folded_key ^ @folded_salt)
 
   // Setting the high bits subtracts 256, so this is one less than `factor`'s roll. Each mul_add
   // rounds once, just where the definition does.

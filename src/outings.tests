@@ -12,7 +12,7 @@ fn whole_cast(trails: Course, seed: u32, first_trial: u32) -> Cast {
   var walkers = Cast(trails)
   roles = List.filled_by(trails.walker_count, who => Role { who: u32(who), until: u32.max_value() })
   for k in 0..lane_count {
-    walkers.assign(k, luck.outing_key(seed, first_trial +% u32(k)), roles)
+    walkers.assign(k, luck.trial_key(seed, first_trial +% u32(k)), roles)
   }
 
   walkers.draw_day(trails)

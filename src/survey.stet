@@ -144,7 +144,7 @@ pub spec fn are_arrivals(
 pub simd fn Survey.play(edit self, trails: Course, seed: u32, first_trial: u32) {
   require @members.size == trails.walker_count, has_room(@rejoining, trails)
 
-  claim every k in 0..lane_count { @keys[k] == luck.outing_key(seed, first_trial +% u32(k)) }
+  claim every k in 0..lane_count { @keys[k] == luck.trial_key(seed, first_trial +% u32(k)) }
 
   // Each lane's arrivals are those of one outing with every walker, to the last bit.
   claim every at in 0..trails.sections.size { are_arrivals(@arrivals[at], trails, @keys, at + 1) }
@@ -221,12 +221,12 @@ pub simd fn Survey.play(edit self, trails: Course, seed: u32, first_trial: u32) 
 }
 
 inline fn Survey.gather(edit self, seed: u32, first_trial: u32) {
-  claim every k in 0..lane_count { @keys[k] == luck.outing_key(seed, first_trial +% u32(k)) }
+  claim every k in 0..lane_count { @keys[k] == luck.trial_key(seed, first_trial +% u32(k)) }
   claim every who, member in @members { member.is_fresh(who, @keys) }
 
   var keys = [u32(0); lane_count], conditions = [F32(0); lane_count]
   for k in 0..lane_count {
-    keys[k] = luck.outing_key(seed, first_trial +% u32(k))
+    keys[k] = luck.trial_key(seed, first_trial +% u32(k))
     conditions[k] = luck.conditions(keys[k])
   }
 

@@ -37,7 +37,7 @@ pub data Counts {
 // How many of the model's outings along this way are down within `minutes` of leaving the junction.
 pub spec fn Trials.within(self, trails: Course, way: [Size], from: Size, minutes: Int) -> Int {
   range_list(0, @count).count(trial => {
-    outing = Outing { trails, key: luck.outing_key(@seed, u32.wrap(trial)), way }
+    outing = Outing { trails, key: luck.trial_key(@seed, u32.wrap(trial)), way }
     seconds = outing.seconds_between(from, trails.sections.size)
     seconds.to_int_clamped(0, minutes_in_day * 60) <= minutes * 60
   })

@@ -47,7 +47,7 @@ pub data Passage { left: Int, arrivals: List<Int> }
 pub fn Passage.last_arrival(self) -> Int { @arrivals.max() else panic("a hike has walkers") }
 
 pub fn play(walkers: [Walker], legs: [Leg], seed: u32, trial: u32) -> List<Passage> {
-  outing = luck.outing_key(seed, trial)
+  key = luck.trial_key(seed, trial)
   var tiredness = List.filled(walkers.size, F32(0))
   var passage = Passage { left: 0, arrivals: List.filled(walkers.size, 0) }
   var passages = List<Passage>()
@@ -58,9 +58,9 @@ pub fn play(walkers: [Walker], legs: [Leg], seed: u32, trial: u32) -> List<Passa
       halfway = tiredness[who] + leg.terrain.meters_up / 2.0
       usual = walker.usual_seconds(leg.terrain)
       var time = usual * (1.0 + walker.tiring / 100_000.0 * halfway)
-      time *= luck.conditions(outing) * luck.form(outing, who)
-      time *= luck.on_leg(outing, leg.id, who)
-      time += luck.holdup(outing, leg.id, who, usual)
+      time *= luck.conditions(key) * luck.form(key, who)
+      time *= luck.on_leg(key, leg.id, who)
+      time += luck.holdup(key, leg.id, who, usual)
       seconds = time.ceil().to_int() else panic("a walking time is finite")
       passage.arrivals[who] = passage.left + min(seconds, 86_400)
       tiredness[who] += leg.terrain.meters_up
