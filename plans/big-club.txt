@@ -44,7 +44,7 @@ section Post 4, 0.6 km, up 53 m
 section Post 5, 0.9 km, up 79 m
   rest 10 min
 section Post 6, 0.9 km, up 50 m
-  shortcut Escape 6, to Post 24, 2.4 km, down 330 m
+  shortcut Descent 6, to Post 24, 2.4 km, down 330 m
 section Post 7, 0.9 km, up 39 m
   shortcut Bypass 7, to Post 9, 0.8 km, up 106 m
 section Post 8, 0.8 km, up 47 m
@@ -53,14 +53,14 @@ section Post 10, 0.7 km, up 46 m
   rest 10 min
   shortcut Bypass 10, to Post 12, 0.9 km, up 60 m
 section Post 11, 0.5 km, up 46 m
-  shortcut Escape 11, to Post 24, 4.1 km, down 605 m
+  shortcut Descent 11, to Post 24, 4.1 km, down 605 m
 section Post 12, 0.9 km, up 30 m
 section Post 13, 0.4 km, down 30 m
   shortcut Bypass 13, to Post 15, 0.6 km, down 90 m
 section Post 14, 0.5 km, down 56 m
 section Post 15, 0.4 km, down 57 m
   rest 10 min
-  shortcut Escape 15, to Post 24, 3.4 km, down 495 m
+  shortcut Descent 15, to Post 24, 3.4 km, down 495 m
 section Post 16, 0.6 km, down 51 m
   shortcut Bypass 16, to Post 18, 0.8 km, down 94 m
 section Post 17, 0.7 km, down 51 m
@@ -69,7 +69,7 @@ section Post 19, 0.7 km, down 70 m
   shortcut Bypass 19, to Post 21, 0.8 km, down 123 m
 section Post 20, 0.8 km, down 55 m
   rest 10 min
-  shortcut Escape 20, to Post 24, 1.7 km, down 220 m
+  shortcut Descent 20, to Post 24, 1.7 km, down 220 m
 section Post 21, 0.4 km, down 99 m
 section Post 22, 0.8 km, down 56 m
   shortcut Bypass 22, to Post 24, 0.6 km, down 86 m

@@ -31,35 +31,35 @@ Post 23    15:59  15:19-16:40           17:59
 Post 24    16:12  15:31-16:54
 --------------------------------------------------
 Post 1: after 14:49 take Bypass 1.
-  Until then, Bypass 4 at Post 4 and Escape 6 at
+  Until then, Bypass 4 at Post 4 and Descent 6 at
   Post 6 will do.
   Last chance 15:05, to Post 3, then take Bypass 4
-  at Post 4 and Escape 6 at Post 6.
+  at Post 4 and Descent 6 at Post 6.
 Post 4: after 15:45 take Bypass 4.
-  Until then, Escape 6 at Post 6 will do.
-  Last chance 16:10, to Post 6, then take Escape 6
-  at Post 6.
-Post 6: after 13:46 take Escape 6.
-  Until then, Bypass 7 at Post 7 and Escape 11 at
+  Until then, Descent 6 at Post 6 will do.
+  Last chance 16:10, to Post 6, then take Descent
+  6 at Post 6.
+Post 6: after 13:46 take Descent 6.
+  Until then, Bypass 7 at Post 7 and Descent 11 at
   Post 11 will do.
   Last chance 16:54, to Post 24.
 Post 7: after 13:56 take Bypass 7.
-  Until then, Escape 11 at Post 11 will do.
-  Last chance 14:12, to Post 9, then take Escape
+  Until then, Descent 11 at Post 11 will do.
+  Last chance 14:12, to Post 9, then take Descent
   11 at Post 11.
-Post 10: Bypass 10 is no quicker than Escape 11
+Post 10: Bypass 10 is no quicker than Descent 11
   at Post 11.
   Last chance 15:02, to Post 12, then take Bypass
-  13 at Post 13 and Escape 15 at Post 15.
-Post 11: after 15:06 take Escape 11.
-  Until then, Bypass 13 at Post 13 and Escape 15
+  13 at Post 13 and Descent 15 at Post 15.
+Post 11: after 15:06 take Descent 11.
+  Until then, Bypass 13 at Post 13 and Descent 15
   at Post 15 will do.
   Last chance 15:46, to Post 24.
 Post 13: after 15:35 take Bypass 13.
-  Until then, Escape 15 at Post 15 will do.
-  Last chance 15:44, to Post 15, then take Escape
+  Until then, Descent 15 at Post 15 will do.
+  Last chance 15:44, to Post 15, then take Descent
   15 at Post 15.
-Post 15: after 15:56 take Escape 15.
+Post 15: after 15:56 take Descent 15.
   Until then, Bypass 16 at Post 16 and Bypass 19
   at Post 19 and Bypass 22 at Post 22 will do.
   Last chance 16:17, to Post 24.
@@ -69,10 +69,10 @@ Post 16: after 16:02 take Bypass 16.
   Last chance 16:14, to Post 18, then take Bypass
   19 at Post 19 and Bypass 22 at Post 22.
 Post 19: after 16:49 take Bypass 19.
-  Until then, Escape 20 at Post 20 will do.
+  Until then, Descent 20 at Post 20 will do.
   Last chance 17:01, to Post 21, then take Bypass
   22 at Post 22.
-Post 20: after 17:09 take Escape 20.
+Post 20: after 17:09 take Descent 20.
   Until then, Bypass 22 at Post 22 will do.
   Last chance 17:23, to Post 24.
 Post 22: after 17:43 take Bypass 22.
