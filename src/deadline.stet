@@ -1,7 +1,5 @@
 // When the group has to be down, and so when it has to leave.
 import ./clock { ClockTime, Minutes }
-import ./quickest { Onward }
-import ./standard { Standard }
 
 // If dark has spare minutes of its own, they replace the plan's.
 pub data Dark { time: ClockTime, spare: Minutes? = none }
@@ -45,52 +43,3 @@ pub fn Deadline.from(dark: Dark?, last_bus: ClockTime?, spare: Minutes) -> Deadl
 
 // The latest time to set out on a walk of this length, or none if no time of the day would do.
 pub fn Deadline.leave_by(self, walk: Minutes) -> ClockTime? { ClockTime.of(@time - walk) }
-
-// The times of day that meet the share are exactly those up to the time to leave. Forecast.new
-// claims `is_exact` of every walk on the card.
-pub proof fn leaving_by_then_meets_the_share(
-  due: Deadline,
-  promise: Standard,
-  junction: Size,
-  onward: Onward,
-  leaves: ClockTime,
-) {
-  require onward.is_exact(promise, junction)
-
-  claim promise.is_met(junction, onward.way, due.time - leaves)
-    == (due.leave_by(onward.minutes) is some(latest) and leaves <= latest)
-
-  prove promise.route.leads_to([], junction)
-}
-
-// Leaving by that time never means walking in the dark, or missing the bus.
-pub proof fn nobody_is_stranded(due: Deadline, walk: Minutes) {
-  claim if due.leave_by(walk) is some(latest) {
-    walk < clock.minutes_in_day
-      and (if due.dark is some(dark) { latest + walk + (dark.spare else due.spare) <= dark.time })
-      and (if due.last_bus is some(last_bus) { latest + walk + due.spare <= last_bus })
-  }
-}
-
-// Bringing the deadline forward never makes a time later, and never gives one where there was none.
-pub proof fn earlier_deadline_is_never_later(early: Deadline, late: Deadline, walk: Minutes) {
-  require early.time <= late.time
-
-  claim if early.leave_by(walk) is some(time) {
-    late.leave_by(walk) is some(original) and time <= original
-  }
-}
-
-// An earlier bus, an earlier dark or more spare minutes never puts the deadline back.
-pub proof fn earlier_limits_are_never_later(early: Deadline, late: Deadline) {
-  require if late.dark is some(dark) {
-    early.dark is some(sooner)
-      and sooner.time <= dark.time
-      and (sooner.spare else early.spare) >= (dark.spare else late.spare)
-  }
-
-  require if late.last_bus is some(bus) { early.last_bus is some(sooner) and sooner <= bus }
-  require early.spare >= late.spare
-
-  claim early.time <= late.time
-}

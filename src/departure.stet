@@ -1,8 +1,9 @@
 // Compares ways that end in different places. The quickest may have the earliest bus, so they're
 // compared by how late the group can leave.
-part proofs/latest
+part proofs/card_times, proofs/latest
 
-import ./clock { ClockTime }
+import ./clock { ClockTime, Minutes }
+import ./deadline { Deadline }
 import ./forecast { are_exits }
 import ./hike { Ending, Hike, Way }
 import ./plan { Plan }
