@@ -1,11 +1,48 @@
 # Turnaround
 
-Plays a walking club's outing 100,000 times, with tiredness, rests and regrouping, and prints a
-pocket card: when you're likely to reach each junction, and the time after which to take each
-shorter way down, to be there before dark and in time for the last bus.
+Turnaround helps the leader of a club's hike to get everyone down before dark, and in time for the last
+bus. You write a plan with the route, its shortcuts, the members' paces and the rests. The program plays
+that hike 100,000 times, with walkers who tire on climbs, recover at stops and wait for the slowest. Each
+of those outings is a *trial*. It then prints a pocket card, which says when you're likely to reach each
+junction, and the time after which to take each shorter way down.
+
+## Making a card
+This is a whole plan, which is saved as [plans/grey-crag.txt](plans/grey-crag.txt):
+
+```
+title Grey Crag round, 14 October
+bus   16:45
+dark  17:50
+spare 10 min
+
+walker Ann,    4.4 km/h
+walker Bernd,  4.0 km/h, up 360 m/h
+walker Carmen, 3.8 km/h, up 320 m/h, tires 10%
+walker Dilys,  4.5 km/h, tires 40%
+walker Emil,   4.2 km/h, down 450 m/h
+
+start   Bus stop,   08:30
+section Footbridge, 2.4 km, up 90 m
+section Larch hut,  2.1 km, up 280 m
+  rest 15 min
+  shortcut Forest road, to Bus stop, 3.6 km, down 370 m
+section Windy col,  1.6 km, up 240 m
+  rest 10 min
+  shortcut Miners' path, to Tarn, 1.2 km, down 180 m
+section Grey Crag,  0.9 km, up 150 m
+  rest 30 min
+section Tarn,       1.8 km, down 330 m
+  rest 10 min
+  shortcut Steps, to Bus stop, 2.2 km, down 430 m
+section Bus stop,   4.6 km, down 430 m
+```
+
+From this folder, build the program and give it the plan:
 
     stet build -o tmp/turnaround
     tmp/turnaround plans/grey-crag.txt
+
+It prints this card:
 
 ```
 Grey Crag round, 14 October
@@ -59,8 +96,8 @@ about 97%. To allow for a slow day, add spare minutes to the plan, or choose a h
 | `--trials N` | 100000 | How many outings to try, each along every way |
 | `--seed N` | 1 | Another seed plays other outings |
 
-`-` in place of the file reads standard input. The exit code is 1 for a mistake in the plan, 2 for
-a wrong option or a file that can't be read, and 3 if the card couldn't be written.
+To read the plan from standard input, write `-` in place of the file. The exit code is 1 for a mistake in
+the plan, 2 for a wrong option or a file that can't be read, and 3 if the card couldn't be written.
 
 ## Writing a plan
 A plan is a text file, so start from a copy of [plans/grey-crag.txt](plans/grey-crag.txt). Write the
@@ -80,6 +117,17 @@ route in the order that you'll walk it. A rest, a shortcut or an escape belongs 
 | `escape North ridge, to Oberdorf, 2.6 km, down 560 m, bus 17:30` | A way down to another place, with its own last bus or `no bus`. See [Escapes](#escapes) |
 | `# Bring gloves` | A comment |
 
+`#` begins a comment only at the start of a line, which may be indented. Anywhere else it's ordinary text,
+so `to Mill inn # steep` names a place called "Mill inn # steep", and `rest 15 min # lunch` is refused.
+
+A route that passes the finish midway, such as a figure of eight, is walked to its end. To let the group
+stop there, give that middle visit a shortcut of 0 km to the finish. The card then says when to take it.
+
+    section Village, 3 km, down 300 m
+      shortcut Early finish, to Village, 0 km
+    section Lake,    4 km, up 150 m
+    section Village, 4 km, down 150 m
+
 Write thousands without a point, as in `up 1200 m`. A number in m or m/h that ends in a point and
 exactly three digits is refused, since `up 1.200 m` could mean 1200 m or 1.2 m. Any other point is a
 decimal point, as in `up 280.25 m` or `2.400 km`.
@@ -97,7 +145,11 @@ and check that the card numbers its visits, as in "Hut (1)" and "Hut (2)".
 
 A name is refused if a word in it begins with `up`, `down` or `tires`, in any case, and a digit comes next,
 with or without spaces between. That's usually a forgotten comma, and `section Summit Up 1200 m, 5 km`
-would lose its climb. For a hill such as Tennyson Down 147 m, write `Tennyson Down (147 m)`.
+would lose its climb. The rule has two limits:
+- It refuses some good names, such as "Way down 1" and "Tennyson Down 147 m". Put the number in brackets, as
+  in `Way down (1)` or `Tennyson Down (147 m)`.
+- It misses some forgotten commas. "Summit up +1200 m" is refused, since it ends in an exact field, but
+  "Summit Up +1200 m" is taken for a name. **Its climb is lost,** and the times to leave are too late.
 
 ## Spare minutes for dark
 Ten minutes in hand may be plenty at a bus stop, but too little where the light goes early:
@@ -188,72 +240,60 @@ at each of 300 junctions takes about 1 s, at each of 1,000 about 15 s, and at ea
 minute and 600 MB.
 
 ## What's proved, and what's tested
-The proofs speak of a *model* outing, with every walker and no lanes (src/model.stet). Its rests, its
-number of walkers and the ends of its shortcuts are proved to be the plan's. It shares its paces, its
-climbs and its formulas for luck, tiring and recovering with the program, so those are only tested.
-The tests use a *plain run*, which plays one outing at a time, and has its own ways and formulas
-(test/models). It shares only the luck and the signpost times, which have tests of their own.
+A proof covers every plan, and a test covers only those that were tried. Neither shows that real walkers
+behave like the simulated ones. [SPEC.md](SPEC.md) makes four promises:
 
-No proof reaches all the way from the plan's text to the printed card. Reading the plan is only tested.
-So are counting how many trials take each number of minutes, and putting the times on the card.
+1. **The group never leaves a junction before its last member arrives.** It's proved that the group waits
+   for its last walker, and has the whole rest, before each section. That it also waits before a shortcut
+   or an escape is only tested.
+2. **Arrival minutes match a plain run,** which plays one outing at a time. On the planned route, each
+   trial's arrivals are proved to be those of that outing played alone. Counting the trials that arrive in
+   each minute is only tested, but picking the likely time and the range from those counts is proved.
+3. **Each turnaround time meets the chosen share of the trials.** This is proved, provided that the trials
+   were counted rightly, which is only tested. Each time to leave meets the share whichever way the group
+   came to the junction, and a minute later it misses for at least one of those ways. The share counts all
+   the trials, so it doesn't give the chance on a slow day.
+4. **Bringing the deadline forward never makes a turnaround time later.** For walks of given lengths, this
+   is proved for an earlier bus anywhere, an earlier dark and more spare minutes. It holds in the panel of
+   escapes too, even if another way becomes the best.
 
-Proved:
-- **The group waits.** It doesn't set out on a section until its last walker has arrived and had the
-  whole rest. On the planned route, each trial's arrivals are exactly the model's. It waits before a
-  shortcut or an escape too, but that's only tested.
-- **Nobody who matters is left out.** The survey plays every walker. A replay leaves a walker out on a
-  trail only if someone else takes longer there, whichever way the group came. This is proved for routes
-  of up to 10,000 sections. That the replayed walkers get their own paces and luck is only tested.
-- **No way is missed.** The list of ways has every combination of shortcuts that can be walked, and
-  no other. A hike with up to 13 shortcuts, counting its escapes, is never refused for having too many
-  ways. The exact limit of 10,000 is only tested.
-- **Counts are read rightly.** The minute that's picked from the counts is the first that has enough
-  trials. For times to leave, no trial is lost when the cores' counts are added together.
-- **The deadline keeps the spare minutes.** It's the last minute that leaves them in hand both before the
-  bus and before dark, using dark's own if it has them. A walk that starts at its time to leave, and takes
-  no longer than was allowed, ends by then.
-- **An earlier deadline never gives a later time to leave,** for a walk of a given length. That goes for
-  an earlier bus, an earlier dark and more spare minutes.
+No proof reaches all the way from the plan's text to the printed card. Reading the plan is only tested, and
+so is putting the times on the card.
 
-Proved, if the trials were counted rightly:
-- **Each time to leave meets the share,** whichever way the group came to the junction. A minute later,
-  it misses the share for at least one of those ways. The share counts all the trials, so it doesn't give
-  the chance on a slow day.
+The proofs speak of a model outing (src/model.stet), whose rests, number of walkers and shortcuts' ends are
+proved to be the plan's. It shares its paces, its climbs and its formulas for luck, tiring and recovering
+with the program, so those are only tested.
+
+These are proved too:
+- **The deadline** is the last minute that leaves the spare minutes in hand before both the bus and dark. A
+  walk that starts at its time to leave, and takes no longer than was allowed, ends by then.
+- **Every way that can be walked is listed,** and no other. Up to 13 shortcuts and escapes never make too
+  many ways. The exact limit of 10,000 ways is only tested.
+- **A walker is left out of a trail only if someone else is slower there,** whichever way the group came,
+  on routes of up to 10,000 sections. That the others keep their own paces and luck is only tested.
+- **No trial is lost** when the cores' counts for a time to leave are added up, and the minute that's picked
+  is the first with enough trials.
+
+These are proved if the trials were counted rightly:
 - **No shortcut is due while there's time to go on** to the finish, even by a later shortcut. Its last
   chance is for the quickest way to the finish that begins with it.
 - **Each time in the panel of escapes is the latest that meets the share,** among the ways that its entry
-  compares. Each way is timed for dark and for the bus where it ends. Bringing any bus forward, or dark,
-  never makes that time later, even if another way becomes the best. Which junctions get an entry, and
-  which ways each compares, is only tested.
-- **No time for an escape is hidden.** If a later junction's escape leaves more time than every way to the
-  finish, and than the junction's own escapes, then the latest such way is chosen for "head for". That the
-  card prints it is only tested.
+  compares, each with its own deadline. "Head for" gets the latest way through a later escape, if that beats
+  the finish and the junction's own escapes. Which entries are printed, and which ways each compares, is
+  only tested.
 
-Only tested:
-- The trials are counted rightly. A plain run along any way is within the survey's bounds, the lanes
-  match it to the second, and the counts match its minutes. On hikes of up to three sections, the counts
-  are compared with the model's too.
-- The whole forecast equals one made from plain runs, even when the guesses are made to go wrong.
-  The generated hikes include crowds, long routes, mazes and thousands of trials.
-- Read back from the printed card, each time and its named way meet the share in plain runs, and a
-  minute later doesn't. The arrivals, the percentage and the warning are those of plain runs.
-- The panel of escapes is the one worked out from plain runs, word for word. An escape gets the times
-  that a shortcut to the finish would take. Wherever the route forks, the latest time is printed if it's
-  through an escape.
-- An earlier bus in any one valley, an earlier dark or more spare minutes never makes a printed time to
-  leave later.
-- The built program prints the plain runs' card for 63 large plans, at shares from 1% to 100%.
-  `stet test --thorough --scripts` tries that with real cores and vectors, but only with the widest
-  vectors that the machine has.
-- Reading plans, including refusing a height or a rate whose point might mark thousands, and a name with
-  a forgotten comma.
-- Swapping a name for one that matches changes no time, and no visit's number. Direction marks in names or
-  in the title don't change the card.
-- The order of one junction's shortcuts, breaking ties, and the card's layout, including its width
-  and the numbering of visits to one place.
+The tests compare the program with plain runs (test/models), which share only its luck and its signpost
+times. Those two have tests of their own. These are only tested:
+- The counts and the printed cards match plain runs, even when the guesses are made to go wrong. The counts
+  are compared with the model's only on hikes of up to three sections.
+- The built program prints the plain runs' card for 63 large plans, at shares from 1% to 100%. That uses
+  real cores, but only the widest vectors that the machine has.
+- Unclear numbers and forgotten commas are refused, and names match as described above.
+- The order of a junction's shortcuts, ties between ways, the numbers of visits and the layout are right.
 
-Checked at run time, where a failure stops the program without a card:
-- The paces and climbs are in the ranges that the proof about rounding needs, and the trails join up.
-- On each replayed trail, the group still has every walker who's needed there.
-- The quickest way's time has been measured to the minute.
-- Indexes and arithmetic that the compiler can't prove safe.
+Some things are checked on every run, and a failure stops the program without a card. The paces and climbs
+have to be in the ranges that the proofs need, and the trails have to join up. Each replayed trail has to
+have every walker who's needed, and the quickest way has to be measured to the minute. Indexes and
+arithmetic are checked wherever the compiler can't prove them safe.
+
+To check it all, run `stet prove --thorough`, and then `stet test --thorough --scripts`.
